@@ -1,0 +1,114 @@
+// A grid of stitches, and the key that gives each of its colors a symbol.
+import ./floss { Floss }
+import ./grid { Square }
+import ./symbols { Symbol }
+
+pub const longest_side = 200
+pub type Side = Int where 1 <= it <= longest_side, "Enter a whole number from 1 to 200."
+
+// A half cross is one diagonal, which either rises (/) or falls (\) from left to right.
+pub type Kind = full | rising | falling
+
+// `is_kept` marks a lone stitch that the designer wants, such as an eye.
+pub data Stitch { floss: Floss, kind: Kind = :full, is_kept: Bool = false }
+pub data Placed { square: Square, stitch: Stitch }
+pub data KeyEntry { floss: Floss, symbol: Symbol }
+
+pub type Chart {
+  pub readonly width: Side,
+  pub readonly height: Side,
+  pub readonly key: List<KeyEntry>,
+  pub readonly cells: List<Stitch?>,  // These go row by row from the top.
+}
+  claim @cells.size == @width * @height
+  // Every color has its own symbol: the key repeats neither, and has every stitch's color.
+  claim every i, one in @key {
+    every j, other in @key {
+      i == j or (one.floss != other.floss and one.symbol != other.symbol)
+    }
+  }
+  claim every cell in @cells {
+    if cell is some(stitch) { is_listed(@key, stitch.floss) }
+  }
+
+fn is_listed(key: [KeyEntry], floss: Floss) -> Bool { key.any(entry => entry.floss == floss) }
+
+pub fn Chart.new(width: Side, height: Side) -> Chart {
+  Chart { width, height, key: [], cells: List.filled(width * height, none) }
+}
+
+pub fn Chart.has_color(self, floss: Floss) -> Bool { is_listed(@key, floss) }
+
+pub fn Chart.has_square(self, square: Square) -> Bool {
+  0 <= square.x < @width and 0 <= square.y < @height
+}
+
+// This is none for a bare square, and for one that's off the cloth.
+pub fn Chart.at(self, square: Square) -> Stitch? {
+  if @has_square(square) { @cells[square.y * @width + square.x] } else { none }
+}
+
+// All the stitches, in reading order.
+pub fn Chart.stitches(self) -> List<Placed> {
+  var found = List<Placed>()
+  for index, cell in @cells {
+    if cell is some(stitch) {
+      found.push(Placed { square: Square { x: index % @width, y: index / @width }, stitch })
+    }
+  }
+
+  found
+}
+
+// Stitches a square, or bares it. A square that's off the cloth is ignored, so that a shape can
+// hang over the edge.
+pub fn Chart.put(edit self, square: Square, cell: Stitch?) {
+  require if cell is some(stitch) { @has_color(stitch.floss) }
+  claim @width == old @width and @height == old @height and @key == old @key
+  claim if @has_square(square) { @at(square) == cell }
+  claim every other: Square { other == square or @at(other) == (old self).at(other) }
+
+  if @has_square(square) { @cells[square.y * @width + square.x] = cell }
+}
+
+// Returns false if the key already has the entry's color or its symbol.
+pub fn Chart.add_entry(edit self, entry: KeyEntry) -> Bool {
+  if @has_color(entry.floss) or @uses_symbol(entry.symbol) { return false }
+  @key.push(entry)
+  true
+}
+
+fn Chart.uses_symbol(self, symbol: Symbol) -> Bool { @key.any(entry => entry.symbol == symbol) }
+
+// Gives a color the first free symbol, unless it has one. Returns false if they've run out.
+pub fn Chart.add_color(edit self, floss: Floss) -> Bool {
+  claim result == @has_color(floss)
+  claim result or Symbol.all.all(symbol => @uses_symbol(symbol))
+  claim @cells == old @cells and @key.starts_with(old @key)
+
+  if @has_color(floss) { return true }
+  symbol = Symbol.all.first_where(symbol => not @uses_symbol(symbol)) else return false
+  @add_entry(KeyEntry { floss, symbol })
+}
+
+// Takes a color out of the key, and unpicks its stitches.
+pub fn Chart.remove_color(edit self, floss: Floss) {
+  claim not @has_color(floss)
+  claim @cells == (old @cells).map(cell => if cell?.floss == floss { none } else { cell })
+
+  @cells = @cells.map(cell => if cell?.floss == floss { none } else { cell })
+  if @key.find_where(entry => entry.floss == floss) is some(index) { _ = @key.remove(index) }
+}
+
+// Restitches one color in another. A color that's new to the key takes over the old one's symbol.
+pub fn Chart.replace_color(edit self, from: Floss, to: Floss) {
+  if from == to { return }
+  index = @key.find_where(entry => entry.floss == from) else return
+  is_merge = @has_color(to)
+  @cells = @cells.map(cell => recolored(cell, from, to))
+  if is_merge { _ = @key.remove(index) } else { @key[index].floss = to }
+}
+
+fn recolored(cell: Stitch?, from: Floss, to: Floss) -> Stitch? {
+  if cell is some(stitch) and stitch.floss == from { Stitch { ..stitch, floss: to } } else { cell }
+}
