@@ -48,12 +48,27 @@ pub fn Chart.at(self, square: Square) -> Stitch? {
   if @has_square(square) { @cells[square.y * @width + square.x] } else { none }
 }
 
-// All the stitches, in reading order.
-pub fn Chart.stitches(self) -> List<Placed> {
+pub fn Chart.square_of(self, index: Int) -> Square {
+  Square { x: index % @width, y: index / @width }
+}
+
+// One color's stitches, in reading order.
+pub fn Chart.stitches_of(self, floss: Floss) -> List<Placed> {
+  claim result.size == @cells.count(cell => cell?.floss == floss)
+  claim every placed in result {
+    placed.stitch.floss == floss and @at(placed.square) == placed.stitch
+  }
+
+  claim every index, cell in @cells {
+    if cell is some(stitch) and stitch.floss == floss {
+      result.has(Placed { square: @square_of(index), stitch })
+    }
+  }
+
   var found = List<Placed>()
   for index, cell in @cells {
-    if cell is some(stitch) {
-      found.push(Placed { square: Square { x: index % @width, y: index / @width }, stitch })
+    if cell is some(stitch) and stitch.floss == floss {
+      found.push(Placed { square: @square_of(index), stitch })
     }
   }
 

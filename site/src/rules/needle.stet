@@ -1,0 +1,75 @@
+// How the needle works one stitch, and how it gets from there to the next.
+import ./chart { Placed }
+
+// A hole in the fabric. The square at (x, y) has the hole (x, y) at its top left corner.
+pub data Hole { x: Int, y: Int }
+
+// A straight piece of thread between two holes.
+pub data Span { from: Hole, to: Hole }
+
+// The length is in squares. Squaring keeps it whole, so comparisons are exact.
+pub fn Span.length_squared(self) -> Int {
+  (across, down) = (@to.x - @from.x, @to.y - @from.y)
+  across * across + down * down
+}
+
+// A stitch, and the direction in which it's worked. A full cross lays its rising leg first, so that
+// all the top legs slant the same way. Each of its legs can be worked from either end.
+pub data Step { placed: Placed, starts_high: Bool = false, second_leg_ends_high: Bool = false }
+
+fn Step.rising_end(self, is_high: Bool) -> Hole {
+  (x, y) = (@placed.square.x, @placed.square.y)
+  if is_high { Hole { x: x + 1, y } } else { Hole { x, y: y + 1 } }
+}
+
+fn Step.falling_end(self, is_high: Bool) -> Hole {
+  (x, y) = (@placed.square.x, @placed.square.y)
+  if is_high { Hole { x, y } } else { Hole { x: x + 1, y: y + 1 } }
+}
+
+// Where the needle first comes up.
+pub fn Step.entry(self) -> Hole {
+  match @placed.stitch.kind {
+    :full | :rising => @rising_end(@starts_high)
+    :falling => @falling_end(@starts_high)
+  }
+}
+
+// Where the needle last goes down.
+pub fn Step.exit(self) -> Hole {
+  match @placed.stitch.kind {
+    :full => @falling_end(@second_leg_ends_high)
+    :rising => @rising_end(not @starts_high)
+    :falling => @falling_end(not @starts_high)
+  }
+}
+
+// The thread behind the cloth between a full cross's two legs.
+pub fn Step.turn(self) -> Span? {
+  claim if result is some(span) { span.length_squared() == 1 }
+
+  if @placed.stitch.kind != :full { return none }
+  Span { from: @rising_end(not @starts_high), to: @falling_end(not @second_leg_ends_high) }
+}
+
+// The thread behind the cloth from one stitch to the next.
+pub fn hop(from: Step, to: Step) -> Span { Span { from: from.exit(), to: to.entry() } }
+
+// Chooses how to finish one stitch and start the next, so that the hop between them is shortest.
+// The needle can't come up through the hole that it just went down, since that undoes the stitch.
+pub fn join(from: Step, to: Placed) -> (Step, Step) {
+  claim result.0.placed == from.placed and result.1.placed == to
+  claim result.0.entry() == from.entry()
+  claim result.0.exit() != result.1.entry()
+
+  low = approach(Step { ..from, second_leg_ends_high: false }, to)
+  high = approach(Step { ..from, second_leg_ends_high: true }, to)
+  if hop(high.0, high.1).length_squared() < hop(low.0, low.1).length_squared() { high } else { low }
+}
+
+// Starts the next stitch from its nearer end, unless the needle has just gone down there.
+fn approach(from: Step, to: Placed) -> (Step, Step) {
+  (low, high) = (Step { placed: to }, Step { placed: to, starts_high: true })
+  (to_low, to_high) = (hop(from, low).length_squared(), hop(from, high).length_squared())
+  (from, if to_low == 0 or 0 < to_high < to_low { high } else { low })
+}
