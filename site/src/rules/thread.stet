@@ -1,0 +1,105 @@
+// How much thread each color takes, measured along the needle's path, and what to buy.
+import ./chart { Chart, KeyEntry }
+import ./counts { Count, count_of }
+import ./fabric { Fabric, Strands }
+import ./needle { hop }
+import ./runs { Run, plan_runs }
+
+// Lengths are whole micrometers, so that they add up exactly.
+const millimeter = 1000
+const meter = 1000 * millimeter
+
+const skein_length = 8 * meter
+const strands_per_skein = 6
+
+// Thread is cut into lengths, and each end of a length is woven in and trimmed.
+const cut_length = 450 * millimeter
+const tail_length = 40 * millimeter
+
+// Where a color's thread goes. The lengths are of thread as it's in the needle, however many
+// strands that has.
+pub data Usage {
+  crosses: Int = 0,  // The legs on the front, and the turn behind each full cross.
+  hops: Int = 0,
+  tails: Int = 0,
+  spare: Int = 0,
+}
+
+pub fn Usage.total(self) -> Int { @crosses + @hops + @tails + @spare }
+
+pub data Estimate { entry: KeyEntry, count: Count, runs: List<Run>, usage: Usage, skeins: Int }
+
+// One estimate for each color that has stitches, in the key's order.
+pub fn estimate_all(chart: Chart, fabric: Fabric) -> List<Estimate> {
+  chart.key.map(entry => estimate(chart, entry, fabric)).filter(it => it.count.total() > 0)
+}
+
+fn estimate(chart: Chart, entry: KeyEntry, fabric: Fabric) -> Estimate {
+  runs = plan_runs(chart, entry.floss, fabric.hop_limit)
+  usage = measure(runs, fabric)
+  skeins = skeins_for(usage.total(), fabric.strands)
+  Estimate { entry, count: count_of(chart, entry.floss), runs, usage, skeins }
+}
+
+fn measure(runs: [Run], fabric: Fabric) -> Usage {
+  var usage = Usage {}
+  for run in runs {
+    crosses = micrometers(squares_in_crosses(run), fabric)
+    hops = micrometers(hop_lengths(run).sum(), fabric)
+    usage.crosses += crosses
+    usage.hops += hops
+    usage.tails += 2 * tail_length * lengths_to_cut(crosses + hops)
+  }
+
+  usage.spare = (usage.total() * fabric.spare_percent).ceil_div(100)
+  usage
+}
+
+fn squares_in_crosses(run: Run) -> F64 {
+  leg = F64(2).sqrt()
+  run.steps.sum(step => if step.placed.stitch.kind == :full { leg + 1.0 + leg } else { leg })
+}
+
+// These are in squares.
+fn hop_lengths(run: Run) -> List<F64> {
+  List.filled_by(
+    run.steps.size - 1,
+    i => F64(hop(run.steps[i], run.steps[i + 1]).length_squared()).sqrt(),
+  )
+}
+
+// The longest hop in any run, in squares.
+pub fn longest_hop(estimates: [Estimate]) -> F64 {
+  var longest = 0.0
+  for color in estimates {
+    for run in color.runs {
+      for length in hop_lengths(run) { longest = max(longest, length) }
+    }
+  }
+
+  longest
+}
+
+fn micrometers(squares: F64, fabric: Fabric) -> Int {
+  (fabric.millimeters(squares) * F64(millimeter)).ceil().to_int() else panic("not a length")
+}
+
+fn lengths_to_cut(stitched: Int) -> Int {
+  claim result * cut_length >= stitched + result * 2 * tail_length
+
+  stitched.ceil_div(cut_length - 2 * tail_length)
+}
+
+fn skeins_for(length: Int, strands: Strands) -> Int {
+  // At 8 meters of six strands each, the skeins are enough, and one fewer wouldn't be.
+  claim result * 48_000_000 >= length * strands > (result - 1) * 48_000_000
+
+  (length * strands).ceil_div(skein_length * strands_per_skein)
+}
+
+// How many skeins a length uses up, with the fraction.
+pub fn skeins_used(length: Int, strands: Strands) -> F64 {
+  F64(length * strands) / F64(skein_length * strands_per_skein)
+}
+
+pub fn length_text(length: Int) -> Text { "{(F64(length) / F64(meter)).to_fixed(2)} m" }

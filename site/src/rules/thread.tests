@@ -1,0 +1,55 @@
+import ./sketches { Dab, dabbed, navy, red, sketch }
+
+// A square is 2.54 mm, so a leg is 3.5921 mm, and a full cross with its turn is 9.7242 mm.
+const ten_count = Fabric { threads_per_inch: 10, spare_percent: 0 }
+
+fn usage_of(picture: Str, fabric: Fabric) -> Usage {
+  estimate_all(sketch(picture), fabric)[0].usage
+}
+
+test "a cross takes two legs and a turn, and a half cross takes one leg" {
+  expect usage_of("R", ten_count) == Usage { crosses: 9725, tails: 80_000 }
+  expect usage_of("/", ten_count) == Usage { crosses: 3593, tails: 80_000 }
+}
+
+test "the same stitches take more thread when they're farther apart" {
+  expect usage_of("RR", ten_count) == Usage { crosses: 19_449, hops: 3593, tails: 80_000 }
+  expect usage_of("R....R", ten_count) == Usage { crosses: 19_449, hops: 10_160, tails: 80_000 }
+  expect usage_of("R.....R", ten_count) == Usage { crosses: 19_450, tails: 160_000 }
+}
+
+test "a long run is cut into several lengths, each with two tails" {
+  // A length has 370 mm between its tails. These come to 369.3 mm and 382.6 mm.
+  expect usage_of("R".repeat(28), ten_count).tails == 80_000
+  expect usage_of("R".repeat(29), ten_count).tails == 160_000
+}
+
+test "linen that's stitched over two takes as much as Aida of half its count" {
+  linen = Fabric { ..ten_count, threads_per_inch: 20, threads_per_stitch: 2 }
+  expect usage_of("R./R", linen) == usage_of("R./R", ten_count)
+}
+
+test "the spare is a share of all the rest" {
+  expect usage_of("R", Fabric { ..ten_count, spare_percent: 20 }).spare == 17_945
+}
+
+test "a skein covers about 1,800 crosses on 14 count, as stitchers reckon" {
+  row = "{"R".repeat(50)} "
+  expect estimate_all(sketch(row.repeat(35)), Fabric {})[0].skeins == 1
+  expect estimate_all(sketch(row.repeat(37)), Fabric {})[0].skeins == 2
+  expect estimate_all(sketch(row.repeat(35)), Fabric { strands: 6 })[0].skeins == 3
+}
+
+test "a color with no stitches isn't bought" {
+  var chart = sketch("R/`")
+  _ = chart.add_color(navy)
+  listed = estimate_all(chart, ten_count).map(it => (it.entry.floss, it.count))
+  expect listed == [(red, Count { full: 1, half: 2 })]
+}
+
+test "every stitch is listed, and no hop is over the limit" (dabs: List<Dab>, fabric: Fabric) {
+  estimates = estimate_all(dabbed(dabs), fabric)
+  expect estimates.sum(it => it.count.total()) == Set.of(dabs.map(dab => (dab.x, dab.y))).size
+  expect estimates.all(it => it.skeins >= 1)
+  expect longest_hop(estimates) <= F64(fabric.hop_limit)
+}
