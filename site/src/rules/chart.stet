@@ -55,6 +55,10 @@ pub fn Chart.square_of(self, index: Int) -> Square {
 // One color's stitches, in reading order.
 pub fn Chart.stitches_of(self, floss: Floss) -> List<Placed> {
   claim result.size == @cells.count(cell => cell?.floss == floss)
+  claim result.count(placed => placed.stitch.kind == :full)
+    == @cells.count(cell => cell?.floss == floss and cell?.kind == :full)
+  claim result.count(placed => placed.stitch.kind != :full)
+    == @cells.count(cell => cell?.floss == floss and cell?.kind != :full)
   claim every placed in result {
     placed.stitch.floss == floss and @at(placed.square) == placed.stitch
   }

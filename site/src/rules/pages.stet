@@ -1,0 +1,152 @@
+// Splits a chart across printed pages. Each page repeats the last few columns of the one to its
+// left, and the last few rows of the one above it.
+import ./chart { Chart, Placed, Side }
+import ./counts { Count, count_of }
+import ./floss { Floss }
+import ./grid { Area, Band, Square }
+
+pub type Overlap = Int where 0 <= it <= 5
+
+// How many new columns and rows a page has. They're multiples of ten, so that pages break at the
+// grid's heavy lines.
+pub table Scale | title: Str | columns: Side | rows: Side {
+  large         | "Large"    | 30            | 40
+  medium        | "Medium"   | 40            | 50
+  small         | "Small"    | 50            | 60
+}
+
+pub data Layout { scale: Scale = :medium, overlap: Overlap = 3, is_in_color: Bool = true }
+
+// A page draws the squares in `shown`, and counts only those in `own`.
+pub data ChartPage { own: Area, shown: Area }
+
+spec fn owners(pages: [ChartPage], square: Square) -> Int {
+  pages.count(page => page.own.has(square))
+}
+
+spec fn bands_with(all: [Band], line: Int) -> Int { all.count(band => band.has(line)) }
+
+pub fn paginate(width: Side, height: Side, layout: Layout) -> List<ChartPage> {
+  // Every square of the chart is counted on exactly one page.
+  claim every square: Square {
+    owners(result, square) == Int(0 <= square.x < width and 0 <= square.y < height)
+  }
+
+  claim every page in result { page.shown == with_overlap(page.own, layout.overlap) }
+
+  // No page is empty.
+  claim every page in result {
+    0 <= page.own.columns.start < page.own.columns.end
+      and 0 <= page.own.rows.start < page.own.rows.end
+  }
+
+  all_rows = bands(height, layout.scale.rows)
+  all_columns = bands(width, layout.scale.columns)
+  var pages = List<ChartPage>()
+  for down, rows in all_rows {
+    invariant every square: Square {
+      owners(pages, square)
+        == if 0 <= square.x < width { bands_with(all_rows[..down], square.y) } else { 0 }
+    }
+
+    spec above = pages
+    for across, columns in all_columns {
+      invariant every square: Square {
+        owners(pages, square) - owners(above, square)
+          == if rows.has(square.y) { bands_with(all_columns[..across], square.x) } else { 0 }
+      }
+
+      own = Area { columns, rows }
+      pages.push(ChartPage { own, shown: with_overlap(own, layout.overlap) })
+    }
+  }
+
+  pages
+}
+
+fn bands(size: Side, step: Side) -> List<Band> {
+  claim every line: Int { bands_with(result, line) == Int(0 <= line < size) }
+  claim every band in result { 0 <= band.start < band.end }
+
+  var found = List<Band>(), start = 0
+  while start < size {
+    end = min(start + step, size)
+    found.push(Band { start, end })
+    start = end
+  }
+
+  found
+}
+
+fn with_overlap(own: Area, overlap: Overlap) -> Area {
+  // A page never counts a square that it doesn't show.
+  claim every square: Square {
+    if own.has(square) and square.x >= 0 and square.y >= 0 { result.has(square) }
+  }
+
+  Area {
+    columns: Band { ..own.columns, start: max(own.columns.start, overlap) - overlap },
+    rows: Band { ..own.rows, start: max(own.rows.start, overlap) - overlap },
+  }
+}
+
+// The strips to shade, along the top and down the left.
+pub fn ChartPage.repeats(self) -> List<Area> {
+  above = Band { start: @shown.rows.start, end: @own.rows.start }
+  left = Band { start: @shown.columns.start, end: @own.columns.start }
+  var strips = List<Area>()
+  if above.start < above.end { strips.push(Area { columns: @shown.columns, rows: above }) }
+  if left.start < left.end { strips.push(Area { columns: left, rows: @own.rows }) }
+  strips
+}
+
+pub fn ChartPage.count(self, stitches: [Placed]) -> Count {
+  Count {
+    full: stitches.count(placed => @own.has(placed.square) and placed.stitch.kind == :full),
+    half: stitches.count(placed => @own.has(placed.square) and placed.stitch.kind != :full),
+  }
+}
+
+// A square is shaded just when the page shows it and doesn't count it.
+pub proof fn repeats_are_shaded(width: Side, height: Side, layout: Layout, square: Square) {
+  claim every page in paginate(width, height, layout) {
+    page.repeats().any(strip => strip.has(square))
+      == (page.shown.has(square) and not page.own.has(square))
+  }
+}
+
+// The counts on the pages add up to the color's count in the whole chart.
+pub proof fn page_counts_add_up(chart: Chart, layout: Layout, floss: Floss) {
+  spec pages = paginate(chart.width, chart.height, layout)
+  spec stitches = chart.stitches_of(floss)
+  claim pages.sum(page => page.count(stitches).full) == count_of(chart, floss).full
+  claim pages.sum(page => page.count(stitches).half) == count_of(chart, floss).half
+
+  counted_once(pages, stitches)
+}
+
+proof fn counted_once(pages: [ChartPage], stitches: [Placed]) {
+  require every placed in stitches { owners(pages, placed.square) == 1 }
+  claim pages.sum(page => page.count(stitches).full)
+    == stitches.count(placed => placed.stitch.kind == :full)
+  claim pages.sum(page => page.count(stitches).half)
+    == stitches.count(placed => placed.stitch.kind != :full)
+
+  if not stitches.is_empty() {
+    counted_once(pages, stitches[1..])
+    first_stitch_adds(pages, stitches)
+  }
+}
+
+proof fn first_stitch_adds(pages: [ChartPage], stitches: [Placed]) {
+  require not stitches.is_empty()
+
+  spec added = owners(pages, stitches[0].square)
+  spec is_full = stitches[0].stitch.kind == :full
+  claim pages.sum(page => page.count(stitches).full)
+    == pages.sum(page => page.count(stitches[1..]).full) + if is_full { added } else { 0 }
+  claim pages.sum(page => page.count(stitches).half)
+    == pages.sum(page => page.count(stitches[1..]).half) + if is_full { 0 } else { added }
+
+  if not pages.is_empty() { first_stitch_adds(pages[1..], stitches) }
+}
