@@ -1,0 +1,42 @@
+import ./sketches { Dab, dabbed, dark_red, drawn, navy, sketch }
+
+fn places(chart: Chart) -> List<(Int, Int)> {
+  find_specks(chart).map(speck => (speck.square.x, speck.square.y))
+}
+
+fn blended(picture: Str) -> Text {
+  var chart = sketch(picture)
+  _ = blend_all(edit chart)
+  drawn(chart)
+}
+
+test "a corner is enough to keep a stitch company, and so is a half cross" {
+  expect places(sketch("R..R ./.. ...N")) == [(3, 0), (3, 2)]
+}
+
+test "the ends of two rows don't touch" { expect places(sketch("..R R..")) == [(2, 0), (0, 1)] }
+
+test "the most similar neighbor is suggested first, however few stitches it has" {
+  expect suggestions(sketch("NNN NRN NND"), Square { x: 1, y: 1 }) == [dark_red, navy]
+  expect suggestions(sketch("R.N"), Square { x: 0, y: 0 }).is_empty()
+}
+
+expect blended("NN/NN") == "NNnNN"
+expect blended("RN") == "NN"
+expect blended("R.N") == "R.N"
+
+test "a stitch that's kept is neither listed nor blended" {
+  var chart = sketch("NNRNN")
+  keep(edit chart, Square { x: 2, y: 0 })
+  expect places(chart).is_empty()
+  expect blend_all(edit chart) == 0
+}
+
+test "blending makes no new specks, and leaves only those on bare cloth" (dabs: List<Dab>) {
+  before = dabbed(dabs)
+  var after = copy before
+  _ = blend_all(edit after)
+  for speck in find_specks(after) {
+    expect is_speck(before, speck.square) and suggestions(after, speck.square).is_empty()
+  }
+}
