@@ -11,6 +11,16 @@ pub type Kind = full | rising | falling
 
 // `is_kept` marks a lone stitch that the designer wants, such as an eye.
 pub data Stitch { floss: Floss, kind: Kind = :full, is_kept: Bool = false }
+
+// The stitch as a mirror shows it.
+pub fn Stitch.reflected(self) -> Stitch {
+  match @kind {
+    :full => self
+    :rising => Stitch { ..self, kind: :falling }
+    :falling => Stitch { ..self, kind: :rising }
+  }
+}
+
 pub data Placed { square: Square, stitch: Stitch }
 pub data KeyEntry { floss: Floss, symbol: Symbol }
 

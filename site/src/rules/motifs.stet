@@ -1,0 +1,45 @@
+// A small pattern that can be stamped on a chart.
+import ./chart { Chart, Placed, Stitch }
+import ./grid { Square }
+
+// The stitches' squares count from the motif's own top left corner.
+pub data Motif { width: Int, height: Int, stitches: List<Placed> }
+
+// Reads rows of letters, with spaces or line breaks between the rows.
+pub fn Motif.read(picture: Str, stitch_for: fn(Char) -> Stitch?) -> Motif {
+  var motif = Motif { width: 0, height: 0, stitches: [] }
+  for row in picture.words() {
+    for x, letter in row.bytes {
+      stitch = stitch_for(Char(letter)) else continue
+      motif.stitches.push(Placed { square: Square { x, y: motif.height }, stitch })
+    }
+
+    motif.width = max(motif.width, row.size)
+    motif.height += 1
+  }
+
+  motif
+}
+
+// The motif as a mirror shows it, with left and right swapped.
+pub fn Motif.flipped(self) -> Motif {
+  stitches = @stitches.map(placed => Placed {
+    square: Square { ..placed.square, x: @width - 1 - placed.square.x },
+    stitch: placed.stitch.reflected(),
+  })
+
+  Motif { ..self, stitches }
+}
+
+// The stitches as they would lie with the motif's middle on this square.
+pub fn Motif.centered_on(self, middle: Square) -> List<Placed> {
+  (left, top) = (middle.x - @width / 2, middle.y - @height / 2)
+  @stitches.map(placed => Placed { ..placed, square: placed.square.moved(left, top) })
+}
+
+// Adds the stitches, and their colors. Those whose color the key has no room for are left out.
+pub fn stamp(edit chart: Chart, stitches: [Placed]) {
+  for placed in stitches {
+    if chart.add_color(placed.stitch.floss) { chart.put(placed.square, placed.stitch) }
+  }
+}
