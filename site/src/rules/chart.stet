@@ -9,6 +9,16 @@ pub type Side = Int where 1 <= it <= longest_side, "Enter a whole number from 1 
 // A half cross is one diagonal, which either rises (/) or falls (\) from left to right.
 pub type Kind = full | rising | falling
 
+// On a chart, a half cross has a smaller symbol, and a mark in each corner that its thread reaches.
+// This is a path like a symbol's outline.
+pub fn Kind.corner_marks(self) -> Str {
+  match self {
+    :full => ""
+    :rising => "m-5 5v-3.4l3.4 3.4zm10-10v3.4l-3.4-3.4z"
+    :falling => "m-5-5v3.4l3.4-3.4zm10 10v-3.4l-3.4 3.4z"
+  }
+}
+
 // `is_kept` marks a lone stitch that the designer wants, such as an eye.
 pub data Stitch { floss: Floss, kind: Kind = :full, is_kept: Bool = false }
 
@@ -48,6 +58,10 @@ pub fn Chart.new(width: Side, height: Side) -> Chart {
 }
 
 pub fn Chart.has_color(self, floss: Floss) -> Bool { is_listed(@key, floss) }
+
+pub fn Chart.entry_for(self, floss: Floss) -> KeyEntry {
+  @key.first_where(entry => entry.floss == floss) else panic("the color isn't in the key")
+}
 
 pub fn Chart.has_square(self, square: Square) -> Bool {
   0 <= square.x < @width and 0 <= square.y < @height

@@ -1,0 +1,4 @@
+// The design that's open.
+import ../rules/sampler { sampler }
+
+pub var design = sampler()

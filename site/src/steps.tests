@@ -1,0 +1,24 @@
+// Steps and questions that the page tests share.
+import test_tabs { BrowserTab, css }
+
+pub fn cloth() -> Text { css("#cloth") }
+
+// A tab that shows the whole of a cloth of this size.
+pub data Bench { tab: BrowserTab, columns: Int = 79, rows: Int = 67 }
+
+// Where the middle of a square is on the canvas.
+pub fn Bench.middle_of(self, x: Int, y: Int) -> (F64, F64) {
+  frame = @tab.bounding_box(cloth())
+  fitting = min((frame.width - 48.0) / F64(@columns), (frame.height - 48.0) / F64(@rows))
+  scale = if fitting < 6.0 { fitting } else { min(fitting.floor(), 40.0) }
+  (
+    frame.width / 2.0 + (F64(x) + 0.5 - F64(@columns) / 2.0) * scale,
+    frame.height / 2.0 + (F64(y) + 0.5 - F64(@rows) / 2.0) * scale,
+  )
+}
+
+pub fn Bench.color_at(self, x: Int, y: Int) -> (Int, Int, Int) {
+  (across, down) = @middle_of(x, y)
+  color = @tab.color_at(cloth(), across, down)
+  (color.r, color.g, color.b)
+}

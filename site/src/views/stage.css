@@ -1,0 +1,31 @@
+.stage {
+  grid-area: stage;
+  display: grid;
+  grid-template: minmax(0, 1fr) auto / minmax(0, 1fr);
+}
+
+.frame {
+  position: relative;
+  overflow: hidden;
+  background: var(--table);
+}
+
+canvas {
+  position: absolute;
+  inset: 0;
+  width: 100%;
+  height: 100%;
+  outline-offset: -2px;
+  touch-action: none;
+}
+
+footer {
+  display: flex;
+  align-items: center;
+  gap: 0.25rem 1rem;
+  min-height: 3.25rem;
+  padding: 0.375rem 0.75rem;
+  border-top: 1px solid var(--border);
+}
+
+.segmented { flex: none }
