@@ -24,3 +24,21 @@ pub fn Band.label(self) -> Text {
 pub data Area { columns: Band, rows: Band }
 
 pub fn Area.has(self, square: Square) -> Bool { @columns.has(square.x) and @rows.has(square.y) }
+
+// The rectangle that has these squares at opposite corners.
+pub fn Area.between(one: Square, other: Square) -> Area {
+  Area {
+    columns: Band { start: min(one.x, other.x), end: max(one.x, other.x) + 1 },
+    rows: Band { start: min(one.y, other.y), end: max(one.y, other.y) + 1 },
+  }
+}
+
+// These are in reading order.
+pub fn Area.squares(self) -> List<Square> {
+  var squares = List<Square>()
+  for y in @rows.start..@rows.end {
+    for x in @columns.start..@columns.end { squares.push(Square { x, y }) }
+  }
+
+  squares
+}
