@@ -22,3 +22,24 @@ pub fn Bench.color_at(self, x: Int, y: Int) -> (Int, Int, Int) {
   color = @tab.color_at(cloth(), across, down)
   (color.r, color.g, color.b)
 }
+
+pub fn Bench.point(self, x: Int, y: Int) {
+  (across, down) = @middle_of(x, y)
+  @tab.point_at(cloth(), across, down)
+}
+
+pub fn Bench.click(self, x: Int, y: Int) { @drag((x, y), (x, y)) }
+
+pub fn Bench.drag(self, from: (Int, Int), to: (Int, Int)) {
+  @point(from.0, from.1)
+  @tab.pointer_down()
+  @point(to.0, to.1)
+  @tab.pointer_up()
+}
+
+// What the page says is in a square, when it's pointed at.
+pub fn Bench.read(self, x: Int, y: Int) -> Text {
+  @point(x, y)
+  readout = @tab.texts(css(".readout"))[0]
+  readout.strip_prefix("Column {x + 1}, row {y + 1}: ") else readout
+}

@@ -67,7 +67,7 @@ fn draw_symbol(pen: OffscreenCanvasRenderingContext2D, entry: KeyEntry, kind: Ki
   pen.fill_style = ink
   pen.stroke_style = ink
   if kind != :full {
-    pen.fill(Path2D(kind.corner_marks()))
+    pen.fill(Path2D(kind.corner_marks))
     pen.scale(0.7, 0.7)
   }
 

@@ -6,17 +6,13 @@ import ./symbols { Symbol }
 pub const longest_side = 200
 pub type Side = Int where 1 <= it <= longest_side, "Enter a whole number from 1 to 200."
 
-// A half cross is one diagonal, which either rises (/) or falls (\) from left to right.
-pub type Kind = full | rising | falling
-
-// On a chart, a half cross has a smaller symbol, and a mark in each corner that its thread reaches.
-// This is a path like a symbol's outline.
-pub fn Kind.corner_marks(self) -> Str {
-  match self {
-    :full => ""
-    :rising => "m-5 5v-3.4l3.4 3.4zm10-10v3.4l-3.4-3.4z"
-    :falling => "m-5-5v3.4l3.4-3.4zm10 10v-3.4l-3.4 3.4z"
-  }
+// A half cross is one diagonal, which either rises or falls from left to right. On a chart it has a
+// smaller symbol, and `corner_marks` where its thread ends, which are a path like a symbol's
+// outline.
+pub table Kind | title: Str      | corner_marks: Str {
+  full         | "Full cross"    | ""
+  rising       | "Half cross /"  | "m-5 5v-3.4l3.4 3.4zm10-10v3.4l-3.4-3.4z"
+  falling      | "Half cross \\" | "m-5-5v3.4l3.4-3.4zm10 10v-3.4l-3.4 3.4z"
 }
 
 // `is_kept` marks a lone stitch that the designer wants, such as an eye.
@@ -65,6 +61,10 @@ pub fn Chart.entry_for(self, floss: Floss) -> KeyEntry {
 
 pub fn Chart.has_square(self, square: Square) -> Bool {
   0 <= square.x < @width and 0 <= square.y < @height
+}
+
+pub fn Chart.nearest_square(self, square: Square) -> Square {
+  Square { x: square.x.clamp(0, @width - 1), y: square.y.clamp(0, @height - 1) }
 }
 
 // This is none for a bare square, and for one that's off the cloth.

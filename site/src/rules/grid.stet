@@ -8,7 +8,7 @@ pub fn Square.moved(self, across: Int, down: Int) -> Square {
 }
 
 // People count from 1.
-pub fn Square.label(self) -> Text { "column {@x + 1}, row {@y + 1}" }
+pub fn Square.label(self) -> Text { "Column {@x + 1}, row {@y + 1}" }
 
 // The columns or rows from `start` up to, but not including, `end`.
 pub data Band { start: Int, end: Int }

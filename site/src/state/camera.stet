@@ -1,5 +1,7 @@
 // Which part of the cloth is in view. Its scale is the width of a square in pixels.
 import extra/gestures { Motion, Placement }
+import ../rules/chart { longest_side }
+import ../rules/grid { Square }
 import ./work
 
 const largest_scale = 64.0
@@ -51,4 +53,22 @@ pub fn follow(motion: Motion) {
 
 pub fn zoom_by(factor: F64) {
   follow(Motion { x: @frame.width / 2.0, y: @frame.height / 2.0, scale: factor })
+}
+
+pub fn square_at(x: F64, y: F64) -> Square {
+  (column, row) = @placement.point_under(x, y)
+  Square { x: line_at(column), y: line_at(row) }
+}
+
+// A drag may go some way past the cloth, but not so far that its shape takes long to work out.
+fn line_at(position: F64) -> Int { position.floor().to_int_clamped(-50, longest_side + 50) }
+
+// Centers a square, if any of it is out of sight.
+pub fn bring_into_view(square: Square) {
+  scale = @placement.scale
+  across = @frame.width / 2.0 - (@placement.x + (F64(square.x) + 0.5) * scale)
+  down = @frame.height / 2.0 - (@placement.y + (F64(square.y) + 0.5) * scale)
+  if 2.0 * across.abs() + scale > @frame.width or 2.0 * down.abs() + scale > @frame.height {
+    follow(Motion { x: 0.0, y: 0.0, dx: across, dy: down })
+  }
 }

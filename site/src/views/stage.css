@@ -29,3 +29,9 @@ footer {
 }
 
 .segmented { flex: none }
+
+canvas { cursor: crosshair }
+
+canvas.panning { cursor: grab }
+
+footer p { margin: 0; line-height: 1.25 }

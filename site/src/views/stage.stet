@@ -5,13 +5,17 @@ import extra/zoomable/buttons
 import ../paint/cloth { paint_cloth, paint_stitches, paint_tens }
 import ../paint/sprites { Look }
 import ../state/camera { Frame }
+import ../state/gesture
+import ../state/input
+import ../state/tools
 import ../state/work
+import ./overlay { Overlay }
 
 var look = Look.stitches
 
 pub view Stage() {
   task repaint {
-    restart on work.design.chart, work.design.fabric, camera.placement, camera.frame, @look
+    restart on gesture.preview, work.design.fabric, camera.placement, camera.frame, @look
 
     await next_draw()
     paint(document.element("canvas#cloth"))
@@ -21,11 +25,22 @@ pub view Stage() {
     <div class="frame">
       <canvas
         id="cloth"
-        role="img"
-        aria-label="Cloth"
+        role="application"
+        tabindex="0"
+        aria-label="Cloth. The arrow keys move from square to square, and Space uses the tool."
+        class.panning={tools.tool == :hand}
+        on.pointerdown={input.press(event)}
+        on.pointermove={input.move(event)}
+        on.pointerup={input.lift(event)}
+        on.pointercancel={input.cancel(event)}
+        on.pointerleave={gesture.leave()}
+        on.keydown={input.key_down(event)}
+        on.keyup={input.key_up(event)}
+        on.blur={gesture.cancel()}
         on.mount={watch_size(element)}
         on.wheel.prevent={camera.follow(gestures.wheel(event))}
       ></canvas>
+      <Overlay/>
       <buttons.Buttons
         can_zoom_in={camera.can_zoom_in}
         can_zoom_out={camera.can_zoom_out}
@@ -38,8 +53,17 @@ pub view Stage() {
           <button aria-pressed={choice == @look} on.click={@look = choice}>{choice.title}</button>
         }
       </div>
+      <p class="readout muted" aria-live="polite">{readout()}</p>
     </footer>
   </section>
+}
+
+// What's under the cursor, or else how to use the tool.
+fn readout() -> Text {
+  square = gesture.cursor else return tools.tool.hint
+  if not work.design.chart.has_square(square) { return tools.tool.hint }
+  stitch = work.design.chart.at(square) else return "{square.label()}: bare cloth"
+  "{square.label()}: {stitch.floss.label()}, {stitch.kind.title.lower_ascii()}"
 }
 
 fn watch_size(canvas: HTMLCanvasElement) { ResizeObserver(_ => measure(canvas)).observe(canvas) }
@@ -55,7 +79,7 @@ fn paint(canvas: HTMLCanvasElement) {
   canvas.height = camera.frame.height * ratio
   pen = canvas.get_context("2d") else return
   place = Placement { x: shown.x * ratio, y: shown.y * ratio, scale: shown.scale * ratio }
-  chart = work.design.chart
+  chart = gesture.preview
   color = work.design.fabric.cloth.color
   paint_cloth(pen, chart, color, place)
   paint_stitches(pen, chart, @look, place)

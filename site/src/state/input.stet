@@ -1,0 +1,66 @@
+// Turns the canvas's events into gestures and moves of the camera.
+import extra/gestures { Pointers }
+import ../rules/grid { Square }
+import ./camera
+import ./gesture
+import ./tools
+import ./work
+
+const main_button = 0
+const middle_button = 1
+
+var pointers = Pointers.new()
+var is_panning = false
+
+pub fn press(event: PointerEvent) {
+  if event.button != main_button and event.button != middle_button { return }
+  @pointers.press(event)
+
+  // A second finger means that the first was the start of a pinch, and not a stitch.
+  @is_panning = @pointers.count() > 1 or event.button == middle_button or tools.tool == :hand
+  if @is_panning { gesture.cancel() } else { gesture.begin(camera.square_at(event.x, event.y)) }
+}
+
+pub fn move(event: PointerEvent) {
+  if @pointers.move(event) is some(motion) and @is_panning { camera.follow(motion) }
+  gesture.move_to(camera.square_at(event.x, event.y))
+}
+
+pub fn lift(event: PointerEvent) {
+  @pointers.lift(event)
+  gesture.finish()
+}
+
+pub fn cancel(event: PointerEvent) {
+  @pointers.cancel(event)
+  gesture.cancel()
+}
+
+// The arrow keys move the cursor, and the space bar stands for the mouse's button.
+pub fn key_down(event: KeyEvent) {
+  if event.ctrl or event.meta or event.alt { return }
+  match event.key {
+    "ArrowLeft" => step(-1, 0)
+    "ArrowRight" => step(1, 0)
+    "ArrowUp" => step(0, -1)
+    "ArrowDown" => step(0, 1)
+    " " => if not event.repeat { gesture.begin(cursor_or_middle()) }
+    else => return
+  }
+
+  event.prevent_default()
+}
+
+pub fn key_up(event: KeyEvent) {
+  if event.key == " " { gesture.finish() }
+}
+
+fn cursor_or_middle() -> Square {
+  gesture.cursor else camera.square_at(camera.frame.width / 2.0, camera.frame.height / 2.0)
+}
+
+fn step(across: Int, down: Int) {
+  square = work.design.chart.nearest_square(cursor_or_middle().moved(across, down))
+  gesture.move_to(square)
+  camera.bring_into_view(square)
+}

@@ -1,0 +1,34 @@
+header {
+  display: grid;
+  grid-template: "brand tabs actions" / 1fr auto 1fr;
+  align-items: center;
+  gap: 0 1rem;
+  min-height: 3.25rem;
+  padding: 0 0.875rem;
+  border-bottom: 1px solid var(--border);
+}
+
+h1 {
+  grid-area: brand;
+  display: flex;
+  align-items: center;
+  gap: 0.625rem;
+  margin: 0;
+  font-size: 1.25rem;
+  white-space: nowrap;
+}
+
+h1 svg {
+  flex: none;
+  width: 1.75rem;
+  stroke: var(--primary-text);
+  stroke-width: 3;
+  stroke-linecap: round;
+}
+
+.actions {
+  grid-area: actions;
+  display: flex;
+  justify-content: end;
+  gap: 0.25rem;
+}

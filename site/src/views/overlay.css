@@ -1,0 +1,14 @@
+/* The white glow keeps the marks visible on dark cloth. */
+svg {
+  position: absolute;
+  inset: 0;
+  width: 100%;
+  height: 100%;
+  fill: none;
+  stroke: #1d1a18;
+  stroke-width: 1.5;
+  filter: drop-shadow(0 0 1px white);
+  pointer-events: none;
+}
+
+rect, path { vector-effect: non-scaling-stroke }
