@@ -19,3 +19,27 @@
 }
 
 .panel + .panel { border-top: 1px dashed var(--border) }
+
+.panel > header { display: flex; align-items: center; justify-content: space-between }
+
+.panel h2 { margin: 0; font-size: 1.0625rem }
+
+.panel p { margin: 0; line-height: 1.35 }
+
+.swatch {
+  flex: none;
+  width: 1.625em;
+  height: 1.625em;
+  border-radius: 0.25em;
+  outline: 1px solid #8885;
+  outline-offset: -1px;
+}
+
+.symbol {
+  fill: none;
+  stroke: currentColor;
+  stroke-linecap: round;
+  stroke-linejoin: round;
+}
+
+.symbol.solid { fill: currentColor; stroke: none }

@@ -1,6 +1,8 @@
 import site
+import widgets/toasts { ToastList }
 import widgets/tooltips { Tooltips }
 import ./state/commands
+import ./views/color_key { ColorKey }
 import ./views/masthead { Masthead }
 import ./views/stage { Stage }
 import ./views/toolbox { Toolbox }
@@ -12,12 +14,13 @@ view Page() {
     <Masthead/>
     <main><Designer/></main>
     <Tooltips/>
+    <ToastList/>
   </div>
 }
 
 view Designer() {
   <div class="designer">
-    <div class="supplies"><Toolbox/></div>
+    <div class="supplies"><Toolbox/><ColorKey/></div>
     <Stage/>
   </div>
 }

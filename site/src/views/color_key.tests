@@ -1,0 +1,41 @@
+import test_tabs { BrowserTab, css, open_tab }
+import ../steps { Bench }
+
+with test_tabs
+
+fn rows(tab: BrowserTab) -> List<Text> { tab.texts(css(".color-key .choice")) }
+
+test "a color is found by its number, and its count follows the stitches" {
+  bench = Bench { tab: open_tab("/") }
+  bench.tab.click("Add color")
+  bench.tab.type("Search by DMC number or name", "310")
+  bench.tab.press("enter")
+  expect rows(bench.tab).last() == "310 Black 0"
+  bench.drag((9, 9), (13, 9))
+  bench.drag((11, 9), (11, 11))
+  expect rows(bench.tab).last() == "310 Black 7"
+}
+
+test "a color is replaced all through the chart" {
+  bench = Bench { tab: open_tab("/") }
+  bench.tab.click("Change 433")
+  bench.tab.click("Replace with another color…")
+  bench.tab.click("336 Navy Blue")
+  expect bench.read(39, 42) == "336 Navy Blue, full cross"
+  expect rows(bench.tab).size == 9
+}
+
+test "with every color removed there's nothing to stitch with, until Undo" {
+  bench = Bench { tab: open_tab("/") }
+  for row in rows(bench.tab) {
+    bench.tab.click("Change {row.cut(' ').0}")
+    bench.tab.click("Remove, and unpick its stitches")
+  }
+
+  bench.click(9, 9)
+  expect bench.read(9, 9) == "bare cloth" and bench.read(39, 42) == "bare cloth"
+  expect bench.tab.is_visible("Add a color to start stitching.")
+  bench.tab.click("Undo")
+  bench.click(9, 9)
+  expect bench.read(9, 9).ends_with("full cross")
+}
