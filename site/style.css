@@ -43,3 +43,9 @@
 }
 
 .symbol.solid { fill: currentColor; stroke: none }
+
+.fields { display: grid; grid-template-columns: repeat(2, minmax(0, 1fr)); gap: 0.625rem }
+
+.fields :is(input, select) { width: 100%; min-width: 0 }
+
+.panel label { gap: 0.1875rem }

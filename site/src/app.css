@@ -8,7 +8,7 @@ main { flex: 1; min-height: 0 }
 
 .designer {
   display: grid;
-  grid-template: "supplies stage" minmax(0, 1fr) / 16.5rem minmax(0, 1fr);
+  grid-template: "supplies stage planning" minmax(0, 1fr) / 16rem minmax(0, 1fr) 19.5rem;
   height: 100%;
 }
 
@@ -16,4 +16,10 @@ main { flex: 1; min-height: 0 }
   grid-area: supplies;
   overflow-y: auto;
   border-right: 1px solid var(--border);
+}
+
+.planning {
+  grid-area: planning;
+  overflow-y: auto;
+  border-left: 1px solid var(--border);
 }

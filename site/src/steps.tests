@@ -1,5 +1,5 @@
 // Steps and questions that the page tests share.
-import test_tabs { BrowserTab, css }
+import test_tabs { BrowserTab, css, open_tab, wait }
 
 pub fn cloth() -> Text { css("#cloth") }
 
@@ -43,3 +43,24 @@ pub fn Bench.read(self, x: Int, y: Int) -> Text {
   readout = @tab.texts(css(".readout"))[0]
   readout.strip_prefix("Column {x + 1}, row {y + 1}: ") else readout
 }
+
+// Empties the sampler's cloth, and takes up black thread.
+pub fn bare_bench() -> Bench {
+  tab = open_tab("/")
+  for row in tab.texts(css(".color-key .choice")) {
+    tab.click("Change {row.cut(' ').0}")
+    tab.click("Remove, and unpick its stitches")
+  }
+
+  tab.click("Add color")
+  tab.click("310 Black")
+  wait(1m)
+  Bench { tab }
+}
+
+pub fn Bench.enter(self, field: Str, text: Str) {
+  @tab.type(field, text)
+  @tab.press("enter")
+}
+
+pub fn Bench.text(self, selector: Str) -> Text { @tab.texts(css(selector)).join(" | ") }

@@ -7,6 +7,7 @@ import ../rules/chart { KeyEntry, Kind }
 pub table Look | title: Str {
   stitches     | "Stitches"
   symbols      | "Symbols"
+  travel       | "Travel"
 }
 
 // A sprite is drawn in a square 10 units wide, with its origin in the middle.

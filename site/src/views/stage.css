@@ -23,7 +23,9 @@ footer {
   display: flex;
   align-items: center;
   gap: 0.25rem 1rem;
-  min-height: 3.25rem;
+  /* If its words could change its height, the cloth would move under the pointer. */
+  height: 3.25rem;
+  overflow: hidden;
   padding: 0.375rem 0.75rem;
   border-top: 1px solid var(--border);
 }
@@ -35,3 +37,5 @@ canvas { cursor: crosshair }
 canvas.panning { cursor: grab }
 
 footer p { margin: 0; line-height: 1.25 }
+
+.caption b { display: block; color: var(--foreground) }

@@ -4,6 +4,8 @@ import extra/gestures { Placement }
 import extra/zoomable/buttons
 import ../paint/cloth { paint_cloth, paint_stitches, paint_tens }
 import ../paint/sprites { Look }
+import ../paint/travel { paint_travel }
+import ../rules/thread { Estimate, longest_hop }
 import ../state/camera { Frame }
 import ../state/gesture
 import ../state/input
@@ -13,9 +15,21 @@ import ./overlay { Overlay }
 
 var look = Look.stitches
 
+// The color whose travel is drawn.
+live traced: Estimate? = if @look == :travel {
+  work.estimates.first_where(it => tools.floss == it.entry.floss)
+} else {
+  none
+}
+
 pub view Stage() {
   task repaint {
-    restart on gesture.preview, work.design.fabric, camera.placement, camera.frame, @look
+    restart on gesture.preview,
+      work.design.fabric.cloth,
+      camera.placement,
+      camera.frame,
+      @look,
+      @traced
 
     await next_draw()
     paint(document.element("canvas#cloth"))
@@ -53,9 +67,27 @@ pub view Stage() {
           <button aria-pressed={choice == @look} on.click={@look = choice}>{choice.title}</button>
         }
       </div>
-      <p class="readout muted" aria-live="polite">{readout()}</p>
+      if @look == :travel {
+        <TravelCaption/>
+      } else {
+        <p class="readout muted" aria-live="polite">{readout()}</p>
+      }
     </footer>
   </section>
+}
+
+view TravelCaption() {
+  <p class="caption muted">
+    if @traced is some(estimate) {
+      <b>
+        "{estimate.entry.floss.label()}: {estimate.runs.size.with_noun("run")}, "
+        "longest hop {longest_hop([estimate]).to_fixed(1)} squares"
+      </b>
+      "Lines are thread behind the cloth, and a ring starts each run."
+    } else {
+      "Choose a color that has stitches, to see its thread behind the cloth."
+    }
+  </p>
 }
 
 // What's under the cursor, or else how to use the tool.
@@ -82,6 +114,9 @@ fn paint(canvas: HTMLCanvasElement) {
   chart = gesture.preview
   color = work.design.fabric.cloth.color
   paint_cloth(pen, chart, color, place)
+  pen.global_alpha = if @look == :travel { 0.18 } else { 1.0 }
   paint_stitches(pen, chart, @look, place)
+  pen.global_alpha = 1
   paint_tens(pen, chart, color, place)
+  if @traced is some(estimate) { paint_travel(pen, estimate, place) }
 }

@@ -1,0 +1,46 @@
+// Paints the thread that lies behind the cloth, as if the cloth were sheer.
+import browser
+import math { tau }
+import extra/gestures { Placement }
+import ../rules/needle { Hole, Span, hop }
+import ../rules/thread { Estimate }
+import ./sprites { ink_on }
+
+pub fn paint_travel(pen: CanvasRenderingContext2D, estimate: Estimate, place: Placement) {
+  (threads, starts) = (Path2D(), Path2D())
+  radius = max(place.scale * 0.3, 2.0)
+  for run in estimate.runs {
+    (x, y) = position(run.steps[0].entry(), place)
+    starts.move_to(x + radius, y)
+    starts.arc(x, y, radius, 0, tau)
+    for i, step in run.steps {
+      if i > 0 { trace_span(threads, hop(run.steps[i - 1], step), place) }
+      if step.turn() is some(turn) { trace_span(threads, turn, place) }
+    }
+  }
+
+  color = estimate.entry.floss.color()
+  thickness = max(place.scale * 0.16, 1.0)
+  pen.line_cap = :round
+
+  // The edging shows up thread that's the color of the cloth.
+  for (width, shade) in [(thickness + 1.5, ink_on(color).with_alpha(110)), (thickness, color)] {
+    pen.line_width = width
+    pen.stroke_style = "{shade}"
+    pen.stroke(threads)
+  }
+
+  pen.fill_style = "{ink_on(color)}"
+  pen.fill(starts)
+  pen.stroke(starts)
+}
+
+fn trace_span(path: Path2D, span: Span, place: Placement) {
+  (from, to) = (position(span.from, place), position(span.to, place))
+  path.move_to(from.0, from.1)
+  path.line_to(to.0, to.1)
+}
+
+fn position(hole: Hole, place: Placement) -> (F64, F64) {
+  (place.x + F64(hole.x) * place.scale, place.y + F64(hole.y) * place.scale)
+}

@@ -1,0 +1,53 @@
+// The cloth's count and color, and how large the design comes out on it.
+import ../rules/fabric { Cloth, ThreadsPerStitch }
+import ../state/work
+
+pub view FabricPanel() {
+  fabric = work.design.fabric
+  (width, height) = (work.design.chart.width, work.design.chart.height)
+
+  <section class="panel" aria-label="Fabric">
+    <header>
+      <h2>"Fabric"</h2>
+      <div class="cloths" role="group" aria-label="Cloth color">
+        for cloth in Cloth.all {
+          <button
+            class="plain"
+            aria-label="{cloth.title} cloth"
+            aria-pressed={cloth == fabric.cloth}
+            data-tip={cloth.title}
+            style.background-color="{cloth.color}"
+            on.click={work.change(design => design.fabric.cloth = cloth)}
+          ></button>
+        }
+      </div>
+    </header>
+    <div class="fields">
+      <label>
+        "Threads per inch"
+        <input
+          type="number"
+          min="6"
+          max="60"
+          value={fabric.threads_per_inch}
+          on.change={work.change(design => design.fabric.threads_per_inch = value)}
+        />
+      </label>
+      <label>
+        "Stitch over"
+        <select
+          value={fabric.threads_per_stitch}
+          on.change={work.change(design => design.fabric.threads_per_stitch = value)}
+        >
+          <option value="1">"1 (Aida)"</option>
+          <option value="2">"2 (linen)"</option>
+        </select>
+      </label>
+    </div>
+    <p class="size">
+      "{width} × {height} squares"
+      <br/>
+      <span class="muted finished-size">{fabric.size_text(width, height)}</span>
+    </p>
+  </section>
+}

@@ -1,0 +1,80 @@
+// How the design is to be stitched, and how much thread that takes.
+import ../rules/thread { length_text }
+import ../state/work
+
+pub view ThreadPanel() {
+  <section class="panel" aria-label="Thread">
+    <header>
+      <h2>"Thread"</h2>
+      <strong class="thread-total">
+        "{length_text(work.estimates.sum(it => it.usage.total()))} from "
+        {work.estimates.sum(it => it.skeins).with_noun("skein")}
+      </strong>
+    </header>
+    <Breakdown/>
+    <Settings/>
+  </section>
+}
+
+view Breakdown() {
+  live parts = [
+    ("Crosses", work.estimates.sum(it => it.usage.crosses)),
+    ("Hops", work.estimates.sum(it => it.usage.hops)),
+    ("Tails", work.estimates.sum(it => it.usage.tails)),
+    ("Spare", work.estimates.sum(it => it.usage.spare)),
+  ]
+
+  <div class="bar" aria-hidden="true">
+    for i, (_, length) in @parts key i { <span class="part-{i}" style.flex-grow="{length}"></span> }
+  </div>
+  <dl class="breakdown">
+    for i, (name, length) in @parts key i {
+      <div class="part-{i}"><dt>{name}</dt><dd>{length_text(length)}</dd></div>
+    }
+  </dl>
+}
+
+view Settings() {
+  fabric = work.design.fabric
+
+  <label>
+    <span class="reading">
+      "Longest hop"
+      <span class="muted">
+        "{fabric.hop_limit} squares, {fabric.millimeters(F64(fabric.hop_limit)).to_fixed(1)} mm"
+      </span>
+    </span>
+    <input
+      type="range"
+      aria-label="Longest hop"
+      min="2"
+      max="12"
+      value={fabric.hop_limit}
+      on.input={work.adjust(:hop_limit, design => design.fabric.hop_limit = value)}
+    />
+    <small class="run-count">
+      "That makes {work.estimates.sum(it => it.runs.size).with_noun("run")} to start and fasten off."
+    </small>
+  </label>
+  <div class="fields">
+    <label>
+      "Strands"
+      <select
+        value={fabric.strands}
+        on.change={work.change(design => design.fabric.strands = value)}
+      >
+        for strands in 1..=6 { <option value="{strands}">"{strands}"</option> }
+      </select>
+    </label>
+    <label>
+      "Spare (%)"
+      <input
+        type="number"
+        min="0"
+        max="100"
+        value={fabric.spare_percent}
+        on.change={work.change(design => design.fabric.spare_percent = value)}
+      />
+    </label>
+  </div>
+}

@@ -1,0 +1,61 @@
+import test_tabs
+import ../steps { Bench, bare_bench, cloth }
+
+with test_tabs
+
+// Two rows of 20 crosses with 5 bare squares between them, where a square is 2.54 mm.
+fn two_bars() -> Bench {
+  bench = bare_bench()
+  bench.enter("Threads per inch", "10")
+  bench.drag((0, 5), (19, 5))
+  bench.drag((25, 5), (44, 5))
+  bench
+}
+
+test "the figures match a sum by hand, and follow the hop limit" {
+  bench = two_bars()
+
+  // The crosses are 40 × 9.72 mm, the hops 38 × 3.59 mm, and the tails 4 × 40 mm.
+  expect bench.text(".breakdown dd") == "0.39 m | 0.14 m | 0.16 m | 0.10 m"
+  expect bench.text(".thread-total") == "0.79 m from 1 skein"
+  expect bench.text(".run-count") == "That makes 2 runs to start and fasten off."
+  bench.tab.type("Longest hop", "5")
+  bench.enter("Spare (%)", "0")
+  expect bench.text(".breakdown dd") == "0.39 m | 0.15 m | 0.16 m | 0.00 m"
+  expect bench.text(".run-count") == "That makes 1 run to start and fasten off."
+  expect bench.text(".reading .muted") == "5 squares, 12.7 mm"
+}
+
+test "the hop over a gap is only drawn once the limit allows it" {
+  bench = two_bars()
+  bench.tab.click("Travel")
+  (x, y) = bench.middle_of(22, 5)
+  top_edge = (y + bench.middle_of(22, 4).1) / 2.0
+  bottom_edge = (y + bench.middle_of(22, 6).1) / 2.0
+  expect bench.tab.color_at(cloth(), x, bottom_edge).r > 200
+  bench.tab.type("Longest hop", "5")
+  expect bench.tab.color_at(cloth(), x, bottom_edge).r < 100
+  expect bench.tab.color_at(cloth(), x, top_edge).r > 200
+  expect bench.text(".caption b") == "310 Black: 1 run, longest hop 5.0 squares"
+}
+
+test "sliding the limit is one step to undo" {
+  bench = two_bars()
+  for limit in ["5", "6", "7"] { bench.tab.type("Longest hop", limit) }
+  bench.tab.click("Undo")
+  expect bench.tab.value("Longest hop") == "4"
+  expect bench.read(30, 5) == "310 Black, full cross"
+}
+
+test "a count that makes no sense is refused, and linen over two is half as fine" {
+  bench = two_bars()
+  for wrong in ["0", "", "-14", "1000"] {
+    bench.enter("Threads per inch", wrong)
+    expect bench.text(".thread-total") == "0.79 m from 1 skein"
+  }
+
+  bench.enter("Threads per inch", "20")
+  expect bench.text(".thread-total") == "0.49 m from 1 skein"
+  bench.tab.type("Stitch over", "2 (linen)")
+  expect bench.text(".thread-total") == "0.79 m from 1 skein"
+}
