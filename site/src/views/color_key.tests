@@ -39,3 +39,11 @@ test "with every color removed there's nothing to stitch with, until Undo" {
   bench.click(9, 9)
   expect bench.read(9, 9).ends_with("full cross")
 }
+
+test "a whole number is preferred to a longer one that contains it" {
+  tab = open_tab("/")
+  tab.click("Add color")
+  tab.type("Search by DMC number or name", "368")
+  tab.press("enter")
+  expect rows(tab).last() == "368 Light Pistachio Green 0"
+}

@@ -1,6 +1,6 @@
 .shade-card { width: 46rem; max-width: calc(100vw - 1.5rem) }
 
-.shade-card :global(input) { width: 100% }
+.shade-card :global(input) { width: 100%; margin-top: 0.75rem }
 
 .shades {
   display: grid;

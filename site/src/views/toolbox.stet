@@ -43,14 +43,14 @@ view MirrorChoices(mirror: Mirror) {
     is_on={mirror.is_left_right}
     on.click={tools.set_mirror(Mirror { ..mirror, is_left_right: not mirror.is_left_right })}
   >
-    <Icon name={icons.flip_horizontal_2}/>
+    <Icon name={icons.flip_vertical_2}/>
   </Choice>
   <Choice
     title="Mirror top and bottom"
     is_on={mirror.is_top_bottom}
     on.click={tools.set_mirror(Mirror { ..mirror, is_top_bottom: not mirror.is_top_bottom })}
   >
-    <Icon name={icons.flip_vertical_2}/>
+    <Icon name={icons.flip_horizontal_2}/>
   </Choice>
 }
 
