@@ -2,6 +2,7 @@ import site
 import widgets/toasts { ToastList }
 import widgets/tooltips { Tooltips }
 import ./state/commands
+import ./state/work
 import ./views/color_key { ColorKey }
 import ./views/fabric_panel { FabricPanel }
 import ./views/masthead { Masthead }
@@ -14,6 +15,11 @@ const config = site.Config { base: "./" }
 view Page() {
   <div class="app" on.keydown={commands.press(event)}>
     <Masthead/>
+    if work.is_unreadable {
+      <p class="alert warning">
+        "The design saved in this browser couldn't be read, so this is the example."
+      </p>
+    }
     <main><Designer/></main>
     <Tooltips/>
     <ToastList/>

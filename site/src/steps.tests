@@ -1,5 +1,9 @@
 // Steps and questions that the page tests share.
-import test_tabs { BrowserTab, css, open_tab, wait }
+import json
+import test_tabs { BrowserTab, css, open_tab }
+import ./rules/chart { Chart }
+import ./rules/design { Design }
+import ./rules/design_file { to_file }
 
 pub fn cloth() -> Text { css("#cloth") }
 
@@ -44,18 +48,19 @@ pub fn Bench.read(self, x: Int, y: Int) -> Text {
   readout.strip_prefix("Column {x + 1}, row {y + 1}: ") else readout
 }
 
-// Empties the sampler's cloth, and takes up black thread.
-pub fn bare_bench() -> Bench {
+// Opens the page as if this chart had been saved in it.
+pub fn open_bench(chart: Chart) -> Bench {
   tab = open_tab("/")
-  for row in tab.texts(css(".color-key .choice")) {
-    tab.click("Change {row.cut(' ').0}")
-    tab.click("Remove, and unpick its stitches")
-  }
+  tab.store(:unsent, "design", json.encode(to_file(Design { title: "Trial", chart })))
+  tab.reload()
+  Bench { tab, columns: chart.width, rows: chart.height }
+}
 
-  tab.click("Add color")
-  tab.click("310 Black")
-  wait(1m)
-  Bench { tab }
+// Bare cloth of the sampler's size, with black thread.
+pub fn bare_bench() -> Bench {
+  var chart = Chart(79, 67)
+  _ = chart.add_color(:dmc_310)
+  open_bench(chart)
 }
 
 pub fn Bench.enter(self, field: Str, text: Str) {

@@ -1,13 +1,25 @@
-// The design that's open, and its history.
+// The design that's open, and its history. Each change is saved in the browser at once.
+import storage
 import extra/undo { History }
 import ../rules/design { Design }
+import ../rules/design_file { to_file }
 import ../rules/sampler { sampler }
 import ../rules/thread { estimate_all }
 
 // The settings that change bit by bit, as they're typed or slid.
 pub type Setting = title | hop_limit
 
-pub var design = sampler()
+live saved = storage.slot(
+  "design",
+  to_file(sampler()),
+  from_text: design_file.parse,
+  area: :unsent,
+  on.outside_change: take_saved(),
+)
+
+pub live is_unreadable = @saved.is_unreadable
+
+pub var design = saved_design()
 var history = History<Design>.new(max_steps: 100)
 var last_adjusted: Setting? = none
 
@@ -18,13 +30,29 @@ pub live estimates = estimate_all(@chart, @fabric)
 pub live can_undo = @history.can_undo()
 pub live can_redo = @history.can_redo()
 
+fn saved_design() -> Design {
+  @saved.value.design() else panic("`parse` let a damaged file through")
+}
+
+// Undo would erase the other tab's work, so the history goes.
+fn take_saved() {
+  @design = saved_design()
+  @history.clear()
+  @last_adjusted = none
+}
+
+fn save(adjusted: Setting? = none) {
+  @last_adjusted = adjusted
+  @saved.set(to_file(@design))
+}
+
 // Makes a change that Undo takes back as one step.
 pub fn change(make_change: fn(edit Design)) {
   var changed = @design
   make_change(edit changed)
   if changed == @design { return }
   @history.record(replace(edit @design, changed))
-  @last_adjusted = none
+  save()
 }
 
 // Like `change`, but several adjustments in a row to one setting are a single step.
@@ -33,15 +61,15 @@ pub fn adjust(setting: Setting, make_change: fn(edit Design)) {
   make_change(edit changed)
   before = replace(edit @design, changed)
   if @last_adjusted != setting { @history.record(before) }
-  @last_adjusted = setting
+  save(adjusted: setting)
 }
 
 pub fn undo() {
   @history.undo(edit @design)
-  @last_adjusted = none
+  save()
 }
 
 pub fn redo() {
   @history.redo(edit @design)
-  @last_adjusted = none
+  save()
 }

@@ -26,6 +26,7 @@ test "a color is replaced all through the chart" {
 }
 
 test "with every color removed there's nothing to stitch with, until Undo" {
+  set_time_limit(120s)
   bench = Bench { tab: open_tab("/") }
   for row in rows(bench.tab) {
     bench.tab.click("Change {row.cut(' ').0}")

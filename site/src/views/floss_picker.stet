@@ -10,8 +10,9 @@ pub view FlossPicker(title: Str, on.pick: Floss, on.close) {
   var query = ""
 
   // An exact number comes first, so that Enter takes 368 and not 3687.
-  live matches =
-    Floss.all.filter(floss => text_search.contains("DMC {floss.label()}", @query.trim())).sorted_by(floss => not @query.words().list().has(floss.code))
+  live matches = Floss.all
+    .filter(floss => text_search.contains("DMC {floss.label()}", @query.trim()))
+    .sorted_by(floss => not @query.words().list().has(floss.code))
 
   <Dialog class="shade-card" aria-label={title} on.close={on.close()}>
     <h2>{title}</h2>

@@ -1,6 +1,7 @@
 // The bar along the top.
 import icons { Icon }
 import ../state/work
+import ./files { FileButtons }
 
 pub view Masthead() {
   <header>
@@ -30,6 +31,7 @@ pub view Masthead() {
       >
         <Icon name={icons.redo_2}/>
       </button>
+      <FileButtons/>
     </div>
   </header>
 }

@@ -1,0 +1,48 @@
+import test_tabs { css, open_tab }
+import ../steps { Bench, bare_bench }
+
+with test_tabs
+
+test "work and settings outlast a reload" {
+  bench = bare_bench()
+  bench.click(3, 4)
+  bench.click(5, 4)
+  bench.tab.click("Undo")
+  bench.enter("Threads per inch", "18")
+  bench.tab.reload()
+  expect bench.read(3, 4) == "310 Black, full cross" and bench.read(5, 4) == "bare cloth"
+  expect bench.tab.value("Threads per inch") == "18"
+}
+
+test "two tabs share a design, and neither can undo the other's work" {
+  first = bare_bench()
+  second = Bench { tab: open_tab("/") }
+  first.click(3, 4)
+  second.click(5, 4)
+  expect first.text(".color-key .choice") == "310 Black 2"
+  expect first.tab.is_disabled("Undo")
+}
+
+test "a saved file opens in another browser, and a wrong file changes nothing" {
+  bench = bare_bench()
+  bench.drag((3, 4), (5, 4))
+  bench.tab.click("Save")
+  [saved] = bench.tab.downloads() else panic("expected one file")
+  expect saved.name == "Trial.stitch.json"
+
+  other = Bench { tab: open_tab("/", browser: "other") }
+  other.tab.add_file("notes.json", "application/json", "[1, 2]".bytes)
+  other.tab.type(css("header input[type=file]"), "notes.json")
+  expect other.tab.is_visible("notes.json isn't a design that this page saved.")
+  expect other.tab.is_disabled("Undo")
+  other.tab.add_file(saved.name, "application/json", saved.body)
+  other.tab.type(css("header input[type=file]"), saved.name)
+  expect other.text(".color-key .choice") == "310 Black 3"
+}
+
+test "the page says so if what it saved can't be read" {
+  tab = open_tab("/")
+  tab.store(:unsent, "design", "damaged")
+  tab.reload()
+  expect tab.has_text(css(".alert"), "couldn't be read")
+}
