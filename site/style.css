@@ -49,3 +49,6 @@
 .fields :is(input, select) { width: 100%; min-width: 0 }
 
 .panel label { gap: 0.1875rem }
+
+/* In their usual corner, toasts would cover the lone stitches. */
+.toasts { --toasts-inset: auto auto 4rem 1rem }

@@ -20,6 +20,8 @@ main { flex: 1; min-height: 0 }
 
 .planning {
   grid-area: planning;
+  display: flex;
+  flex-direction: column;
   overflow-y: auto;
   border-left: 1px solid var(--border);
 }

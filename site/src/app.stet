@@ -6,6 +6,7 @@ import ./state/work
 import ./views/color_key { ColorKey }
 import ./views/fabric_panel { FabricPanel }
 import ./views/masthead { Masthead }
+import ./views/specks_panel { SpecksPanel }
 import ./views/stage { Stage }
 import ./views/thread_panel { ThreadPanel }
 import ./views/toolbox { Toolbox }
@@ -30,6 +31,6 @@ view Designer() {
   <div class="designer">
     <div class="supplies"><Toolbox/><ColorKey/></div>
     <Stage/>
-    <div class="planning"><FabricPanel/><ThreadPanel/></div>
+    <div class="planning"><FabricPanel/><ThreadPanel/><SpecksPanel/></div>
   </div>
 }

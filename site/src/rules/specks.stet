@@ -81,3 +81,14 @@ pub fn blend_all(edit chart: Chart) -> Int {
 
   changed
 }
+
+pub fn keep_all(edit chart: Chart) {
+  for speck in find_specks(chart) { keep(edit chart, speck.square) }
+}
+
+pub fn forget_kept(edit chart: Chart) {
+  for index in 0..chart.cells.size {
+    square = chart.square_of(index)
+    if chart.at(square) is some(stitch) { chart.put(square, Stitch { ..stitch, is_kept: false }) }
+  }
+}

@@ -14,8 +14,8 @@ pub var frame = Frame {}
 // This is none while the whole cloth is in view, so that it follows the window's size.
 var zoomed: Placement? = none
 
-live columns = F64(work.design.chart.width)
-live rows = F64(work.design.chart.height)
+live columns = F64(work.chart.width)
+live rows = F64(work.chart.height)
 live fitting_scale = fit(@frame, @columns, @rows)
 
 pub live placement = {

@@ -10,7 +10,7 @@ var stroke: Stroke? = none
 
 // The chart as it would be if the press ended now.
 pub live preview = {
-  var chart = work.design.chart
+  var chart = work.chart
   if @stroke is some(drawing) { drawing.apply(edit chart) }
   chart
 }
@@ -27,7 +27,7 @@ pub fn begin(square: Square) {
 }
 
 fn pick_up(square: Square) {
-  stitch = work.design.chart.at(square) else return
+  stitch = work.chart.at(square) else return
   tools.choose_floss(stitch.floss)
   tools.choose_kind(stitch.kind)
 }

@@ -60,7 +60,7 @@ fn cursor_or_middle() -> Square {
 }
 
 fn step(across: Int, down: Int) {
-  square = work.design.chart.nearest_square(cursor_or_middle().moved(across, down))
+  square = work.chart.nearest_square(cursor_or_middle().moved(across, down))
   gesture.move_to(square)
   camera.bring_into_view(square)
 }

@@ -21,10 +21,10 @@ pub var mirror = Mirror {}
 var chosen_floss = Floss.dmc_347
 
 // The chosen color can leave the key, as after an Undo. The key's first one then stands in.
-pub live floss: Floss? = if work.design.chart.has_color(@chosen_floss) {
+pub live floss: Floss? = if work.chart.has_color(@chosen_floss) {
   @chosen_floss
 } else {
-  work.design.chart.key.first()?.floss
+  work.chart.key.first()?.floss
 }
 
 pub live stitch: Stitch? = if @floss is some(color) {

@@ -23,8 +23,8 @@ pub var design = saved_design()
 var history = History<Design>.new(max_steps: 100)
 var last_adjusted: Setting? = none
 
-live chart = @design.chart
-live fabric = @design.fabric
+pub live chart = @design.chart
+pub live fabric = @design.fabric
 pub live estimates = estimate_all(@chart, @fabric)
 
 pub live can_undo = @history.can_undo()

@@ -22,7 +22,7 @@ pub view ColorKey() {
       :replace(replaced) => work.change(design => design.chart.replace_color(replaced, floss))
     }
 
-    if work.design.chart.has_color(floss) { return tools.choose_floss(floss) }
+    if work.chart.has_color(floss) { return tools.choose_floss(floss) }
     toasts.show("All {Symbol.all.size} symbols are in use. Remove a color first.", kind: :warning)
   }
 
@@ -31,9 +31,9 @@ pub view ColorKey() {
       <h2>"Colors"</h2>
       <button class="small" on.click={@picking = :add}><Icon name={icons.plus}/>"Add color"</button>
     </header>
-    if work.design.chart.key.is_empty() { <p class="muted">"Add a color to start stitching."</p> }
+    if work.chart.key.is_empty() { <p class="muted">"Add a color to start stitching."</p> }
     <ul class="color-key" tabindex="-1">
-      for entry in work.design.chart.key key entry.floss {
+      for entry in work.chart.key key entry.floss {
         <ColorRow entry={entry} on.replace={@picking = :replace(entry.floss)}/>
       }
     </ul>
@@ -48,7 +48,7 @@ pub view ColorKey() {
 }
 
 view ColorRow(entry: KeyEntry, on.replace) {
-  live count = count_of(work.design.chart, entry.floss).total()
+  live count = count_of(work.chart, entry.floss).total()
 
   fn remove() {
     if @count > 0 {

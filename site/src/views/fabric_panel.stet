@@ -3,8 +3,8 @@ import ../rules/fabric { Cloth, ThreadsPerStitch }
 import ../state/work
 
 pub view FabricPanel() {
-  fabric = work.design.fabric
-  (width, height) = (work.design.chart.width, work.design.chart.height)
+  fabric = work.fabric
+  (width, height) = (work.chart.width, work.chart.height)
 
   <section class="panel" aria-label="Fabric">
     <header>

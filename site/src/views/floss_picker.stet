@@ -40,7 +40,7 @@ pub view FlossPicker(title: Str, on.pick: Floss, on.close) {
           style.color="{ink_on(floss.color())}"
           on.click={on.pick(floss)}
         >
-          if work.design.chart.has_color(floss) { "✓ " }
+          if work.chart.has_color(floss) { "✓ " }
           {floss.code}
         </button>
       }

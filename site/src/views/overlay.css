@@ -11,4 +11,8 @@ svg {
   pointer-events: none;
 }
 
-rect, path { vector-effect: non-scaling-stroke }
+rect, path, circle { vector-effect: non-scaling-stroke }
+
+.rings { stroke-width: 1 }
+
+.spotlight { stroke: #c4168a; stroke-width: 3 }

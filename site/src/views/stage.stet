@@ -24,12 +24,7 @@ live traced: Estimate? = if @look == :travel {
 
 pub view Stage() {
   task repaint {
-    restart on gesture.preview,
-      work.design.fabric.cloth,
-      camera.placement,
-      camera.frame,
-      @look,
-      @traced
+    restart on gesture.preview, work.fabric.cloth, camera.placement, camera.frame, @look, @traced
 
     await next_draw()
     paint(document.element("canvas#cloth"))
@@ -93,8 +88,8 @@ view TravelCaption() {
 // What's under the cursor, or else how to use the tool.
 fn readout() -> Text {
   square = gesture.cursor else return tools.tool.hint
-  if not work.design.chart.has_square(square) { return tools.tool.hint }
-  stitch = work.design.chart.at(square) else return "{square.label()}: bare cloth"
+  if not work.chart.has_square(square) { return tools.tool.hint }
+  stitch = work.chart.at(square) else return "{square.label()}: bare cloth"
   "{square.label()}: {stitch.floss.label()}, {stitch.kind.title.lower_ascii()}"
 }
 
@@ -112,7 +107,7 @@ fn paint(canvas: HTMLCanvasElement) {
   pen = canvas.get_context("2d") else return
   place = Placement { x: shown.x * ratio, y: shown.y * ratio, scale: shown.scale * ratio }
   chart = gesture.preview
-  color = work.design.fabric.cloth.color
+  color = work.fabric.cloth.color
   paint_cloth(pen, chart, color, place)
   pen.global_alpha = if @look == :travel { 0.18 } else { 1.0 }
   paint_stitches(pen, chart, @look, place)

@@ -35,7 +35,7 @@ view Breakdown() {
 }
 
 view Settings() {
-  fabric = work.design.fabric
+  fabric = work.fabric
 
   <label>
     <span class="reading">

@@ -1,0 +1,51 @@
+import test_tabs { css }
+import ../rules/sketches { sketch }
+import ../steps { Bench, open_bench }
+
+with test_tabs
+
+// One red stitch is between navy and dark red, and another is out on bare cloth.
+fn speckled() -> Bench { open_bench(sketch("NN/DD..... NNNDD....R")) }
+
+test "lone stitches are listed and ringed, with the nearest shade first" {
+  bench = speckled()
+  expect bench.text(".specks li") == "3, 1 | 10, 2 No neighbors"
+  expect bench.tab.name_of(css(".suggestions button:first-of-type"))
+    == "Blend column 3, row 1 into 498"
+  rings = bench.tab.attribute(css(".rings"), "d") else ""
+  expect rings.split('M').list().map(ring => ring.cut('m').0) == ["", "2 0", "9 1"]
+}
+
+test "a lone stitch can be blended, kept, reviewed and unpicked" {
+  bench = speckled()
+  bench.tab.click("Blend column 3, row 1 into 336")
+  expect bench.read(2, 0) == "336 Navy Blue, half cross /"
+  bench.tab.click("Keep column 10, row 2")
+  expect bench.text(".badge") == "0" and bench.read(9, 1) == "321 Red, full cross"
+  bench.tab.click("Review 1 kept")
+  bench.tab.click("Unpick column 10, row 2")
+  expect bench.text(".color-key .choice") == "336 Navy Blue 6 | 321 Red 0 | 498 Dark Red 4"
+}
+
+test "Blend all says what it saved, and leaves a stitch that has no neighbors" {
+  bench = speckled()
+  bench.tab.click("Blend all")
+
+  // Two tails of 40 mm go, with their spare, and a short hop is added.
+  expect bench.tab.is_visible("Blended 1 stitch, which saves 0.09 m of thread.")
+  expect bench.text(".specks li") == "10, 2 No neighbors" and bench.tab.is_disabled("Blend all")
+  bench.tab.click("Undo")
+  expect bench.text(".badge") == "2"
+  bench.tab.press_in("Keep all", "enter")
+  expect bench.text(".badge") == "0" and bench.tab.is_visible("Review 2 kept")
+}
+
+test "removing a color takes its lone stitches and its suggestions off the list" {
+  bench = speckled()
+  bench.tab.click("Change 498")
+  bench.tab.click("Remove, and unpick its stitches")
+  expect bench.tab.name_of(css(".suggestions button")) == "Blend column 3, row 1 into 336"
+  bench.tab.click("Change 321")
+  bench.tab.click("Remove, and unpick its stitches")
+  expect bench.text(".badge") == "0"
+}
