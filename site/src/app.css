@@ -6,6 +6,8 @@
 
 main { flex: 1; min-height: 0 }
 
+.screen { height: 100%; margin: 0; padding: 0; overflow-y: auto }
+
 .designer {
   display: grid;
   grid-template: "supplies stage planning" minmax(0, 1fr) / 16rem minmax(0, 1fr) 19.5rem;

@@ -1,11 +1,14 @@
 import site
+import widgets/tabs
 import widgets/toasts { ToastList }
 import widgets/tooltips { Tooltips }
 import ./state/commands
+import ./state/navigation
 import ./state/work
 import ./views/color_key { ColorKey }
 import ./views/fabric_panel { FabricPanel }
 import ./views/masthead { Masthead }
+import ./views/shopping { Shopping }
 import ./views/specks_panel { SpecksPanel }
 import ./views/stage { Stage }
 import ./views/thread_panel { ThreadPanel }
@@ -21,7 +24,14 @@ view Page() {
         "The design saved in this browser couldn't be read, so this is the example."
       </p>
     }
-    <main><Designer/></main>
+    <main>
+      <tabs.Panel id="screens" class="screen" key={navigation.screen}>
+        match navigation.screen {
+          :design => <Designer/>
+          :shopping => <Shopping/>
+        }
+      </tabs.Panel>
+    </main>
     <Tooltips/>
     <ToastList/>
   </div>

@@ -113,7 +113,8 @@ pub table Floss | code: Str | title: Str                  | rgb: u32 {
   dmc_310       | "310"     | "Black"                     | 0x000000
 }
 
-pub fn Floss.from_code(code: Str) -> Floss? { Floss.all.first_where(floss => floss.code == code) }
+// Shops rack their skeins in this order, with white first.
+pub fn Floss.number(self) -> Int { @code.to_int() else 0 }
 
 pub fn Floss.label(self) -> Text { "{@code} {@title}" }
 
@@ -129,7 +130,7 @@ pub fn difference(first: Color, second: Color) -> F64 {
 }
 
 test "every floss has its own code and its own color" {
-  expect Floss.all.all(floss => Floss.from_code(floss.code) == floss)
+  expect Set.of(Floss.all.map(floss => floss.number())).size == Floss.all.size
   expect Set.of(Floss.all.map(floss => floss.rgb)).size == Floss.all.size
 }
 

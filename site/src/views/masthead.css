@@ -32,3 +32,7 @@ h1 svg {
   justify-content: end;
   gap: 0.25rem;
 }
+
+.tabs { grid-area: tabs; align-self: stretch; border: 0; box-shadow: none; font-size: 0.9375rem }
+
+.tabs :global([role="tab"]) { height: auto }

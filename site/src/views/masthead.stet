@@ -1,5 +1,7 @@
 // The bar along the top.
 import icons { Icon }
+import widgets/tabs { Tabs }
+import ../state/navigation { Screen }
 import ../state/work
 import ./files { FileButtons }
 
@@ -12,6 +14,16 @@ pub view Masthead() {
       </svg>
       <span>"Cross Stitch Chart Maker"</span>
     </h1>
+    <Tabs
+      id="screens"
+      class="tabs"
+      aria-label="Steps"
+      items={Screen.all}
+      selected={navigation.screen}
+      on.select={navigation.go_to(value)}
+    >
+      view label(screen) { {screen.title} }
+    </Tabs>
     <div class="actions">
       <button
         class="ghost icon"

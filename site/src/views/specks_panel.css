@@ -30,4 +30,4 @@ li .plain { display: flex; align-items: center; gap: 0.5rem }
 
 footer { display: flex; align-items: center; justify-content: space-between; font-size: 0.8125rem }
 
-footer label { gap: 0.375rem }
+footer label { display: flex; align-items: center; gap: 0.5rem }

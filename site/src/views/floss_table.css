@@ -1,0 +1,12 @@
+.keyed { display: inline-flex; align-items: center; gap: 0.625em; vertical-align: middle }
+
+.gauge {
+  display: flex;
+  width: 5em;
+  height: 0.75em;
+  overflow: hidden;
+  border: 1px solid #8887;
+  border-radius: 0.375em;
+}
+
+.gauge span { background-image: repeating-linear-gradient(115deg, #0000 0 3px, #0002 3px 4px) }

@@ -1,0 +1,96 @@
+// The key and the shopping list in one table, for the screen and for paper.
+import fields { Fields }
+import extra/data_table { Query, column }
+import ../rules/chart { KeyEntry }
+import ../rules/thread { Estimate, length_text, skeins_used }
+import ../state/work
+import ./swatch { Swatch }
+
+data Purchase {
+  entry: KeyEntry,
+  number: Text,
+  title: Text,
+  full: Int,
+  half: Int,
+  runs: Int,
+  hops: Int,
+  length: Int,
+  skeins: Int,
+}
+
+Purchase is Fields
+
+fn purchase(estimate: Estimate) -> Purchase {
+  Purchase {
+    entry: estimate.entry,
+    number: estimate.entry.floss.number().zero_pad(4),
+    title: estimate.entry.floss.title,
+    full: estimate.count.full,
+    half: estimate.count.half,
+    runs: estimate.runs.size,
+    hops: estimate.usage.hops,
+    length: estimate.usage.total(),
+    skeins: estimate.skeins,
+  }
+}
+
+const headings = [
+  ("number", "DMC"), ("title", "Color"), ("full", "Full"), ("half", "Half"), ("runs", "Runs"),
+  ("hops", "In hops"), ("length", "In all"), ("skeins", "Skeins"),
+]
+
+pub view FlossTable(is_for_paper: Bool = false) {
+  // One page holds as many colors as a chart can have.
+  var query = Query { page_size: 50 }
+  live columns = headings.map(
+    ((field, label)) => column(
+      field,
+      label,
+      sortable: not is_for_paper,
+      numeric: field is not "number" | "title",
+    )
+  )
+  live table = data_table.table(
+    work.estimates.map(purchase),
+    row => row.entry.floss.code,
+    @columns,
+    @query,
+    default_sort: "number",
+    on.query: @query = value,
+  )
+
+  <data_table.Table
+    table={@table}
+    label="Floss to buy"
+    class="floss-table"
+    cards={not is_for_paper}
+    empty="There's nothing to buy until you've stitched something."
+  >
+    view cell(row, field) {
+      match field {
+        "number" => <b class="keyed"><Swatch entry={row.entry}/>{row.entry.floss.code}</b>
+        "hops" => "{length_text(row.hops)}"
+        "length" => "{length_text(row.length)}"
+        "skeins" => <Skeins row={row}/>
+        else => "{@table.cell_text(row, field)}"
+      }
+    }
+  </data_table.Table>
+}
+
+// The number to buy, beside a gauge of how much of it gets used.
+view Skeins(row: Purchase) {
+  percent = (100.0 * skeins_used(row.length, work.fabric.strands) / F64(row.skeins)).ceil()
+
+  <span class="keyed">
+    <span
+      class="gauge"
+      role="img"
+      aria-label="{percent.to_fixed(0)}% used"
+      data-tip="{percent.to_fixed(0)}% used"
+    >
+      <span style.width="{percent}%" style.background-color="{row.entry.floss.color()}"></span>
+    </span>
+    <b>"{row.skeins}"</b>
+  </span>
+}
