@@ -52,3 +52,5 @@
 
 /* In their usual corner, toasts would cover the lone stitches. */
 .toasts { --toasts-inset: auto auto 4rem 1rem }
+
+@page { size: portrait; margin: 12mm }

@@ -27,3 +27,9 @@ main { flex: 1; min-height: 0 }
   overflow-y: auto;
   border-left: 1px solid var(--border);
 }
+
+@media print {
+  .app, .screen { display: block; height: auto; overflow: visible }
+
+  .alert { display: none }
+}

@@ -5,6 +5,7 @@ import widgets/tooltips { Tooltips }
 import ./state/commands
 import ./state/navigation
 import ./state/work
+import ./views/booklet { Booklet }
 import ./views/color_key { ColorKey }
 import ./views/fabric_panel { FabricPanel }
 import ./views/masthead { Masthead }
@@ -29,6 +30,7 @@ view Page() {
         match navigation.screen {
           :design => <Designer/>
           :shopping => <Shopping/>
+          :print => <Booklet/>
         }
       </tabs.Panel>
     </main>

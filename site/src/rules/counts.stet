@@ -6,6 +6,14 @@ pub data Count { full: Int = 0, half: Int = 0 }
 
 pub fn Count.total(self) -> Int { @full + @half }
 
+pub fn Count.label(self) -> Text {
+  match (@full, @half) {
+    (_, 0) => "{@full} full"
+    (0, _) => "{@half} half"
+    else => "{@full} full, {@half} half"
+  }
+}
+
 pub fn count_of(chart: Chart, floss: Floss) -> Count {
   // A color's count matches the chart exactly.
   claim result.full == chart.cells.count(cell => cell?.floss == floss and cell?.kind == :full)

@@ -29,9 +29,10 @@ pub fn Usage.total(self) -> Int { @crosses + @hops + @tails + @spare }
 
 pub data Estimate { entry: KeyEntry, count: Count, runs: List<Run>, usage: Usage, skeins: Int }
 
-// One estimate for each color that has stitches, in the key's order.
+// One estimate for each color that has stitches, in the shop's order.
 pub fn estimate_all(chart: Chart, fabric: Fabric) -> List<Estimate> {
-  chart.key.map(entry => estimate(chart, entry, fabric)).filter(it => it.count.total() > 0)
+  key = chart.key.sorted_by(entry => entry.floss.number())
+  key.map(entry => estimate(chart, entry, fabric)).filter(it => it.count.total() > 0)
 }
 
 fn estimate(chart: Chart, entry: KeyEntry, fabric: Fabric) -> Estimate {

@@ -55,7 +55,6 @@ pub view FlossTable(is_for_paper: Bool = false) {
     row => row.entry.floss.code,
     @columns,
     @query,
-    default_sort: "number",
     on.query: @query = value,
   )
 

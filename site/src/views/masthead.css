@@ -36,3 +36,7 @@ h1 svg {
 .tabs { grid-area: tabs; align-self: stretch; border: 0; box-shadow: none; font-size: 0.9375rem }
 
 .tabs :global([role="tab"]) { height: auto }
+
+@media print {
+  header { display: none }
+}

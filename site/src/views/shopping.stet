@@ -75,7 +75,7 @@ action copy_list() {
   skip if running
 
   var list = "{work.design.shown_title()}\nFabric: {@cloth_name}, {@cut_size}\n"
-  for estimate in work.estimates.sorted_by(it => it.entry.floss.number()) {
+  for estimate in work.estimates {
     list.add("DMC {estimate.entry.floss.label()}: {estimate.skeins.with_noun("skein")}\n")
   }
 

@@ -1,0 +1,72 @@
+/* A sheet is measured in ems, so its font size scales all of it. On paper it's 186 by 250 mm. */
+.sheet {
+  display: flex;
+  flex-direction: column;
+  gap: 0.5em;
+  box-sizing: content-box;
+  width: 58em;
+  height: 78em;
+  background: white;
+  color: black;
+  line-height: 1.3;
+}
+
+.sheet > header {
+  display: flex;
+  gap: 2em;
+  padding-bottom: 0.5em;
+  border-bottom: 1px solid #999;
+  white-space: nowrap;
+}
+
+.sheet > header b { flex: 1; overflow: hidden; text-overflow: ellipsis }
+
+/* The key has to fit 40 colors on one sheet. */
+.sheet :global(.floss-table) { overflow: visible; background: none; font-size: 1em }
+
+.sheet :global(.floss-table :is(table, tr, th, td, th *)) {
+  height: auto;
+  min-height: 0;
+  background: none;
+  font-size: 1em;
+  line-height: 1.3;
+}
+
+.sheet :global(.floss-table :is(th, td)) { padding: 0.1em 0.5em }
+
+.sheet :global(.floss-table .swatch) { width: 1.4em; height: 1.4em }
+
+@media screen {
+  .printing { display: grid; grid-template: 100% / 16rem minmax(0, 1fr); height: 100% }
+
+  .panel { gap: 1rem; overflow-y: auto; border-right: 1px solid var(--border) }
+
+  .sheets {
+    container-type: inline-size;
+    display: flex;
+    flex-wrap: wrap;
+    justify-content: center;
+    gap: 1.25rem;
+    padding: 1.25rem;
+    overflow-y: auto;
+    background: var(--table);
+  }
+
+  .sheet { padding: 3.5em; box-shadow: 0 2px 10px #0003; font-size: min(1.53cqw, 12px) }
+
+  @container (min-width: 58rem) {
+    .sheet { font-size: min(0.75cqw, 12px) }
+  }
+}
+
+@media screen and (max-width: 50rem) {
+  .printing { display: block; height: auto }
+}
+
+@media print {
+  .panel { display: none }
+
+  .sheet { margin: auto; font-size: 3.2mm; break-inside: avoid; print-color-adjust: exact }
+
+  .sheet + .sheet { break-before: page }
+}

@@ -1,0 +1,59 @@
+import test_tabs { css, open_tab }
+import ../rules/sketches { sketch }
+import ../rules/symbols { Symbol }
+import ../steps { Bench, open_bench }
+
+with test_tabs
+
+// Columns 37 to 42 are stitched, and the first page ends after column 40.
+fn straddling() -> Bench { open_bench(sketch(".".repeat(36) + "RR/RR`")) }
+
+fn path(bench: Bench, selector: Str) -> Text { bench.tab.attribute(css(selector), "d") else "" }
+
+// Where each of a path's marks is drawn.
+fn places(bench: Bench, selector: Str) -> List<Text> {
+  path(bench, selector).split('M').list()[1..].map(mark => "{mark.cut('m').0}")
+}
+
+test "stitches in the overlap are drawn again, shaded, and counted once" {
+  bench = straddling()
+  bench.tab.click("Print")
+  expect places(bench, "#page-2 .full") == ["365 5", "375 5", "395 5"]
+  expect places(bench, "#page-3 .full") == ["375 5", "395 5", "405 5"]
+  expect places(bench, "#page-3 .corners") == ["385 5", "415 5"]
+  expect places(bench, "#page-3 .half") == ["539 7", "581 7"]
+  expect bench.tab.count(css("#page-2 .shaded")) == 0
+  expect ["x", "width"].map(name => bench.tab.attribute(css("#page-3 .shaded"), name) else "")
+    == ["370", "30"]
+  expect bench.text(".page-key li") == "321: 3 full, 1 half | 321: 1 full, 1 half"
+  expect bench.text("tbody tr").starts_with("321 Red 4 2 ")
+}
+
+test "the chart draws the symbol that the key gives" {
+  bench = open_bench(sketch("N" + ".".repeat(40) + "R"))
+  bench.tab.click("Print")
+  expect path(bench, "tbody tr:first-of-type .symbol") == Symbol.plus.outline
+  expect path(bench, "#page-3 .full") == "M415 5{Symbol.plus.outline}"
+}
+
+test "the options change the pages, and not the total" {
+  bench = straddling()
+  bench.tab.click("Print")
+  bench.tab.type("Overlap", "None")
+  expect places(bench, "#page-3 .full") == ["405 5"]
+  bench.tab.type("Squares", "Small, 50 × 60 a page")
+  expect bench.text(".page-key li") == "321: 4 full, 2 half"
+  expect bench.text("#page-2 text") == "10 | 20 | 30 | 40"
+  expect bench.tab.count(css(".tint")) == 1
+  bench.tab.click("Tint the squares")
+  expect bench.tab.count(css(".tint")) == 0
+  bench.tab.type("Title", "For Bea")
+  expect bench.text("#page-2 header") == "For Bea Columns 1–42, rows 1 Page 2 of 2"
+}
+
+test "the browser's own Print command prints the pattern, and not the editor" {
+  tab = open_tab("/")
+  expect tab.is_visible("Undo")
+  tab.set_printing(true)
+  expect tab.count(css(".chart")) == 4 and not tab.is_visible("Undo")
+}
