@@ -3,10 +3,11 @@ import icons { Icon }
 import ../rules/pages { Scale, paginate }
 import ../state/work
 import ./chart_sheet { ChartSheet, Layer }
+import ./cover { Cover }
 import ./floss_table { FlossTable }
 
-// The key comes before the chart.
-const first_chart_page = 2
+// The cover and the key come before the chart.
+const first_chart_page = 3
 
 live layout = work.design.layout
 live chart_pages = paginate(work.chart.width, work.chart.height, @layout)
@@ -21,7 +22,10 @@ pub view Booklet() {
   <div class="printing">
     <Options/>
     <div class="sheets">
-      <Sheet number={first_chart_page - 1} subject="Key and shopping list">
+      <Sheet number={1} subject="{work.chart.width} × {work.chart.height} squares">
+        <Cover layers={@layers} pages={@chart_pages} first_number={first_chart_page}/>
+      </Sheet>
+      <Sheet number={2} subject="Key and shopping list">
         <FlossTable is_for_paper={true}/>
       </Sheet>
       for i, page in @chart_pages key i {

@@ -18,12 +18,12 @@ fn places(bench: Bench, selector: Str) -> List<Text> {
 test "stitches in the overlap are drawn again, shaded, and counted once" {
   bench = straddling()
   bench.tab.click("Print")
-  expect places(bench, "#page-2 .full") == ["365 5", "375 5", "395 5"]
-  expect places(bench, "#page-3 .full") == ["375 5", "395 5", "405 5"]
-  expect places(bench, "#page-3 .corners") == ["385 5", "415 5"]
-  expect places(bench, "#page-3 .half") == ["539 7", "581 7"]
-  expect bench.tab.count(css("#page-2 .shaded")) == 0
-  expect ["x", "width"].map(name => bench.tab.attribute(css("#page-3 .shaded"), name) else "")
+  expect places(bench, "#page-3 .full") == ["365 5", "375 5", "395 5"]
+  expect places(bench, "#page-4 .full") == ["375 5", "395 5", "405 5"]
+  expect places(bench, "#page-4 .corners") == ["385 5", "415 5"]
+  expect places(bench, "#page-4 .half") == ["539 7", "581 7"]
+  expect bench.tab.count(css("#page-3 .shaded")) == 0
+  expect ["x", "width"].map(name => bench.tab.attribute(css("#page-4 .shaded"), name) else "")
     == ["370", "30"]
   expect bench.text(".page-key li") == "321: 3 full, 1 half | 321: 1 full, 1 half"
   expect bench.text("tbody tr").starts_with("321 Red 4 2 ")
@@ -33,22 +33,22 @@ test "the chart draws the symbol that the key gives" {
   bench = open_bench(sketch("N" + ".".repeat(40) + "R"))
   bench.tab.click("Print")
   expect path(bench, "tbody tr:first-of-type .symbol") == Symbol.plus.outline
-  expect path(bench, "#page-3 .full") == "M415 5{Symbol.plus.outline}"
+  expect path(bench, "#page-4 .full") == "M415 5{Symbol.plus.outline}"
 }
 
 test "the options change the pages, and not the total" {
   bench = straddling()
   bench.tab.click("Print")
   bench.tab.type("Overlap", "None")
-  expect places(bench, "#page-3 .full") == ["405 5"]
+  expect places(bench, "#page-4 .full") == ["405 5"]
   bench.tab.type("Squares", "Small, 50 × 60 a page")
   expect bench.text(".page-key li") == "321: 4 full, 2 half"
-  expect bench.text("#page-2 text") == "10 | 20 | 30 | 40"
+  expect bench.text("#page-3 text") == "10 | 20 | 30 | 40"
   expect bench.tab.count(css(".tint")) == 1
   bench.tab.click("Tint the squares")
   expect bench.tab.count(css(".tint")) == 0
   bench.tab.type("Title", "For Bea")
-  expect bench.text("#page-2 header") == "For Bea Columns 1–42, rows 1 Page 2 of 2"
+  expect bench.text("#page-3 header") == "For Bea Columns 1–42, rows 1 Page 3 of 3"
 }
 
 test "the browser's own Print command prints the pattern, and not the editor" {
@@ -56,4 +56,13 @@ test "the browser's own Print command prints the pattern, and not the editor" {
   expect tab.is_visible("Undo")
   tab.set_printing(true)
   expect tab.count(css(".chart")) == 4 and not tab.is_visible("Undo")
+}
+
+test "the cover shows the stitches, and its map has each page's number in its place" {
+  bench = straddling()
+  bench.tab.click("Print")
+  expect places(bench, ".finished path") == ["365 5", "375 5", "385 5", "395 5", "405 5", "415 5"]
+  expect bench.text(".page-map text") == "3 | 4"
+  expect bench.tab.attribute(css(".page-map text", text: "4"), "x") == "410"
+  expect bench.text("#page-4 .subject") == "Columns 41–42, rows 1"
 }

@@ -1,0 +1,78 @@
+// The pattern's first page: the finished piece, what it needs, and how to read the chart.
+import ../paint/paths { unit }
+import ../rules/chart { Kind, Placed, Stitch }
+import ../rules/grid { Square }
+import ../rules/pages { ChartPage }
+import ../state/work
+import ./chart_sheet { Box, Layer, Marks }
+import ./shopping { Summary }
+
+pub view Cover(layers: [Layer], pages: [ChartPage], first_number: Int) {
+  <h2>{work.design.shown_title()}</h2>
+  <Finished layers={layers}/>
+  <Summary/>
+  <div class="guides">
+    <section>
+      <h3>"Reading the chart"</h3>
+      <Legend/>
+    </section>
+    <section>
+      <h3>"How the pages fit together"</h3>
+      <PageMap pages={pages} first_number={first_number}/>
+    </section>
+  </div>
+}
+
+view Finished(layers: [Layer]) {
+  (width, height) = ((work.chart.width + 4) * unit, (work.chart.height + 4) * unit)
+
+  <svg class="finished" viewBox="0 0 {width} {height}" role="img" aria-label="The finished piece">
+    <rect width={width} height={height} fill="{work.fabric.cloth.color}"/>
+    <g transform="translate({2 * unit} {2 * unit})">
+      for layer in layers key layer.entry.floss {
+        <path stroke="{layer.entry.floss.color()}" d={paths.threads(layer.stitches)}/>
+      }
+    </g>
+  </svg>
+}
+
+view Legend() {
+  <ul>
+    for kind in Kind.all {
+      <li><Sample kind={kind} fill="white"/>{kind.title}</li>
+    }
+    <li><Sample kind={:full} fill="#c6c6c6"/>"Repeated from another page. Stitch it once."</li>
+    <li>"The arrows at the edges point to the middle."</li>
+    <li>"Fasten off rather than hop more than {work.fabric.hop_limit} squares."</li>
+  </ul>
+}
+
+view Sample(kind: Kind, fill: Literal) {
+  placed = Placed { square: Square { x: 0, y: 0 }, stitch: Stitch { floss: :dmc_310, kind } }
+
+  <svg class="sample" viewBox="0 0 {unit} {unit}" aria-hidden="true">
+    <rect width={unit} height={unit} fill={fill}/>
+    <Marks symbol={:ring} stitches={[placed]}/>
+  </svg>
+}
+
+view PageMap(pages: [ChartPage], first_number: Int) {
+  (width, height) = (work.chart.width * unit, work.chart.height * unit)
+
+  // The margin has room for the number of a page that's only a sliver.
+  <svg
+    class="page-map"
+    viewBox="-10 -10 {width + 130} {height + 130}"
+    preserveAspectRatio="xMinYMin"
+    role="img"
+    aria-label="Map of the pages"
+  >
+    for i, page in pages key i {
+      (columns, rows) = (page.own.columns, page.own.rows)
+      <Box class="tile" area={page.own}/>
+      <text x={(columns.start + columns.end) * unit / 2} y={(rows.start + rows.end) * unit / 2}>
+        "{first_number + i}"
+      </text>
+    }
+  </svg>
+}
