@@ -22,7 +22,7 @@
 
 .panel > header { display: flex; align-items: center; justify-content: space-between }
 
-.panel h2 { margin: 0; font-size: 1.0625rem }
+.panel > h2, .panel > header h2 { margin: 0; font-size: 1.0625rem }
 
 .panel p { margin: 0; line-height: 1.35 }
 

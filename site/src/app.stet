@@ -1,4 +1,5 @@
 import site
+import widgets/dialog { ConfirmDialog }
 import widgets/tabs
 import widgets/toasts { ToastList }
 import widgets/tooltips { Tooltips }
@@ -34,6 +35,7 @@ view Page() {
         }
       </tabs.Panel>
     </main>
+    <ConfirmDialog/>
     <Tooltips/>
     <ToastList/>
   </div>

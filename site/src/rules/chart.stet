@@ -155,3 +155,13 @@ pub fn Chart.replace_color(edit self, from: Floss, to: Floss) {
 fn recolored(cell: Stitch?, from: Floss, to: Floss) -> Stitch? {
   if cell is some(stitch) and stitch.floss == from { Stitch { ..stitch, floss: to } } else { cell }
 }
+
+// The same design on a grid of another size. Stitches that no longer fit are lost.
+pub fn Chart.resized(self, width: Side, height: Side, is_centered: Bool) -> Chart {
+  (across, down) = if is_centered { ((width - @width) / 2, (height - @height) / 2) } else { (0, 0) }
+  var resized = Chart { width, height, key: @key, cells: List.filled(width * height, none) }
+  for index, cell in @cells { resized.put(@square_of(index).moved(across, down), cell) }
+  resized
+}
+
+pub fn Chart.stitch_count(self) -> Int { @cells.count(cell => cell is not none) }

@@ -36,3 +36,10 @@ test "replacing a color with one that's in the key merges the two" {
   expect drawn(chart) == "DD"
   expect chart.key == [KeyEntry { floss: dark_red, symbol: :plus }]
 }
+
+test "resizing keeps the middle or the top left, and growing can be reversed" {
+  chart = sketch("RN D.")
+  expect drawn(chart.resized(5, 1, true)) == ".RN.."
+  expect drawn(chart.resized(4, 3, false)) == "RN.. D... ...."
+  expect chart.resized(5, 7, true).resized(2, 2, true) == chart
+}

@@ -9,3 +9,5 @@
 }
 
 .cloths [aria-pressed="true"] { box-shadow: 0 0 0 2px var(--primary-text) }
+
+footer { display: flex; align-items: center; justify-content: space-between }

@@ -1,8 +1,11 @@
 // The cloth's count and color, and how large the design comes out on it.
 import ../rules/fabric { Cloth, ThreadsPerStitch }
 import ../state/work
+import ./sizing { ResizeDialog }
 
 pub view FabricPanel() {
+  var is_resizing = false
+
   fabric = work.fabric
   (width, height) = (work.chart.width, work.chart.height)
 
@@ -44,10 +47,14 @@ pub view FabricPanel() {
         </select>
       </label>
     </div>
-    <p class="size">
-      "{width} × {height} squares"
-      <br/>
-      <span class="muted finished-size">{fabric.size_text(width, height)}</span>
-    </p>
+    <footer>
+      <p class="size">
+        "{width} × {height} squares"
+        <br/>
+        <span class="muted">{fabric.size_text(width, height)}</span>
+      </p>
+      <button class="small" on.click={@is_resizing = true}>"Resize"</button>
+    </footer>
+    if @is_resizing { <ResizeDialog on.close={@is_resizing = false}/> }
   </section>
 }

@@ -3,13 +3,36 @@ import browser
 import icons { Icon }
 import json
 import uploads { FileButton }
+import widgets/dialog
+import widgets/menus { Menu, MenuItem }
 import widgets/toasts
 import ../rules/design { Design }
 import ../rules/design_file
+import ../rules/sampler { sampler }
 import ../state/camera
+import ../state/navigation
 import ../state/work
+import ./sizing { NewDialog }
 
 pub view FileButtons() {
+  var is_starting = false
+
+  <Menu class="ghost" aria-label="New">
+    view label() {
+      <Icon name={icons.file_plus}/><span class="wide-only">"New"</span>
+    }
+    <MenuItem on.click={@is_starting = true}>"Bare cloth…"</MenuItem>
+    <MenuItem on.click={ask_to_switch(sampler())}>"The example sampler"</MenuItem>
+  </Menu>
+  if @is_starting {
+    <NewDialog
+      on.start={
+        switch_to(value)
+        @is_starting = false
+      }
+      on.close={@is_starting = false}
+    />
+  }
   <FileButton
     class="ghost"
     aria-label="Open"
@@ -35,9 +58,19 @@ action open_file(file: File) {
 
   text = await Files.read_text(file)
   if text is some(contents) and design_file.parse(contents)?.design() is some(opened) {
-    switch_to(opened)
+    ask_to_switch(opened)
   } else {
     toasts.show("{Files.name(file)} isn't a design that this page saved.", kind: :error)
+  }
+}
+
+action ask_to_switch(opened: Design) {
+  skip if running
+
+  question = "Replace “{work.design.shown_title()}”?"
+  detail = "This browser keeps one design at a time. To keep this one, save it as a file first."
+  if work.design == sampler() or await dialog.confirm(question, detail, accept: "Replace") {
+    switch_to(opened)
   }
 }
 
@@ -48,4 +81,5 @@ fn switch_to(opened: Design) {
 
   work.change(design => design = opened)
   camera.zoom_by(0.0)
+  navigation.go_to(:design)
 }
