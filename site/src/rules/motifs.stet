@@ -1,6 +1,6 @@
 // A small pattern that can be stamped on a chart.
 import ./chart { Chart, Placed, Stitch }
-import ./grid { Square }
+import ./grid { Area, Square }
 
 // The stitches' squares count from the motif's own top left corner.
 pub data Motif { width: Int, height: Int, stitches: List<Placed> }
@@ -19,6 +19,16 @@ pub fn Motif.read(picture: Str, stitch_for: fn(Char) -> Stitch?) -> Motif {
   }
 
   motif
+}
+
+pub fn Motif.copied(chart: Chart, area: Area) -> Motif {
+  (left, top) = (area.columns.start, area.rows.start)
+  stitches = area.squares().filter_map(square => Placed {
+    square: square.moved(-left, -top),
+    stitch: try chart.at(square),
+  })
+
+  Motif { width: area.columns.size(), height: area.rows.size(), stitches }
 }
 
 // The motif as a mirror shows it, with left and right swapped.

@@ -2,6 +2,7 @@
 import widgets/shortcuts { Command, Listener }
 import ../rules/chart { Kind }
 import ./gesture
+import ./selection
 import ./tools { Tool }
 import ./work
 
@@ -35,7 +36,7 @@ pub fn press(event: KeyEvent) {
   match chosen {
     :undo => work.undo()
     :redo => work.redo()
-    :cancel => {}
+    :cancel => selection.drop()
     :choose_tool(tool) => tools.choose_tool(tool)
     :choose_kind(kind) => tools.choose_kind(kind)
   }

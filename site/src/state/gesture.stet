@@ -1,29 +1,41 @@
 // The press that's under way on the cloth, by mouse, finger or keyboard. It leaves the design alone
 // until it ends, so one that's interrupted is simply dropped.
-import ../rules/grid { Square }
+import ../rules/grid { Area, Square }
+import ../rules/motifs { stamp }
 import ../rules/strokes { Stroke }
+import ./selection
 import ./tools
 import ./work
 
-pub var cursor: Square? = none
-var stroke: Stroke? = none
+type Press = idle | drawing(Stroke) | selecting(from: Square, to: Square) | stamping(Square)
 
-// The chart as it would be if the press ended now.
+pub var cursor: Square? = none
+var press = Press.idle
+
+// The chart with the stroke that's being drawn.
 pub live preview = {
   var chart = work.chart
-  if @stroke is some(drawing) { drawing.apply(edit chart) }
+  if @press is :drawing(stroke) { stroke.apply(edit chart) }
   chart
+}
+
+pub live outlined: Area? = match @press {
+  :selecting(from, to) => Area.between(from, to)
+  else => if tools.tool == :select { selection.area } else { none }
 }
 
 pub fn begin(square: Square) {
   @cursor = square
-  if tools.tool == :picker { return pick_up(square) }
-  shape = tools.tool.shape else return
-  if tools.tool == :eraser {
-    @stroke = Stroke { shape, stitch: none, mirror: tools.mirror, path: [square] }
-  } else if tools.stitch is some(stitch) {
-    @stroke = Stroke { shape, stitch, mirror: tools.mirror, path: [square] }
-  }
+  if tools.tool == :picker { pick_up(square) } else { @press = press_at(square) }
+}
+
+fn press_at(square: Square) -> Press {
+  if selection.held is not none { return :stamping(square) }
+  corner = work.chart.nearest_square(square)
+  if tools.tool == :select { return :selecting(corner, corner) }
+  shape = tools.tool.shape else return :idle
+  stitch = if tools.tool == :eraser { none } else { some(tools.stitch else return :idle) }
+  :drawing(Stroke { shape, stitch, mirror: tools.mirror, path: [square] })
 }
 
 fn pick_up(square: Square) {
@@ -35,14 +47,28 @@ fn pick_up(square: Square) {
 pub fn move_to(square: Square) {
   if @cursor == square { return }
   @cursor = square
-  if edit @stroke is some(drawing) { drawing.path.push(square) }
+  match edit @press {
+    :idle => {}
+    :drawing(stroke) => stroke.path.push(square)
+    :selecting(_, corner) => corner = work.chart.nearest_square(square)
+    :stamping(middle) => middle = square
+  }
 }
 
 pub fn finish() {
-  drawing = @stroke.take() else return
-  work.change(design => drawing.apply(edit design.chart))
+  match replace(edit @press, :idle) {
+    :idle => {}
+    :drawing(stroke) => work.change(design => stroke.apply(edit design.chart))
+    :selecting(from, to) => selection.select(Area.between(from, to))
+    :stamping(middle) => stamp_held(middle)
+  }
 }
 
-pub fn cancel() { @stroke = none }
+fn stamp_held(middle: Square) {
+  stitches = selection.held?.centered_on(middle) else return
+  work.change(design => stamp(edit design.chart, stitches))
+}
+
+pub fn cancel() { @press = :idle }
 
 pub fn leave() { @cursor = none }

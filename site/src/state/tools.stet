@@ -13,11 +13,14 @@ pub table Tool | title: Str      | shortcut: Str | shape: Shape? | hint: Str {
   line         | "Line"          | "l"           | :line         | "Drag from one end to the other."
   box          | "Box"           | "r"           | :box          | "Drag from corner to corner."
   oval         | "Oval"          | "o"           | :oval         | "Drag from corner to corner."
+  letters      | "Lettering"     | "t"           | none          | "Type some words, and click where they should go."
+  select       | "Copy or move"  | "s"           | none          | "Drag a box round a motif to copy, move or clear it."
 }
 
 pub var tool = Tool.brush
 pub var kind = Kind.full
 pub var mirror = Mirror {}
+pub var words = "Abc"
 var chosen_floss = Floss.dmc_347
 
 // The chosen color can leave the key, as after an Undo. The key's first one then stands in.
@@ -51,3 +54,5 @@ fn take_up_needle() {
 }
 
 pub fn set_mirror(chosen: Mirror) { @mirror = chosen }
+
+pub fn set_words(typed: Str) { @words = typed }

@@ -16,3 +16,7 @@ rect, path, circle { vector-effect: non-scaling-stroke }
 .rings { stroke-width: 1 }
 
 .spotlight { stroke: #c4168a; stroke-width: 3 }
+
+.dashed { stroke-dasharray: 5 4 }
+
+.ghost-motif { stroke: none; opacity: 0.7 }

@@ -1,9 +1,13 @@
 // The marks that lie over the cloth. They're apart from the canvas, so that moving the pointer
 // doesn't repaint the stitches.
+import ../paint/paths { unit }
 import ../rules/grid { Square }
+import ../rules/motifs { Motif }
 import ../state/camera
 import ../state/gesture
+import ../state/selection
 import ../state/tidying
+import ../state/tools
 import ../state/work
 
 live rings = tidying.lone.map(speck => ring_around(speck.square)).join("")
@@ -26,9 +30,37 @@ pub view Overlay() {
           r={0.8 + 12.0 / place.scale}
         />
       }
-      if gesture.cursor is some(square) and work.chart.has_square(square) {
+      if tools.tool.shape is not none { <MirrorLines/> }
+      if gesture.outlined is some(area) {
+        <rect
+          class="dashed"
+          x={area.columns.start}
+          y={area.rows.start}
+          width={area.columns.size()}
+          height={area.rows.size()}
+        />
+      }
+      if gesture.cursor is some(middle) and selection.held is some(motif) {
+        <Ghost motif={motif} middle={middle}/>
+      } else if gesture.cursor is some(square) and work.chart.has_square(square) {
         <rect x={square.x} y={square.y} width="1" height="1"/>
       }
     </g>
   </svg>
+}
+
+view MirrorLines() {
+  (width, height) = (F64(work.chart.width), F64(work.chart.height))
+
+  if tools.mirror.is_left_right { <path class="dashed" d="M{width / 2.0} 0V{height}"/> }
+  if tools.mirror.is_top_bottom { <path class="dashed" d="M0 {height / 2.0}H{width}"/> }
+}
+
+// Where a motif would be stamped.
+view Ghost(motif: Motif, middle: Square) {
+  <g class="ghost-motif" transform="scale({1.0 / F64(unit)})">
+    for floss, stitches in motif.centered_on(middle).group_by(placed => placed.stitch.floss) {
+      <path fill="{floss.color()}" d={paths.patches(stitches)}/>
+    }
+  </g>
 }

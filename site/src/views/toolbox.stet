@@ -3,6 +3,7 @@ import icons { Icon }
 import ../rules/chart { Kind }
 import ../rules/strokes { Mirror }
 import ../state/tools { Tool }
+import ./tool_options { ToolOptions }
 
 pub view Toolbox() {
   <section class="panel" aria-label="Tools">
@@ -34,6 +35,7 @@ pub view Toolbox() {
       }
       <MirrorChoices mirror={tools.mirror}/>
     </div>
+    <ToolOptions/>
   </section>
 }
 
@@ -77,6 +79,8 @@ view ToolIcon(tool: Tool) {
     :line => icons.minus
     :box => icons.square
     :oval => icons.circle
+    :letters => icons.case_sensitive
+    :select => icons.square_dashed
   }
 
   <Icon name={icon}/>
