@@ -122,11 +122,21 @@ pub fn Floss.color(self) -> Color {
   colors.rgb(u8.wrap(@rgb >> 16), u8.wrap(@rgb >> 8), u8.wrap(@rgb))
 }
 
-// How unlike two colors look. It's the square of their distance in the Oklab color space.
-pub fn difference(first: Color, second: Color) -> F64 {
-  (one, other) = (first.to_oklab(), second.to_oklab())
-  (lightness, redness, yellowness) = (one.0 - other.0, one.1 - other.1, one.2 - other.2)
-  lightness * lightness + redness * redness + yellowness * yellowness
+pub fn Floss.shade(self) -> Shade { Shade.of(@color()) }
+
+// A color's place in the Oklab color space, where colors that look alike are close together.
+pub data Shade { lightness: F64, redness: F64, yellowness: F64 }
+
+pub fn Shade.of(color: Color) -> Shade {
+  (lightness, redness, yellowness) = color.to_oklab()
+  Shade { lightness, redness, yellowness }
+}
+
+// The square of the distance between two shades.
+pub fn Shade.difference(self, other: Shade) -> F64 {
+  lighter = @lightness - other.lightness
+  (redder, yellower) = (@redness - other.redness, @yellowness - other.yellowness)
+  lighter * lighter + redder * redder + yellower * yellower
 }
 
 test "every floss has its own code and its own color" {
@@ -135,7 +145,8 @@ test "every floss has its own code and its own color" {
 }
 
 test "red is more like dark red than like navy" {
-  red = Floss.dmc_321.color()
-  expect "{red}" == "#c72b3b"
-  expect difference(red, Floss.dmc_498.color()) < difference(red, Floss.dmc_336.color())
+  red = Floss.dmc_321.shade()
+  expect red.difference(Floss.dmc_498.shade()) < red.difference(Floss.dmc_336.shade())
 }
+
+expect "{Floss.dmc_321.color()}" == "#c72b3b"

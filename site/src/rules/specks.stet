@@ -1,6 +1,6 @@
 // Lone stitches, and the neighboring colors that they could blend into.
 import ./chart { Chart, Placed, Stitch }
-import ./floss { Floss, difference }
+import ./floss { Floss }
 import ./grid { Square }
 
 const directions = [(-1, -1), (0, -1), (1, -1), (-1, 0), (1, 0), (-1, 1), (0, 1), (1, 1)]
@@ -46,7 +46,7 @@ pub fn suggestions(chart: Chart, square: Square) -> List<Floss> {
     if not found.has(neighbor.floss) { found.push(neighbor.floss) }
   }
 
-  found.sorted_by(floss => difference(floss.color(), stitch.floss.color()))
+  found.sorted_by(floss => floss.shade().difference(stitch.floss.shade()))
 }
 
 pub fn recolor(edit chart: Chart, square: Square, floss: Floss) {

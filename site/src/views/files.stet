@@ -12,26 +12,31 @@ import ../rules/sampler { sampler }
 import ../state/camera
 import ../state/navigation
 import ../state/work
+import ./picture_dialog { PictureDialog }
 import ./sizing { NewDialog }
 
+type Source = bare_cloth | picture
+
 pub view FileButtons() {
-  var is_starting = false
+  var starting: Source? = none
+
+  fn start(fresh: Design) {
+    @starting = none
+    switch_to(fresh)
+  }
 
   <Menu class="ghost" aria-label="New">
     view label() {
       <Icon name={icons.file_plus}/><span class="wide-only">"New"</span>
     }
-    <MenuItem on.click={@is_starting = true}>"Bare cloth…"</MenuItem>
+    <MenuItem on.click={@starting = :bare_cloth}>"Bare cloth…"</MenuItem>
+    <MenuItem on.click={@starting = :picture}>"From a picture…"</MenuItem>
     <MenuItem on.click={ask_to_switch(sampler())}>"The example sampler"</MenuItem>
   </Menu>
-  if @is_starting {
-    <NewDialog
-      on.start={
-        switch_to(value)
-        @is_starting = false
-      }
-      on.close={@is_starting = false}
-    />
+  match @starting {
+    none => {}
+    some(:bare_cloth) => <NewDialog on.start={start(value)} on.close={@starting = none}/>
+    some(:picture) => <PictureDialog on.start={start(value)} on.close={@starting = none}/>
   }
   <FileButton
     class="ghost"

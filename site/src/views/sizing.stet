@@ -2,7 +2,6 @@
 import widgets/dialog { Dialog }
 import ../rules/chart { Side }
 import ../rules/design { Design }
-import ../rules/sampler { sampler }
 import ../state/work
 
 pub view NewDialog(on.start: Design, on.close) {
@@ -18,9 +17,7 @@ pub view NewDialog(on.start: Design, on.close) {
   <Dialog aria-label="New design" on.close={on.close()}>
     <h2>"New design"</h2>
     <form on.submit={start()}>
-      <p class="muted">
-        "This takes the place of “{work.design.shown_title()}”. To keep that, save it as a file first."
-      </p>
+      <ReplacementNote/>
       <label>
         "Title" <input maxlength="60" placeholder="Untitled sampler" value={edit @title}/>
       </label>
@@ -31,6 +28,12 @@ pub view NewDialog(on.start: Design, on.close) {
       </footer>
     </form>
   </Dialog>
+}
+
+pub view ReplacementNote() {
+  <p class="muted">
+    "This takes the place of “{work.design.shown_title()}”. To keep that, save it as a file first."
+  </p>
 }
 
 pub view ResizeDialog(on.close) {
