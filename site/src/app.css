@@ -28,6 +28,26 @@ main { flex: 1; min-height: 0 }
   border-left: 1px solid var(--border);
 }
 
+@media screen and (max-width: 68rem) {
+  .designer {
+    grid-template: "supplies stage" max(68dvh, 18rem) "planning planning" auto / 16rem minmax(0, 1fr);
+    height: auto;
+  }
+
+  .planning {
+    display: grid;
+    grid-template-columns: repeat(auto-fit, minmax(19rem, 1fr));
+    border-top: 1px solid var(--border);
+    border-left: 0;
+  }
+}
+
+@media screen and (max-width: 44rem) {
+  .designer { grid-template: "stage" max(56dvh, 20rem) "supplies" "planning" / minmax(0, 1fr) }
+
+  .supplies { border-right: 0 }
+}
+
 @media print {
   .app, .screen { display: block; height: auto; overflow: visible }
 

@@ -1,4 +1,4 @@
-import test_tabs { open_tab }
+import test_tabs { css, open_tab }
 import ./steps { Bench, cloth }
 
 with test_tabs
@@ -16,4 +16,15 @@ test "zooming in enlarges the middle, and stops at a limit" {
   for _ in 0..3 { tab.click("Zoom in") }
   expect tab.is_disabled("Zoom in") and tab.is_enabled("Zoom out")
   expect tab.color_at(cloth(), 5.0, 5.0).a == 255
+}
+
+test "every tab fits a phone and a tablet" {
+  tab = open_tab("/")
+  for width in [360, 800] {
+    tab.resize(width, 800)
+    for name in ["Shopping list", "Print", "Design"] {
+      tab.click(name)
+      expect not tab.overflows_horizontally(css("html, .screen"))
+    }
+  }
 }

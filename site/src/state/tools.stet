@@ -13,7 +13,7 @@ pub table Tool | title: Str      | shortcut: Str | shape: Shape? | hint: Str {
   line         | "Line"          | "l"           | :line         | "Drag from one end to the other."
   box          | "Box"           | "r"           | :box          | "Drag from corner to corner."
   oval         | "Oval"          | "o"           | :oval         | "Drag from corner to corner."
-  letters      | "Lettering"     | "t"           | none          | "Type some words, and click where they should go."
+  letters      | "Letters"       | "t"           | none          | "Type some words, and click where they should go."
   select       | "Copy or move"  | "s"           | none          | "Drag a box round a motif to copy, move or clear it."
 }
 

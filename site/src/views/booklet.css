@@ -36,6 +36,10 @@
 
 .sheet :global(.floss-table .swatch) { width: 1.4em; height: 1.4em }
 
+.sheet :global(.floss-table.short) { font-size: 1.2em }
+
+.sheet :global(.floss-table.short :is(th, td)) { padding-block: 0.55em }
+
 @media screen {
   .printing { display: grid; grid-template: 100% / 16rem minmax(0, 1fr); height: 100% }
 

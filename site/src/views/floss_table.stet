@@ -62,6 +62,7 @@ pub view FlossTable(is_for_paper: Bool = false) {
     table={@table}
     label="Floss to buy"
     class="floss-table"
+    class.short={work.estimates.size <= 20}
     cards={not is_for_paper}
     empty="There's nothing to buy until you've stitched something."
   >

@@ -37,6 +37,22 @@ h1 svg {
 
 .tabs :global([role="tab"]) { height: auto }
 
+@media screen and (max-width: 64rem) {
+  header { grid-template: "brand actions" 3rem "tabs tabs" 2.75rem / minmax(0, 1fr) auto }
+
+  .tabs { justify-content: center }
+}
+
+@media screen and (max-width: 44rem) {
+  header { gap: 0; padding-right: 0.25rem }
+
+  h1 { font-size: 0.9375rem; line-height: 1; white-space: normal }
+
+  .actions { gap: 0 }
+
+  .actions > :global(button) { padding-inline: 0.625rem }
+}
+
 @media print {
   header { display: none }
 }

@@ -31,3 +31,7 @@ li .plain { display: flex; align-items: center; gap: 0.5rem }
 footer { display: flex; align-items: center; justify-content: space-between; font-size: 0.8125rem }
 
 footer label { display: flex; align-items: center; gap: 0.5rem }
+
+@media (max-width: 68rem) {
+  .specks { max-height: 14rem }
+}

@@ -39,3 +39,7 @@ canvas.panning { cursor: grab }
 footer p { margin: 0; line-height: 1.25 }
 
 .caption b { display: block; color: var(--foreground) }
+
+@media (max-width: 44rem) {
+  footer { flex-direction: column; height: 5.5rem; font-size: 0.75rem; text-align: center }
+}

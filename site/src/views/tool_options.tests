@@ -6,7 +6,7 @@ with test_tabs
 
 test "words are stitched where they're placed, and typing them changes no tool" {
   bench = bare_bench()
-  bench.tab.click("Lettering")
+  bench.tab.click("Letters")
   bench.tab.type("Words", "Leë")
   expect bench.text(".lettering-note")
     == "This takes 9 of the 79 squares across. The alphabet has no ë."

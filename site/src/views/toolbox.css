@@ -7,7 +7,18 @@
   background: var(--muted);
 }
 
-.buttons button { width: auto; min-width: 0 }
+.buttons button {
+  flex-direction: column;
+  gap: 0.1875rem;
+  width: auto;
+  min-width: 0;
+  height: 2.75rem;
+  padding: 0;
+  font-size: 0.6875rem;
+  line-height: 1;
+}
+
+.buttons :global(svg) { width: 1.125rem; height: 1.125rem; color: inherit }
 
 .buttons button[aria-pressed="true"] {
   background: var(--primary);
@@ -15,7 +26,6 @@
 }
 
 .stitch {
-  width: 1.125rem;
   stroke: currentColor;
   stroke-width: 3.5;
   stroke-linecap: round;

@@ -66,6 +66,7 @@ view Choice(title: Str, shortcut: Text? = none, is_on: Bool, on.click, children:
     on.click={on.click()}
   >
     children()
+    {title.cut(' ').0}
   </button>
 }
 
