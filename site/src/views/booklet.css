@@ -22,7 +22,13 @@
 .sheet > header b { flex: 1; overflow: hidden; text-overflow: ellipsis }
 
 /* The key has to fit 40 colors on one sheet. */
-.sheet :global(.floss-table) { overflow: visible; background: none; font-size: 1em }
+.sheet :global(.floss-table) {
+  margin: 0;
+  padding: 0;
+  overflow: visible;
+  background: none;
+  font-size: 1em;
+}
 
 .sheet :global(.floss-table :is(table, tr, th, td, th *)) {
   height: auto;

@@ -2,9 +2,9 @@
 
 .shaded { fill: #c6c6c6 }
 
-.tint { opacity: 0.42 }
+.tint { opacity: 0.32 }
 
-.fine { stroke: #777; stroke-width: 0.3 }
+.fine { stroke: #555; stroke-width: 0.3 }
 
 .heavy { stroke: black; stroke-width: 0.9 }
 
