@@ -28,3 +28,8 @@ test "every tab fits a phone and a tablet" {
     }
   }
 }
+
+test "random use doesn't break the page" {
+  set_time_limit(3m)
+  open_tab("/").run_random_steps(80)
+}

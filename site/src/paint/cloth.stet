@@ -8,7 +8,7 @@ import ../rules/grid { Band, Square }
 import ./sprites { Look, ink_on, sprite }
 
 // In smaller squares than this, a stitch is just a patch of color.
-const smallest_sprite = 6.0
+pub const smallest_sprite = 6.0
 
 pub fn paint_cloth(pen: CanvasRenderingContext2D, chart: Chart, cloth: Color, place: Placement) {
   pen.fill_style = "{cloth}"
@@ -61,7 +61,7 @@ pub fn paint_stitches(pen: CanvasRenderingContext2D, chart: Chart, look: Look, p
 }
 
 // Paints each stretch of one color in a row as a single bar.
-pub fn paint_patches(pen: CanvasRenderingContext2D, chart: Chart, place: Placement) {
+fn paint_patches(pen: CanvasRenderingContext2D, chart: Chart, place: Placement) {
   for y in 0..chart.height {
     (top, bottom) = (edge(place.y, y, place.scale), edge(place.y, y + 1, place.scale))
     var x = 0

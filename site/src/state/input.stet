@@ -36,6 +36,13 @@ pub fn cancel(event: PointerEvent) {
   gesture.cancel()
 }
 
+// A canvas that's taken away in the middle of a press never hears how that ended.
+pub fn start_afresh() {
+  @pointers = Pointers.new()
+  gesture.cancel()
+  gesture.leave()
+}
+
 // The arrow keys move the cursor, and the space bar stands for the mouse's button.
 pub fn key_down(event: KeyEvent) {
   if event.ctrl or event.meta or event.alt { return }

@@ -1,5 +1,6 @@
 import test_tabs { BrowserTab, css, open_tab }
-import ../steps { Bench }
+import ../rules/chart { Chart }
+import ../steps { Bench, open_bench }
 
 with test_tabs
 
@@ -47,4 +48,13 @@ test "a whole number is preferred to a longer one that contains it" {
   tab.type("Search by DMC number or name", "368")
   tab.press("enter")
   expect rows(tab).last() == "368 Light Pistachio Green 0"
+}
+
+test "a 41st color is refused, with the reason" {
+  var chart = Chart(5, 5)
+  for floss in Floss.all[..40] { _ = chart.add_color(floss) }
+  tab = open_bench(chart).tab
+  tab.click("Add color")
+  tab.click("310 Black")
+  expect tab.is_visible("All 40 symbols are in use. Remove a color first.") and rows(tab).size == 40
 }

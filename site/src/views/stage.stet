@@ -2,7 +2,7 @@
 import browser
 import extra/gestures { Placement }
 import extra/zoomable/buttons
-import ../paint/cloth { paint_cloth, paint_stitches, paint_tens }
+import ../paint/cloth { paint_cloth, paint_stitches, paint_tens, smallest_sprite }
 import ../paint/sprites { Look }
 import ../paint/travel { paint_travel }
 import ../rules/thread { Estimate, longest_hop }
@@ -46,7 +46,10 @@ pub view Stage() {
         on.keydown={input.key_down(event)}
         on.keyup={input.key_up(event)}
         on.blur={gesture.cancel()}
-        on.mount={watch_size(element)}
+        on.mount={
+          input.start_afresh()
+          watch_size(element)
+        }
         on.wheel.prevent={camera.follow(gestures.wheel(event))}
       ></canvas>
       <Overlay/>
@@ -87,10 +90,15 @@ view TravelCaption() {
 
 // What's under the cursor, or else how to use the tool.
 fn readout() -> Text {
-  square = gesture.cursor else return tools.tool.hint
-  if not work.chart.has_square(square) { return tools.tool.hint }
+  square = gesture.cursor else return hint()
+  if not work.chart.has_square(square) { return hint() }
   stitch = work.chart.at(square) else return "{square.label()}: bare cloth"
   "{square.label()}: {stitch.floss.label()}, {stitch.kind.title.lower_ascii()}"
+}
+
+fn hint() -> Str {
+  is_too_small = camera.placement.scale * camera.frame.pixel_ratio < smallest_sprite
+  if @look == :symbols and is_too_small { "Zoom in to see the symbols." } else { tools.tool.hint }
 }
 
 fn watch_size(canvas: HTMLCanvasElement) { ResizeObserver(_ => measure(canvas)).observe(canvas) }

@@ -1,5 +1,6 @@
 import test_tabs { open_tab }
-import ../steps { Bench, cloth }
+import ../rules/chart { Chart }
+import ../steps { Bench, bare_bench, cloth, open_bench }
 
 with test_tabs
 
@@ -72,4 +73,39 @@ test "the keyboard can stitch, starting from the middle" {
   bench.tab.key_up("space")
   expect [39, 40, 41].map(x => bench.read(x, 34))
     == [red_cross, red_cross, "437 Light Tan, full cross"]
+}
+
+test "a stroke that's interrupted by printing doesn't follow the pointer afterward" {
+  bench = Bench { tab: open_tab("/") }
+  bench.point(9, 9)
+  bench.tab.pointer_down()
+  bench.tab.set_printing(true)
+  bench.tab.set_printing(false)
+  bench.tab.pointer_up()
+  bench.tab.click("Design")
+  bench.point(13, 9)
+  expect bench.color_at(11, 9) == (0xf7, 0xf0, 0xdf)
+}
+
+test "the page says when squares are too small for their symbols" {
+  bench = open_bench(Chart(200, 200))
+  bench.tab.click("Symbols")
+  expect bench.text(".readout") == "Zoom in to see the symbols."
+  bench.tab.click("Zoom in")
+  expect bench.text(".readout") == "Click or drag on the cloth to stitch."
+}
+
+test "after zooming and panning, a click stitches the square under it" {
+  bench = bare_bench()
+  (x, y) = bench.middle_of(39, 33)
+  bench.tab.click("Zoom in")
+  bench.tab.click("Pan")
+
+  // Squares are now twice as wide, so this drags the cloth by five of them.
+  bench.drag((39, 33), (49, 33))
+  bench.tab.click("Stitch")
+  bench.click(39, 33)
+  expect bench.tab.color_at(cloth(), x, y).r < 60
+  bench.tab.click("Show all")
+  expect bench.read(34, 33) == "310 Black, full cross"
 }
