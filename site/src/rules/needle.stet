@@ -1,5 +1,6 @@
 // How the needle works one stitch, and how it gets from there to the next.
 import ./chart { Placed }
+import ./grid { Square }
 
 // A hole in the fabric. The square at (x, y) has the hole (x, y) at its top left corner.
 pub data Hole { x: Int, y: Int }
@@ -27,8 +28,14 @@ fn Step.falling_end(self, is_high: Bool) -> Hole {
   if is_high { Hole { x, y } } else { Hole { x: x + 1, y: y + 1 } }
 }
 
+spec fn is_corner(hole: Hole, square: Square) -> Bool {
+  0 <= hole.x - square.x <= 1 and 0 <= hole.y - square.y <= 1
+}
+
 // Where the needle first comes up.
 pub fn Step.entry(self) -> Hole {
+  claim is_corner(result, @placed.square)
+
   match @placed.stitch.kind {
     :full | :rising => @rising_end(@starts_high)
     :falling => @falling_end(@starts_high)
@@ -37,6 +44,8 @@ pub fn Step.entry(self) -> Hole {
 
 // Where the needle last goes down.
 pub fn Step.exit(self) -> Hole {
+  claim is_corner(result, @placed.square)
+
   match @placed.stitch.kind {
     :full => @falling_end(@second_leg_ends_high)
     :rising => @rising_end(not @starts_high)

@@ -26,6 +26,13 @@ fn is_speck(chart: Chart, square: Square) -> Bool {
 
 // These are in reading order.
 pub fn find_specks(chart: Chart) -> List<Placed> {
+  claim every speck in result { is_speck(chart, speck.square) }
+  claim every index in 0..chart.cells.size {
+    if is_speck(chart, chart.square_of(index)) {
+      any speck in result { speck.square == chart.square_of(index) }
+    }
+  }
+
   var found = List<Placed>()
   for index, cell in chart.cells {
     square = chart.square_of(index)
@@ -38,6 +45,9 @@ pub fn find_specks(chart: Chart) -> List<Placed> {
 // The colors that touch a stitch, starting with the one that looks most like it.
 pub fn suggestions(chart: Chart, square: Square) -> List<Floss> {
   claim every floss in result { chart.has_square(square) and is_beside(chart, square, floss) }
+  claim every floss: Floss {
+    if chart.at(square) is not none and is_beside(chart, square, floss) { result.has(floss) }
+  }
 
   stitch = chart.at(square) else return []
   var found = List<Floss>()
