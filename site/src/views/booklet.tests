@@ -66,3 +66,18 @@ test "the cover shows the stitches, and its map has each page's number in its pl
   expect bench.tab.attribute(css(".page-map text", text: "4"), "x") == "410"
   expect bench.text("#page-4 .subject") == "Columns 41–42, rows 1"
 }
+
+fn bounds(bench: Bench, selector: Str) -> Text {
+  ["x", "y", "width", "height"]
+    .map(name => bench.tab.attribute(css(selector), name) else "")
+    .join(" ")
+}
+
+test "a corner page is shaded on two sides, and the arrows point to the middle" {
+  bench = Bench { tab: open_tab("/") }
+  bench.tab.click("Print")
+  expect bounds(bench, "#page-6 .shaded:nth-of-type(1)") == "370 470 420 30"
+  expect bounds(bench, "#page-6 .shaded:nth-of-type(2)") == "370 500 30 170"
+  expect path(bench, "#page-6 .middle").starts_with("M395 469")
+  expect path(bench, "#page-3 .middle:last-of-type").starts_with("M-1 335")
+}

@@ -1,5 +1,6 @@
-import test_tabs { open_tab }
+import test_tabs { css, open_tab }
 import ../rules/chart { Chart }
+import ../rules/sketches { sketch }
 import ../steps { Bench, bare_bench, cloth, open_bench }
 
 with test_tabs
@@ -108,4 +109,31 @@ test "after zooming and panning, a click stitches the square under it" {
   expect bench.tab.color_at(cloth(), x, y).r < 60
   bench.tab.click("Show all")
   expect bench.read(34, 33) == "310 Black, full cross"
+}
+
+// The amount of green at some pixels from the middle of a square, which is 40 pixels wide.
+fn green_near(bench: Bench, x: Int, across: F64, down: F64) -> Int {
+  (middle_x, middle_y) = bench.middle_of(x, 0)
+  bench.tab.color_at(cloth(), middle_x + across, middle_y + down).g
+}
+
+test "half crosses are drawn with their slant, as thread and as symbols" {
+  bench = open_bench(sketch("R/`N"))
+  expect [0, 1, 2].map(x => green_near(bench, x, 12.0, -12.0) < 100) == [true, true, false]
+  expect [0, 1, 2].map(x => green_near(bench, x, 12.0, 12.0) < 100) == [true, false, true]
+  bench.tab.click("Symbols")
+  expect [0, 1, 2].map(x => green_near(bench, x, 17.0, -17.0)) == [0x2b, 0xff, 0x2b]
+
+  // Red has a dot, and navy has a plus.
+  expect [0, 3].map(x => green_near(bench, x, 0.0, 0.0)) == [0xff, 0xff]
+  expect [0, 3].map(x => green_near(bench, x, 6.0, 6.0)) == [0xff, 0x3b]
+}
+
+test "the mirrors' lines go through the middle" {
+  tab = open_tab("/")
+  tab.click("Mirror left and right")
+  expect tab.attribute(css(".dashed"), "d") == "M39.5 0V67"
+  tab.click("Mirror left and right")
+  tab.click("Mirror top and bottom")
+  expect tab.attribute(css(".dashed"), "d") == "M0 33.5H79"
 }
