@@ -37,9 +37,10 @@ main { flex: 1; min-height: 0 }
   .planning {
     display: grid;
     grid-template-columns: repeat(auto-fit, minmax(19rem, 1fr));
-    border-top: 1px solid var(--border);
     border-left: 0;
   }
+
+  .planning > :global(.panel) { border-top: 1px dashed var(--border) }
 }
 
 @media screen and (max-width: 44rem) {

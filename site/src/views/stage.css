@@ -16,6 +16,7 @@ canvas {
   width: 100%;
   height: 100%;
   outline-offset: -2px;
+  cursor: crosshair;
   touch-action: none;
 }
 
@@ -32,13 +33,15 @@ footer {
 
 .segmented { flex: none }
 
-canvas { cursor: crosshair }
-
 canvas.panning { cursor: grab }
 
 footer p { margin: 0; line-height: 1.25 }
 
 .caption b { display: block; color: var(--foreground) }
+
+@media (max-width: 78rem) {
+  footer { font-size: 0.8125rem }
+}
 
 @media (max-width: 44rem) {
   footer { flex-direction: column; height: 5.5rem; font-size: 0.75rem; text-align: center }

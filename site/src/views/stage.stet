@@ -81,7 +81,7 @@ view TravelCaption() {
         "{estimate.entry.floss.label()}: {estimate.runs.size.with_noun("run")}, "
         "longest hop {longest_hop([estimate]).to_fixed(1)} squares"
       </b>
-      "Lines are thread behind the cloth, and a ring starts each run."
+      "Lines are thread behind the cloth, and a dot starts each run."
     } else {
       "Choose a color that has stitches, to see its thread behind the cloth."
     }
