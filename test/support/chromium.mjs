@@ -1,14 +1,14 @@
 // Opens the built site in a headless Chromium, and talks to it by the DevTools protocol.
 import { spawn } from "node:child_process";
 import { once } from "node:events";
-import { existsSync, mkdtempSync, readFileSync, rmSync } from "node:fs";
+import { existsSync, mkdtempSync, readFileSync, rmSync, writeFileSync } from "node:fs";
 import { createServer } from "node:http";
 import { tmpdir } from "node:os";
 import { delimiter, extname, join } from "node:path";
 
 const contentTypes = { ".html": "text/html", ".js": "text/javascript", ".css": "text/css" };
 
-export function findChromium() {
+function findChromium() {
   const names = ["chromium", "chromium-browser", "google-chrome", "chrome-headless-shell"];
   const onPath = process.env.PATH.split(delimiter).flatMap((dir) => names.map((n) => join(dir, n)));
   return [process.env.CHROME_PATH, ...onPath].find((path) => path && existsSync(path));
@@ -47,6 +47,11 @@ function connect(browser) {
 
 // Calls `use` with the open page, and then stops all that it started.
 export async function withPage(folder, use) {
+  if (!findChromium()) {
+    writeFileSync(process.env.SKIP_FILE, "Chromium isn't installed.");
+    process.exit(0);
+  }
+
   const server = await serve(folder);
   const profile = mkdtempSync(join(tmpdir(), "chart-"));
   const flags = ["--headless", "--no-sandbox", "--remote-debugging-pipe", "--window-size=1280,900"];
