@@ -46,7 +46,7 @@ function connect(browser) {
 }
 
 // Calls `use` with the open page, and then stops all that it started.
-export async function withPage(folder, use) {
+export async function withPage(folder, use, extraFlags = []) {
   if (!findChromium()) {
     writeFileSync(process.env.SKIP_FILE, "Chromium isn't installed.");
     process.exit(0);
@@ -55,7 +55,7 @@ export async function withPage(folder, use) {
   const server = await serve(folder);
   const profile = mkdtempSync(join(tmpdir(), "chart-"));
   const flags = ["--headless", "--no-sandbox", "--remote-debugging-pipe", "--window-size=1280,900"];
-  const browser = spawn(findChromium(), [...flags, `--user-data-dir=${profile}`], {
+  const browser = spawn(findChromium(), [...flags, ...extraFlags, `--user-data-dir=${profile}`], {
     stdio: ["ignore", "ignore", "ignore", "pipe", "pipe"],
     timeout: 240_000,
   });

@@ -1,4 +1,6 @@
 import test_tabs { css, open_tab }
+import ../rules/chart { Stitch }
+import ../rules/grid { Square }
 import ../rules/sketches { sketch }
 import ../rules/symbols { Symbol }
 import ../steps { Bench, open_bench }
@@ -27,6 +29,17 @@ test "stitches in the overlap are drawn again, shaded, and counted once" {
     == ["370", "30"]
   expect bench.text(".page-key li") == "321: 3 full, 1 half | 321: 1 full, 1 half"
   expect bench.text("tbody tr").starts_with("321 Red 4 2 ")
+}
+
+test "only counted stitches are tinted, and even black is lighter than the shading" {
+  var chart = sketch(".".repeat(39) + "RR.")
+  _ = chart.add_color(:dmc_310)
+  chart.put(Square { x: 41, y: 0 }, Stitch { floss: :dmc_310 })
+  bench = open_bench(chart)
+  bench.tab.click("Print")
+  expect bench.tab.attribute(css("#page-4 .shaded"), "fill") == "#a0a0a0ff"
+  expect places(bench, "#page-4 .tint[fill='#f1caceff']") == ["405 5"]
+  expect places(bench, "#page-4 .tint[fill='#d7d7d7ff']") == ["415 5"]
 }
 
 test "the chart draws the symbol that the key gives" {

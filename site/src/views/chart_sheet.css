@@ -1,9 +1,5 @@
 .chart { flex: none; width: 100% }
 
-.shaded { fill: #c6c6c6 }
-
-.tint { opacity: 0.32 }
-
 .fine { stroke: #555; stroke-width: 0.3 }
 
 .heavy { stroke: black; stroke-width: 0.9 }

@@ -4,6 +4,7 @@ import ../rules/chart { KeyEntry, Placed }
 import ../rules/grid { Area }
 import ../rules/pages { ChartPage }
 import ../rules/symbols { Symbol }
+import ../rules/tints { shading, tint_of }
 import ../state/work
 import ./swatch { Swatch }
 
@@ -28,7 +29,7 @@ pub view ChartSheet(page: ChartPage, layers: [Layer]) {
   <p>
     <b>"Stitches on this page. "</b>
     if not page.repeats().is_empty() {
-      "The shaded squares repeat earlier pages, and aren't counted again."
+      "The squares shaded dark gray repeat earlier pages, and aren't counted again."
     }
   </p>
   <ul class="page-key">
@@ -60,12 +61,12 @@ view Grid(page: ChartPage, layers: [Layer]) {
     role="img"
     aria-label="Symbol chart"
   >
-    for i, strip in page.repeats() key i { <Box class="shaded" area={strip}/> }
+    for i, strip in page.repeats() key i { <Box class="shaded" fill="{shading.color()}" area={strip}/> }
     for layer in layers key layer.entry.floss {
       if layout.is_in_color {
         <path
           class="tint"
-          fill="{layer.entry.floss.color()}"
+          fill="{tint_of(layer.entry.floss).color()}"
           d={paths.patches(layer.stitches.filter(placed => page.own.has(placed.square)))}
         />
       }

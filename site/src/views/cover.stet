@@ -3,6 +3,7 @@ import ../paint/paths { unit }
 import ../rules/chart { Kind, Placed, Stitch }
 import ../rules/grid { Square }
 import ../rules/pages { ChartPage }
+import ../rules/tints { Ink, paper, shading }
 import ../state/work
 import ./chart_sheet { Box, Layer, Marks }
 import ./shopping { Summary }
@@ -39,19 +40,19 @@ view Finished(layers: [Layer]) {
 view Legend() {
   <ul>
     for kind in Kind.all {
-      <li><Sample kind={kind} fill="white"/>{kind.title}</li>
+      <li><Sample kind={kind} fill={paper}/>{kind.title}</li>
     }
-    <li><Sample kind={:full} fill="#c6c6c6"/>"Repeated from another page. Stitch it once."</li>
+    <li><Sample kind={:full} fill={shading}/>"Repeated from another page. Stitch it once."</li>
     <li>"The arrows at the edges point to the middle."</li>
     <li>"Fasten off rather than hop more than {work.fabric.hop_limit} squares."</li>
   </ul>
 }
 
-view Sample(kind: Kind, fill: Literal) {
+view Sample(kind: Kind, fill: Ink) {
   placed = Placed { square: Square { x: 0, y: 0 }, stitch: Stitch { floss: :dmc_310, kind } }
 
   <svg class="sample" viewBox="0 0 {unit} {unit}" aria-hidden="true">
-    <rect width={unit} height={unit} fill={fill}/>
+    <rect width={unit} height={unit} fill="{fill.color()}"/>
     <Marks symbol={:ring} stitches={[placed]}/>
   </svg>
 }
