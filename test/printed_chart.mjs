@@ -32,29 +32,77 @@ const sheets = [
 // A square is 10 units wide, and is looked at from its middle.
 const squareOf = (photo, column, row) => (x, y) => photo(10 * column + 5 + x, 10 * row + 5 + y);
 
-// The grays all over a square, short of the grid's lines.
-const samples = (square) => grid(19, 19, (x, y) => square(0.4 * (x - 9), 0.4 * (y - 9))).flat();
+// The grays all over a square, short of the grid's lines, or over a smaller share of it.
+function samples(square, share = 1) {
+  const step = 0.3 * share;
+  return grid(25, 25, (x, y) => square(step * (x - 12), step * (y - 12))).flat();
+}
 
 const background = (square) => Math.max(...samples(square));
 
-async function readLegend(page, words) {
-  const place = await page.run(
-    (text) => [...document.querySelectorAll(".guides li")].findIndex((li) => li.innerText === text),
-    words,
-  );
-  return squareOf(await photograph(page, `.guides li:nth-child(${place + 1}) svg`), 0, 0);
+// How much ink each sample has, from 0 to 1.
+const inked = (grays, behind, ink = 0) => grays.map((gray) => (behind - gray) / (behind - ink));
+
+const differences = (one, other) => one.filter((ink, i) => Math.abs(ink - other[i]) > 0.5).length;
+
+// A half cross has marks in the two corners where its thread ends.
+function readKind(square) {
+  const corners = { "↖": [-3.8, -3.8], "↗": [3.8, -3.8], "↙": [-3.8, 3.8], "↘": [3.8, 3.8] };
+  const marked = Object.keys(corners).filter((name) => square(...corners[name]) < 80);
+  return { "": "x", "↗↙": "r", "↖↘": "f" }[marked.join("")];
 }
 
-async function checkPattern(page, isTinted) {
-  const shading = background(await readLegend(page, "Repeated from another page. Stitch it once."));
-  assert.ok(shading >= 128, "the shading is too dark to read black symbols on");
+// Looks the square's symbol up in the key. A half cross has a smaller one.
+function readStitch(square, key) {
+  const kind = readKind(square);
+  const shape = inked(samples(square, kind === "x" ? 1 : 5 / 7), background(square));
+  if (kind === "x" && shape.every((ink) => ink === 0)) return null;
+  const misses = key.map((symbol) => differences(symbol, shape));
+  const fewest = Math.min(...misses);
+  return { color: fewest < shape.length / 20 ? misses.indexOf(fewest) : "not in the key", kind };
+}
 
+// Photographs the drawing in the row of a list or a table that starts with these words.
+async function photographRow(page, rows, words) {
+  const texts = await page.texts(rows);
+  const place = texts.findIndex((text) => text.startsWith(words));
+  assert.ok(place >= 0, `no row starts with "${words}"`);
+  return photograph(page, `${rows}:nth-child(${place + 1}) svg`);
+}
+
+async function readKey(page) {
+  const key = [];
+  for (const code of codes) {
+    const swatch = await photographRow(page, "#page-2 tbody tr", `${code.toUpperCase()} `);
+    const [grays, behind] = [samples(swatch), swatch(0, -4.5)];
+    const isInWhite = Math.max(...grays) - behind > behind - Math.min(...grays);
+    key.push(inked(grays, behind, isInWhite ? 255 : 0));
+  }
+  return key;
+}
+
+// Checks the cover's legend, and returns the gray that it gives for a repeated square.
+async function readLegend(page) {
+  const sample = async (words) => squareOf(await photographRow(page, ".guides li", words), 0, 0);
+  assert.equal(readKind(await sample("Full cross")), "x");
+  assert.equal(readKind(await sample("Half cross /")), "r");
+  assert.equal(readKind(await sample("Half cross \\")), "f");
+  const shading = background(await sample("Repeated"));
+  assert.ok(shading >= 128, "the shading is too dark to read black symbols on");
+  return shading;
+}
+
+async function checkPattern(page, key, isTinted) {
+  const shading = await readLegend(page);
   const seen = new Set();
   for (const { number, left, right, top, bottom } of sheets) {
     const photo = await photograph(page, `#page-${number} .chart`);
     for (const [x, y] of grid(right - left, bottom - top, (x, y) => [left + x, top + y]).flat()) {
       const where = `page ${number}, column ${x + 1}, row ${y + 1}`;
       const [square, stitch] = [squareOf(photo, x, y), design.rows[y][x]];
+      const read = readStitch(square, key);
+      assert.deepEqual(read, stitch, `${where} reads as ${JSON.stringify(read)}`);
+
       const gray = background(square);
       if (seen.has(y * width + x)) {
         assert.equal(gray, shading, `${where} is repeated, but isn't shaded as the cover shows`);
@@ -72,13 +120,14 @@ async function printTwice(page) {
   await openDesign(page, design);
   await page.run(() => dispatchEvent(new Event("beforeprint")));
   await page.send("Emulation.setEmulatedMedia", { media: "print" });
-  await checkPattern(page, true);
+  const key = await readKey(page);
+  await checkPattern(page, key, true);
 
   // The second printing has no tint, and comes from a screen that's in dark mode.
   const features = [{ name: "prefers-color-scheme", value: "dark" }];
   await page.send("Emulation.setEmulatedMedia", { media: "print", features });
   await page.run(() => document.querySelector(".printing [role=switch]").click());
-  await checkPattern(page, false);
+  await checkPattern(page, key, false);
 }
 
 await withPage(process.env.SITE, printTwice, cameraFlags);

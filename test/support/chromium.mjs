@@ -75,8 +75,12 @@ export async function withPage(folder, use, extraFlags = []) {
         await new Promise((resolve) => setTimeout(resolve, 100));
       }
     };
+    const texts = async (selector) => {
+      const read = (wanted) => [...document.querySelectorAll(wanted)].map((it) => it.innerText);
+      return (await run(read, selector)).map((text) => text.trim().replace(/\s+/g, " "));
+    };
     await send("Page.navigate", { url: `http://127.0.0.1:${server.address().port}/` });
-    await use({ send, run, waitForText });
+    await use({ send, run, texts, waitForText });
   } finally {
     sendToBrowser("Browser.close");
     await exited;

@@ -11,9 +11,12 @@ function locate(selector) {
   const { left, top, width, height } = drawing.getBoundingClientRect();
   const { a: unit, e: originX, f: originY } = drawing.getScreenCTM();
   const [x, y] = [Math.floor(left + scrollX), Math.floor(top + scrollY)];
+
+  // Chromium moves a drawing to the nearest whole pixel.
+  const nudge = (edge) => Math.round(edge * devicePixelRatio) / devicePixelRatio - edge;
   return {
     clip: { x, y, width: Math.ceil(width) + 1, height: Math.ceil(height) + 1 },
-    origin: { x: originX + scrollX - x, y: originY + scrollY - y },
+    origin: { x: originX + nudge(left) + scrollX - x, y: originY + nudge(top) + scrollY - y },
     unit,
   };
 }
@@ -32,6 +35,12 @@ async function decode(png) {
   return { width, grays: btoa(grays.join("")) };
 }
 
+// Blends the two pixels on either side of a place, since a thin line is only a few pixels wide.
+function between(place, grayAt) {
+  const first = Math.floor(place);
+  return grayAt(first) + (place - first) * (grayAt(first + 1) - grayAt(first));
+}
+
 // Returns a function that gives the gray at a point of an SVG, from 0 for black to 255 for white.
 // The point is in the SVG's own units.
 export async function photograph({ send, run }, selector) {
@@ -42,6 +51,9 @@ export async function photograph({ send, run }, selector) {
   });
   const { width, grays } = await run(decode, data);
   const pixels = Buffer.from(grays, "base64");
-  const pixel = (start, units) => Math.floor((start + units * unit) * scale);
-  return (x, y) => pixels[pixel(origin.y, y) * width + pixel(origin.x, x)];
+  const place = (start, units) => (start + units * unit) * scale - 0.5;
+  return (x, y) => {
+    const inRow = (row) => between(place(origin.x, x), (column) => pixels[row * width + column]);
+    return Math.round(between(place(origin.y, y), inRow));
+  };
 }

@@ -1,7 +1,7 @@
 import test_tabs { css, open_tab }
 import ../rules/chart { Stitch }
 import ../rules/grid { Square }
-import ../rules/sketches { sketch }
+import ../rules/sketches { dark_red, sketch }
 import ../rules/symbols { Symbol }
 import ../steps { Bench, open_bench }
 
@@ -47,6 +47,34 @@ test "the chart draws the symbol that the key gives" {
   bench.tab.click("Print")
   expect path(bench, "tbody tr:first-of-type .symbol") == Symbol.plus.outline
   expect path(bench, "#page-4 .full") == "M415 5{Symbol.plus.outline}"
+}
+
+test "a half cross has its color's symbol, and marks in the corners where its thread ends" {
+  // Dark red has the third symbol, so that neither the first nor a neighbor's would pass.
+  var chart = sketch("/`nD")
+  chart.put(Square { x: 3, y: 0 }, Stitch { floss: dark_red, kind: :falling })
+  bench = open_bench(chart)
+  bench.tab.click("Print")
+  for mark in [
+    "M7 7{Symbol.dot.outline}M21 7{Symbol.dot.outline}",
+    "M35 7{Symbol.plus.outline}",
+    "M49 7{Symbol.triangle.outline}",
+  ] {
+    expect bench.tab.count(css("#page-3 .half[d='{mark}']")) == 1
+  }
+
+  rising = "m-5 5v-3.4l3.4 3.4zm10-10v3.4l-3.4-3.4z"   // Bottom left, and top right.
+  falling = "m-5-5v3.4l3.4-3.4zm10 10v-3.4l-3.4 3.4z"  // Top left, and bottom right.
+  for mark in ["M5 5{rising}M15 5{falling}", "M25 5{rising}", "M35 5{falling}"] {
+    expect bench.tab.count(css("#page-3 .corners[d='{mark}']")) == 1
+  }
+}
+
+test "the cover's picture slants each half cross its own way" {
+  bench = open_bench(sketch("/`R"))
+  bench.tab.click("Print")
+  expect path(bench, ".finished path")
+    == "M5 5m-3.4 3.4l6.8-6.8M15 5m-3.4-3.4l6.8 6.8M25 5m-3.4 3.4l6.8-6.8m-6.8 0l6.8 6.8"
 }
 
 test "the options change the pages, and not the total" {
