@@ -56,6 +56,8 @@ pub fn Chart.new(width: Side, height: Side) -> Chart {
 pub fn Chart.has_color(self, floss: Floss) -> Bool { is_listed(@key, floss) }
 
 pub fn Chart.entry_for(self, floss: Floss) -> KeyEntry {
+  claim result.floss == floss and @key.has(result)
+
   @key.first_where(entry => entry.floss == floss) else panic("the color isn't in the key")
 }
 
@@ -137,6 +139,7 @@ pub fn Chart.add_color(edit self, floss: Floss) -> Bool {
 // Takes a color out of the key, and unpicks its stitches.
 pub fn Chart.remove_color(edit self, floss: Floss) {
   claim not @has_color(floss)
+  claim every entry in old @key { entry.floss == floss or @key.has(entry) }
   claim @cells == (old @cells).map(cell => if cell?.floss == floss { none } else { cell })
 
   @cells = @cells.map(cell => if cell?.floss == floss { none } else { cell })
@@ -145,6 +148,26 @@ pub fn Chart.remove_color(edit self, floss: Floss) {
 
 // Restitches one color in another. A color that's new to the key takes over the old one's symbol.
 pub fn Chart.replace_color(edit self, from: Floss, to: Floss) {
+  // That color's stitches change in nothing but their color, and the other squares not at all.
+  claim @width == old @width and @height == old @height
+  claim every square: Square {
+    if (old self).at(square) is some(stitch) and stitch.floss == from {
+      @at(square) == Stitch { floss: to, kind: stitch.kind, is_kept: stitch.is_kept }
+    } else {
+      @at(square) == (old self).at(square)
+    }
+  }
+
+  // The old color leaves the key, and every other keeps its symbol.
+  claim from == to or not @has_color(from)
+  claim every entry in old @key {
+    if entry.floss != from or from == to {
+      @key.has(entry)
+    } else if not (old self).has_color(to) {
+      @key.has(KeyEntry { floss: to, symbol: entry.symbol })
+    }
+  }
+
   if from == to { return }
   index = @key.find_where(entry => entry.floss == from) else return
   is_merge = @has_color(to)
@@ -158,9 +181,37 @@ fn recolored(cell: Stitch?, from: Floss, to: Floss) -> Stitch? {
 
 // The same design on a grid of another size. Stitches that no longer fit are lost.
 pub fn Chart.resized(self, width: Side, height: Side, is_centered: Bool) -> Chart {
+  claim result.width == width and result.height == height and result.key == @key
+
+  // The design moves as one piece, by half of what each side gains, or else not at all.
+  spec left = if is_centered { (width - @width) / 2 } else { 0 }
+  spec top = if is_centered { (height - @height) / 2 } else { 0 }
+  claim every square: Square {
+    if result.has_square(square) {
+      result.at(square) == @at(Square { x: square.x - left, y: square.y - top })
+    }
+  }
+
+  // A grid that's no smaller loses no stitch.
+  claim every square: Square {
+    if width >= @width and height >= @height and @has_square(square) {
+      result.at(Square { x: square.x + left, y: square.y + top }) == @at(square)
+    }
+  }
+
   (across, down) = if is_centered { ((width - @width) / 2, (height - @height) / 2) } else { (0, 0) }
   var resized = Chart { width, height, key: @key, cells: List.filled(width * height, none) }
-  for index, cell in @cells { resized.put(@square_of(index).moved(across, down), cell) }
+  for index, cell in @cells {
+    invariant every square: Square {
+      if resized.has_square(square) {
+        source = Square { x: square.x - across, y: square.y - down }
+        resized.at(square) == if source.y * @width + source.x < index { @at(source) } else { none }
+      }
+    }
+
+    resized.put(@square_of(index).moved(across, down), cell)
+  }
+
   resized
 }
 

@@ -43,3 +43,9 @@ test "resizing keeps the middle or the top left, and growing can be reversed" {
   expect drawn(chart.resized(4, 3, false)) == "RN.. D... ...."
   expect chart.resized(5, 7, true).resized(2, 2, true) == chart
 }
+
+test "shrinking by an odd number cuts the extra line from the right and the bottom" {
+  chart = sketch("NNNNN N/`DN NDDDN NNNNN")
+  expect drawn(chart.resized(2, 1, true)) == "/`"
+  expect drawn(chart.resized(2, 2, false)) == "NN N/"
+}
