@@ -78,6 +78,14 @@ pub fn Chart.square_of(self, index: Int) -> Square {
   Square { x: index % @width, y: index / @width }
 }
 
+// Going through the cells misses no square of the grid.
+pub proof fn square_has_a_cell(chart: Chart, square: Square) {
+  require chart.has_square(square)
+
+  spec place = square.y * chart.width + square.x
+  claim 0 <= place < chart.cells.size and chart.square_of(place) == square
+}
+
 // One color's stitches, in reading order.
 pub fn Chart.stitches_of(self, floss: Floss) -> List<Placed> {
   claim result.size == @cells.count(cell => cell?.floss == floss)

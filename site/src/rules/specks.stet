@@ -1,5 +1,5 @@
 // Lone stitches, and the neighboring colors that they could blend into.
-import ./chart { Chart, Placed, Stitch }
+import ./chart { Chart, Placed, Stitch, square_has_a_cell }
 import ./floss { Floss }
 import ./grid { Square }
 
@@ -7,6 +7,23 @@ const directions = [(-1, -1), (0, -1), (1, -1), (-1, 0), (1, 0), (-1, 1), (0, 1)
 
 spec fn touches(one: Square, other: Square) -> Bool {
   one != other and -1 <= one.x - other.x <= 1 and -1 <= one.y - other.y <= 1
+}
+
+// Whether the square has a stitch that touches another of its color.
+spec fn has_company(chart: Chart, square: Square) -> Bool {
+  chart.at(square) is some(stitch) and any other: Square {
+    touches(square, other) and chart.at(other)?.floss == stitch.floss
+  }
+}
+
+spec fn touches_nothing(chart: Chart, square: Square) -> Bool {
+  every other: Square {
+    if touches(square, other) { chart.at(other) is none }
+  }
+}
+
+spec fn has_same_grid_and_key(one: Chart, other: Chart) -> Bool {
+  one.width == other.width and one.height == other.height and one.key == other.key
 }
 
 // Whether a stitch of this color touches the square, at a side or a corner.
@@ -19,6 +36,8 @@ fn is_beside(chart: Chart, square: Square, floss: Floss) -> Bool {
 
 // A speck is a stitch that touches no other of its color, and that the designer hasn't kept.
 fn is_speck(chart: Chart, square: Square) -> Bool {
+  claim result == (chart.at(square)?.is_kept == false and not has_company(chart, square))
+
   chart.at(square) is some(stitch)
     and not stitch.is_kept
     and not is_beside(chart, square, stitch.floss)
@@ -26,7 +45,10 @@ fn is_speck(chart: Chart, square: Square) -> Bool {
 
 // These are in reading order.
 pub fn find_specks(chart: Chart) -> List<Placed> {
-  claim every speck in result { is_speck(chart, speck.square) }
+  claim every speck in result {
+    is_speck(chart, speck.square) and chart.at(speck.square) == speck.stitch
+  }
+
   claim every index in 0..chart.cells.size {
     if is_speck(chart, chart.square_of(index)) {
       any speck in result { speck.square == chart.square_of(index) }
@@ -74,6 +96,13 @@ fn blend(edit chart: Chart, square: Square) -> Bool {
   claim if not result { identical(chart, old chart) }
   claim chart.at(square)?.kind == (old chart).at(square)?.kind
   claim every other: Square { other == square or chart.at(other) == (old chart).at(other) }
+  claim chart.at(square)?.is_kept == (old chart).at(square)?.is_kept
+  claim has_same_grid_and_key(chart, old chart)
+  claim every other: Square {
+    if has_company(old chart, other) { has_company(chart, other) }
+  }
+
+  claim if is_speck(chart, square) { touches_nothing(chart, square) }
 
   if not is_speck(chart, square) { return false }
   best = suggestions(chart, square).first() else return false
@@ -81,12 +110,81 @@ fn blend(edit chart: Chart, square: Square) -> Bool {
   true
 }
 
+spec fn is_same_or_blended(before: Chart, after: Chart, square: Square) -> Bool {
+  if after.at(square) != before.at(square) {
+    is_speck(before, square)
+      and has_company(after, square)
+      and after.at(square)?.kind == before.at(square)?.kind
+      and after.at(square)?.is_kept == false
+  }
+}
+
+spec fn differences(one: [Stitch?], other: [Stitch?]) -> Int {
+  range_list(0, one.size).count(index => one.get(index) != other.get(index))
+}
+
+proof fn one_more_difference(first: [Stitch?], before: [Stitch?], after: [Stitch?], at: Int) {
+  require 0 <= at < first.size and before.size == first.size and after.size == first.size
+  require before[at] == first[at] and after[at] != first[at]
+  require after == before.with_item_at(at, after[at])
+  claim differences(first, after) == differences(first, before) + 1
+
+  count_differs_at(
+    range_list(0, first.size),
+    at,
+    index => first.get(index) != after.get(index),
+    index => first.get(index) != before.get(index),
+  )
+}
+
 // Returns how many stitches changed. Each speck is checked again when its turn comes, or two that
 // touch would just swap colors.
 pub fn blend_all(edit chart: Chart) -> Int {
+  // Only specks change, in nothing but their color, and each then touches a stitch of that color.
+  claim has_same_grid_and_key(chart, old chart)
+  claim every square: Square { is_same_or_blended(old chart, chart, square) }
+
+  // Tidying never leaves a stitch alone that wasn't, even one that's kept.
+  claim every square: Square {
+    if has_company(old chart, square) { has_company(chart, square) }
+  }
+
+  // The only specks left are those with nothing to blend into.
+  claim every square: Square {
+    if is_speck(chart, square) { touches_nothing(chart, square) }
+  }
+
+  claim result == differences(old chart.cells, chart.cells)
+
   var changed = 0
-  for speck in find_specks(chart) {
-    if blend(edit chart, speck.square) { changed += 1 }
+  specks = find_specks(chart)
+  for done, speck in specks {
+    invariant has_same_grid_and_key(chart, old chart)
+    invariant every square: Square { is_same_or_blended(old chart, chart, square) }
+    invariant every square: Square {
+      if has_company(old chart, square) { has_company(chart, square) }
+    }
+
+    invariant every earlier in specks[..done] {
+      if is_speck(chart, earlier.square) { touches_nothing(old chart, earlier.square) }
+    }
+
+    invariant changed == differences(old chart.cells, chart.cells)
+
+    spec before = chart
+    if blend(edit chart, speck.square) {
+      spec at = speck.square.y * chart.width + speck.square.x
+      proof one_more_difference(old chart.cells, before.cells, chart.cells, at)
+      changed += 1
+    }
+  }
+
+  prove every square: Square {
+    if is_speck(chart, square) { touches_nothing(old chart, square) }
+  } by {
+    square_has_a_cell(old chart, square)
+    prove is_speck(old chart, square)
+    prove any speck in specks { speck.square == square }
   }
 
   changed

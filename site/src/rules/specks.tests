@@ -22,6 +22,7 @@ test "the most similar neighbor is suggested first, however few stitches it has"
 }
 
 expect blended("NN/NN") == "NNnNN"
+expect blended("NNRDD") == "NNDDD" and blended("DDRNN") == "DDDNN"
 expect blended("RN") == "NN"
 expect blended("R.N") == "R.N"
 

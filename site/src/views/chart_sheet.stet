@@ -61,7 +61,9 @@ view Grid(page: ChartPage, layers: [Layer]) {
     role="img"
     aria-label="Symbol chart"
   >
-    for i, strip in page.repeats() key i { <Box class="shaded" fill="{shading.color()}" area={strip}/> }
+    for i, strip in page.repeats() key i {
+      <Box class="shaded" fill="{shading.color()}" area={strip}/>
+    }
     for layer in layers key layer.entry.floss {
       if layout.is_in_color {
         <path
