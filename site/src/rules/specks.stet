@@ -81,11 +81,26 @@ pub fn suggestions(chart: Chart, square: Square) -> List<Floss> {
   found.sorted_by(floss => floss.shade().difference(stitch.floss.shade()))
 }
 
+spec fn is_same_apart_from(square: Square, after: Chart, before: Chart) -> Bool {
+  has_same_grid_and_key(after, before)
+    and every other: Square { other == square or after.at(other) == before.at(other) }
+}
+
+spec fn marked(cell: Stitch?, is_kept: Bool) -> Stitch? {
+  cell.map(stitch => Stitch { ..stitch, is_kept })
+}
+
 pub fn recolor(edit chart: Chart, square: Square, floss: Floss) {
+  claim is_same_apart_from(square, chart, old chart)
+  claim chart.at(square) == (old chart).at(square).map(it => Stitch { floss, kind: it.kind })
+
   if chart.at(square) is some(stitch) { chart.put(square, Stitch { floss, kind: stitch.kind }) }
 }
 
 pub fn keep(edit chart: Chart, square: Square) {
+  claim is_same_apart_from(square, chart, old chart)
+  claim chart.at(square) == marked((old chart).at(square), true)
+
   if chart.at(square) is some(stitch) { chart.put(square, Stitch { ..stitch, is_kept: true }) }
 }
 
@@ -95,9 +110,8 @@ fn blend(edit chart: Chart, square: Square) -> Bool {
   claim if result { is_speck(old chart, square) and not is_speck(chart, square) }
   claim if not result { identical(chart, old chart) }
   claim chart.at(square)?.kind == (old chart).at(square)?.kind
-  claim every other: Square { other == square or chart.at(other) == (old chart).at(other) }
   claim chart.at(square)?.is_kept == (old chart).at(square)?.is_kept
-  claim has_same_grid_and_key(chart, old chart)
+  claim is_same_apart_from(square, chart, old chart)
   claim every other: Square {
     if has_company(old chart, other) { has_company(chart, other) }
   }
@@ -191,10 +205,37 @@ pub fn blend_all(edit chart: Chart) -> Int {
 }
 
 pub fn keep_all(edit chart: Chart) {
-  for speck in find_specks(chart) { keep(edit chart, speck.square) }
+  // Nothing changes but that specks are marked as kept.
+  claim has_same_grid_and_key(chart, old chart)
+  claim every square: Square {
+    before = (old chart).at(square)
+    chart.at(square) == if is_speck(old chart, square) { marked(before, true) } else { before }
+  }
+
+  specks = find_specks(chart)
+  for done, speck in specks {
+    invariant every square: Square {
+      before = (old chart).at(square)
+      is_done = any earlier in specks[..done] { earlier.square == square }
+      chart.at(square) == if is_done { marked(before, true) } else { before }
+    }
+
+    keep(edit chart, speck.square)
+  }
+
+  prove every square: Square {
+    if is_speck(old chart, square) {
+      any speck in specks { speck.square == square }
+    }
+  } by {
+    square_has_a_cell(old chart, square)
+  }
 }
 
 pub fn forget_kept(edit chart: Chart) {
+  claim has_same_grid_and_key(chart, old chart)
+  claim every square: Square { chart.at(square) == marked((old chart).at(square), false) }
+
   for index in 0..chart.cells.size {
     square = chart.square_of(index)
     if chart.at(square) is some(stitch) { chart.put(square, Stitch { ..stitch, is_kept: false }) }
