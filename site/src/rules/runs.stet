@@ -17,9 +17,20 @@ pub spec fn stays_within(run: Run, limit: HopLimit) -> Bool {
   }
 }
 
+spec fn are_apart(run: Run, next: Run, limit: HopLimit) -> Bool {
+  if run.steps.last() is some(last) and next.steps.first() is some(first) {
+    (from, to) = (last.exit(), first.entry())
+    (to.x - from.x) * (to.x - from.x) + (to.y - from.y) * (to.y - from.y) > limit * limit
+  }
+}
+
 pub fn plan_runs(chart: Chart, floss: Floss, limit: HopLimit) -> List<Run> {
   // A run never hops farther than the limit.
   claim every run in result { stays_within(run, limit) }
+
+  // Nor does one end while the next stitch is in reach.
+  claim every run in result { not run.steps.is_empty() }
+  claim every i in 1..result.size { are_apart(result[i - 1], result[i], limit) }
 
   // No stitch is left out or worked twice.
   claim is_permutation(
@@ -34,6 +45,7 @@ pub fn plan_runs(chart: Chart, floss: Floss, limit: HopLimit) -> List<Run> {
 fn split(steps: [Step], limit: HopLimit) -> List<Run> {
   claim every run in result { stays_within(run, limit) and not run.steps.is_empty() }
   claim result.flat_map(run => run.steps) == steps
+  claim every i in 1..result.size { are_apart(result[i - 1], result[i], limit) }
 
   var runs = List<Run>(), current = Run { steps: [] }
   for step in steps {

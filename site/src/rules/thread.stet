@@ -3,7 +3,7 @@ import ./chart { Chart, KeyEntry }
 import ./counts { Count, count_of }
 import ./fabric { Fabric, Strands }
 import ./needle { hop }
-import ./runs { Run, plan_runs }
+import ./runs { Run, plan_runs, stays_within }
 
 // Lengths are whole micrometers, so that they add up exactly.
 const millimeter = 1000
@@ -31,11 +31,58 @@ pub data Estimate { entry: KeyEntry, count: Count, runs: List<Run>, usage: Usage
 
 // One estimate for each color that has stitches, in the shop's order.
 pub fn estimate_all(chart: Chart, fabric: Fabric) -> List<Estimate> {
+  // Each stitched color is listed once, with the key's symbol, and no other color is.
+  claim every cell in chart.cells {
+    if cell is some(stitch) {
+      any listed in result { listed.entry.floss == stitch.floss }
+    }
+  }
+
+  claim every i, one in result {
+    every j, other in result { i == j or one.entry.floss != other.entry.floss }
+  }
+
+  claim every listed in result {
+    chart.key.has(listed.entry) and any cell in chart.cells { cell?.floss == listed.entry.floss }
+  }
+
+  claim every i in 1..result.size {
+    result[i - 1].entry.floss.number() <= result[i].entry.floss.number()
+  }
+
+  claim every listed in result { has_its_count(listed, chart) }
+  claim every listed in result { has_its_runs(listed, chart, fabric) }
+  claim every listed in result { has_enough_skeins(listed, fabric) }
+
   key = chart.key.sorted_by(entry => entry.floss.number())
   key.map(entry => estimate(chart, entry, fabric)).filter(it => it.count.total() > 0)
 }
 
+spec fn has_its_count(listed: Estimate, chart: Chart) -> Bool {
+  floss = listed.entry.floss
+  listed.count.full == chart.cells.count(cell => cell?.floss == floss and cell?.kind == :full)
+    and listed.count.half == chart.cells.count(cell => cell?.floss == floss and cell?.kind != :full)
+}
+
+// The runs keep to the chosen limit, and work each of the color's stitches once.
+spec fn has_its_runs(listed: Estimate, chart: Chart, fabric: Fabric) -> Bool {
+  worked = listed.runs.flat_map(run => run.steps).map(step => step.placed)
+  is_permutation(worked, chart.stitches_of(listed.entry.floss))
+    and every run in listed.runs { stays_within(run, fabric.hop_limit) }
+}
+
+// At 8 meters of six strands each, the skeins are enough, and one fewer wouldn't be.
+spec fn has_enough_skeins(listed: Estimate, fabric: Fabric) -> Bool {
+  usage = listed.usage
+  needed = (usage.crosses + usage.hops + usage.tails + usage.spare) * fabric.strands
+  listed.skeins * 48_000_000 >= needed > (listed.skeins - 1) * 48_000_000
+}
+
 fn estimate(chart: Chart, entry: KeyEntry, fabric: Fabric) -> Estimate {
+  claim result.entry == entry and has_its_count(result, chart)
+  claim has_its_runs(result, chart, fabric)
+  claim has_enough_skeins(result, fabric)
+
   runs = plan_runs(chart, entry.floss, fabric.hop_limit)
   usage = measure(runs, fabric)
   skeins = skeins_for(usage.total(), fabric.strands)
