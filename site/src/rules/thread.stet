@@ -1,13 +1,18 @@
 // How much thread each color takes, measured along the needle's path, and what to buy.
-import ./chart { Chart, KeyEntry }
+import ./chart { Chart, KeyEntry, Placed }
 import ./counts { Count, count_of }
 import ./fabric { Fabric, Strands }
-import ./needle { hop }
+import ./needle { Step, hop }
 import ./runs { Run, plan_runs, stays_within }
 
 // Lengths are whole micrometers, so that they add up exactly.
 const millimeter = 1000
 const meter = 1000 * millimeter
+const inch = 25_400
+
+// Distances on the grid are whole millionths of a square, and are rounded up.
+const side = 1_000_000
+const leg = root(2)
 
 const skein_length = 8 * meter
 const strands_per_skein = 6
@@ -52,7 +57,11 @@ pub fn estimate_all(chart: Chart, fabric: Fabric) -> List<Estimate> {
 
   claim every listed in result { has_its_count(listed, chart) }
   claim every listed in result { has_its_runs(listed, chart, fabric) }
+  claim every listed in result { has_its_length(listed, fabric) }
   claim every listed in result { has_enough_skeins(listed, fabric) }
+
+  // Nobody comes home without a color that they need.
+  claim every listed in result { listed.skeins >= 1 }
 
   key = chart.key.sorted_by(entry => entry.floss.number())
   key.map(entry => estimate(chart, entry, fabric)).filter(it => it.count.total() > 0)
@@ -71,6 +80,15 @@ spec fn has_its_runs(listed: Estimate, chart: Chart, fabric: Fabric) -> Bool {
     and every run in listed.runs { stays_within(run, fabric.hop_limit) }
 }
 
+// The length is that of the listed crosses and of the runs' hops, to a micrometer for each run.
+spec fn has_its_length(listed: Estimate, fabric: Fabric) -> Bool {
+  (usage, runs) = (listed.usage, listed.runs.size)
+  covers(usage.crosses, in_crosses(listed.count.full, listed.count.half), fabric, runs)
+    and covers(usage.hops, in_hops(listed.runs), fabric, runs)
+    and has_tails(usage, runs)
+    and has_spare(usage, fabric)
+}
+
 // At 8 meters of six strands each, the skeins are enough, and one fewer wouldn't be.
 spec fn has_enough_skeins(listed: Estimate, fabric: Fabric) -> Bool {
   usage = listed.usage
@@ -81,18 +99,31 @@ spec fn has_enough_skeins(listed: Estimate, fabric: Fabric) -> Bool {
 fn estimate(chart: Chart, entry: KeyEntry, fabric: Fabric) -> Estimate {
   claim result.entry == entry and has_its_count(result, chart)
   claim has_its_runs(result, chart, fabric)
+  claim has_its_length(result, fabric)
   claim has_enough_skeins(result, fabric)
+  claim if result.count.full + result.count.half > 0 { result.skeins >= 1 }
 
   runs = plan_runs(chart, entry.floss, fabric.hop_limit)
   usage = measure(runs, fabric)
   skeins = skeins_for(usage.total(), fabric.strands)
-  Estimate { entry, count: count_of(chart, entry.floss), runs, usage, skeins }
+  count = count_of(chart, entry.floss)
+  proof same_crosses(runs.flat_map(run => run.steps), chart.stitches_of(entry.floss))
+  prove in_steps(runs.flat_map(run => run.steps)) == in_crosses(count.full, count.half)
+  Estimate { entry, count, runs, usage, skeins }
 }
 
 fn measure(runs: [Run], fabric: Fabric) -> Usage {
+  claim covers(result.crosses, in_steps(runs.flat_map(run => run.steps)), fabric, runs.size)
+  claim covers(result.hops, in_hops(runs), fabric, runs.size)
+  claim has_tails(result, runs.size) and has_spare(result, fabric)
+
   var usage = Usage {}
-  for run in runs {
-    crosses = micrometers(squares_in_crosses(run), fabric)
+  for done, run in runs {
+    invariant covers(usage.crosses, in_steps(runs[..done].flat_map(it => it.steps)), fabric, done)
+    invariant covers(usage.hops, in_hops(runs[..done]), fabric, done)
+    invariant has_tails(usage, done) and usage.spare == 0
+
+    crosses = micrometers(crosses_length(run), fabric)
     hops = micrometers(hop_lengths(run).sum(), fabric)
     usage.crosses += crosses
     usage.hops += hops
@@ -103,33 +134,92 @@ fn measure(runs: [Run], fabric: Fabric) -> Usage {
   usage
 }
 
-fn squares_in_crosses(run: Run) -> F64 {
-  leg = F64(2).sqrt()
-  run.steps.sum(step => if step.placed.stitch.kind == :full { leg + 1.0 + leg } else { leg })
+// Whether a length of thread spans a distance on this fabric, with at most `slack` left over.
+spec fn covers(length: Int, distance: Int, fabric: Fabric, slack: Int) -> Bool {
+  per_inch = fabric.threads_per_inch * 1_000_000
+  length * per_inch >= distance * fabric.threads_per_stitch * 25_400 >= (length - slack) * per_inch
 }
 
-// These are in squares.
-fn hop_lengths(run: Run) -> List<F64> {
+// A leg is a square's diagonal, and a full cross has two legs and a turn along one side.
+spec fn in_crosses(full: Int, half: Int) -> Int { 3_828_428 * full + 1_414_214 * half }
+
+spec fn in_steps(steps: [Step]) -> Int {
+  in_crosses(
+    steps.count(step => step.placed.stitch.kind == :full),
+    steps.count(step => step.placed.stitch.kind != :full),
+  )
+}
+
+proof fn same_crosses(steps: [Step], stitches: [Placed]) {
+  require is_permutation(steps.map(step => step.placed), stitches)
+  claim steps.count(step => step.placed.stitch.kind == :full)
+    == stitches.count(placed => placed.stitch.kind == :full)
+  claim steps.count(step => step.placed.stitch.kind != :full)
+    == stitches.count(placed => placed.stitch.kind != :full)
+}
+
+spec fn in_hops(runs: [Run]) -> Int { runs.sum(run => hop_lengths(run).sum()) }
+
+// There are two tails of 4 cm for each 37 cm that's stitched, rounded up in each run.
+spec fn has_tails(usage: Usage, runs: Int) -> Bool {
+  usage.tails >= 80_000 * runs
+    and usage.tails * 37 >= (usage.crosses + usage.hops) * 8 >= (usage.tails - 80_000 * runs) * 37
+}
+
+spec fn has_spare(usage: Usage, fabric: Fabric) -> Bool {
+  rest = usage.crosses + usage.hops + usage.tails
+  usage.spare * 100 >= rest * fabric.spare_percent > (usage.spare - 1) * 100
+}
+
+fn crosses_length(run: Run) -> Int {
+  claim result == in_steps(run.steps)
+
+  run.steps.sum(step => if step.placed.stitch.kind == :full { leg + side + leg } else { leg })
+}
+
+fn hop_lengths(run: Run) -> List<Int> {
+  // Each is the straight line from where the needle goes down to where it next comes up.
+  claim result.size == run.steps.size - 1
+  claim every i, length in result {
+    (from, to) = (run.steps[i].exit(), run.steps[i + 1].entry())
+    is_root(length, (to.x - from.x) * (to.x - from.x) + (to.y - from.y) * (to.y - from.y))
+  }
+
   List.filled_by(
     run.steps.size - 1,
-    i => F64(hop(run.steps[i], run.steps[i + 1]).length_squared()).sqrt(),
+    i => root(hop(run.steps[i], run.steps[i + 1]).length_squared()),
   )
+}
+
+spec fn is_root(distance: Int, squared: Int) -> Bool {
+  exact = squared * 1_000_000 * 1_000_000
+  (distance == 0 and exact == 0)
+    or (distance > 0 and distance * distance >= exact > (distance - 1) * (distance - 1))
+}
+
+// The distance whose square is this many whole squares.
+fn root(squared: Int) -> Int {
+  claim is_root(result, squared)
+
+  if squared == 0 { 0 } else { (squared * side * side - 1).isqrt() + 1 }
 }
 
 // The longest hop in any run, in squares.
 pub fn longest_hop(estimates: [Estimate]) -> F64 {
-  var longest = 0.0
+  var longest = 0
   for color in estimates {
     for run in color.runs {
       for length in hop_lengths(run) { longest = max(longest, length) }
     }
   }
 
-  longest
+  F64(longest) / F64(side)
 }
 
-fn micrometers(squares: F64, fabric: Fabric) -> Int {
-  (fabric.millimeters(squares) * F64(millimeter)).ceil().to_int() else panic("not a length")
+fn micrometers(distance: Int, fabric: Fabric) -> Int {
+  claim covers(result, distance, fabric, 1)
+
+  (distance * fabric.threads_per_stitch * inch).ceil_div(fabric.threads_per_inch * side)
 }
 
 fn lengths_to_cut(stitched: Int) -> Int {

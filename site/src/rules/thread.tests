@@ -40,6 +40,12 @@ test "a skein covers about 1,800 crosses on 14 count, as stitchers reckon" {
   expect estimate_all(sketch(row.repeat(35)), Fabric { strands: 6 })[0].skeins == 3
 }
 
+test "the longest run there can be is measured on the coarsest fabric" {
+  // That's 40,000 crosses of 3.828428 squares, at three squares to the inch.
+  coarsest = Fabric { threads_per_inch: 6, threads_per_stitch: 2 }
+  expect usage_of("{"R".repeat(200)} ".repeat(200), coarsest).crosses == 1_296_560_950
+}
+
 test "a color with no stitches isn't bought" {
   var chart = sketch("R/`")
   _ = chart.add_color(navy)
