@@ -10,7 +10,7 @@ const codes = `
   368 3348 3345 937 3078 744 676 947 921 948 356 437 433 842 642 712 318 413
 `.match(/\S+/g);
 
-// Every page has full and half crosses of all 40 colors, which gives it the longest key.
+// A whole page has full and half crosses of all 40 colors, which gives it the longest key.
 const largest = {
   title: "W".repeat(60),
   layout: { scale: "small", overlap: 5 },
@@ -20,6 +20,32 @@ const largest = {
     kind: "xxxrf"[(y >> 1) % 5],
   })),
 };
+
+// How many full and half crosses a color has in some of the design's squares.
+function countOf(code, squares) {
+  const stitches = squares.filter(({ color }) => codes[color] === code);
+  const full = stitches.filter(({ kind }) => kind === "x").length;
+  return { full, half: stitches.length - full };
+}
+
+// The key has a row for each color, and so has each page, for its own 50 by 60 squares.
+async function checkCounts({ texts }) {
+  const listed = codes.toSorted((one, other) => one - other);
+  const column = (place) => texts(`#page-2 tbody tr > :nth-child(${place})`);
+  const totals = listed.map((code) => countOf(code, largest.rows.flat()));
+  assert.deepEqual(await column(1), listed);
+  assert.deepEqual(await column(3), totals.map(({ full }) => `${full}`));
+  assert.deepEqual(await column(4), totals.map(({ half }) => `${half}`));
+
+  for (const [i, [left, top]] of grid(4, 4, (x, y) => [50 * x, 60 * y]).flat().entries()) {
+    const own = largest.rows.slice(top, top + 60).flatMap((row) => row.slice(left, left + 50));
+    const expected = listed.map((code) => {
+      const counts = Object.entries(countOf(code, own)).filter(([, count]) => count > 0);
+      return `${code}: ${counts.map(([kind, count]) => `${count} ${kind}`).join(", ")}`;
+    });
+    assert.deepEqual(await texts(`#page-${3 + i} .page-key li`), expected);
+  }
+}
 
 // The next two functions run in the page.
 function addUpPageCounts() {
@@ -43,6 +69,7 @@ await withPage(process.env.SITE, async (page) => {
   }
 
   assert.equal(await run(addUpPageCounts), 200 * 200);
+  await checkCounts(page);
   await send("Emulation.setEmulatedMedia", { media: "print" });
   assert.deepEqual(await run(overflowingSheets), []);
 });

@@ -26,13 +26,28 @@ spec fn owners(pages: [ChartPage], square: Square) -> Int {
 
 spec fn bands_with(all: [Band], line: Int) -> Int { all.count(band => band.has(line)) }
 
+spec fn reaches_back(shown: Band, own: Band, lines: Int) -> Bool {
+  shown.end == own.end and own.start - shown.start == min(lines, own.start)
+}
+
 pub fn paginate(width: Side, height: Side, layout: Layout) -> List<ChartPage> {
   // Every square of the chart is counted on exactly one page.
   claim every square: Square {
     owners(result, square) == Int(0 <= square.x < width and 0 <= square.y < height)
   }
 
+  // A page repeats as many lines as were chosen, where there are any before it.
   claim every page in result { page.shown == with_overlap(page.own, layout.overlap) }
+  claim every page in result {
+    reaches_back(page.shown.columns, page.own.columns, layout.overlap)
+      and reaches_back(page.shown.rows, page.own.rows, layout.overlap)
+  }
+
+  // A page with more squares than its scale allows would have some cut off.
+  claim every page in result {
+    page.own.columns.end - page.own.columns.start <= layout.scale.columns
+      and page.own.rows.end - page.own.rows.start <= layout.scale.rows
+  }
 
   // No page is empty.
   claim every page in result {
@@ -66,7 +81,7 @@ pub fn paginate(width: Side, height: Side, layout: Layout) -> List<ChartPage> {
 
 fn bands(size: Side, step: Side) -> List<Band> {
   claim every line: Int { bands_with(result, line) == Int(0 <= line < size) }
-  claim every band in result { 0 <= band.start < band.end }
+  claim every band in result { 0 <= band.start < band.end <= band.start + step }
 
   var found = List<Band>(), start = 0
   while start < size {
