@@ -32,9 +32,15 @@ spec fn is_corner(hole: Hole, square: Square) -> Bool {
   0 <= hole.x - square.x <= 1 and 0 <= hole.y - square.y <= 1
 }
 
+// Whether a corner is at the bottom left or the top right.
+spec fn is_on_rising_leg(hole: Hole, square: Square) -> Bool {
+  hole.x - square.x != hole.y - square.y
+}
+
 // Where the needle first comes up.
 pub fn Step.entry(self) -> Hole {
   claim is_corner(result, @placed.square)
+  claim is_on_rising_leg(result, @placed.square) == (@placed.stitch.kind != :falling)
 
   match @placed.stitch.kind {
     :full | :rising => @rising_end(@starts_high)
@@ -44,7 +50,8 @@ pub fn Step.entry(self) -> Hole {
 
 // Where the needle last goes down.
 pub fn Step.exit(self) -> Hole {
-  claim is_corner(result, @placed.square)
+  claim is_corner(result, @placed.square) and result != @entry()
+  claim is_on_rising_leg(result, @placed.square) == (@placed.stitch.kind == :rising)
 
   match @placed.stitch.kind {
     :full => @falling_end(@second_leg_ends_high)
