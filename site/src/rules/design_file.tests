@@ -1,3 +1,4 @@
+import ./floss { Floss }
 import ./sampler { sampler }
 import ./sketches { Dab, dabbed, navy, red, sketch }
 import ./symbols { Symbol }
@@ -14,6 +15,19 @@ test "a design reads back as it was saved" (
   layout: Layout,
 ) {
   design = Design { title, chart: dabbed(dabs), fabric, layout }
+  expect reread(design) == design
+}
+
+test "every kind of stitch, kept or not, reads back in each of 40 colors" {
+  var chart = Chart(6, 40)
+  for y, floss in Floss.all[..40] {
+    expect chart.add_color(floss)
+    for x in 0..6 {
+      chart.put(Square { x, y }, Stitch { floss, kind: Kind.all[x % 3], is_kept: x >= 3 })
+    }
+  }
+
+  design = Design { title: "", chart }
   expect reread(design) == design
 }
 
