@@ -3,7 +3,7 @@
 // attributes, and not what the style sheets and the order of its layers make of them.
 import assert from "node:assert/strict";
 import { withPage } from "./support/chromium.mjs";
-import { grid, openDesign } from "./support/designs.mjs";
+import { grid, openDesign, symbols } from "./support/designs.mjs";
 import { cameraFlags, photograph } from "./support/photos.mjs";
 
 // These have every gray and the darkest colors, whose tints are likeliest to pass for shading.
@@ -77,6 +77,14 @@ async function readKey(page) {
     const [grays, behind] = [samples(swatch), swatch(0, -4.5)];
     const isInWhite = Math.max(...grays) - behind > behind - Math.min(...grays);
     key.push(inked(grays, behind, isInWhite ? 255 : 0));
+  }
+
+  // These pairs have much the same outline, so one has to be filled in and the other not.
+  const twins = { dot: "ring", triangle: "open_triangle", block: "box", diamond: "open_diamond" };
+  for (const pair of Object.entries(twins)) {
+    const shapes = pair.map((name) => key[symbols.indexOf(name)]);
+    const areFilled = shapes.map((shape) => shape[(shape.length - 1) / 2] > 0.5);
+    assert.deepEqual(areFilled, [true, false], `${pair.join(" and ")} look alike`);
   }
   return key;
 }

@@ -1,7 +1,7 @@
 // Designs for the scripts. A square is null if it's bare, or else has a `color`, which is a place in
 // the design's `flosses`, and a `kind`, which is "x" for full, "r" for rising or "f" for falling.
 
-const symbols = `
+export const symbols = `
   dot plus triangle box heart cross ring diamond equals star letter_v block wave hourglass
   letter_t moon open_triangle letter_z checker arrow_up point letter_h pillar open_diamond
   letter_u bow hash letter_l funnel letter_s bar arrow_right letter_e dome letter_m angle flag

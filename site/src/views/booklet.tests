@@ -122,3 +122,23 @@ test "a corner page is shaded on two sides, and the arrows point to the middle" 
   expect path(bench, "#page-6 .middle").starts_with("M395 469")
   expect path(bench, "#page-3 .middle:last-of-type").starts_with("M-1 335")
 }
+
+test "a page says that a color is only shaded just when it counts none of it" {
+  bench = open_bench(sketch(".".repeat(38) + "NR/"))
+  bench.tab.click("Print")
+  expect bench.text("#page-3 .page-key li") == "321: 1 full | 336: 1 full"
+  expect bench.text("#page-4 .page-key li") == "321: 1 half | 336: only shaded"
+}
+
+test "the pattern has the chosen hop limit, the skeins to buy, and the rows' numbers" {
+  // 2,000 crosses take 26.6 m, and a skein has 8 m of six strands.
+  bench = open_bench(sketch("{"R".repeat(25)} ".repeat(80)))
+  bench.tab.type("Strands", "6")
+  bench.tab.type("Longest hop", "7")
+  bench.tab.click("Print")
+  expect bench.tab.is_visible("Fasten off rather than hop more than 7 squares.")
+  expect bench.text("#page-1 .summary dd").starts_with("4 skeins in 1 color | Use 6 strands,")
+  expect bench.text("#page-2 tbody tr > :last-child") == "4"
+  expect bench.text("#page-4 text[text-anchor=end]") == "50 | 60 | 70 | 80"
+  expect bench.tab.attribute(css("#page-4 text", text: "60"), "y") == "602"
+}
