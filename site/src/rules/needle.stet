@@ -41,6 +41,7 @@ spec fn is_on_rising_leg(hole: Hole, square: Square) -> Bool {
 pub fn Step.entry(self) -> Hole {
   claim is_corner(result, @placed.square)
   claim is_on_rising_leg(result, @placed.square) == (@placed.stitch.kind != :falling)
+  claim (result.y == @placed.square.y) == @starts_high
 
   match @placed.stitch.kind {
     :full | :rising => @rising_end(@starts_high)
@@ -50,8 +51,9 @@ pub fn Step.entry(self) -> Hole {
 
 // Where the needle last goes down.
 pub fn Step.exit(self) -> Hole {
-  claim is_corner(result, @placed.square) and result != @entry()
+  claim is_corner(result, @placed.square)
   claim is_on_rising_leg(result, @placed.square) == (@placed.stitch.kind == :rising)
+  claim if @placed.stitch.kind != :full { (result.y == @placed.square.y) != @starts_high }
 
   match @placed.stitch.kind {
     :full => @falling_end(@second_leg_ends_high)
