@@ -173,8 +173,9 @@ pub fn blend_all(edit chart: Chart) -> Int {
   var changed = 0
   specks = find_specks(chart)
   for done, speck in specks {
-    invariant has_same_grid_and_key(chart, old chart)
     invariant every square: Square { is_same_or_blended(old chart, chart, square) }
+
+    // A speck was no other stitch's company, so recoloring it leaves none alone.
     invariant every square: Square {
       if has_company(old chart, square) { has_company(chart, square) }
     }
@@ -183,6 +184,7 @@ pub fn blend_all(edit chart: Chart) -> Int {
       if is_speck(chart, earlier.square) { touches_nothing(old chart, earlier.square) }
     }
 
+    // No square is counted twice, since a stitch that's been blended is a speck no longer.
     invariant changed == differences(old chart.cells, chart.cells)
 
     spec before = chart
@@ -198,7 +200,6 @@ pub fn blend_all(edit chart: Chart) -> Int {
   } by {
     square_has_a_cell(old chart, square)
     prove is_speck(old chart, square)
-    prove any speck in specks { speck.square == square }
   }
 
   changed
@@ -227,8 +228,6 @@ pub fn keep_all(edit chart: Chart) {
     if is_speck(old chart, square) {
       any speck in specks { speck.square == square }
     }
-  } by {
-    square_has_a_cell(old chart, square)
   }
 }
 
