@@ -28,19 +28,32 @@ Save and Open keep others as files.
 ## The rules that it keeps
 
 The rules are in site/src/rules, apart from the page's state/, paint/ and views/. The proofs are
-about those functions, whenever they return. That the page calls them with the right values, and
-draws and prints their answers, is only tested.
+about those functions, whenever they return, and don't rule out a panic. That the page calls them
+with the right values, and draws and prints their answers, is only tested.
 
 | Rule | Proved | Only tested |
 |-|-|-|
-| Every color has its own symbol | A chart's key repeats no color or symbol, and has every stitch's color | No two symbols have the same outline |
-| A listed count matches the chart | A color's full and half counts are the numbers of those stitches in the grid | Every stitched color is on the shopping list |
-| A run never hops past the limit | No hop in a run is longer, from a corner of one stitch to a corner of the next. A color's runs hold each of its stitches once, which rests on a check at each step that none is taken twice | A run only ends when nothing is left in reach |
-| The overlap is shaded, and counted once | Each square is counted on one page. A page shades just what it shows and doesn't count. The pages' counts add up to the chart's | Each page fits its paper, at the largest size |
-| You buy enough for the estimate | The skeins cover the estimated length, and one fewer wouldn't | The length itself, against sums by hand |
-| Tidying only touches lone stitches | The list has just the lone stitches that aren't kept, and the suggestions are just the colors that touch one. Each step of Blend all recolors one lone stitch, which then isn't lone | The order of the suggestions, and that Blend all makes no new lone stitches |
+| Every color has its own symbol | A chart's key repeats no color or symbol, and has every stitch's color. Adding, removing or replacing a color leaves the others' symbols alone | The symbols look different. Each printed cross has the key's symbol, and each half cross its own slant |
+| A listed count matches the chart | The shopping list has each stitched color once, and no other. Each has the key's symbol, and the numbers of its full and half crosses in the grid | The tables on screen and on paper show those figures |
+| A run never hops past the limit | No hop in a listed color's runs is longer than the chosen limit, from the end of one stitch's last leg to the start of the next one's first. A run goes on while the route's next hop is within the limit | The route's order, and so that a run only ends when nothing at all is left in reach |
+| The overlap is shaded, and counted once | Each square is counted on one page, and the pages' counts add up to the chart's. A page repeats the chosen number of lines, and shades just what it shows and doesn't count. Every floss's tint is lighter than the shading, by at least a fifth of the way from black to white | Those squares are printed in those colors, as the cover's legend shows. Each page fits its paper, at the largest size |
+| You buy enough for the estimate | A color's length is that of its listed crosses and its runs' hops on your fabric, rounded up, with tails and the chosen spare. There are two tails for each run at least, and for each 37 cm. The skeins cover that length, one fewer wouldn't, and there's at least one | The exact number of tails. Nothing checks the model against real stitching |
+| Tidying only touches lone stitches | The list has just the lone stitches that aren't kept, and the suggestions are just the colors that touch one. Blend all changes only those stitches, and only to a color that then touches them. It leaves no stitch newly alone, skips only those that touch nothing or have gained company, and reports how many changed. Blending, keeping or unpicking one changes no other square. Keep all and Review change only which are kept | The order of the suggestions, and that Blend all takes the first |
+| Replacing a color and resizing keep the design | Replacing changes just that color's stitches, in nothing but their color. A color that's new to the key takes over the symbol. Resizing moves the stitches as one piece, adds none, and loses just those that fall outside, which is none if neither side shrinks | The warning's count of stitches that are cut off |
+
+Three things are checked as the page runs:
+
+- **No stitch is worked twice.** The proof that a color's runs hold each of its stitches once rests
+  on a check at each step of the route, which panics if it fails.
+- **A stitch's color is in the key** before it's put on the chart, wherever that isn't proved.
+- **Typed numbers and opened files** are refused if they're out of range or damaged.
 
 The drawing tools, pictures, undo and saving are only tested.
+
+Two scripts check the printed pattern in the built site. test/printed_chart.mjs photographs a
+four-page chart of 40 colors in gray, under the print styles, and reads every square back from its
+pixels by the printed key. test/largest_chart.mjs prints the largest chart to PDF, and checks its
+pages and every count in their keys. Nothing has been checked on paper.
 
 ## What was decided where the brief is silent
 
@@ -55,6 +68,9 @@ The drawing tools, pictures, undo and saving are only tested.
   Up to three touching colors are offered, the most similar first.
 - **A page** repeats the last columns of the page to its left and the last rows of the one above. A
   repeated stitch is counted on the earlier page, where it isn't shaded.
+- **The shading** is a dark gray, and a repeated square is never tinted. A counted square's tint is
+  32% of its floss's color, or less for a dark floss, so that it can't pass for the shading even
+  from a printer with only black ink. The darkest grays and black therefore have much the same tint.
 - **A chart** has up to 200 × 200 squares, with one stitch in each, and up to 40 of 108 DMC shades.
   Their screen colors are approximate, and they and the names weren't checked against DMC's card.
 - **Undo** goes back 100 steps. It's cleared by a reload, or when another tab changes the design.
