@@ -41,7 +41,7 @@ function samples(square, share = 1) {
 const background = (square) => Math.max(...samples(square));
 
 // How much ink each sample has, from 0 to 1.
-const inked = (grays, behind, ink = 0) => grays.map((gray) => (behind - gray) / (behind - ink));
+const inked = (grays, behind) => grays.map((gray) => (behind - gray) / behind);
 
 const differences = (one, other) => one.filter((ink, i) => Math.abs(ink - other[i]) > 0.5).length;
 
@@ -74,9 +74,7 @@ async function readKey(page) {
   const key = [];
   for (const code of codes) {
     const swatch = await photographRow(page, "#page-2 tbody tr", `${code.toUpperCase()} `);
-    const [grays, behind] = [samples(swatch), swatch(0, -4.5)];
-    const isInWhite = Math.max(...grays) - behind > behind - Math.min(...grays);
-    key.push(inked(grays, behind, isInWhite ? 255 : 0));
+    key.push(inked(samples(swatch), background(swatch)));
   }
 
   // These pairs have much the same outline, so one has to be filled in and the other not.
