@@ -98,7 +98,19 @@ async function readLegend(page) {
   return shading;
 }
 
+// This runs in the page.
+function symbolInks() {
+  const styles = [...document.querySelectorAll(".symbol")].map((it) => getComputedStyle(it));
+  return [...new Set(styles.map(({ fill, stroke }) => (fill === "none" ? stroke : fill)))];
+}
+
+// In any other ink, a solid symbol could pass for the hollow one of its shape.
+async function checkInks({ run }) {
+  assert.deepEqual(await run(symbolInks), ["rgb(0, 0, 0)"], "not every printed symbol is black");
+}
+
 async function checkPattern(page, key, isTinted) {
+  await checkInks(page);
   const shading = await readLegend(page);
   const seen = new Set();
   for (const { number, left, right, top, bottom } of sheets) {
@@ -122,10 +134,23 @@ async function checkPattern(page, key, isTinted) {
   assert.equal(seen.size, width * height);
 }
 
+async function openTab({ run }, title) {
+  await run((wanted) => {
+    [...document.querySelectorAll("[role=tab]")].find((it) => it.textContent === wanted).click();
+    return new Promise(requestAnimationFrame);
+  }, title);
+}
+
 async function printTwice(page) {
   await openDesign(page, design);
-  await page.run(() => dispatchEvent(new Event("beforeprint")));
   await page.send("Emulation.setEmulatedMedia", { media: "print" });
+
+  // The shopping list can be printed by itself, and used as a key.
+  await openTab(page, "Shopping list");
+  await checkInks(page);
+
+  await openTab(page, "Design");
+  await page.run(() => dispatchEvent(new Event("beforeprint")));
   const key = await readKey(page);
   await checkPattern(page, key, true);
 
