@@ -35,6 +35,15 @@
   outline-offset: -1px;
 }
 
+.dab {
+  flex: none;
+  width: 1.125em;
+  height: 1.125em;
+  border-radius: 0.25em;
+  box-shadow: inset 0 0 0 1px #8885;
+  print-color-adjust: exact;
+}
+
 .symbol {
   fill: none;
   stroke: currentColor;

@@ -6,7 +6,7 @@ import ../rules/pages { ChartPage }
 import ../rules/symbols { Symbol }
 import ../rules/tints { shading, tint_of }
 import ../state/work
-import ./swatch { Swatch }
+import ./swatch { PrintedSwatch }
 
 // One color, and its stitches.
 pub data Layer { entry: KeyEntry, stitches: List<Placed> }
@@ -36,7 +36,7 @@ pub view ChartSheet(page: ChartPage, layers: [Layer]) {
     for layer in @shown key layer.entry.floss {
       count = page.count(layer.stitches)
       <li>
-        <Swatch entry={layer.entry}/>
+        <PrintedSwatch entry={layer.entry}/>
         <b>"{layer.entry.floss.code}: "</b>
         if count.total() == 0 { "only shaded" } else { {count.label()} }
       </li>

@@ -21,6 +21,4 @@
 
 .shades button:hover { scale: 1.1 }
 
-.dab { width: 1rem; height: 1rem; border-radius: 0.25rem; box-shadow: inset 0 0 0 1px #0002 }
-
 footer { align-items: center; justify-content: space-between }

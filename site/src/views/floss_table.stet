@@ -2,9 +2,10 @@
 import fields { Fields }
 import extra/data_table { Query, column }
 import ../rules/chart { KeyEntry }
+import ../rules/floss { Floss }
 import ../rules/thread { Estimate, length_text, skeins_used }
 import ../state/work
-import ./swatch { Swatch }
+import ./swatch { PrintedSwatch }
 
 data Purchase {
   entry: KeyEntry,
@@ -68,7 +69,8 @@ pub view FlossTable(is_for_paper: Bool = false) {
   >
     view cell(row, field) {
       match field {
-        "number" => <b class="keyed"><Swatch entry={row.entry}/>{row.entry.floss.code}</b>
+        "number" => <b class="keyed"><PrintedSwatch entry={row.entry}/>{row.entry.floss.code}</b>
+        "title" => <ColorName floss={row.entry.floss}/>
         "hops" => "{length_text(row.hops)}"
         "length" => "{length_text(row.length)}"
         "skeins" => <Skeins row={row}/>
@@ -76,6 +78,12 @@ pub view FlossTable(is_for_paper: Bool = false) {
       }
     }
   </data_table.Table>
+}
+
+view ColorName(floss: Floss) {
+  <span class="keyed">
+    <span class="dab" style.background-color="{floss.color()}"></span>{floss.title}
+  </span>
 }
 
 // The number to buy, beside a gauge of how much of it gets used.
