@@ -46,3 +46,10 @@ test "the page says so if what it saved can't be read" {
   tab.reload()
   expect tab.has_text(css(".alert"), "couldn't be read")
 }
+
+test "clearing the browser's data leaves the open design alone" {
+  bench = bare_bench()
+  bench.drag((3, 4), (5, 4))
+  bench.tab.store(:unsent, "design", none)
+  expect bench.text(".color-key .choice") == "310 Black 3"
+}
