@@ -53,3 +53,17 @@ test "clearing the browser's data leaves the open design alone" {
   bench.tab.store(:unsent, "design", none)
   expect bench.text(".color-key .choice") == "310 Black 3"
 }
+
+test "whatever ruins the browser's copy, the page keeps the work, says so, and saves it again" {
+  ruined: Text? = each(none, some(""), some("damaged"), some(`{"title":"No rows"}`))
+  bench = bare_bench()
+  bench.click(3, 4)
+  bench.click(5, 4)
+  bench.tab.store(:unsent, "design", ruined)
+  expect bench.text(".color-key .choice") == "310 Black 2"
+  expect bench.text(".alert").starts_with("This design is no longer saved in this browser.")
+  bench.tab.click("Undo")
+  expect bench.text(".alert") == ""
+  bench.tab.reload()
+  expect bench.text(".color-key .choice") == "310 Black 1"
+}
