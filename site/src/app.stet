@@ -21,11 +21,7 @@ const config = site.Config { base: "./" }
 view Page() {
   <div class="app" on.keydown={commands.press(event)}>
     <Masthead/>
-    if work.is_unreadable {
-      <p class="alert warning">
-        "The design saved in this browser couldn't be read, so this is the example."
-      </p>
-    }
+    <StorageWarning/>
     <main>
       <tabs.Panel id="screens" class="screen" key={navigation.screen}>
         match navigation.screen {
@@ -39,6 +35,18 @@ view Page() {
     <Tooltips/>
     <ToastList/>
   </div>
+}
+
+view StorageWarning() {
+  if not work.is_in_browser and not work.is_example {
+    <p class="alert warning" role="alert">
+      "This design is no longer saved in this browser. To keep it, make a change or save it as a file."
+    </p>
+  } else if work.is_unreadable {
+    <p class="alert warning">
+      "The design saved in this browser couldn't be read, so this is the example."
+    </p>
+  }
 }
 
 view Designer() {

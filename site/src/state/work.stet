@@ -18,11 +18,13 @@ live saved = storage.slot(
 )
 
 pub live is_unreadable = @saved.is_unreadable
+pub live is_in_browser = @saved.found is not none and not @is_unreadable
 
 pub var design = saved_design()
 var history = History<Design>.new(max_steps: 100)
 var last_adjusted: Setting? = none
 
+pub live is_example = @design == sampler()
 pub live chart = @design.chart
 pub live fabric = @design.fabric
 pub live estimates = estimate_all(@chart, @fabric)
@@ -34,8 +36,11 @@ fn saved_design() -> Design {
   @saved.value.design() else panic("`parse` let a damaged file through")
 }
 
-// Undo would erase the other tab's work, so the history goes.
 fn take_saved() {
+  // If the browser's data has been cleared, the open design is the only copy.
+  if not @is_in_browser { return }
+
+  // Undo would erase the other tab's work, so the history goes.
   @design = saved_design()
   @history.clear()
   @last_adjusted = none

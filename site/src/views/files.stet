@@ -74,7 +74,7 @@ action ask_to_switch(opened: Design) {
 
   question = "Replace “{work.design.shown_title()}”?"
   detail = "This browser keeps one design at a time. To keep this one, save it as a file first."
-  if work.design == sampler() or await dialog.confirm(question, detail, accept: "Replace") {
+  if work.is_example or await dialog.confirm(question, detail, accept: "Replace") {
     switch_to(opened)
   }
 }
