@@ -42,3 +42,8 @@ test "mirrors turn a half cross, except where it was drawn" {
     (Stitch { floss: red, kind: :rising }, Mirror { is_left_right: true, is_top_bottom: true })
   expect stroked("... ... ...", :freehand, [(0, 0), (1, 1)], half, both) == "/.` ./. `./"
 }
+
+test "a mirrored fill goes round a motif that's only on one side" {
+  expect stroked("NN... .....", :flood, [(4, 1)], mirror: Mirror { is_left_right: true })
+    == "NNRRR RRRRR"
+}
