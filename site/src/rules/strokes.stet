@@ -10,6 +10,14 @@ pub data Mirror { is_left_right: Bool = false, is_top_bottom: Bool = false }
 pub data Stroke { shape: Shape, stitch: Stitch?, mirror: Mirror = Mirror {}, path: List<Square> }
 
 pub fn Stroke.apply(self, edit chart: Chart) {
+  // A fill only covers the color that was clicked, or only bare cloth, whatever mirrors are on.
+  claim every square: Square {
+    if @shape == :flood and chart.at(square) != (old chart).at(square) {
+      @path.first() is some(clicked)
+        and (old chart).at(square)?.floss == (old chart).at(clicked)?.floss
+    }
+  }
+
   if @stitch is some(stitch) and not chart.add_color(stitch.floss) { return }
   squares = @squares(chart)
   reflected = @stitch.map(stitch => stitch.reflected())
