@@ -19,29 +19,47 @@ pub fn Stroke.apply(self, edit chart: Chart) {
   }
 
   if @stitch is some(stitch) and not chart.add_color(stitch.floss) { return }
-  squares = @squares(chart)
-  reflected = @stitch.map(stitch => stitch.reflected())
-  for square in squares {
-    (x, y) = (chart.width - 1 - square.x, chart.height - 1 - square.y)
-    if @mirror.is_left_right { chart.put(Square { ..square, x }, reflected) }
-    if @mirror.is_top_bottom { chart.put(Square { ..square, y }, reflected) }
-    if @mirror.is_left_right and @mirror.is_top_bottom { chart.put(Square { x, y }, @stitch) }
-  }
-
-  // The stroke itself goes last, so that it keeps its slant where it meets its mirror image.
-  for square in squares { chart.put(square, @stitch) }
+  for change in @changes(chart) { chart.put(change.square, change.stitch) }
 }
 
-fn Stroke.squares(self, chart: Chart) -> List<Square> {
+data Change { square: Square, stitch: Stitch? }
+
+fn Stroke.changes(self, chart: Chart) -> List<Change> {
   start = @path.first() else return []
   end = @path[@path.size - 1]
-  match @shape {
+  squares = match @shape {
     :freehand => List.filled_by(@path.size, i => line(@path[max(i - 1, 0)], @path[i])).flatten()
     :line => line(start, end)
     :box => outline(Area.between(start, end), Area.has)
     :oval => outline(Area.between(start, end), is_in_oval)
-    :flood => flood(chart, start)
+    :flood => return @fills(chart, start)
   }
+
+  @mirrored(chart, squares)
+}
+
+// It's the click that's mirrored, and not the patch, since the other side may have other motifs.
+fn Stroke.fills(self, chart: Chart, clicked: Square) -> List<Change> {
+  @mirrored(chart, [clicked])
+    .filter(click => chart.at(click.square)?.floss == chart.at(clicked)?.floss)
+    .flat_map(click => flood(chart, click.square).map(square => Change { ..click, square }))
+}
+
+fn Stroke.mirrored(self, chart: Chart, squares: [Square]) -> List<Change> {
+  reflected = @stitch.map(stitch => stitch.reflected())
+  var changes = List<Change>()
+  for square in squares {
+    (x, y) = (chart.width - 1 - square.x, chart.height - 1 - square.y)
+    (beside, opposite, below) = (Square { ..square, x }, Square { x, y }, Square { ..square, y })
+    if @mirror.is_left_right { changes.push(Change { square: beside, stitch: reflected }) }
+    if @mirror.is_top_bottom { changes.push(Change { square: below, stitch: reflected }) }
+    if @mirror.is_left_right and @mirror.is_top_bottom {
+      changes.push(Change { square: opposite, stitch: @stitch })
+    }
+  }
+
+  // The stroke itself goes last, so that it keeps its slant where it meets its mirror image.
+  changes + squares.map(square => Change { square, stitch: @stitch })
 }
 
 fn line(from: Square, to: Square) -> List<Square> {
@@ -73,6 +91,8 @@ fn is_in_oval(area: Area, square: Square) -> Bool {
 
 // The patch of one color, or of bare cloth, that a square is in. It doesn't leak through corners.
 fn flood(chart: Chart, start: Square) -> List<Square> {
+  claim every square in result { chart.at(square)?.floss == chart.at(start)?.floss }
+
   floss = chart.at(start)?.floss
   var found = List<Square>(), is_found = List.filled(chart.cells.size, false)
   var waiting: List<Square> = [start]

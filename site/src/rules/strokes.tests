@@ -47,3 +47,9 @@ test "a mirrored fill goes round a motif that's only on one side" {
   expect stroked("NN... .....", :flood, [(4, 1)], mirror: Mirror { is_left_right: true })
     == "NNRRR RRRRR"
 }
+
+test "a mirror fills the whole patch across from the click, if it's of the same color" {
+  (half, mirror) = (Stitch { floss: red, kind: :rising }, Mirror { is_left_right: true })
+  expect stroked("..N...", :flood, [(0, 0)], half, mirror) == "//N```"
+  expect stroked("..N.DD", :flood, [(0, 0)], half, mirror) == "//N.DD"
+}
