@@ -142,3 +142,10 @@ test "the pattern has the chosen hop limit, the skeins to buy, and the rows' num
   expect bench.text("#page-4 text[text-anchor=end]") == "50 | 60 | 70 | 80"
   expect bench.tab.attribute(css("#page-4 text", text: "60"), "y") == "602"
 }
+
+test "a count that's just been typed is the one that's printed" {
+  bench = straddling()
+  bench.tab.type("Threads per inch", "11")
+  bench.tab.set_printing(true)
+  expect bench.tab.is_visible("Ivory, 11 threads per inch")
+}
