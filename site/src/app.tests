@@ -33,3 +33,24 @@ test "random use doesn't break the page" {
   set_time_limit(3m)
   open_tab("/").run_random_steps(80)
 }
+
+type WayOut = other_tab | print | reload
+
+test "any number that's typed in the editor is kept, however the editor is left" {
+  set_time_limit(2m)
+  way_out = each(WayOut.all)
+  tab = open_tab("/")
+  fields = tab.texts(css("label:has(input[type=number])"))
+  expect fields.size >= 2
+  for field in fields {
+    tab.type(field, "22")
+    match way_out {
+      :other_tab => tab.click("Shopping list")
+      :print => for is_printing in [true, false] { tab.set_printing(is_printing) }
+      :reload => tab.reload()
+    }
+
+    tab.click("Design")
+    expect tab.value(field) == "22"
+  }
+}
