@@ -7,7 +7,7 @@ import ../rules/sampler { sampler }
 import ../rules/thread { estimate_all }
 
 // The settings that change bit by bit, as they're typed or slid.
-pub type Setting = title | hop_limit
+pub type Setting = title | hop_limit | threads_per_inch | spare_percent
 
 live saved = storage.slot(
   "design",
@@ -64,6 +64,7 @@ pub fn change(make_change: fn(edit Design)) {
 pub fn adjust(setting: Setting, make_change: fn(edit Design)) {
   var changed = @design
   make_change(edit changed)
+  if changed == @design { return }
   before = replace(edit @design, changed)
   if @last_adjusted != setting { @history.record(before) }
   save(adjusted: setting)

@@ -1,5 +1,5 @@
 // The cloth's count and color, and how large the design comes out on it.
-import ../rules/fabric { Cloth, ThreadsPerStitch }
+import ../rules/fabric { Cloth, ThreadsPerInch }
 import ../state/work
 import ./sizing { ResizeDialog }
 
@@ -26,16 +26,7 @@ pub view FabricPanel() {
       </div>
     </header>
     <div class="fields">
-      <label>
-        "Threads per inch"
-        <input
-          type="number"
-          min="6"
-          max="60"
-          value={fabric.threads_per_inch}
-          on.change={work.change(design => design.fabric.threads_per_inch = value)}
-        />
-      </label>
+      <CountField/>
       <label>
         "Stitch over"
         <select
@@ -57,4 +48,27 @@ pub view FabricPanel() {
     </footer>
     if @is_resizing { <ResizeDialog on.close={@is_resizing = false}/> }
   </section>
+}
+
+// The count takes effect as it's typed, since printing or closing doesn't wait for Enter. The var
+// goes back to the earlier count while the text is invalid, so that typing 64 doesn't leave 6.
+view CountField() {
+  var typed: ThreadsPerInch = work.fabric.threads_per_inch
+
+  task follow_design {
+    restart on work.fabric.threads_per_inch
+
+    @typed = work.fabric.threads_per_inch
+  }
+
+  <label>
+    "Threads per inch"
+    <input
+      type="number"
+      min="6"
+      max="60"
+      value={edit @typed}
+      on.input={work.adjust(:threads_per_inch, design => design.fabric.threads_per_inch = @typed)}
+    />
+  </label>
 }

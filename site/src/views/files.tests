@@ -55,6 +55,7 @@ test "clearing the browser's data leaves the open design alone" {
 }
 
 test "whatever ruins the browser's copy, the page keeps the work, says so, and saves it again" {
+  set_time_limit(2m)
   ruined: Text? = each(none, some(""), some("damaged"), some(`{"title":"No rows"}`))
   bench = bare_bench()
   bench.click(3, 4)

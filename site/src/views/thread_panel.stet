@@ -1,4 +1,5 @@
 // How the design is to be stitched, and how much thread that takes.
+import ../rules/fabric { SparePercent }
 import ../rules/thread { length_text }
 import ../state/work
 
@@ -66,15 +67,28 @@ view Settings() {
         for strands in 1..=6 { <option value="{strands}">"{strands}"</option> }
       </select>
     </label>
-    <label>
-      "Spare (%)"
-      <input
-        type="number"
-        min="0"
-        max="100"
-        value={fabric.spare_percent}
-        on.change={work.change(design => design.fabric.spare_percent = value)}
-      />
-    </label>
+    <SpareField/>
   </div>
+}
+
+// This takes effect as it's typed, in the same way as the fabric's `CountField`.
+view SpareField() {
+  var typed: SparePercent = work.fabric.spare_percent
+
+  task follow_design {
+    restart on work.fabric.spare_percent
+
+    @typed = work.fabric.spare_percent
+  }
+
+  <label>
+    "Spare (%)"
+    <input
+      type="number"
+      min="0"
+      max="100"
+      value={edit @typed}
+      on.input={work.adjust(:spare_percent, design => design.fabric.spare_percent = @typed)}
+    />
+  </label>
 }

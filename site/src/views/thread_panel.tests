@@ -59,3 +59,16 @@ test "a count that makes no sense is refused, and linen over two is half as fine
   bench.tab.type("Stitch over", "2 (linen)")
   expect bench.text(".thread-total") == "0.79 m from 1 skein"
 }
+
+test "typing a count is one step to undo, and a wrong one doesn't leave its first digit" {
+  bench = two_bars()
+  bench.enter("Threads per inch", "60")
+  bench.tab.click("Undo")
+  expect bench.tab.value("Threads per inch") == "10"
+  bench.tab.type("Threads per inch", "64")
+  expect bench.text(".thread-total") == "0.79 m from 1 skein"
+  expect bench.tab.value("Threads per inch") == "64"
+  bench.tab.press("tab")
+  expect bench.tab.value("Threads per inch") == "10"
+  expect bench.text("#notices").starts_with("Threads per inch:")
+}
