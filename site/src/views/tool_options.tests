@@ -1,4 +1,5 @@
 import test_tabs
+import ../rules/floss { Floss }
 import ../rules/sketches { sketch }
 import ../steps { bare_bench, open_bench }
 
@@ -45,4 +46,24 @@ test "Copy leaves the original, and Clear unpicks just the box" {
   bench.drag((1, 0), (4, 0))
   bench.tab.click("Clear")
   expect bench.text(".color-key .choice") == "321 Red 2 | 336 Navy Blue 1"
+}
+
+test "a motif that needs a 41st color is refused whole, and can be placed once there's room" {
+  var chart = sketch("RN......")
+  for floss in Floss.all[..40] { _ = chart.add_color(floss) }
+  bench = open_bench(chart)
+  bench.tab.press("s")
+  bench.drag((0, 0), (1, 0))
+  bench.tab.click("Copy")
+  bench.tab.click("Change 321")
+  bench.tab.click("Replace with another color…")
+  bench.tab.click("310 Black")
+  bench.click(5, 0)
+  expect [4, 5].map(x => bench.read(x, 0)) == ["bare cloth", "bare cloth"]
+  expect bench.tab.is_visible("This motif would make more than 40 colors. Remove a color first.")
+
+  bench.tab.click("Change 3713")
+  bench.tab.click("Remove, and unpick its stitches")
+  bench.click(5, 0)
+  expect [4, 5].map(x => bench.read(x, 0)) == ["321 Red, full cross", "336 Navy Blue, full cross"]
 }
