@@ -47,8 +47,25 @@ pub fn Motif.centered_on(self, middle: Square) -> List<Placed> {
   @stitches.map(placed => Placed { ..placed, square: placed.square.moved(left, top) })
 }
 
+// Where several stitches share a square, it has one of them.
+spec fn is_stamped(chart: Chart, stitches: [Placed]) -> Bool {
+  every placed in stitches {
+    if chart.has_square(placed.square) {
+      any other in stitches {
+        other.square == placed.square and chart.at(placed.square) == other.stitch
+      }
+    }
+  }
+}
+
 // Adds the stitches, and their colors. Those whose color the key has no room for are left out.
 pub fn stamp(edit chart: Chart, stitches: [Placed]) {
+  // A motif is never stamped with holes in it, and changes no square that it doesn't cover.
+  claim identical(chart, old chart) or is_stamped(chart, stitches)
+  claim every square: Square {
+    chart.at(square) == (old chart).at(square) or any placed in stitches { placed.square == square }
+  }
+
   for placed in stitches {
     if chart.add_color(placed.stitch.floss) { chart.put(placed.square, placed.stitch) }
   }
