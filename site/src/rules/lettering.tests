@@ -5,7 +5,7 @@ import ./sketches { drawn, red }
 test "letters are set one square apart" {
   motif = set_text(" Hi ", Stitch { floss: red })
   var chart = Chart(motif.width, motif.height)
-  stamp(edit chart, motif.stitches)
+  expect stamp(edit chart, motif.stitches)
   expect drawn(chart) == "R...R..R. R...R.... R...R.RR. RRRRR..R. R...R..R. R...R..R. R...R.RRR"
 }
 

@@ -58,15 +58,26 @@ spec fn is_stamped(chart: Chart, stitches: [Placed]) -> Bool {
   }
 }
 
-// Adds the stitches, and their colors. Those whose color the key has no room for are left out.
-pub fn stamp(edit chart: Chart, stitches: [Placed]) {
+// Adds the stitches that fall on the cloth. Returns false if the key has no room for their colors.
+pub fn stamp(edit chart: Chart, stitches: [Placed]) -> Bool {
   // A motif is never stamped with holes in it, and changes no square that it doesn't cover.
-  claim identical(chart, old chart) or is_stamped(chart, stitches)
+  claim if result { is_stamped(chart, stitches) } else { identical(chart, old chart) }
   claim every square: Square {
     chart.at(square) == (old chart).at(square) or any placed in stitches { placed.square == square }
   }
 
-  for placed in stitches {
-    if chart.add_color(placed.stitch.floss) { chart.put(placed.square, placed.stitch) }
+  // One that needs no new color is never refused.
+  claim result or any placed in stitches { not (old chart).has_color(placed.stitch.floss) }
+
+  var stamped = chart
+  for done, placed in stitches {
+    invariant is_stamped(stamped, stitches[..done])
+
+    if not stamped.has_square(placed.square) { continue }
+    if not stamped.add_color(placed.stitch.floss) { return false }
+    stamped.put(placed.square, placed.stitch)
   }
+
+  chart = stamped
+  true
 }

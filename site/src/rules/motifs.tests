@@ -1,3 +1,4 @@
+import ./floss { Floss }
 import ./sketches { drawn, red, sketch }
 
 fn hook() -> Motif {
@@ -10,7 +11,7 @@ fn hook() -> Motif {
 
 fn stamped(picture: Str, motif: Motif, x: Int, y: Int) -> Text {
   var chart = sketch(picture)
-  stamp(edit chart, motif.centered_on(Square { x, y }))
+  expect stamp(edit chart, motif.centered_on(Square { x, y }))
   drawn(chart)
 }
 
@@ -22,4 +23,15 @@ test "what hangs over the edge is left out" { expect stamped("... ...", hook(), 
 
 test "flipping a motif turns its half crosses too" {
   expect stamped("... ...", hook().flipped(), 1, 1) == "`RR ..R"
+}
+
+test "a full key takes a motif in its own colors, even if another hangs over the edge" {
+  var chart = sketch("R.")
+  for floss in Floss.all[..40] { expect chart.add_color(floss) }
+  stitches = [
+    Placed { square: Square { x: 1, y: 0 }, stitch: Stitch { floss: red } },
+    Placed { square: Square { x: 2, y: 0 }, stitch: Stitch { floss: :dmc_310 } },
+  ]
+  expect stamp(edit chart, stitches)
+  expect drawn(chart) == "RR"
 }

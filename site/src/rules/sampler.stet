@@ -18,7 +18,7 @@ pub fn sampler() -> Design {
   add_pair(edit chart, half_heart, 37, 13)
   add_pair(edit chart, cloud, 15, 20)
   motto = lettering.set_text("Sweet Home", Stitch { floss: :dmc_930 })
-  stamp(edit chart, motto.centered_on(Square { x: width / 2, y: 54 }))
+  add(edit chart, motto.centered_on(Square { x: width / 2, y: 54 }))
   Design { title: "Sweet Home", chart }
 }
 
@@ -26,7 +26,11 @@ pub fn sampler() -> Design {
 fn add_pair(edit chart: Chart, picture: Str, x: Int, y: Int) {
   motif = Motif.read(picture, stitch_for)
   whole = Motif { width, height, stitches: motif.centered_on(Square { x, y }) }
-  stamp(edit chart, whole.stitches + whole.flipped().stitches)
+  add(edit chart, whole.stitches + whole.flipped().stitches)
+}
+
+fn add(edit chart: Chart, stitches: [Placed]) {
+  if not stamp(edit chart, stitches) { panic("the example has too many colors") }
 }
 
 fn add_border(edit chart: Chart) {
@@ -44,10 +48,9 @@ fn add_border(edit chart: Chart) {
 }
 
 fn add_four(edit chart: Chart, left: Int, top: Int, stitch: Stitch) {
+  _ = chart.add_color(stitch.floss)
   for y in [top, height - 1 - top] {
-    for x in [left, width - 1 - left] {
-      stamp(edit chart, [Placed { square: Square { x, y }, stitch }])
-    }
+    for x in [left, width - 1 - left] { chart.put(Square { x, y }, stitch) }
   }
 }
 

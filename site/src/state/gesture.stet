@@ -1,8 +1,10 @@
 // The press that's under way on the cloth, by mouse, finger or keyboard. It leaves the design alone
 // until it ends, so one that's interrupted is simply dropped.
+import widgets/toasts
 import ../rules/grid { Area, Square }
 import ../rules/motifs { stamp }
 import ../rules/strokes { Stroke }
+import ../rules/symbols { Symbol }
 import ./selection
 import ./tools
 import ./work
@@ -66,7 +68,12 @@ pub fn finish() {
 
 fn stamp_held(middle: Square) {
   stitches = selection.held?.centered_on(middle) else return
-  work.change(design => stamp(edit design.chart, stitches))
+  var is_stamped = false
+  work.change(design => is_stamped = stamp(edit design.chart, stitches))
+  if not is_stamped {
+    reason = "This motif would make more than {Symbol.all.size} colors. Remove a color first."
+    toasts.show(reason, kind: :warning)
+  }
 }
 
 pub fn cancel() { @press = :idle }
