@@ -137,3 +137,15 @@ test "the mirrors' lines go through the middle" {
   tab.click("Mirror top and bottom")
   expect tab.attribute(css(".dashed"), "d") == "M0 33.5H79"
 }
+
+test "a stroke isn't lost if the next tool's key is pressed just before letting go" {
+  bench = bare_bench()
+  bench.point(3, 3)
+  bench.tab.pointer_down()
+  bench.point(22, 3)
+  bench.tab.press("e")
+  bench.tab.pointer_up()
+  expect bench.text(".color-key .choice") == "310 Black 20"
+  bench.click(3, 3)
+  expect bench.text(".color-key .choice") == "310 Black 19"
+}
