@@ -1,6 +1,7 @@
 import test_tabs { css, open_tab }
 import ../rules/chart { Chart }
 import ../rules/sketches { sketch }
+import ../state/tools { Tool }
 import ../steps { Bench, bare_bench, cloth, open_bench }
 
 with test_tabs
@@ -148,4 +149,31 @@ test "a stroke isn't lost if the next tool's key is pressed just before letting 
   expect bench.text(".color-key .choice") == "310 Black 20"
   bench.click(3, 3)
   expect bench.text(".color-key .choice") == "310 Black 19"
+}
+
+test "a stroke goes on as it began, through any key that doesn't cancel or undo" {
+  set_time_limit(2m)
+  bench = bare_bench()
+  keys: List<Text> = ["space", "enter", "shift", "1", "2", "3"]
+  for y, key in keys + Tool.all.map(tool => "{tool.shortcut}") {
+    for reset in ["b", "1"] { bench.tab.press(reset) }
+    bench.point(0, y)
+    bench.tab.pointer_down()
+    bench.point(4, y)
+    bench.tab.press(key)
+    bench.point(9, y)
+    bench.tab.pointer_up()
+    expect "{key}: {bench.text(".color-key .number")}" == "{key}: {10 * (y + 1)}"
+  }
+}
+
+test "a click doesn't lose a stroke that the keyboard is drawing" {
+  bench = bare_bench()
+  bench.point(3, 3)
+  bench.tab.focus(cloth())
+  bench.tab.key_down("space")
+  for _ in 0..2 { bench.tab.press("right") }
+  bench.click(3, 3)
+  bench.tab.key_up("space")
+  expect bench.text(".color-key .choice") == "310 Black 3"
 }
