@@ -32,7 +32,7 @@ var listener = Listener()
 
 pub fn press(event: KeyEvent) {
   chosen = @listener.press(event, commands) else return
-  gesture.cancel()
+  if chosen is :undo | :redo | :cancel { gesture.cancel() }
   match chosen {
     :undo => work.undo()
     :redo => work.redo()

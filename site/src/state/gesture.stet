@@ -27,6 +27,8 @@ pub live outlined: Area? = match @press {
 }
 
 pub fn begin(square: Square) {
+  // The mouse's button and the space bar can both be down.
+  if @press is not :idle { return }
   @cursor = square
   if tools.tool == :picker { pick_up(square) } else { @press = press_at(square) }
 }

@@ -14,6 +14,9 @@ var is_panning = false
 
 pub fn press(event: PointerEvent) {
   if event.button != main_button and event.button != middle_button { return }
+
+  // If the last press was never heard to end, its stroke has only been following the pointer.
+  if @pointers.count() > 0 { gesture.cancel() }
   @pointers.press(event)
 
   // A second finger means that the first was the start of a pinch, and not a stitch.
@@ -59,7 +62,7 @@ pub fn key_down(event: KeyEvent) {
 }
 
 pub fn key_up(event: KeyEvent) {
-  if event.key == " " { gesture.finish() }
+  if event.key == " " and @pointers.count() == 0 { gesture.finish() }
 }
 
 fn cursor_or_middle() -> Square {
