@@ -1,4 +1,4 @@
-import test_tabs { css }
+import test_tabs { css, role, wait }
 import ../rules/sketches { sketch }
 import ../steps { bare_bench, open_bench }
 
@@ -40,4 +40,12 @@ test "a color that hasn't been stitched isn't on the list" {
   bench.tab.click("Shopping list")
   expect bench.text("tbody tr") == ""
   expect bench.tab.is_visible("There's nothing to buy until you've stitched something.")
+}
+
+test "the keyboard can find out how much of a color's skeins is used" {
+  tab = open_bench(sketch("{"R".repeat(50)} ".repeat(40))).tab
+  tab.click("Shopping list")
+  tab.press_in(css("th:last-child button"), "tab")
+  wait(1s)
+  expect tab.texts(role(:tooltip)) == ["56% used"]
 }
