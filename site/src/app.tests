@@ -54,3 +54,12 @@ test "any number that's typed in the editor is kept, however the editor is left"
     expect tab.value(field) == "22"
   }
 }
+
+test "every tooltip is on something that the keyboard can reach" {
+  tab = open_tab("/")
+  for name in ["Design", "Shopping list", "Print"] {
+    tab.click(name)
+    reached = tab.count(css("[data-tip]:is(button, [tabindex='0'], :has(input))"))
+    expect (name, reached) == (name, tab.count(css("[data-tip]")))
+  }
+}
