@@ -94,6 +94,7 @@ view Skeins(row: Purchase) {
     <span
       class="gauge"
       role="img"
+      tabindex="0"
       aria-label="{percent.to_fixed(0)}% used"
       data-tip="{percent.to_fixed(0)}% used"
     >
