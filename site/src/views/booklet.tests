@@ -1,5 +1,5 @@
-import test_tabs { css, open_tab }
-import ../rules/chart { Stitch }
+import test_tabs { BoundingBox, css, open_tab }
+import ../rules/chart { Chart, Stitch }
 import ../rules/grid { Square }
 import ../rules/sketches { dark_red, sketch }
 import ../rules/symbols { Symbol }
@@ -148,4 +148,16 @@ test "a count that's just been typed is the one that's printed" {
   bench.tab.type("Threads per inch", "11")
   bench.tab.set_printing(true)
   expect bench.tab.is_visible("Ivory, 11 threads per inch")
+}
+
+fn is_inside(inner: BoundingBox, outer: BoundingBox) -> Bool {
+  outer.x <= inner.x <= outer.x + outer.width - inner.width
+    and outer.y <= inner.y <= outer.y + outer.height - inner.height
+}
+
+test "the map of a narrow band has its pages' numbers whole" {
+  tab = open_bench(Chart(150, 5)).tab
+  tab.click("Print")
+  map = tab.bounding_box(css(".page-map"))
+  expect tab.bounding_boxes(css(".page-map text")).count(number => is_inside(number, map)) == 4
 }
