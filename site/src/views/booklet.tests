@@ -161,3 +161,21 @@ test "the map of a narrow band has its pages' numbers whole" {
   map = tab.bounding_box(css(".page-map"))
   expect tab.bounding_boxes(css(".page-map text")).count(number => is_inside(number, map)) == 4
 }
+
+test "no number on the map is cut off or runs into another, whatever the chart's shape" {
+  set_time_limit(2m)
+
+  // With large squares, 181 and 161 leave a last page of one line.
+  tab = open_bench(Chart(each(181, 1), each(161, 1))).tab
+  tab.click("Print")
+  for scale in tab.texts(css("option", showing: "a page")) {
+    tab.type("Squares", scale)
+    map = tab.bounding_box(css(".page-map"))
+    numbers = tab.bounding_boxes(css(".page-map text"))
+    expect numbers.size == tab.count(css(".chart"))
+    for i, number in numbers {
+      expect is_inside(number, map)
+      expect not numbers[..i].any(earlier => earlier.overlaps(number))
+    }
+  }
+}
