@@ -104,7 +104,8 @@ test "the cover shows the stitches, and its map has each page's number in its pl
   bench.tab.click("Print")
   expect places(bench, ".finished path") == ["365 5", "375 5", "385 5", "395 5", "405 5", "415 5"]
   expect bench.text(".page-map text") == "3 | 4"
-  expect bench.tab.attribute(css(".page-map text", text: "4"), "x") == "410"
+  expect bench.tab.attribute(css(".page-map text", text: "3"), "x") == "200"
+  expect bench.tab.attribute(css(".page-map text", text: "4"), "x") == "500"
   expect bench.text("#page-4 .subject") == "Columns 41–42, rows 1"
 }
 

@@ -1,7 +1,7 @@
 // The pattern's first page: the finished piece, what it needs, and how to read the chart.
 import ../paint/paths { unit }
 import ../rules/chart { Kind, Placed, Stitch }
-import ../rules/grid { Square }
+import ../rules/grid { Band, Square }
 import ../rules/pages { ChartPage }
 import ../rules/tints { Ink, paper, shading }
 import ../state/work
@@ -57,21 +57,25 @@ view Sample(kind: Kind, fill: Ink) {
   </svg>
 }
 
+// A page's number needs this much of the map each way, even if the page has less.
+const number_room = 20 * unit
+
+fn number_place(band: Band) -> Int { band.start * unit + max(band.size() * unit, number_room) / 2 }
+
 view PageMap(pages: [ChartPage], first_number: Int) {
   (width, height) = (work.chart.width * unit, work.chart.height * unit)
 
   // The margin has room for the number of a page that's only a sliver.
   <svg
     class="page-map"
-    viewBox="-10 -10 {width + 130} {height + 130}"
+    viewBox="-10 -10 {width + number_room + 10} {height + number_room + 10}"
     preserveAspectRatio="xMinYMin"
     role="img"
     aria-label="Map of the pages"
   >
     for i, page in pages key i {
-      (columns, rows) = (page.own.columns, page.own.rows)
       <Box class="tile" area={page.own}/>
-      <text x={(columns.start + columns.end) * unit / 2} y={(rows.start + rows.end) * unit / 2}>
+      <text x={number_place(page.own.columns)} y={number_place(page.own.rows)}>
         "{first_number + i}"
       </text>
     }
