@@ -10,6 +10,8 @@ pub data Span { from: Hole, to: Hole }
 
 // The length is in squares. Squaring keeps it whole, so comparisons are exact.
 pub fn Span.length_squared(self) -> Int {
+  claim result == gap_squared(@from, @to) and result >= 0 and (result == 0) == (@from == @to)
+
   (across, down) = (@to.x - @from.x, @to.y - @from.y)
   across * across + down * down
 }
@@ -73,12 +75,23 @@ pub fn Step.turn(self) -> Span? {
 // The thread behind the cloth from one stitch to the next.
 pub fn hop(from: Step, to: Step) -> Span { Span { from: from.exit(), to: to.entry() } }
 
+spec fn gap_squared(from: Hole, to: Hole) -> Int {
+  (to.x - from.x) * (to.x - from.x) + (to.y - from.y) * (to.y - from.y)
+}
+
 // Chooses how to finish one stitch and start the next, so that the hop between them is shortest.
 // The needle can't come up through the hole that it just went down, since that undoes the stitch.
 pub fn join(from: Step, to: Placed) -> (Step, Step) {
   claim result.0.placed == from.placed and result.1.placed == to
   claim result.0.entry() == from.entry()
   claim result.0.exit() != result.1.entry()
+  claim every second_leg_ends_high: Bool {
+    every starts_high: Bool {
+      down = Step { ..from, second_leg_ends_high }.exit()
+      up = Step { placed: to, starts_high }.entry()
+      down == up or gap_squared(result.0.exit(), result.1.entry()) <= gap_squared(down, up)
+    }
+  }
 
   low = approach(Step { ..from, second_leg_ends_high: false }, to)
   high = approach(Step { ..from, second_leg_ends_high: true }, to)
@@ -87,6 +100,12 @@ pub fn join(from: Step, to: Placed) -> (Step, Step) {
 
 // Starts the next stitch from its nearer end, unless the needle has just gone down there.
 fn approach(from: Step, to: Placed) -> (Step, Step) {
+  claim result.0 == from and result.1.placed == to and from.exit() != result.1.entry()
+  claim every starts_high: Bool {
+    (down, up) = (from.exit(), Step { placed: to, starts_high }.entry())
+    down == up or gap_squared(down, result.1.entry()) <= gap_squared(down, up)
+  }
+
   (low, high) = (Step { placed: to }, Step { placed: to, starts_high: true })
   (to_low, to_high) = (hop(from, low).length_squared(), hop(from, high).length_squared())
   (from, if to_low == 0 or 0 < to_high < to_low { high } else { low })

@@ -17,7 +17,7 @@ pub spec fn stays_within(run: Run, limit: HopLimit) -> Bool {
   }
 }
 
-spec fn are_apart(run: Run, next: Run, limit: HopLimit) -> Bool {
+pub spec fn are_apart(run: Run, next: Run, limit: HopLimit) -> Bool {
   if run.steps.last() is some(last) and next.steps.first() is some(first) {
     (from, to) = (last.exit(), first.entry())
     (to.x - from.x) * (to.x - from.x) + (to.y - from.y) * (to.y - from.y) > limit * limit

@@ -47,3 +47,20 @@ test "the needle never comes up where it has just gone down" (dabs: List<Dab>, l
     for i in 1..run.steps.size { expect run.steps[i - 1].exit() != run.steps[i].entry() }
   }
 }
+
+fn distance_squared(one: Step, other: Step) -> Int {
+  (from, to) = (one.placed.square, other.placed.square)
+  (to.x - from.x).pow(2) + (to.y - from.y).pow(2)
+}
+
+test "a run never passes over a nearer stitch that's in reach" (dabs: List<Dab>, limit: HopLimit) {
+  steps = plan_runs(dabbed(dabs), red, limit).flat_map(run => run.steps)
+  for i in 1..steps.size {
+    (last, next) = (steps[i - 1], steps[i])
+    for later in steps[i + 1..] {
+      (from, to) = join(last, later.placed)
+      expect distance_squared(last, later) >= distance_squared(last, next)
+        or hop(from, to).length_squared() > limit * limit
+    }
+  }
+}

@@ -3,7 +3,7 @@ import ./chart { Chart, KeyEntry, Placed }
 import ./counts { Count, count_of }
 import ./fabric { Fabric, Strands }
 import ./needle { Step, hop }
-import ./runs { Run, plan_runs, stays_within }
+import ./runs { Run, are_apart, plan_runs, stays_within }
 
 // Lengths are whole micrometers, so that they add up exactly.
 const millimeter = 1000
@@ -73,11 +73,16 @@ spec fn has_its_count(listed: Estimate, chart: Chart) -> Bool {
     and listed.count.half == chart.cells.count(cell => cell?.floss == floss and cell?.kind != :full)
 }
 
-// The runs keep to the chosen limit, and work each of the color's stitches once.
+// The runs work each of the color's stitches once, and break just where a hop is over the limit.
 spec fn has_its_runs(listed: Estimate, chart: Chart, fabric: Fabric) -> Bool {
   worked = listed.runs.flat_map(run => run.steps).map(step => step.placed)
   is_permutation(worked, chart.stitches_of(listed.entry.floss))
-    and every run in listed.runs { stays_within(run, fabric.hop_limit) }
+    and every run in listed.runs {
+      stays_within(run, fabric.hop_limit) and not run.steps.is_empty()
+    }
+    and every i in 1..listed.runs.size {
+      are_apart(listed.runs[i - 1], listed.runs[i], fabric.hop_limit)
+    }
 }
 
 // The length is that of the listed crosses and of the runs' hops, to a micrometer for each run.
