@@ -146,7 +146,7 @@ pub fn Chart.add_color(edit self, floss: Floss) -> Bool {
 
 // Takes a color out of the key, and unpicks its stitches.
 pub fn Chart.remove_color(edit self, floss: Floss) {
-  claim not @has_color(floss)
+  claim @width == old @width and @height == old @height and not @has_color(floss)
   claim every entry in old @key { entry.floss == floss or @key.has(entry) }
   claim @cells == (old @cells).map(cell => if cell?.floss == floss { none } else { cell })
 

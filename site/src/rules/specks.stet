@@ -71,6 +71,11 @@ pub fn suggestions(chart: Chart, square: Square) -> List<Floss> {
     if chart.at(square) is not none and is_beside(chart, square, floss) { result.has(floss) }
   }
 
+  // A color that came twice would push another out of the few that are offered.
+  claim every i, one in result {
+    every j, other in result { i == j or one != other }
+  }
+
   stitch = chart.at(square) else return []
   var found = List<Floss>()
   for (across, down) in directions {
