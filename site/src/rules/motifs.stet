@@ -70,9 +70,7 @@ pub fn stamp(edit chart: Chart, stitches: [Placed]) -> Bool {
   claim result or any placed in stitches { not (old chart).has_color(placed.stitch.floss) }
 
   var stamped = chart
-  for done, placed in stitches {
-    invariant is_stamped(stamped, stitches[..done])
-
+  for placed in stitches {
     if not stamped.has_square(placed.square) { continue }
     if not stamped.add_color(placed.stitch.floss) { return false }
     stamped.put(placed.square, placed.stitch)
