@@ -11,6 +11,17 @@ It's written in Stet, whose pages are experimental. It has only been tried in Ch
     stet test --thorough --scripts    # needs Node 22.15 or later, and Chromium
     stet release                      # writes the site to site/dist
 
+## Questions for the owner
+
+- **Should Blend all avoid the color of another lone stitch?** It takes the most similar color that
+  touches. So two lone reds side by side in a navy field become a red pair, which is no longer
+  listed, and one beside a kept eye can double the eye. It could prefer a color with a patch there.
+- **Should Cut wait until the motif is placed?** It unpicks at once. If the page is reloaded or
+  closed with the motif still in hand, that's lost, since Undo is cleared too.
+- **Should a skein's leftovers count?** All 48 m of its strands do. That assumes that short ends are
+  used, and that with four or five strands the odd ones are put together. Someone who stitches with
+  four and throws away the other two needs half as much again.
+
 ## Using it
 
 1. **Design.** Paint full and half crosses on the example, or choose New for bare cloth or to start
@@ -33,13 +44,15 @@ with the right values, and draws and prints their answers, is only tested.
 
 | Rule | Proved | Only tested |
 |-|-|-|
-| Every color has its own symbol | A chart's key repeats no color or symbol, and has every stitch's color. Adding, removing or replacing a color leaves the others' symbols alone | The symbols look different. Each printed cross has the key's symbol, and each half cross its own slant |
+| Every color has its own symbol | A chart's key repeats no color or symbol, and has every stitch's color. Adding, removing or replacing a color leaves the others' symbols alone | The symbols look different. Each printed cross has the key's symbol, in black in both, and each half cross its own slant |
 | A listed count matches the chart | The shopping list has each stitched color once, and no other. Each has the key's symbol, and the numbers of its full and half crosses in the grid | The tables on screen and on paper show those figures |
-| A run never hops past the limit | No hop in a listed color's runs is longer than the chosen limit, from the end of one stitch's last leg to the start of the next one's first. A run goes on while the route's next hop is within the limit | The route's order, and so that a run only ends when nothing at all is left in reach |
-| The overlap is shaded, and counted once | Each square is counted on one page, and the pages' counts add up to the chart's. A page repeats the chosen number of lines, and shades just what it shows and doesn't count. Every floss's tint is lighter than the shading, by at least a fifth of the way from black to white | Those squares are printed in those colors, as the cover's legend shows. Each page fits its paper, at the largest size |
+| A run never hops past the limit | No hop in a listed color's runs is longer than the chosen limit, from the end of one stitch's last leg to the start of the next one's first. A listed run goes on while the route's next hop is within the limit. Joining two stitches takes the shortest hop that the first one's start allows, without coming up through the same hole | That the route uses those joins and goes to the nearest stitch in reach, and so that a run only ends when nothing at all is left in reach |
+| The overlap is shaded, and counted once | Each square is counted on one page, and the pages' counts add up to the chart's. A page repeats the chosen number of lines, and shades just what it shows and doesn't count. Every floss's tint is lighter than the shading, by at least a fifth of the way from black to white | The pages' order. Those squares are printed in those colors, as the cover's legend shows. Each page fits its paper, at the largest size |
 | You buy enough for the estimate | A color's length is that of its listed crosses and its runs' hops on your fabric, rounded up, with tails and the chosen spare. There are two tails for each run at least, and for each 37 cm. The skeins cover that length, one fewer wouldn't, and there's at least one | The exact number of tails. Nothing checks the model against real stitching |
-| Tidying only touches lone stitches | The list has just the lone stitches that aren't kept, and the suggestions are just the colors that touch one. Blend all changes only those stitches, and only to a color that then touches them. It leaves no stitch newly alone, skips only those that touch nothing or have gained company, and reports how many changed. Blending, keeping or unpicking one changes no other square. Keep all and Review change only which are kept | The order of the suggestions, and that Blend all takes the first |
+| Tidying only touches lone stitches | The list has just the lone stitches that aren't kept, and the suggestions are just the colors that touch one, each once. Blend all changes only those stitches, and only to a color that then touches them. It leaves no stitch newly alone, skips only those that touch nothing or have gained company, and reports how many changed. Blending, keeping or unpicking one changes no other square. Keep all and Review change only which are kept | That no stitch is listed twice, the order of the suggestions, and that Blend all takes the first |
 | Replacing a color and resizing keep the design | Replacing changes just that color's stitches, in nothing but their color. A color that's new to the key takes over the symbol. Resizing moves the stitches as one piece, adds none, and loses just those that fall outside, which is none if neither side shrinks | The warning's count of stitches that are cut off |
+| A fill spares the other colors | Whatever mirrors are on, it only changes squares of the color that was clicked, or only bare ones | That it fills the whole patch, and no other but those under the mirrored clicks |
+| A motif is placed whole | Every square of the cloth that it covers gets its stitch, or else nothing changes. No other square changes, and a motif that needs no new color isn't refused | That one with new colors is placed if they fit in the key |
 
 Three things are checked as the page runs:
 
@@ -48,12 +61,13 @@ Three things are checked as the page runs:
 - **A stitch's color is in the key** before it's put on the chart, wherever that isn't proved.
 - **Typed numbers and opened files** are refused if they're out of range or damaged.
 
-The drawing tools, pictures, undo and saving are only tested.
+The other drawing tools, pictures, undo and saving are only tested.
 
 Two scripts check the printed pattern in the built site. test/printed_chart.mjs photographs a
 four-page chart of 40 colors in gray, under the print styles, and reads every square back from its
 pixels by the printed key. test/largest_chart.mjs prints the largest chart to PDF, and checks its
-pages and every count in their keys. Nothing has been checked on paper.
+pages and every count in their keys. Nothing has been checked on paper. A third,
+test/missed_release.mjs, checks a click that follows a press whose release the page never heard.
 
 ## What was decided where the brief is silent
 
@@ -71,9 +85,16 @@ pages and every count in their keys. Nothing has been checked on paper.
 - **The shading** is a dark gray, and a repeated square is never tinted. A counted square's tint is
   32% of its floss's color, or less for a dark floss, so that it can't pass for the shading even
   from a printer with only black ink. The darkest grays and black therefore have much the same tint.
+- **The printed keys and the shopping list** draw each symbol as the chart does, in black. The
+  editor draws it on the floss's full color, in white if that's dark.
+- **A mirrored fill** also fills the patch across from the click, if that has the same color.
+- **A motif** that would make more than 40 colors is refused, and stays in hand.
+- **Threads per inch and the spare** take effect as they're typed.
 - **A chart** has up to 200 × 200 squares, with one stitch in each, and up to 40 of 108 DMC shades.
   Their screen colors are approximate, and they and the names weren't checked against DMC's card.
 - **Undo** goes back 100 steps. It's cleared by a reload, or when another tab changes the design.
+- **If the browser's data is cleared** while the page is open, the design stays, with a warning. The
+  next change saves it again.
 
 ## Stet's parts
 
