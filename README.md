@@ -11,17 +11,6 @@ It's written in Stet, whose pages are experimental. It has only been tried in Ch
     stet test --thorough --scripts    # needs Node 22.15 or later, and Chromium
     stet release                      # writes the site to site/dist
 
-## Questions for the owner
-
-- **Should Blend all avoid the color of another lone stitch?** It takes the most similar color that
-  touches. So two lone reds side by side in a navy field become a red pair, which is no longer
-  listed, and one beside a kept eye can double the eye. It could prefer a color with a patch there.
-- **Should Cut wait until the motif is placed?** It unpicks at once. If the page is reloaded or
-  closed with the motif still in hand, that's lost, since Undo is cleared too.
-- **Should a skein's leftovers count?** All 48 m of its strands do. That assumes that short ends are
-  used, and that with four or five strands the odd ones are put together. Someone who stitches with
-  four and throws away the other two needs half as much again.
-
 ## Using it
 
 1. **Design.** Paint full and half crosses on the example, or choose New for bare cloth or to start
@@ -78,8 +67,17 @@ test/missed_release.mjs, checks a click that follows a press whose release the p
 - **Thread** is cut into 45 cm lengths that lose 4 cm at each end, and 15% is added unless you
   change that. A skein is 8 m of six strands. That comes to about 1,800 crosses a skein, with two
   strands on 14 count. It hasn't been checked against real stitching.
-- **A lone stitch** touches no other of its color, at a side or a corner, whatever the hop limit is.
-  Up to three touching colors are offered, the most similar first.
+- **A skein's leftover strands count,** so all 48 m of its strands do. With four or five strands, the
+  shopping list and the cover say to keep the leftovers and put them together.
+- **A stitch is alone** if it touches no other of its color, at a side or a corner, whatever the hop
+  limit is. It's listed as a lone stitch unless it's kept.
+- **The colors that touch a lone stitch** are suggested in three groups. A color is last if a touching
+  stitch of it is kept and alone. Otherwise it's first if a touching stitch of it isn't alone, and the
+  rest are in the middle. Within a group the most similar comes first, and a tie goes by reading
+  order. The top three are offered, whatever their group.
+- **Blend all** goes once through the lone stitches in reading order, and judges each on the chart as
+  it stands at its turn. It takes the top suggestion, but never one from the last group, so a stitch
+  that has only those is left. The button is disabled when it would change nothing.
 - **A page** repeats the last columns of the page to its left and the last rows of the one above. A
   repeated stitch is counted on the earlier page, where it isn't shaded.
 - **The shading** is a dark gray, and a repeated square is never tinted. A counted square's tint is
@@ -89,6 +87,7 @@ test/missed_release.mjs, checks a click that follows a press whose release the p
   editor draws it on the floss's full color, in white if that's dark.
 - **A mirrored fill** also fills the patch across from the click, if that has the same color.
 - **A motif** that would make more than 40 colors is refused, and stays in hand.
+- **Cut** unpicks at once. A reload loses a cut motif that's still in hand.
 - **Threads per inch and the spare** take effect as they're typed.
 - **A chart** has up to 200 × 200 squares, with one stitch in each, and up to 40 of 108 DMC shades.
   Their screen colors are approximate, and they and the names weren't checked against DMC's card.
