@@ -6,6 +6,9 @@ import ./grid { Square }
 pub const red = Floss.dmc_321
 pub const dark_red = Floss.dmc_498
 pub const navy = Floss.dmc_336
+pub const gray = Floss.dmc_3799
+pub const cream = Floss.dmc_712
+pub const black = Floss.dmc_310
 
 const legend: List<(Char, Stitch)> = [
   ('R', Stitch { floss: red }),
@@ -14,6 +17,10 @@ const legend: List<(Char, Stitch)> = [
   ('D', Stitch { floss: dark_red }),
   ('N', Stitch { floss: navy }),
   ('n', Stitch { floss: navy, kind: :rising }),
+  ('G', Stitch { floss: gray }),
+  ('C', Stitch { floss: cream }),
+  ('K', Stitch { floss: black }),
+  ('k', Stitch { floss: black, is_kept: true }),
 ]
 
 // Reads rows such as "RR. .NN", by the legend above. A dot is a bare square.

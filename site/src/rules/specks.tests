@@ -1,4 +1,4 @@
-import ./sketches { Dab, dabbed, dark_red, drawn, navy, sketch }
+import ./sketches { Dab, black, cream, dabbed, dark_red, drawn, navy, sketch }
 
 fn places(chart: Chart) -> List<(Int, Int)> {
   find_specks(chart).map(speck => (speck.square.x, speck.square.y))
@@ -31,6 +31,30 @@ test "a stitch that's kept is neither listed nor blended" {
   keep(edit chart, Square { x: 2, y: 0 })
   expect places(chart).is_empty()
   expect blend_all(edit chart) == 0
+}
+
+test "two lone reds in a navy field both turn navy" {
+  expect suggestions(sketch("NNNN NRDN NNNN"), Square { x: 1, y: 1 }) == [navy, dark_red]
+  expect blended("NNNN NRDN NNNN") == "NNNN NNNN NNNN"
+}
+
+test "a kept eye isn't doubled, even where its color also has a patch" {
+  expect blended("CCCCC CkGKK CCCCC") == "CCCCC CkCKK CCCCC"
+  expect suggestions(sketch("CCCCC CkGKK CCCCC"), Square { x: 2, y: 1 }) == [cream, black]
+  expect blended("kG") == "kG"
+}
+
+test "patches are suggested first, then lone stitches, and then those that are kept" {
+  expect suggestions(sketch("NNN DRk CCC"), Square { x: 1, y: 1 }) == [navy, cream, dark_red, black]
+  expect blended("NNN DRk CCC") == "NNN NNk CCC"
+}
+
+test "each stitch is judged on the chart as it stands at its turn" {
+  for (picture, tidied, changed) in [("NNDR", "NNNN", 2), ("RDNN", "DDNN", 1)] {
+    var chart = sketch(picture)
+    expect blend_all(edit chart) == changed
+    expect drawn(chart) == tidied
+  }
 }
 
 test "blending makes no new specks, and leaves only those on bare cloth" (dabs: List<Dab>) {

@@ -49,3 +49,38 @@ test "removing a color takes its lone stitches and its suggestions off the list"
   bench.tab.click("Remove, and unpick its stitches")
   expect bench.text(".badge") == "0"
 }
+
+// The colors that a lone stitch's row offers, from left to right.
+fn offered(bench: Bench, place: Str) -> List<Text> {
+  buttons = "[aria-label^='Blend {place} into']"
+  List.filled_by(bench.tab.count(css(buttons)), i => {
+    bench.tab.attribute(css("{buttons}:nth-of-type({i + 1})"), "data-tip") else ""
+  })
+}
+
+test "Blend all takes two lone reds off the shopping list, as one step" {
+  bench = open_bench(sketch("NNNN NRDN NNNN"))
+  expect offered(bench, "column 2, row 2") == ["336 Navy Blue", "498 Dark Red"]
+  bench.tab.click("Blend all")
+  expect bench.text(".toasts").contains("Blended 2 stitches,")
+  expect bench.text(".color-key .choice") == "336 Navy Blue 12 | 321 Red 0 | 498 Dark Red 0"
+  bench.tab.click("Shopping list")
+  expect bench.tab.is_visible("1 skein in 1 color")
+  bench.tab.click("Design")
+  bench.tab.click("Undo")
+  expect bench.text(".color-key .choice") == "336 Navy Blue 10 | 321 Red 1 | 498 Dark Red 1"
+}
+
+test "only the top three colors are offered" {
+  expect offered(open_bench(sketch("NNN DRk CCC")), "column 2, row 2")
+    == ["336 Navy Blue", "712 Cream", "498 Dark Red"]
+}
+
+test "a kept stitch's color can be chosen by hand, but not by Blend all" {
+  bench = open_bench(sketch("kG"))
+  expect offered(bench, "column 2, row 1") == ["310 Black"]
+  expect bench.tab.is_disabled("Blend all")
+  bench.tab.click("Blend column 2, row 1 into 310")
+  expect bench.text(".color-key .choice") == "310 Black 2 | 3799 Very Dark Pewter Gray 0"
+  expect bench.tab.is_visible("Review 1 kept")
+}
