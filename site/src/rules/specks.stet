@@ -16,6 +16,23 @@ spec fn has_company(chart: Chart, square: Square) -> Bool {
   }
 }
 
+spec fn is_kept_alone(chart: Chart, square: Square) -> Bool {
+  chart.at(square)?.is_kept == true and not has_company(chart, square)
+}
+
+// Whether this color in the square would double a stitch that's kept and alone, such as an eye.
+spec fn would_spoil(chart: Chart, square: Square, floss: Floss) -> Bool {
+  any other: Square {
+    touches(square, other) and chart.at(other)?.floss == floss and is_kept_alone(chart, other)
+  }
+}
+
+spec fn touches_patch(chart: Chart, square: Square, floss: Floss) -> Bool {
+  any other: Square {
+    touches(square, other) and chart.at(other)?.floss == floss and has_company(chart, other)
+  }
+}
+
 spec fn touches_nothing(chart: Chart, square: Square) -> Bool {
   every other: Square {
     if touches(square, other) { chart.at(other) is none }
@@ -121,6 +138,15 @@ fn blend(edit chart: Chart, square: Square) -> Bool {
     if has_company(old chart, other) { has_company(chart, other) }
   }
 
+  // It doesn't pair up with another speck while there's a patch that it may join.
+  claim every floss: Floss {
+    if touches_patch(old chart, square, floss) and not would_spoil(old chart, square, floss) {
+      if is_speck(old chart, square) {
+        chart.at(square) is some(stitch) and touches_patch(old chart, square, stitch.floss)
+      }
+    }
+  }
+
   claim if is_speck(chart, square) { touches_nothing(chart, square) }
 
   if not is_speck(chart, square) { return false }
@@ -166,6 +192,13 @@ pub fn blend_all(edit chart: Chart) -> Int {
   // Tidying never leaves a stitch alone that wasn't, even one that's kept.
   claim every square: Square {
     if has_company(old chart, square) { has_company(chart, square) }
+  }
+
+  // A stitch that's kept and alone stays just as it is, and stays alone.
+  claim every square: Square {
+    if is_kept_alone(old chart, square) {
+      chart.at(square) == (old chart).at(square) and not has_company(chart, square)
+    }
   }
 
   // The only specks left are those with nothing to blend into.
