@@ -33,10 +33,9 @@ spec fn touches_patch(chart: Chart, square: Square, floss: Floss) -> Bool {
   }
 }
 
-spec fn touches_nothing(chart: Chart, square: Square) -> Bool {
-  every other: Square {
-    if touches(square, other) { chart.at(other) is none }
-  }
+// Whether Blend all may give a square the color of a cell that touches it.
+spec fn may_take(chart: Chart, square: Square, cell: Stitch?) -> Bool {
+  cell is some(stitch) and not would_spoil(chart, square, stitch.floss)
 }
 
 spec fn has_same_grid_and_key(one: Chart, other: Chart) -> Bool {
@@ -60,8 +59,16 @@ fn is_speck(chart: Chart, square: Square) -> Bool {
     and not is_beside(chart, square, stitch.floss)
 }
 
-// These are in reading order.
+// This is reading order.
+spec fn comes_before(one: Square, other: Square) -> Bool {
+  one.y < other.y or (one.y == other.y and one.x < other.x)
+}
+
 pub fn find_specks(chart: Chart) -> List<Placed> {
+  claim every later in 0..result.size {
+    every earlier in 0..later { comes_before(result[earlier].square, result[later].square) }
+  }
+
   claim every speck in result {
     is_speck(chart, speck.square) and chart.at(speck.square) == speck.stitch
   }
@@ -81,7 +88,30 @@ pub fn find_specks(chart: Chart) -> List<Placed> {
   found
 }
 
-// The colors that touch a stitch, starting with the one that looks most like it.
+// What a color would do for a speck, from best to worst.
+type Group = joins_patch | makes_pair | spoils_kept
+
+fn group_of(chart: Chart, square: Square, floss: Floss) -> Group {
+  require chart.has_square(square)
+  claim (result == :spoils_kept) == would_spoil(chart, square, floss)
+  claim result == :spoils_kept or (result == :joins_patch) == touches_patch(chart, square, floss)
+
+  var group = Group.makes_pair
+  for (across, down) in directions {
+    other = square.moved(across, down)
+    neighbor = chart.at(other) else continue
+    if neighbor.floss != floss { continue }
+    if is_beside(chart, other, floss) {
+      group = :joins_patch
+    } else if neighbor.is_kept {
+      return :spoils_kept
+    }
+  }
+
+  group
+}
+
+// The colors that touch a stitch, by group. Within a group, the one that's most like it is first.
 pub fn suggestions(chart: Chart, square: Square) -> List<Floss> {
   claim every floss in result { chart.has_square(square) and is_beside(chart, square, floss) }
   claim every floss: Floss {
@@ -93,14 +123,39 @@ pub fn suggestions(chart: Chart, square: Square) -> List<Floss> {
     every j, other in result { i == j or one != other }
   }
 
+  claim every later in 0..result.size {
+    every earlier in 0..later {
+      Int(group_of(chart, square, result[earlier])) <= Int(group_of(chart, square, result[later]))
+    }
+  }
+
   stitch = chart.at(square) else return []
   var found = List<Floss>()
-  for (across, down) in directions {
+  for done, (across, down) in directions {
+    invariant every earlier in directions[..done] {
+      if chart.at(square.moved(earlier.0, earlier.1)) is some(seen) { found.has(seen.floss) }
+    }
+
     neighbor = chart.at(square.moved(across, down)) else continue
     if not found.has(neighbor.floss) { found.push(neighbor.floss) }
   }
 
-  found.sorted_by(floss => floss.shade().difference(stitch.floss.shade()))
+  found.sort_by(floss => floss.shade().difference(stitch.floss.shade()))
+  found.sort_by(floss => Int(group_of(chart, square, floss)))
+  found
+}
+
+// Whether a speck touches any color that Blend all may give it.
+pub fn can_blend(chart: Chart, square: Square) -> Bool {
+  require chart.has_square(square)
+  claim result == any other: Square {
+    touches(square, other) and may_take(chart, square, chart.at(other))
+  }
+
+  directions.any(((across, down)) => {
+    chart.at(square.moved(across, down)) is some(neighbor)
+      and group_of(chart, square, neighbor.floss) != :spoils_kept
+  })
 }
 
 spec fn is_same_apart_from(square: Square, after: Chart, before: Chart) -> Bool {
@@ -126,8 +181,10 @@ pub fn keep(edit chart: Chart, square: Square) {
   if chart.at(square) is some(stitch) { chart.put(square, Stitch { ..stitch, is_kept: true }) }
 }
 
-// Gives a speck its first suggestion. Returns false if it has none, or isn't a speck.
+// Gives a speck its first suggestion. Returns false if it can't blend, or isn't a speck.
 fn blend(edit chart: Chart, square: Square) -> Bool {
+  claim result == (is_speck(old chart, square) and can_blend(old chart, square))
+
   // Blending changes nothing but the color of a speck, which then is one no longer.
   claim if result { is_speck(old chart, square) and not is_speck(chart, square) }
   claim if not result { identical(chart, old chart) }
@@ -147,11 +204,22 @@ fn blend(edit chart: Chart, square: Square) -> Bool {
     }
   }
 
-  claim if is_speck(chart, square) { touches_nothing(chart, square) }
+  claim every other: Square {
+    is_kept_alone(chart, other) == is_kept_alone(old chart, other)
+  }
 
-  if not is_speck(chart, square) { return false }
-  best = suggestions(chart, square).first() else return false
-  recolor(edit chart, square, best)
+  if not is_speck(chart, square) or not can_blend(chart, square) { return false }
+  offered = suggestions(chart, square)
+
+  // The last group is sorted last, so the first color isn't in it unless they all are.
+  prove every other: Square {
+    if touches(square, other) and chart.at(other) is some(neighbor) { offered.has(neighbor.floss) }
+  }
+
+  prove any floss in offered { group_of(chart, square, floss) != :spoils_kept }
+  prove group_of(chart, square, offered[0]) != :spoils_kept
+  prove not would_spoil(chart, square, offered[0])
+  recolor(edit chart, square, offered[0])
   true
 }
 
@@ -161,6 +229,14 @@ spec fn is_same_or_blended(before: Chart, after: Chart, square: Square) -> Bool 
       and has_company(after, square)
       and after.at(square)?.kind == before.at(square)?.kind
       and after.at(square)?.is_kept == false
+  }
+}
+
+// At a speck's turn, the squares before it are as they end up, and the rest are as they began.
+spec fn had_nothing_to_take(before: Chart, after: Chart, square: Square) -> Bool {
+  every other: Square {
+    cell = if comes_before(other, square) { after.at(other) } else { before.at(other) }
+    if touches(square, other) { not may_take(before, square, cell) }
   }
 }
 
@@ -201,10 +277,14 @@ pub fn blend_all(edit chart: Chart) -> Int {
     }
   }
 
-  // The only specks left are those with nothing to blend into.
+  // The only specks left are those that had nothing to blend into when their turn came.
   claim every square: Square {
-    if is_speck(chart, square) { touches_nothing(chart, square) }
+    if is_speck(chart, square) { had_nothing_to_take(old chart, chart, square) }
   }
+
+  // `can_blend` tells in advance whether anything will change.
+  claim (result > 0)
+    == any square: Square { is_speck(old chart, square) and can_blend(old chart, square) }
 
   claim result == differences(old chart.cells, chart.cells)
 
@@ -218,9 +298,23 @@ pub fn blend_all(edit chart: Chart) -> Int {
       if has_company(old chart, square) { has_company(chart, square) }
     }
 
-    invariant every earlier in specks[..done] {
-      if is_speck(chart, earlier.square) { touches_nothing(old chart, earlier.square) }
+    invariant every square: Square {
+      is_kept_alone(chart, square) == is_kept_alone(old chart, square)
     }
+
+    invariant every square: Square {
+      if chart.at(square) != (old chart).at(square) {
+        any earlier in specks[..done] { earlier.square == square }
+      }
+    }
+
+    invariant every earlier in specks[..done] {
+      if is_speck(chart, earlier.square) { had_nothing_to_take(old chart, chart, earlier.square) }
+    }
+
+    invariant changed > 0 or identical(chart, old chart)
+    invariant (changed > 0)
+      == any earlier in specks[..done] { can_blend(old chart, earlier.square) }
 
     // No square is counted twice, since a stitch that's been blended is a speck no longer.
     invariant changed == differences(old chart.cells, chart.cells)
@@ -234,7 +328,7 @@ pub fn blend_all(edit chart: Chart) -> Int {
   }
 
   prove every square: Square {
-    if is_speck(chart, square) { touches_nothing(old chart, square) }
+    if is_speck(chart, square) { had_nothing_to_take(old chart, chart, square) }
   } by {
     square_has_a_cell(old chart, square)
     prove is_speck(old chart, square)

@@ -16,8 +16,9 @@ test "a corner is enough to keep a stitch company, and so is a half cross" {
 
 test "the ends of two rows don't touch" { expect places(sketch("..R R..")) == [(2, 0), (0, 1)] }
 
-test "the most similar neighbor is suggested first, however few stitches it has" {
-  expect suggestions(sketch("NNN NRN NND"), Square { x: 1, y: 1 }) == [dark_red, navy]
+test "within a group, the most similar neighbor is first, however few stitches it has" {
+  expect suggestions(sketch("NNN NRN NDD"), Square { x: 1, y: 1 }) == [dark_red, navy]
+  expect suggestions(sketch("NNN NRN NND"), Square { x: 1, y: 1 }) == [navy, dark_red]
   expect suggestions(sketch("R.N"), Square { x: 0, y: 0 }).is_empty()
 }
 
@@ -55,6 +56,15 @@ test "each stitch is judged on the chart as it stands at its turn" {
     expect blend_all(edit chart) == changed
     expect drawn(chart) == tidied
   }
+}
+
+test "a kept stitch that has company is a patch like any other" {
+  expect blended("kkGCC") == "kkKCC"
+}
+
+test "a stitch that's passed over gets no second turn, though a later one may join it" {
+  expect blended("kGKNN") == "kGNNN"
+  expect blended("kGK") == "kGG"
 }
 
 test "blending makes no new specks, and leaves only those on bare cloth" (dabs: List<Dab>) {

@@ -8,7 +8,7 @@ import ./work
 
 pub live lone = specks.find_specks(work.chart)
 pub live kept_count = work.chart.cells.count(cell => cell?.is_kept == true)
-pub live can_blend = @lone.any(speck => not specks.suggestions(work.chart, speck.square).is_empty())
+pub live can_blend = @lone.any(speck => specks.can_blend(work.chart, speck.square))
 
 pub var shows_rings = true
 var pointed_at: Square? = none
