@@ -72,3 +72,22 @@ test "typing a count is one step to undo, and a wrong one doesn't leave its firs
   expect bench.tab.value("Threads per inch") == "10"
   expect bench.text("#notices").starts_with("Threads per inch:")
 }
+
+test "a refused number adds no step to undo, and leaves what can be redone" {
+  (field, refused) = each(("Threads per inch", "64"), ("Spare (%)", "150"))
+  bench = bare_bench()
+  bench.click(3, 4)
+  bench.tab.click("Undo")
+  bench.enter(field, refused)
+  expect bench.tab.is_disabled("Undo")
+  bench.tab.click("Redo")
+  expect bench.read(3, 4) == "310 Black, full cross"
+  expect bench.tab.value("Threads per inch") == "14" and bench.tab.value("Spare (%)") == "15"
+}
+
+test "a refused count leaves the one that it was typed over, even with no Enter between them" {
+  bench = two_bars()
+  bench.tab.type("Threads per inch", "20")
+  bench.enter("Threads per inch", "64")
+  expect bench.text(".thread-total") == "0.49 m from 1 skein"
+}
