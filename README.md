@@ -88,10 +88,12 @@ test/missed_release.mjs, checks a click that follows a press whose release the p
 - **A mirrored fill** also fills the patch across from the click, if that has the same color.
 - **A motif** that would make more than 40 colors is refused, and stays in hand.
 - **Cut** unpicks at once. A reload loses a cut motif that's still in hand.
-- **Threads per inch and the spare** take effect as they're typed.
+- **Threads per inch and the spare** take effect as they're typed. A refused number leaves the
+  design, Undo and Redo as they were before it was begun.
 - **A chart** has up to 200 × 200 squares, with one stitch in each, and up to 40 of 108 DMC shades.
   Their screen colors are approximate, and they and the names weren't checked against DMC's card.
 - **Undo** goes back 100 steps. It's cleared by a reload, or when another tab changes the design.
+  Typing or sliding one setting several times in a row is one step, or none if it ends where it began.
 - **If the browser's data is cleared** while the page is open, the design stays, with a warning. The
   next change saves it again.
 

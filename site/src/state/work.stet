@@ -9,6 +9,8 @@ import ../rules/thread { estimate_all }
 // The settings that change bit by bit, as they're typed or slid.
 pub type Setting = title | hop_limit | threads_per_inch | spare_percent
 
+data Adjustment { setting: Setting, before: Design }
+
 live saved = storage.slot(
   "design",
   to_file(sampler()),
@@ -22,15 +24,18 @@ pub live is_in_browser = @saved.found is not none and not @is_unreadable
 
 pub var design = saved_design()
 var history = History<Design>.new(max_steps: 100)
-var last_adjusted: Setting? = none
+
+// The latest step stays out of the history while it's being adjusted, since recording it would end
+// Redo for good, and it may yet come to nothing.
+var open_step: Adjustment? = none
 
 pub live is_example = @design == sampler()
 pub live chart = @design.chart
 pub live fabric = @design.fabric
 pub live estimates = estimate_all(@chart, @fabric)
 
-pub live can_undo = @history.can_undo()
-pub live can_redo = @history.can_redo()
+pub live can_undo = @open_step is not none or @history.can_undo()
+pub live can_redo = @open_step is none and @history.can_redo()
 
 fn saved_design() -> Design {
   @saved.value.design() else panic("`parse` let a damaged file through")
@@ -43,12 +48,13 @@ fn take_saved() {
   // Undo would erase the other tab's work, so the history goes.
   @design = saved_design()
   @history.clear()
-  @last_adjusted = none
+  @open_step = none
 }
 
-fn save(adjusted: Setting? = none) {
-  @last_adjusted = adjusted
-  @saved.set(to_file(@design))
+fn save() { @saved.set(to_file(@design)) }
+
+fn close_step() {
+  if @open_step.take() is some(step) { @history.record(step.before) }
 }
 
 // Makes a change that Undo takes back as one step.
@@ -56,26 +62,36 @@ pub fn change(make_change: fn(edit Design)) {
   var changed = @design
   make_change(edit changed)
   if changed == @design { return }
+  close_step()
   @history.record(replace(edit @design, changed))
   save()
 }
 
-// Like `change`, but several adjustments in a row to one setting are a single step.
+// Like `change`, but several adjustments in a row to one setting are a single step, or none at all
+// if they end where they began.
 pub fn adjust(setting: Setting, make_change: fn(edit Design)) {
   var changed = @design
   make_change(edit changed)
   if changed == @design { return }
-  before = replace(edit @design, changed)
-  if @last_adjusted != setting { @history.record(before) }
-  save(adjusted: setting)
+  if @open_step?.setting != setting {
+    close_step()
+    @open_step = Adjustment { setting, before: @design }
+  } else if @open_step?.before == changed {
+    @open_step = none
+  }
+
+  @design = changed
+  save()
 }
 
 pub fn undo() {
+  close_step()
   @history.undo(edit @design)
   save()
 }
 
 pub fn redo() {
+  close_step()
   @history.redo(edit @design)
   save()
 }

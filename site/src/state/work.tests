@@ -75,3 +75,15 @@ test "a refused number doesn't push the oldest step out of a full history" {
   for _ in 0..100 { tab.press("ctrl+z") }
   expect tab.value("Strands") == "2" and tab.is_disabled("Undo")
 }
+
+test "a valid number ends Redo and is a step of its own, unless it's put back at once" {
+  tab = open_after(:entered_number, "Threads per inch")
+  expect tab.is_disabled("Redo")
+  tab.type("Threads per inch", "14")
+  expect tab.is_enabled("Redo")
+  tab.type("Threads per inch", "18")
+  tab.type("Spare (%)", "20")
+  tab.click("Undo")
+  expect tab.value("Threads per inch") == "18" and tab.value("Spare (%)") == "15"
+  expect versions(tab).size == 4
+}

@@ -2,6 +2,7 @@
 import ../rules/fabric { Cloth, ThreadsPerInch }
 import ../state/work
 import ./sizing { ResizeDialog }
+import ./typing
 
 pub view FabricPanel() {
   var is_resizing = false
@@ -68,6 +69,7 @@ view CountField() {
       min="6"
       max="60"
       value={edit @typed}
+      on.beforeinput={typing.end_edit_if_typed_over(event)}
       on.input={work.adjust(:threads_per_inch, design => design.fabric.threads_per_inch = @typed)}
     />
   </label>

@@ -2,6 +2,7 @@
 import ../rules/fabric { SparePercent }
 import ../rules/thread { length_text }
 import ../state/work
+import ./typing
 
 pub view ThreadPanel() {
   <section class="panel" aria-label="Thread">
@@ -88,6 +89,7 @@ view SpareField() {
       min="0"
       max="100"
       value={edit @typed}
+      on.beforeinput={typing.end_edit_if_typed_over(event)}
       on.input={work.adjust(:spare_percent, design => design.fabric.spare_percent = @typed)}
     />
   </label>
