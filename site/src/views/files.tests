@@ -68,3 +68,19 @@ test "whatever ruins the browser's copy, the page keeps the work, says so, and s
   bench.tab.reload()
   expect bench.text(".color-key .choice") == "310 Black 1"
 }
+
+test "printing while the question is open prints the design, and doesn't replace it" {
+  bench = bare_bench()
+  bench.click(3, 4)
+  bench.tab.click("New")
+  bench.tab.click("The example sampler")
+  expect bench.tab.is_visible("Replace “Trial”?")
+  bench.tab.set_printing(true)
+  expect bench.text("#page-1 h2") == "Trial"
+  expect bench.text("#page-2 tbody tr").starts_with("310 Black 1 0 ")
+  expect bench.tab.is_visible(css("#page-3 .chart"))
+  expect not bench.tab.is_visible("Replace “Trial”?")
+  bench.tab.set_printing(false)
+  bench.tab.click("Cancel")
+  expect bench.tab.value("Title") == "Trial"
+}
