@@ -52,11 +52,12 @@ Three things are checked as the page runs:
 
 The other drawing tools, pictures, undo and saving are only tested.
 
-Two scripts check the printed pattern in the built site. test/printed_chart.mjs photographs a
+Three scripts check the printed pattern in the built site. test/printed_chart.mjs photographs a
 four-page chart of 40 colors in gray, under the print styles, and reads every square back from its
 pixels by the printed key. test/largest_chart.mjs prints the largest chart to PDF, and checks its
-pages and every count in their keys. Nothing has been checked on paper. A third,
-test/missed_release.mjs, checks a click that follows a press whose release the page never heard.
+pages and every count in their keys. test/open_dialogs.mjs checks that each tab gives the same PDF
+whichever dialog is open. Nothing has been checked on paper. A fourth, test/missed_release.mjs,
+checks a click that follows a press whose release the page never heard.
 
 ## What was decided where the brief is silent
 
@@ -85,6 +86,7 @@ test/missed_release.mjs, checks a click that follows a press whose release the p
   from a printer with only black ink. The darkest grays and black therefore have much the same tint.
 - **The printed keys and the shopping list** draw each symbol as the chart does, in black. The
   editor draws it on the floss's full color, in white if that's dark.
+- **Printing** leaves out an open dialog. The "Replace?" question still waits for its answer afterward.
 - **A mirrored fill** also fills the patch across from the click, if that has the same color.
 - **A motif** that would make more than 40 colors is refused, and stays in hand.
 - **Cut** unpicks at once. A reload loses a cut motif that's still in hand.

@@ -62,4 +62,9 @@
 /* In their usual corner, toasts would cover the lone stitches. */
 .toasts { --toasts-inset: auto auto 4rem 1rem }
 
+/* The look would print an open dialog in place of the page. */
+@media print {
+  dialog { display: none }
+}
+
 @page { size: portrait; margin: 12mm }
