@@ -180,3 +180,11 @@ test "no number on the map is cut off or runs into another, whatever the chart's
     }
   }
 }
+
+test "the printout ends with its last sheet, even while a refused number's notice shows" {
+  bench = straddling()
+  bench.enter("Threads per inch", "64")
+  expect bench.text("#notices").starts_with("Threads per inch:")
+  bench.tab.set_printing(true)
+  expect bench.tab.bounding_box(css("body")).height == bench.tab.bounding_box(css(".sheets")).height
+}
