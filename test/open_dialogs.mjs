@@ -38,6 +38,20 @@ async function printout({ send, run }) {
   return atob(data).replace(/\/(Creation|Mod)Date \(.*?\)/g, "");
 }
 
+async function press({ send }, key, windowsVirtualKeyCode) {
+  for (const type of ["keyDown", "keyUp"]) {
+    await send("Input.dispatchKeyEvent", { type, key, windowsVirtualKeyCode });
+  }
+}
+
+async function raiseNotice(page) {
+  await page.run(click, "Design");
+  await page.run(() => document.querySelector("input[type=number]").focus());
+  await page.send("Input.insertText", { text: "64" });
+  await press(page, "Tab", 9);
+  await page.waitForText("Threads per inch:");
+}
+
 await withPage(process.env.SITE, async (page) => {
   await openDesign(page, design);
   const spoiled = [];
@@ -50,10 +64,13 @@ await withPage(process.env.SITE, async (page) => {
       for (const name of [tab, ...clicks]) await page.run(click, name);
       await page.waitForText(text);
       if ((await printout(page)) !== expected) spoiled.push([tab, ...clicks].join(" > "));
-      for (const type of ["keyDown", "keyUp"]) {
-        await page.send("Input.dispatchKeyEvent", { type, key: "Escape", windowsVirtualKeyCode: 27 });
-      }
+      await press(page, "Escape", 27);
     }
+
+    await raiseNotice(page);
+    await page.run(click, tab);
+    if ((await printout(page)) !== expected) spoiled.push(`${tab}, with a notice`);
+    await page.run(click, "Dismiss");
   }
 
   assert.deepEqual(spoiled, []);
