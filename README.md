@@ -56,7 +56,7 @@ Three scripts check the printed pattern in the built site. test/printed_chart.mj
 four-page chart of 40 colors in gray, under the print styles, and reads every square back from its
 pixels by the printed key. test/largest_chart.mjs prints the largest chart to PDF, and checks its
 pages and every count in their keys. test/open_dialogs.mjs checks that each tab gives the same PDF
-whichever dialog is open. Nothing has been checked on paper. A fourth, test/missed_release.mjs,
+with a dialog or a notice open. Nothing has been checked on paper. A fourth, test/missed_release.mjs,
 checks a click that follows a press whose release the page never heard.
 
 ## What was decided where the brief is silent

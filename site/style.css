@@ -62,9 +62,12 @@
 /* In their usual corner, toasts would cover the lone stitches. */
 .toasts { --toasts-inset: auto auto 4rem 1rem }
 
-/* The look would print an open dialog in place of the page. */
 @media print {
+  /* The look would print an open dialog in place of the page. */
   dialog { display: none }
+
+  /* The room that's kept for a notice would spill onto a blank sheet. */
+  body { padding: 0 }
 }
 
 @page { size: portrait; margin: 12mm }
