@@ -10,9 +10,11 @@ const codes = `
   368 3348 3345 937 3078 744 676 947 921 948 356 437 433 842 642 712 318 413
 `.match(/\S+/g);
 
-// A whole page has full and half crosses of all 40 colors, which gives it the longest key.
+// A whole page has full and half crosses of all 40 colors, which gives it the longest key. The title
+// and the five strands give the cover the most text.
 const largest = {
   title: "W".repeat(60),
+  fabric: { strands: 5 },
   layout: { scale: "small", overlap: 5 },
   flosses: codes.map((code) => `dmc_${code}`),
   rows: grid(200, 200, (x, y) => ({
@@ -70,6 +72,7 @@ await withPage(process.env.SITE, async (page) => {
 
   assert.equal(await run(addUpPageCounts), 200 * 200);
   await checkCounts(page);
+  assert.match((await page.texts("#page-1 .summary"))[0], /Keep the leftover strands/);
   await send("Emulation.setEmulatedMedia", { media: "print" });
   assert.deepEqual(await run(overflowingSheets), []);
 });

@@ -13,12 +13,12 @@ export function grid(width, height, valueAt) {
   return Array.from({ length: height }, (_, y) => row(y));
 }
 
-function toFile({ title, layout, flosses, rows }) {
+function toFile({ title, fabric = {}, layout, flosses, rows }) {
   const letters = "ABCDEFGHIJKLMNOPQRSTUVWXYZabcdefghijklmn";
   const spell = (stitch) => (stitch ? letters[stitch.color] + stitch.kind : "..");
   return {
     title,
-    fabric: {},
+    fabric,
     layout,
     key: flosses.map((floss, i) => ({ floss, symbol: symbols[i] })),
     rows: rows.map((row) => row.map(spell).join("")),

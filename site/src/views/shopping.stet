@@ -30,6 +30,10 @@ pub view Summary() {
       <dd>
         "Use {work.fabric.strands.with_noun("strand")}, over {work.fabric.threads_per_stitch.with_noun("thread")}"
       </dd>
+      // These don't divide a skein's six strands, and the estimate counts all six.
+      if work.fabric.strands is 4 | 5 {
+        <dd>"Keep the leftover strands, and put them together."</dd>
+      }
     </div>
     <div>
       <dt>"Fabric, with {margin_inches}-inch margins"</dt>

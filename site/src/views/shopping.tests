@@ -1,4 +1,4 @@
-import test_tabs { css, role, wait }
+import test_tabs { css, open_tab, role, wait }
 import ../rules/sketches { sketch }
 import ../steps { bare_bench, open_bench }
 
@@ -48,4 +48,24 @@ test "the keyboard can find out how much of a color's skeins is used" {
   tab.press_in(css("th:last-child button"), "tab")
   wait(1s)
   expect tab.texts(role(:tooltip)) == ["56% used"]
+}
+
+test "the list and the cover say to keep the leftovers, with four or five strands and no others" {
+  set_time_limit(2m)
+  tab = open_tab("/")
+  for strands in 1..=6 {
+    tab.click("Design")
+    tab.type("Strands", "{strands}")
+    for screen in ["Shopping list", "Print"] {
+      tab.click(screen)
+      lines = tab.texts(css(".summary div:first-of-type dd"))
+      expect lines[1] == "Use {strands.with_noun("strand")}, over 1 thread"
+      if strands == 4 or strands == 5 {
+        expect lines[0] == "9 skeins in 9 colors"
+        expect lines[2..] == ["Keep the leftover strands, and put them together."]
+      } else {
+        expect not tab.screen().contains("leftover")
+      }
+    }
+  }
 }
