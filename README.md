@@ -38,7 +38,8 @@ with the right values, and draws and prints their answers, is only tested.
 | A run never hops past the limit | No hop in a listed color's runs is longer than the chosen limit, from the end of one stitch's last leg to the start of the next one's first. A listed run goes on while the route's next hop is within the limit. Joining two stitches takes the shortest hop that the first one's start allows, without coming up through the same hole | That the route uses those joins and goes to the nearest stitch in reach, and so that a run only ends when nothing at all is left in reach |
 | The overlap is shaded, and counted once | Each square is counted on one page, and the pages' counts add up to the chart's. A page repeats the chosen number of lines, and shades just what it shows and doesn't count. Every floss's tint is lighter than the shading, by at least a fifth of the way from black to white | The pages' order. Those squares are printed in those colors, as the cover's legend shows. Each page fits its paper, at the largest size |
 | You buy enough for the estimate | A color's length is that of its listed crosses and its runs' hops on your fabric, rounded up, with tails and the chosen spare. There are two tails for each run at least, and for each 37 cm. The skeins cover that length, one fewer wouldn't, and there's at least one | The exact number of tails. Nothing checks the model against real stitching |
-| Tidying only touches lone stitches | The list has just the lone stitches that aren't kept, and the suggestions are just the colors that touch one, each once. Blend all changes only those stitches, and only to a color that then touches them. It leaves no stitch newly alone, skips only those that touch nothing or have gained company, and reports how many changed. Blending, keeping or unpicking one changes no other square. Keep all and Review change only which are kept | That no stitch is listed twice, the order of the suggestions, and that Blend all takes the first |
+| Tidying only touches lone stitches | The list has just the stitches that are alone and aren't kept, each once, in reading order. Blend all changes only those stitches, and only to a color that then touches them. It leaves no stitch newly alone, and reports how many changed. Blending, keeping or unpicking one changes no other square. Keep all and Review change only which are kept | The list and the rings show those stitches |
+| Blend all prefers a patch, and spares what's kept | The suggestions are just the colors that touch a stitch, each once, in the order of their groups. A kept stitch that's alone is unchanged and still alone after Blend all. In one turn, a stitch that has a color of the first group joins a patch. One that's still listed at the end had no color outside the last group at its turn. Something changes just when a listed stitch has such a color | The order within a group, and that Blend all is made of those turns, each of which takes the top suggestion. These are compared with a plain model |
 | Replacing a color and resizing keep the design | Replacing changes just that color's stitches, in nothing but their color. A color that's new to the key takes over the symbol. Resizing moves the stitches as one piece, adds none, and loses just those that fall outside, which is none if neither side shrinks | The warning's count of stitches that are cut off |
 | A fill spares the other colors | Whatever mirrors are on, it only changes squares of the color that was clicked, or only bare ones | That it fills the whole patch, and no other but those under the mirrored clicks |
 | A motif is placed whole | Every square of the cloth that it covers gets its stitch, or else nothing changes. No other square changes, and a motif that needs no new color isn't refused | That one with new colors is placed if they fit in the key |
