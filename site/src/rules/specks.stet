@@ -216,7 +216,6 @@ fn blend(edit chart: Chart, square: Square) -> Bool {
     if touches(square, other) and chart.at(other) is some(neighbor) { offered.has(neighbor.floss) }
   }
 
-  prove any floss in offered { group_of(chart, square, floss) != :spoils_kept }
   prove group_of(chart, square, offered[0]) != :spoils_kept
   prove not would_spoil(chart, square, offered[0])
   recolor(edit chart, square, offered[0])
