@@ -100,6 +100,34 @@ checks a click that follows a press whose release the page never heard.
 - **If the browser's data is cleared** while the page is open, the design stays, with a warning. The
   next change saves it again.
 
+## Backstitch
+
+A backstitch joins two neighboring holes, along a square's side or either diagonal. It lies over the
+crosses and changes none. Each pair of holes has one at most, so drawing again recolors it.
+
+- **A drag** goes in the nearest of eight directions, and ends at the hole on that line that's nearest
+  the pointer, or the farther of two. What's off the grid is left out. It follows the mirrors, and is
+  one Undo step. Unpick backstitch works the same way.
+- **Unpick, Fill and tidying** leave it alone, and it's no company for a lone cross.
+- **Copy, Cut and Clear** take what's inside the box or on its edge, and Flip reflects it. Resizing
+  moves it with the crosses, and warns of those that would have a hole off the grid.
+- **Up to six colors** have backstitch, and they're among the 40. Each takes the first free line
+  style, and keeps it while it has any backstitch. A replacement with no style takes it over. A drag
+  or motif that would leave seven is refused whole, so one that covers all of another color isn't.
+- **Thread** is three times a backstitch's length, and none of that is a hop. It has its own 1 to 3
+  strands. The hop limit, tails and spare are as for crosses. A color's skeins cover its crosses and
+  its backstitch, each times its own strands, rounded up once.
+- **A run** starts at the first loose end in reading order, which is a hole with just one unworked
+  backstitch of the color, or else at the first hole with any. It goes on to the nearest end of an
+  unworked one, and works that from there, until none is within the hop limit.
+- **Ties** go by reading order, which is row by row from the top, and left to right. Of holes that are
+  equally near, the run takes the first. Of several backstitches at that hole, it takes the one whose
+  other end comes first. So the order in which they were drawn changes no figure.
+- **Its square** is the one that it crosses, or else the one to its left or above it, or at the grid's
+  edge the only one. It's printed wherever that square is, and shaded or counted as that square is.
+- **A file** is damaged if it has a backstitch off the grid, or one line style for two colors. One from
+  before backstitch opens with none, and keeps all its figures.
+
 ## Stet's parts
 
 The page uses the look, icons, uploads, dialog, toasts, tabs, menus, tooltips, shortcuts, combobox,
