@@ -2,7 +2,8 @@
 import browser
 import math { tau }
 import extra/gestures { Placement }
-import ../rules/needle { Hole, Span, hop }
+import ../rules/grid { Hole }
+import ../rules/needle { Span, hop }
 import ../rules/thread { Estimate }
 import ./sprites { ink_on }
 

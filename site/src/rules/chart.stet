@@ -1,6 +1,8 @@
 // A grid of stitches, and the key that gives each of its colors a symbol.
+import ./backstitch { Backstitch, Backstitching, are_laid, is_replaced, keeps_styles }
 import ./floss { Floss }
 import ./grid { Square }
+import ./links { Link }
 import ./symbols { Symbol }
 
 pub const longest_side = 200
@@ -35,6 +37,7 @@ pub type Chart {
   pub readonly height: Side,
   pub readonly key: List<KeyEntry>,
   pub readonly cells: List<Stitch?>,  // These go row by row from the top.
+  pub readonly backstitching: Backstitching,
 }
   claim @cells.size == @width * @height
   // Every color has its own symbol: the key repeats neither, and has every stitch's color.
@@ -46,11 +49,16 @@ pub type Chart {
   claim every cell in @cells {
     if cell is some(stitch) { is_listed(@key, stitch.floss) }
   }
+  // Every backstitch is on the grid, and its color is one of the key's.
+  claim every link, floss in @backstitching.colors {
+    link.fits(@width, @height) and is_listed(@key, floss)
+  }
 
 fn is_listed(key: [KeyEntry], floss: Floss) -> Bool { key.any(entry => entry.floss == floss) }
 
 pub fn Chart.new(width: Side, height: Side) -> Chart {
-  Chart { width, height, key: [], cells: List.filled(width * height, none) }
+  cells: List<Stitch?> = List.filled(width * height, none)
+  Chart { width, height, key: [], cells, backstitching: Backstitching() }
 }
 
 pub fn Chart.has_color(self, floss: Floss) -> Bool { is_listed(@key, floss) }
@@ -118,6 +126,7 @@ pub fn Chart.stitches_of(self, floss: Floss) -> List<Placed> {
 pub fn Chart.put(edit self, square: Square, cell: Stitch?) {
   require if cell is some(stitch) { @has_color(stitch.floss) }
   claim @width == old @width and @height == old @height and @key == old @key
+  claim @backstitching == old @backstitching
   claim if @has_square(square) { @at(square) == cell }
   claim every other: Square { other == square or @at(other) == (old self).at(other) }
 
@@ -138,18 +147,66 @@ pub fn Chart.add_color(edit self, floss: Floss) -> Bool {
   claim result == @has_color(floss)
   claim result or Symbol.all.all(symbol => @uses_symbol(symbol))
   claim @cells == old @cells and @key.starts_with(old @key)
+  claim @backstitching == old @backstitching
 
   if @has_color(floss) { return true }
   symbol = Symbol.all.first_where(symbol => not @uses_symbol(symbol)) else return false
   @add_entry(KeyEntry { floss, symbol })
 }
 
-// Takes a color out of the key, and unpicks its stitches.
+// Why some stitches can't be added.
+pub type Refusal = no_symbol | no_line_style
+
+// Adds the backstitches that are on the grid, or else none of them, and then says why.
+pub fn Chart.lay(edit self, backstitches: [Backstitch]) -> Refusal? {
+  claim @width == old @width and @height == old @height
+  claim @cells == old @cells and @key.starts_with(old @key)
+  claim keeps_styles(old @backstitching, @backstitching)
+
+  spec on_grid = backstitches.filter(it => it.link.fits(old @width, old @height))
+  claim if result is none {
+    are_laid(on_grid, old @backstitching.colors, @backstitching.colors)
+  } else {
+    identical(self, old self)
+  }
+
+  // Colors that have backstitch already are never refused.
+  claim result is none or any it in on_grid { not (old @backstitching).styles.has(it.floss) }
+
+  fitting = backstitches.filter(it => it.link.fits(@width, @height))
+  var changed = self
+  for it in fitting {
+    if not changed.add_color(it.floss) { return :no_symbol }
+  }
+
+  if not changed.backstitching.lay(fitting) { return :no_line_style }
+  self = changed
+  none
+}
+
+pub fn Chart.unpick_backstitch(edit self, links: [Link]) {
+  claim identical(self, Chart { ..old self, backstitching: @backstitching })
+  claim keeps_styles(old @backstitching, @backstitching)
+  claim every link: Link {
+    @backstitching.colors.get(link)
+      == if links.has(link) { none } else { (old @backstitching).colors.get(link) }
+  }
+
+  @backstitching.unpick(links)
+}
+
+// Takes a color out of the key, and unpicks its crosses and its backstitch.
 pub fn Chart.remove_color(edit self, floss: Floss) {
   claim @width == old @width and @height == old @height and not @has_color(floss)
   claim every entry in old @key { entry.floss == floss or @key.has(entry) }
   claim @cells == (old @cells).map(cell => if cell?.floss == floss { none } else { cell })
+  claim keeps_styles(old @backstitching, @backstitching)
+  claim every link: Link {
+    before = (old @backstitching).colors.get(link)
+    @backstitching.colors.get(link) == if before == floss { none } else { before }
+  }
 
+  @backstitching.unpick(@backstitching.links_of(floss))
   @cells = @cells.map(cell => if cell?.floss == floss { none } else { cell })
   if @key.find_where(entry => entry.floss == floss) is some(index) { _ = @key.remove(index) }
 }
@@ -166,6 +223,8 @@ pub fn Chart.replace_color(edit self, from: Floss, to: Floss) {
     }
   }
 
+  claim is_replaced(old @backstitching, @backstitching, from, to)
+
   // The old color leaves the key, and every other keeps its symbol.
   claim from == to or not @has_color(from)
   claim every entry in old @key {
@@ -180,6 +239,7 @@ pub fn Chart.replace_color(edit self, from: Floss, to: Floss) {
   index = @key.find_where(entry => entry.floss == from) else return
   is_merge = @has_color(to)
   @cells = @cells.map(cell => recolored(cell, from, to))
+  @backstitching.replace_color(from, to)
   if is_merge { _ = @key.remove(index) } else { @key[index].floss = to }
 }
 
@@ -207,8 +267,23 @@ pub fn Chart.resized(self, width: Side, height: Side, is_centered: Bool) -> Char
     }
   }
 
+  // Backstitch moves with the crosses, and only what has a hole off the grid is lost.
+  claim keeps_styles(@backstitching, result.backstitching)
+  claim every link: Link {
+    if link.fits(width, height) {
+      result.backstitching.colors.get(link) == @backstitching.colors.get(link.moved(-left, -top))
+    }
+  }
+
   (across, down) = if is_centered { ((width - @width) / 2, (height - @height) / 2) } else { (0, 0) }
-  var resized = Chart { width, height, key: @key, cells: List.filled(width * height, none) }
+  var resized = Chart {
+    width,
+    height,
+    key: @key,
+    cells: List.filled(width * height, none),
+    backstitching: @backstitching.moved(across, down, width, height),
+  }
+
   for index, cell in @cells {
     invariant every square: Square {
       if resized.has_square(square) {

@@ -10,6 +10,16 @@ pub fn Square.moved(self, across: Int, down: Int) -> Square {
 // People count from 1.
 pub fn Square.label(self) -> Text { "Column {@x + 1}, row {@y + 1}" }
 
+// A hole in the fabric. The square at (x, y) has the hole (x, y) at its top left corner.
+pub data Hole { x: Int, y: Int }
+
+pub fn Hole.moved(self, across: Int, down: Int) -> Hole { Hole { x: @x + across, y: @y + down } }
+
+// A grid has one more line of holes each way than it has squares.
+pub fn Hole.is_on_grid(self, width: Int, height: Int) -> Bool {
+  0 <= @x <= width and 0 <= @y <= height
+}
+
 // The columns or rows from `start` up to, but not including, `end`.
 pub data Band { start: Int, end: Int }
 

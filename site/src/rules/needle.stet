@@ -1,9 +1,6 @@
 // How the needle works one stitch, and how it gets from there to the next.
 import ./chart { Placed }
-import ./grid { Square }
-
-// A hole in the fabric. The square at (x, y) has the hole (x, y) at its top left corner.
-pub data Hole { x: Int, y: Int }
+import ./grid { Hole, Square }
 
 // A straight piece of thread between two holes.
 pub data Span { from: Hole, to: Hole }

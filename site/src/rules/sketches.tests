@@ -1,7 +1,9 @@
 // Small charts for tests, written as text or made from generated values.
+import ./backstitch { Backstitch }
 import ./chart { Chart, Kind, Stitch }
 import ./floss { Floss }
-import ./grid { Square }
+import ./grid { Hole, Square }
+import ./links { Heading, Link }
 
 pub const red = Floss.dmc_321
 pub const dark_red = Floss.dmc_498
@@ -55,6 +57,47 @@ pub fn dabbed(dabs: [Dab]) -> Chart {
     floss = [red, dark_red, navy][dab.shade]
     _ = chart.add_color(floss)
     chart.put(Square { x: dab.x, y: dab.y }, Stitch { floss, kind: dab.kind })
+  }
+
+  chart
+}
+
+// The links from one hole to another that's level with it, upright or on a diagonal.
+pub fn links_along(from: (Int, Int), to: (Int, Int)) -> List<Link> {
+  (across, down) = ((to.0 - from.0).clamp(-1, 1), (to.1 - from.1).clamp(-1, 1))
+  List.filled_by(max((to.0 - from.0).abs(), (to.1 - from.1).abs()), i => {
+    hole = Hole { x: from.0 + i * across, y: from.1 + i * down }
+    Link.between(hole, hole.moved(across, down))
+  })
+}
+
+pub fn line_of(floss: Floss, from: (Int, Int), to: (Int, Int)) -> List<Backstitch> {
+  links_along(from, to).map(link => Backstitch { link, floss })
+}
+
+// Backstitches from each of some holes to the next.
+pub fn outline(edit chart: Chart, floss: Floss, holes: [(Int, Int)]) {
+  for i in 1..holes.size {
+    expect chart.lay(line_of(floss, holes[i - 1], holes[i])) is none
+  }
+}
+
+pub const six_colors = [red, dark_red, navy, gray, cream, black]
+
+// Each of those colors has two backstitches, from the left edge, on rows of holes 1 to 6.
+pub fn six_lines() -> Chart {
+  var chart = Chart(10, 10)
+  for i, floss in six_colors { outline(edit chart, floss, [(0, i + 1), (2, i + 1)]) }
+  chart
+}
+
+pub data Dash { x: Coordinate, y: Coordinate, heading: Heading, shade: Shade }
+
+// Adds generated backstitches to a chart.
+pub fn dashed(take chart: Chart, dashes: [Dash]) -> Chart {
+  for dash in dashes {
+    link = Link { start: Hole { x: dash.x, y: dash.y }, heading: dash.heading }
+    expect chart.lay([Backstitch { link, floss: [red, dark_red, navy][dash.shade] }]) is none
   }
 
   chart

@@ -38,8 +38,11 @@ spec fn may_take(chart: Chart, square: Square, cell: Stitch?) -> Bool {
   cell is some(stitch) and not would_spoil(chart, square, stitch.floss)
 }
 
-spec fn has_same_grid_and_key(one: Chart, other: Chart) -> Bool {
-  one.width == other.width and one.height == other.height and one.key == other.key
+spec fn differs_only_in_crosses(one: Chart, other: Chart) -> Bool {
+  one.width == other.width
+    and one.height == other.height
+    and one.key == other.key
+    and one.backstitching == other.backstitching
 }
 
 // Whether a stitch of this color touches the square, at a side or a corner.
@@ -159,7 +162,7 @@ pub fn can_blend(chart: Chart, square: Square) -> Bool {
 }
 
 spec fn is_same_apart_from(square: Square, after: Chart, before: Chart) -> Bool {
-  has_same_grid_and_key(after, before)
+  differs_only_in_crosses(after, before)
     and every other: Square { other == square or after.at(other) == before.at(other) }
 }
 
@@ -261,7 +264,7 @@ proof fn one_more_difference(first: [Stitch?], before: [Stitch?], after: [Stitch
 // touch would just swap colors.
 pub fn blend_all(edit chart: Chart) -> Int {
   // Only specks change, in nothing but their color, and each then touches a stitch of that color.
-  claim has_same_grid_and_key(chart, old chart)
+  claim differs_only_in_crosses(chart, old chart)
   claim every square: Square { is_same_or_blended(old chart, chart, square) }
 
   // Tidying never leaves a stitch alone that wasn't, even one that's kept.
@@ -338,7 +341,7 @@ pub fn blend_all(edit chart: Chart) -> Int {
 
 pub fn keep_all(edit chart: Chart) {
   // Nothing changes but that specks are marked as kept.
-  claim has_same_grid_and_key(chart, old chart)
+  claim differs_only_in_crosses(chart, old chart)
   claim every square: Square {
     before = (old chart).at(square)
     chart.at(square) == if is_speck(old chart, square) { marked(before, true) } else { before }
@@ -363,7 +366,7 @@ pub fn keep_all(edit chart: Chart) {
 }
 
 pub fn forget_kept(edit chart: Chart) {
-  claim has_same_grid_and_key(chart, old chart)
+  claim differs_only_in_crosses(chart, old chart)
   claim every square: Square { chart.at(square) == marked((old chart).at(square), false) }
 
   for index in 0..chart.cells.size {

@@ -1,0 +1,149 @@
+// A design's backstitches, and the line style of each color that has any.
+import ./floss { Floss }
+import ./line_styles { LineStyle }
+import ./links { Link }
+
+pub data Backstitch { link: Link, floss: Floss }
+
+pub type Backstitching {
+  pub readonly colors: Map<Link, Floss> = Map(),
+  pub readonly styles: Map<Floss, LineStyle> = Map(),
+}
+  // No two colors share a line style.
+  claim are_distinct(@styles)
+  // A color has a style just while it has some backstitch.
+  claim every _, floss in @colors { @styles.has(floss) }
+  claim every floss, _ in @styles { is_used(@colors, floss) }
+
+spec fn are_distinct(styles: Map<Floss, LineStyle>) -> Bool {
+  every one, style in styles {
+    every other, other_style in styles { one == other or style != other_style }
+  }
+}
+
+fn is_used(colors: Map<Link, Floss>, floss: Floss) -> Bool { colors.any((_, it) => it == floss) }
+
+pub fn Backstitching.new() -> Backstitching { Backstitching {} }
+
+pub fn Backstitching.all(self) -> List<Backstitch> {
+  @colors.map((link, floss) => Backstitch { link, floss })
+}
+
+pub fn Backstitching.links_of(self, floss: Floss) -> List<Link> {
+  claim result.size == @colors.values().count(it => it == floss)
+  claim every link: Link { result.count_of(link) == Int(@colors.get(link) == floss) }
+
+  if not @styles.has(floss) { return [] }
+  var found = List<Link>()
+  for link, color in @colors {
+    if color == floss { found.push(link) }
+  }
+
+  found
+}
+
+// Whether each color that has backstitch both before and after a change has kept its style.
+pub spec fn keeps_styles(before: Backstitching, after: Backstitching) -> Bool {
+  every floss, style in before.styles {
+    not after.styles.has(floss) or after.styles.get(floss) == style
+  }
+}
+
+// Where several backstitches share a link, it has one of them. Every other link is as it was.
+pub spec fn are_laid(
+  backstitches: [Backstitch],
+  before: Map<Link, Floss>,
+  after: Map<Link, Floss>,
+) -> Bool {
+  every link: Link {
+    if backstitches.any(it => it.link == link) {
+      any it in backstitches { it.link == link and after.get(link) == it.floss }
+    } else {
+      after.get(link) == before.get(link)
+    }
+  }
+}
+
+// Returns false if that would leave more colors than there are styles.
+pub fn Backstitching.lay(edit self, backstitches: [Backstitch]) -> Bool {
+  claim if result {
+    are_laid(backstitches, old @colors, @colors)
+  } else {
+    identical(self, old self)
+  }
+
+  claim keeps_styles(old self, self)
+  claim result or any it in backstitches { not (old @styles).has(it.floss) }
+
+  var colors = @colors
+  for it in backstitches { colors[it.link] = it.floss }
+
+  // A color that has just been covered gives up its style first.
+  var styles = @styles.filter((floss, _) => is_used(colors, floss))
+  for it in backstitches {
+    if styles.has(it.floss) or colors.get(it.link) != it.floss { continue }
+    styles[it.floss] = free_style(styles) else return false
+  }
+
+  self = Backstitching { colors, styles }
+  true
+}
+
+fn free_style(styles: Map<Floss, LineStyle>) -> LineStyle? {
+  LineStyle.all.first_where(style => not styles.any((_, taken) => taken == style))
+}
+
+pub fn Backstitching.unpick(edit self, links: [Link]) {
+  claim every link: Link {
+    @colors.get(link) == if links.has(link) { none } else { (old @colors).get(link) }
+  }
+
+  claim keeps_styles(old self, self)
+
+  for link in links { @colors.swap_remove(link) }
+  @styles = @styles.filter((floss, _) => is_used(@colors, floss))
+}
+
+// A color that has no style takes over that of the one that it replaces.
+pub fn Backstitching.replace_color(edit self, from: Floss, to: Floss) {
+  claim is_replaced(old self, self, from, to)
+
+  if from == to { return }
+  style = @styles.swap_remove(from) else return
+  if not @styles.has(to) { @styles[to] = style }
+  for _, edit floss in @colors {
+    if floss == from { floss = to }
+  }
+}
+
+pub spec fn is_replaced(
+  before: Backstitching,
+  after: Backstitching,
+  from: Floss,
+  to: Floss,
+) -> Bool {
+  keeps_styles(before, after)
+    and (before.styles.has(to) or after.styles.get(to) == before.styles.get(from))
+    and every link: Link {
+      after.colors.get(link)
+        == if before.colors.get(link) == from { some(to) } else { before.colors.get(link) }
+    }
+}
+
+// Moves all of it as one piece, and leaves out what's then off a grid of this size.
+pub fn Backstitching.moved(self, across: Int, down: Int, width: Int, height: Int) -> Backstitching {
+  claim keeps_styles(self, result)
+  claim every link: Link {
+    result.colors.get(link)
+      == if link.fits(width, height) { @colors.get(link.moved(-across, -down)) } else { none }
+  }
+
+  var colors = Map<Link, Floss>()
+  for link, floss in @colors {
+    moved = link.moved(across, down)
+    if moved.fits(width, height) { colors[moved] = floss }
+  }
+
+  styles = @styles.filter((floss, _) => is_used(colors, floss))
+  Backstitching { colors, styles }
+}

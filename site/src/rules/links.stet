@@ -1,0 +1,37 @@
+// The places where a backstitch can lie.
+import ./grid { Hole }
+
+// The way from a link's start to its end. They're in the reading order of those ends.
+pub table Heading | across: Int | down: Int {
+  east            | 1           | 0
+  southwest       | -1          | 1
+  south           | 0           | 1
+  southeast       | 1           | 1
+}
+
+// Two neighboring holes. It starts at the first in reading order, so each pair has only one link.
+pub data Link { start: Hole, heading: Heading }
+
+pub fn Link.between(one: Hole, other: Hole) -> Link {
+  claim (result.start, result.end()) == (one, other) or (result.start, result.end()) == (other, one)
+
+  for heading in Heading.all {
+    if one.moved(heading.across, heading.down) == other { return Link { start: one, heading } }
+    if other.moved(heading.across, heading.down) == one { return Link { start: other, heading } }
+  }
+
+  panic("the holes aren't neighbors")
+}
+
+pub fn Link.end(self) -> Hole { @start.moved(@heading.across, @heading.down) }
+
+pub fn Link.moved(self, across: Int, down: Int) -> Link {
+  Link { ..self, start: @start.moved(across, down) }
+}
+
+// Whether both holes are on a grid of this many squares.
+pub fn Link.fits(self, width: Int, height: Int) -> Bool {
+  claim result == every hole in [@start, @end()] { 0 <= hole.x <= width and 0 <= hole.y <= height }
+
+  @start.is_on_grid(width, height) and @end().is_on_grid(width, height)
+}
