@@ -93,6 +93,22 @@ fn free_style(styles: Map<Floss, LineStyle>) -> LineStyle? {
   LineStyle.all.first_where(style => not styles.any((_, taken) => taken == style))
 }
 
+// Gives the colors the styles that they were saved with. Returns false unless each has its own, and
+// no other color has one.
+pub fn Backstitching.restyle(edit self, styles: Map<Floss, LineStyle>) -> Bool {
+  claim @colors == old @colors and (not result or @styles == styles)
+
+  is_shared = styles.any((one, style) => styles.any((other, it) => other != one and it == style))
+  if is_shared
+      or styles.any((floss, _) => not @styles.has(floss))
+      or @styles.any((floss, _) => not styles.has(floss)) {
+    return false
+  }
+
+  @styles = styles
+  true
+}
+
 pub fn Backstitching.unpick(edit self, links: [Link]) {
   claim every link: Link {
     @colors.get(link) == if links.has(link) { none } else { (old @colors).get(link) }

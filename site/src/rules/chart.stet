@@ -2,6 +2,7 @@
 import ./backstitch { Backstitch, Backstitching, are_laid, is_replaced, keeps_styles }
 import ./floss { Floss }
 import ./grid { Square }
+import ./line_styles { LineStyle }
 import ./links { Link }
 import ./symbols { Symbol }
 
@@ -182,6 +183,10 @@ pub fn Chart.lay(edit self, backstitches: [Backstitch]) -> Refusal? {
   if not changed.backstitching.lay(fitting) { return :no_line_style }
   self = changed
   none
+}
+
+pub fn Chart.restyle(edit self, styles: Map<Floss, LineStyle>) -> Bool {
+  @backstitching.restyle(styles)
 }
 
 pub fn Chart.unpick_backstitch(edit self, links: [Link]) {

@@ -5,6 +5,7 @@ import ./runs { HopLimit }
 pub type ThreadsPerInch = Int where 6 <= it <= 60, "Enter a whole number from 6 to 60."
 pub type ThreadsPerStitch = Int where 1 <= it <= 2
 pub type Strands = Int where 1 <= it <= 6
+pub type BackstitchStrands = Int where 1 <= it <= 3
 pub type SparePercent = Int where 0 <= it <= 100, "Enter a whole number from 0 to 100."
 
 pub table Cloth | title: Str | color: Color {
@@ -23,6 +24,7 @@ pub data Fabric {
   threads_per_inch: ThreadsPerInch = 14,
   threads_per_stitch: ThreadsPerStitch = 1,  // Aida is stitched over one, and linen over two.
   strands: Strands = 2,
+  backstitch_strands: BackstitchStrands = 1,
   hop_limit: HopLimit = 4,
   spare_percent: SparePercent = 15,
 }
