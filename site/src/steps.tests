@@ -1,9 +1,10 @@
 // Steps and questions that the page tests share.
 import json
 import test_tabs { BrowserTab, css, open_tab }
-import ./rules/chart { Chart }
+import ./rules/chart { Chart, Side }
 import ./rules/design { Design }
 import ./rules/design_file { to_file }
+import ./rules/floss { Floss }
 
 pub fn cloth() -> Text { css("#cloth") }
 
@@ -11,13 +12,17 @@ pub fn cloth() -> Text { css("#cloth") }
 pub data Bench { tab: BrowserTab, columns: Int = 79, rows: Int = 67 }
 
 // Where the middle of a square is on the canvas.
-pub fn Bench.middle_of(self, x: Int, y: Int) -> (F64, F64) {
+pub fn Bench.middle_of(self, x: Int, y: Int) -> (F64, F64) { @place_of(F64(x) + 0.5, F64(y) + 0.5) }
+
+pub fn Bench.hole_at(self, x: Int, y: Int) -> (F64, F64) { @place_of(F64(x), F64(y)) }
+
+fn Bench.place_of(self, x: F64, y: F64) -> (F64, F64) {
   frame = @tab.bounding_box(cloth())
   fitting = min((frame.width - 48.0) / F64(@columns), (frame.height - 48.0) / F64(@rows))
   scale = if fitting < 6.0 { fitting } else { min(fitting.floor(), 40.0) }
   (
-    frame.width / 2.0 + (F64(x) + 0.5 - F64(@columns) / 2.0) * scale,
-    frame.height / 2.0 + (F64(y) + 0.5 - F64(@rows) / 2.0) * scale,
+    frame.width / 2.0 + (x - F64(@columns) / 2.0) * scale,
+    frame.height / 2.0 + (y - F64(@rows) / 2.0) * scale,
   )
 }
 
@@ -48,6 +53,29 @@ pub fn Bench.read(self, x: Int, y: Int) -> Text {
   readout.strip_prefix("Column {x + 1}, row {y + 1}: ") else readout
 }
 
+pub fn Bench.point_hole(self, x: Int, y: Int) {
+  (across, down) = @hole_at(x, y)
+  @tab.point_at(cloth(), across, down)
+}
+
+pub fn Bench.drag_holes(self, from: (Int, Int), to: (Int, Int)) {
+  @point_hole(from.0, from.1)
+  @tab.pointer_down()
+  @point_hole(to.0, to.1)
+  @tab.pointer_up()
+}
+
+// What the page says is at a hole, when a backstitch tool points at it.
+pub fn Bench.read_hole(self, x: Int, y: Int) -> Text {
+  @point_hole(x, y)
+  readout = @tab.texts(css(".readout"))[0]
+  readout.strip_prefix("Hole ({x}, {y}): ") else readout
+}
+
+pub fn Bench.choose(self, code: Str) { @tab.click(css(".choice", showing: code)) }
+
+pub fn Bench.backstitch_counts(self) -> Text { @text(".color-key .backstitches") }
+
 // Opens the page as if this chart had been saved in it.
 pub fn open_bench(chart: Chart) -> Bench {
   tab = open_tab("/")
@@ -61,6 +89,15 @@ pub fn bare_bench() -> Bench {
   var chart = Chart(79, 67)
   _ = chart.add_color(:dmc_310)
   open_bench(chart)
+}
+
+// Bare cloth with 310 and 321 in its key, and 310 on the Backstitch tool.
+pub fn backstitch_bench(width: Side = 60, height: Side = 50) -> Bench {
+  var chart = Chart(width, height)
+  for floss in [Floss.dmc_310, :dmc_321] { _ = chart.add_color(floss) }
+  bench = open_bench(chart)
+  bench.tab.click("Backstitch")
+  bench
 }
 
 pub fn Bench.enter(self, field: Str, text: Str) {

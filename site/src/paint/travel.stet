@@ -1,5 +1,6 @@
 // Paints the thread that lies behind the cloth, as if the cloth were sheer.
 import browser
+import colors { Color }
 import math { tau }
 import extra/gestures { Placement }
 import ../rules/grid { Hole }
@@ -21,7 +22,13 @@ pub fn paint_travel(pen: CanvasRenderingContext2D, estimate: Estimate, place: Pl
   }
 
   color = estimate.entry.floss.color()
-  thickness = max(place.scale * 0.16, 1.0)
+  stroke_thread(pen, threads, color, max(place.scale * 0.16, 1.0))
+  pen.fill_style = "{ink_on(color)}"
+  pen.fill(starts)
+  pen.stroke(starts)
+}
+
+pub fn stroke_thread(pen: CanvasRenderingContext2D, threads: Path2D, color: Color, thickness: F64) {
   pen.line_cap = :round
 
   // The edging shows up thread that's the color of the cloth.
@@ -30,13 +37,9 @@ pub fn paint_travel(pen: CanvasRenderingContext2D, estimate: Estimate, place: Pl
     pen.stroke_style = "{shade}"
     pen.stroke(threads)
   }
-
-  pen.fill_style = "{ink_on(color)}"
-  pen.fill(starts)
-  pen.stroke(starts)
 }
 
-fn trace_span(path: Path2D, span: Span, place: Placement) {
+pub fn trace_span(path: Path2D, span: Span, place: Placement) {
   (from, to) = (position(span.from, place), position(span.to, place))
   path.move_to(from.0, from.1)
   path.line_to(to.0, to.1)

@@ -1,7 +1,7 @@
 // A grid of stitches, and the key that gives each of its colors a symbol.
 import ./backstitch { Backstitch, Backstitching, are_laid, is_replaced, keeps_styles }
 import ./floss { Floss }
-import ./grid { Square }
+import ./grid { Hole, Square }
 import ./line_styles { LineStyle }
 import ./links { Link }
 import ./symbols { Symbol }
@@ -76,6 +76,10 @@ pub fn Chart.has_square(self, square: Square) -> Bool {
 
 pub fn Chart.nearest_square(self, square: Square) -> Square {
   Square { x: square.x.clamp(0, @width - 1), y: square.y.clamp(0, @height - 1) }
+}
+
+pub fn Chart.nearest_hole(self, hole: Hole) -> Hole {
+  Hole { x: hole.x.clamp(0, @width), y: hole.y.clamp(0, @height) }
 }
 
 // This is none for a bare square, and for one that's off the cloth.

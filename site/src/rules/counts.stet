@@ -31,3 +31,15 @@ pub fn count_of(chart: Chart, floss: Floss) -> Count {
 
   count
 }
+
+pub fn backstitches_text(count: Int) -> Text { count.with_noun("backstitch", "backstitches") }
+
+// Names whichever of the two there are, as in "3 stitches and 1 backstitch".
+pub fn stitches_text(crosses: Int, backstitches: Int) -> Text {
+  stitches = crosses.with_noun("stitch", "stitches")
+  match (crosses, backstitches) {
+    (_, 0) => stitches
+    (0, _) => backstitches_text(backstitches)
+    else => "{stitches} and {backstitches_text(backstitches)}"
+  }
+}

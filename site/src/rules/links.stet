@@ -29,9 +29,27 @@ pub fn Link.moved(self, across: Int, down: Int) -> Link {
   Link { ..self, start: @start.moved(across, down) }
 }
 
+// The link with left and right swapped, on a grid of this width.
+pub fn Link.flipped(self, width: Int) -> Link {
+  end = @end()
+  Link.between(Hole { ..@start, x: width - @start.x }, Hole { ..end, x: width - end.x })
+}
+
+pub fn Link.upside_down(self, height: Int) -> Link {
+  end = @end()
+  Link.between(Hole { ..@start, y: height - @start.y }, Hole { ..end, y: height - end.y })
+}
+
 // Whether both holes are on a grid of this many squares.
 pub fn Link.fits(self, width: Int, height: Int) -> Bool {
   claim result == every hole in [@start, @end()] { 0 <= hole.x <= width and 0 <= hole.y <= height }
 
   @start.is_on_grid(width, height) and @end().is_on_grid(width, height)
+}
+
+// The eight links that end at a hole, in the reading order of their other ends.
+pub fn links_at(hole: Hole) -> List<Link> {
+  arriving = Heading.all.reversed()
+    .map(heading => Link { start: hole.moved(-heading.across, -heading.down), heading })
+  arriving + Heading.all.map(heading => Link { start: hole, heading })
 }

@@ -1,7 +1,7 @@
 // Which part of the cloth is in view. Its scale is the width of a square in pixels.
 import extra/gestures { Motion, Placement }
 import ../rules/chart { longest_side }
-import ../rules/grid { Square }
+import ../rules/grid { Hole, Square }
 import ./work
 
 const largest_scale = 64.0
@@ -55,9 +55,15 @@ pub fn zoom_by(factor: F64) {
   follow(Motion { x: @frame.width / 2.0, y: @frame.height / 2.0, scale: factor })
 }
 
-pub fn square_at(x: F64, y: F64) -> Square {
+// The square that a point is in, and the hole that it's nearest.
+pub data Spot { square: Square, hole: Hole }
+
+pub fn spot_at(x: F64, y: F64) -> Spot {
   (column, row) = @placement.point_under(x, y)
-  Square { x: line_at(column), y: line_at(row) }
+  Spot {
+    square: Square { x: line_at(column), y: line_at(row) },
+    hole: Hole { x: line_at(column + 0.5), y: line_at(row + 0.5) },
+  }
 }
 
 // A drag may go some way past the cloth, but not so far that its shape takes long to work out.

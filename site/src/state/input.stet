@@ -1,7 +1,7 @@
 // Turns the canvas's events into gestures and moves of the camera.
 import extra/gestures { Pointers }
-import ../rules/grid { Square }
-import ./camera
+import ../rules/grid { Hole, Square }
+import ./camera { Spot }
 import ./gesture
 import ./tools
 import ./work
@@ -21,12 +21,12 @@ pub fn press(event: PointerEvent) {
 
   // A second finger means that the first was the start of a pinch, and not a stitch.
   @is_panning = @pointers.count() > 1 or event.button == middle_button or tools.tool == :hand
-  if @is_panning { gesture.cancel() } else { gesture.begin(camera.square_at(event.x, event.y)) }
+  if @is_panning { gesture.cancel() } else { gesture.begin(camera.spot_at(event.x, event.y)) }
 }
 
 pub fn move(event: PointerEvent) {
   if @pointers.move(event) is some(motion) and @is_panning { camera.follow(motion) }
-  gesture.move_to(camera.square_at(event.x, event.y))
+  gesture.move_to(camera.spot_at(event.x, event.y))
 }
 
 pub fn lift(event: PointerEvent) {
@@ -54,7 +54,7 @@ pub fn key_down(event: KeyEvent) {
     "ArrowRight" => step(1, 0)
     "ArrowUp" => step(0, -1)
     "ArrowDown" => step(0, 1)
-    " " => if not event.repeat { gesture.begin(cursor_or_middle()) }
+    " " => if not event.repeat { gesture.begin(spot_or_middle()) }
     else => return
   }
 
@@ -65,12 +65,20 @@ pub fn key_up(event: KeyEvent) {
   if event.key == " " and @pointers.count() == 0 { gesture.finish() }
 }
 
-fn cursor_or_middle() -> Square {
-  gesture.cursor else camera.square_at(camera.frame.width / 2.0, camera.frame.height / 2.0)
+fn spot_or_middle() -> Spot {
+  gesture.spot else camera.spot_at(camera.frame.width / 2.0, camera.frame.height / 2.0)
 }
 
 fn step(across: Int, down: Int) {
-  square = work.chart.nearest_square(cursor_or_middle().moved(across, down))
-  gesture.move_to(square)
-  camera.bring_into_view(square)
+  from = spot_or_middle()
+  to = if gesture.goes_by_holes {
+    hole = work.chart.nearest_hole(from.hole.moved(across, down))
+    Spot { hole, square: work.chart.nearest_square(Square { x: hole.x, y: hole.y }) }
+  } else {
+    square = work.chart.nearest_square(from.square.moved(across, down))
+    Spot { square, hole: Hole { x: square.x, y: square.y } }
+  }
+
+  gesture.move_to(to)
+  camera.bring_into_view(to.square)
 }

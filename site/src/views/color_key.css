@@ -25,3 +25,5 @@ li:has([aria-pressed="true"]) {
 }
 
 .name { flex: 1; font-size: 0.8125rem; line-height: 1.15; text-align: start }
+
+.backstitches { display: flex; align-items: center; gap: 0.375em }

@@ -3,7 +3,7 @@ import icons { Icon }
 import widgets/menus { Menu, MenuItem }
 import widgets/toasts
 import ../rules/chart { KeyEntry }
-import ../rules/counts { count_of }
+import ../rules/counts { backstitches_text, count_of, stitches_text }
 import ../rules/floss { Floss }
 import ../rules/symbols { Symbol }
 import ../state/tools
@@ -49,10 +49,11 @@ pub view ColorKey() {
 
 view ColorRow(entry: KeyEntry, on.replace) {
   live count = count_of(work.chart, entry.floss).total()
+  live backstitches = work.chart.backstitching.links_of(entry.floss).size
 
   fn remove() {
-    if @count > 0 {
-      toasts.show("Unpicked {@count.with_noun("stitch", "stitches")} of {entry.floss.label()}.")
+    if @count + @backstitches > 0 {
+      toasts.show("Unpicked {stitches_text(@count, @backstitches)} of {entry.floss.label()}.")
     }
 
     work.change(design => design.chart.remove_color(entry.floss))
@@ -65,7 +66,12 @@ view ColorRow(entry: KeyEntry, on.replace) {
       on.click={tools.choose_floss(entry.floss)}
     >
       <Swatch entry={entry}/>
-      <span class="name"><b>{entry.floss.code}</b>" {entry.floss.title}"</span>
+      <span class="name">
+        <b>{entry.floss.code}</b>" {entry.floss.title}"
+        if @backstitches > 0 {
+          <small class="backstitches muted">{backstitches_text(@backstitches)}</small>
+        }
+      </span>
       <span class="number muted">{@count.with_commas()}</span>
     </button>
     <Menu class="ghost icon small" aria-label="Change {entry.floss.code}">

@@ -30,7 +30,13 @@ pub view Overlay() {
           r={0.8 + 12.0 / place.scale}
         />
       }
-      if tools.tool.shape is not none { <MirrorLines/> }
+      if tools.tool.shape is not none or tools.tool.is_for_backstitch() { <MirrorLines/> }
+      if gesture.line is some(stroke) {
+        <path
+          class="dashed"
+          d="M{stroke.from.x} {stroke.from.y}L{stroke.end().x} {stroke.end().y}"
+        />
+      }
       if gesture.outlined is some(area) {
         <rect
           class="dashed"
@@ -44,6 +50,9 @@ pub view Overlay() {
         <Ghost motif={motif} middle={middle}/>
       } else if gesture.cursor is some(square) and work.chart.has_square(square) {
         <rect x={square.x} y={square.y} width="1" height="1"/>
+      } else if gesture.hole is some(hole)
+          and hole.is_on_grid(work.chart.width, work.chart.height) {
+        <circle cx={hole.x} cy={hole.y} r={0.15 + 3.0 / place.scale}/>
       }
     </g>
   </svg>

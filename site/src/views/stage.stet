@@ -2,9 +2,12 @@
 import browser
 import extra/gestures { Placement }
 import extra/zoomable/buttons
+import ../paint/backstitch { paint_backstitch }
 import ../paint/cloth { paint_cloth, paint_stitches, paint_tens, smallest_sprite }
 import ../paint/sprites { Look }
 import ../paint/travel { paint_travel }
+import ../rules/grid { Hole }
+import ../rules/links { links_at }
 import ../rules/thread { Estimate, longest_hop }
 import ../state/camera { Frame }
 import ../state/gesture
@@ -36,7 +39,7 @@ pub view Stage() {
         id="cloth"
         role="application"
         tabindex="0"
-        aria-label="Cloth. The arrow keys move from square to square, and Space uses the tool."
+        aria-label="Cloth. The arrow keys move from square to square, or from hole to hole for backstitch, and Space uses the tool."
         class.panning={tools.tool == :hand}
         on.pointerdown={input.press(event)}
         on.pointermove={input.move(event)}
@@ -90,10 +93,24 @@ view TravelCaption() {
 
 // What's under the cursor, or else how to use the tool.
 fn readout() -> Text {
+  if gesture.hole is some(hole) { return hole_readout(hole) }
   square = gesture.cursor else return hint()
   if not work.chart.has_square(square) { return hint() }
   stitch = work.chart.at(square) else return "{square.label()}: bare cloth"
   "{square.label()}: {stitch.floss.label()}, {stitch.kind.title.lower_ascii()}"
+}
+
+fn hole_readout(hole: Hole) -> Text {
+  if not hole.is_on_grid(work.chart.width, work.chart.height) { return hint() }
+  var names = List<Text>()
+  for link in links_at(hole) {
+    if work.chart.backstitching.colors.get(link) is some(floss) {
+      _ = names.push_unique(floss.label())
+    }
+  }
+
+  found = if names.is_empty() { "no backstitch" } else { "backstitch in {names.join(", ")}" }
+  "Hole ({hole.x}, {hole.y}): {found}"
 }
 
 fn hint() -> Str {
@@ -117,9 +134,13 @@ fn paint(canvas: HTMLCanvasElement) {
   chart = gesture.preview
   color = work.fabric.cloth.color
   paint_cloth(pen, chart, color, place)
-  pen.global_alpha = if @look == :travel { 0.18 } else { 1.0 }
+  opacity = if @look == :travel { 0.18 } else { 1.0 }
+  pen.global_alpha = opacity
   paint_stitches(pen, chart, @look, place)
   pen.global_alpha = 1
   paint_tens(pen, chart, color, place)
+  pen.global_alpha = opacity
+  paint_backstitch(pen, chart.backstitching, place)
+  pen.global_alpha = 1
   if @traced is some(estimate) { paint_travel(pen, estimate, place) }
 }

@@ -7,6 +7,8 @@
   background: var(--muted);
 }
 
+.buttons.wide { grid-template-columns: repeat(2, 1fr) }
+
 .buttons button {
   flex-direction: column;
   gap: 0.1875rem;

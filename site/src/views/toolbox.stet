@@ -8,16 +8,10 @@ import ./tool_options { ToolOptions }
 pub view Toolbox() {
   <section class="panel" aria-label="Tools">
     <div class="buttons">
-      for tool in Tool.all {
-        <Choice
-          title={tool.title}
-          shortcut={tool.shortcut.upper_ascii()}
-          is_on={tools.tool == tool}
-          on.click={tools.choose_tool(tool)}
-        >
-          <ToolIcon tool={tool}/>
-        </Choice>
-      }
+      for tool in Tool.all.filter(it => not it.is_for_backstitch()) { <ToolChoice tool={tool}/> }
+    </div>
+    <div class="buttons wide">
+      for tool in Tool.all.filter(it => it.is_for_backstitch()) { <ToolChoice tool={tool}/> }
     </div>
     <div class="buttons">
       for kind in Kind.all {
@@ -39,6 +33,18 @@ pub view Toolbox() {
   </section>
 }
 
+view ToolChoice(tool: Tool) {
+  <Choice
+    title={tool.title}
+    shortcut={tool.shortcut.upper_ascii()}
+    is_on={tools.tool == tool}
+    is_wide={tool.is_for_backstitch()}
+    on.click={tools.choose_tool(tool)}
+  >
+    <ToolIcon tool={tool}/>
+  </Choice>
+}
+
 view MirrorChoices(mirror: Mirror) {
   <Choice
     title="Mirror left and right"
@@ -56,7 +62,14 @@ view MirrorChoices(mirror: Mirror) {
   </Choice>
 }
 
-view Choice(title: Str, shortcut: Text? = none, is_on: Bool, on.click, children: view()) {
+view Choice(
+  title: Str,
+  shortcut: Text? = none,
+  is_on: Bool,
+  is_wide: Bool = false,
+  on.click,
+  children: view(),
+) {
   <button
     class="ghost icon"
     aria-label={title}
@@ -66,7 +79,7 @@ view Choice(title: Str, shortcut: Text? = none, is_on: Bool, on.click, children:
     on.click={on.click()}
   >
     children()
-    {title.cut(' ').0}
+    {if is_wide { title } else { title.cut(' ').0 }}
   </button>
 }
 
@@ -82,6 +95,8 @@ view ToolIcon(tool: Tool) {
     :oval => icons.circle
     :letters => icons.case_sensitive
     :select => icons.square_dashed
+    :backstitch => icons.waypoints
+    :backstitch_eraser => icons.scissors
   }
 
   <Icon name={icon}/>

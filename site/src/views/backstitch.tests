@@ -1,0 +1,122 @@
+// Drawing and editing backstitch on the page.
+import test_tabs { css, open_tab }
+import ../rules/chart { Chart }
+import ../rules/grid { Square }
+import ../rules/sketches { black, outline, red, six_lines, sketch }
+import ../steps { Bench, backstitch_bench, cloth, open_bench }
+
+with test_tabs
+
+test "a drag is laid, recolored, undone and unpicked, and a crooked one is straightened" {
+  bench = backstitch_bench()
+  bench.drag_holes((2, 2), (16, 2))
+  expect bench.backstitch_counts() == "14 backstitches"
+  bench.choose("321")
+  bench.drag_holes((16, 2), (9, 2))
+  expect bench.backstitch_counts() == "7 backstitches | 7 backstitches"
+  bench.tab.click("Undo")
+  expect bench.text(".color-key .choice") == "310 Black 14 backstitches 0 | 321 Red 0"
+  bench.tab.click("Unpick backstitch")
+  bench.drag_holes((2, 2), (5, 2))
+  expect bench.backstitch_counts() == "11 backstitches"
+
+  // Choosing a color takes up the backstitch needle again.
+  bench.choose("310")
+  bench.drag_holes((2, 5), (12, 6))
+  expect bench.backstitch_counts() == "21 backstitches"
+  expect bench.read_hole(12, 5) == "backstitch in 310 Black"
+    and bench.read_hole(12, 6) == "no backstitch"
+}
+
+test "a line shows while it's dragged, and Escape drops it" {
+  bench = backstitch_bench(4, 4)
+  bench.point_hole(0, 0)
+  bench.tab.pointer_down()
+  bench.point_hole(3, 3)
+  expect bench.color_at(1, 1) == (0, 0, 0) and bench.tab.is_disabled("Undo")
+  bench.tab.press("escape")
+  bench.tab.pointer_up()
+  expect bench.color_at(1, 1) == (0xf7, 0xf0, 0xdf) and bench.tab.is_disabled("Undo")
+}
+
+test "the keyboard reaches the last holes, and a line goes on as it began through another tool's key" {
+  bench = backstitch_bench(4, 4)
+  for key in ["right", "down"] {
+    for _ in 0..3 { bench.tab.press_in(cloth(), key) }
+  }
+
+  expect bench.text(".readout") == "Hole (4, 4): no backstitch"
+  bench.tab.key_down("space")
+  for key in ["left", "up", "b", "left", "up"] { bench.tab.press(key) }
+  bench.tab.key_up("space")
+  expect bench.text(".color-key .choice") == "310 Black 2 backstitches 0 | 321 Red 0"
+  bench.tab.press("u")
+  bench.tab.key_down("space")
+  for key in ["right", "down"] { bench.tab.press(key) }
+  bench.tab.key_up("space")
+  expect bench.read_hole(2, 2) == "no backstitch"
+    and bench.read_hole(4, 4) == "backstitch in 310 Black"
+}
+
+test "a finger lays and unpicks backstitch, under the mirror" {
+  bench = backstitch_bench(10, 10)
+  bench.tab.click("Mirror left and right")
+  for (tool, from, to, counts) in [
+    ("Backstitch", (0, 0), (3, 3), "6 backstitches"),
+    ("Unpick backstitch", (10, 0), (9, 1), "4 backstitches"),
+  ] {
+    bench.tab.click(tool)
+    (start, end) = (bench.hole_at(from.0, from.1), bench.hole_at(to.0, to.1))
+    bench.tab.finger_down(cloth(), start.0, start.1)
+    bench.tab.finger_move(cloth(), end.0, end.1)
+    bench.tab.finger_up()
+    expect bench.backstitch_counts() == counts
+  }
+}
+
+test "each unpicking tool leaves the other kind of stitch, and Fill goes under backstitch" {
+  var chart = sketch("RRR")
+  outline(edit chart, black, [(1, 0), (1, 1), (2, 0)])
+  bench = open_bench(chart)
+  bench.tab.click("Unpick")
+  bench.drag((0, 0), (2, 0))
+  expect bench.text(".color-key .choice") == "321 Red 0 | 310 Black 2 backstitches 0"
+  bench.tab.click("Fill")
+  bench.click(0, 0)
+  bench.tab.click("Unpick backstitch")
+  bench.drag_holes((1, 1), (2, 0))
+  expect bench.text(".color-key .choice") == "321 Red 3 | 310 Black 1 backstitch 0"
+
+  // Someone who chooses a kind of cross wants the brush again.
+  bench.tab.click("Half cross /")
+  bench.click(0, 0)
+  expect bench.read(0, 0) == "321 Red, half cross /"
+}
+
+test "a drag in a seventh color is refused with the reason, and leaves Undo and Redo alone" {
+  var chart = six_lines()
+  _ = chart.add_color(:dmc_699)
+  bench = open_bench(chart)
+  for button in ["Sky cloth", "Undo", "Backstitch"] { bench.tab.click(button) }
+  saved = bench.tab.stored(:unsent, "design")
+  bench.choose("699")
+  bench.drag_holes((4, 8), (9, 8))
+  expect bench.tab.is_visible(
+    "This line would leave more than 6 colors with backstitch, and each needs its own line style. Unpick one color's backstitch first."
+  )
+  expect bench.tab.stored(:unsent, "design") == saved
+  expect bench.tab.is_disabled("Undo") and bench.tab.is_enabled("Redo")
+
+  bench.tab.click("Unpick backstitch")
+  bench.drag_holes((0, 1), (2, 1))
+  bench.choose("699")
+  bench.drag_holes((4, 8), (9, 8))
+  expect bench.backstitch_counts() == "2 backstitches | ".repeat(5) + "5 backstitches"
+}
+
+test "removing a color says how much backstitch went with it" {
+  bench = open_bench(six_lines())
+  bench.tab.click("Change 321")
+  bench.tab.click("Remove, and unpick its stitches")
+  expect bench.tab.is_visible("Unpicked 2 backstitches of 321 Red.")
+}
