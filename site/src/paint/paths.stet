@@ -2,6 +2,7 @@
 // path, since an element for each would make a large chart very slow.
 import ../rules/chart { Kind, Placed }
 import ../rules/grid { Area, Band }
+import ../rules/links { Link }
 import ../rules/symbols { Symbol }
 
 pub const unit = 10
@@ -40,6 +41,17 @@ table legs(kind: Kind) -> Str {
   :full    => "m-3.4 3.4l6.8-6.8m-6.8 0l6.8 6.8"
   :rising  => "m-3.4 3.4l6.8-6.8"
   :falling => "m-3.4-3.4l6.8 6.8"
+}
+
+// A plain line for each backstitch.
+pub fn backstitch_threads(links: [Link]) -> Text {
+  var path = ""
+  for link in links {
+    (start, heading) = (link.start, link.heading)
+    path.add("M{start.x * unit} {start.y * unit}l{heading.across * unit} {heading.down * unit}")
+  }
+
+  path
 }
 
 // The grid lines in a band, edges included, whose numbers are multiples of `spacing`.

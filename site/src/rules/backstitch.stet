@@ -1,9 +1,14 @@
 // A design's backstitches, and the line style of each color that has any.
 import ./floss { Floss }
+import ./grid { Area }
 import ./line_styles { LineStyle }
 import ./links { Link }
 
 pub data Backstitch { link: Link, floss: Floss }
+
+pub fn Backstitch.moved(self, across: Int, down: Int) -> Backstitch {
+  Backstitch { ..self, link: @link.moved(across, down) }
+}
 
 pub type Backstitching {
   pub readonly colors: Map<Link, Floss> = Map(),
@@ -25,8 +30,13 @@ fn is_used(colors: Map<Link, Floss>, floss: Floss) -> Bool { colors.any((_, it) 
 
 pub fn Backstitching.new() -> Backstitching { Backstitching {} }
 
-pub fn Backstitching.all(self) -> List<Backstitch> {
-  @colors.map((link, floss) => Backstitch { link, floss })
+// The backstitches that are inside a box, or on its edge.
+pub fn Backstitching.within(self, area: Area) -> List<Backstitch> {
+  @colors.filter_map((link, floss) => if link.is_within(area) {
+    Backstitch { link, floss }
+  } else {
+    none
+  })
 }
 
 pub fn Backstitching.links_of(self, floss: Floss) -> List<Link> {

@@ -1,5 +1,5 @@
 // The places where a backstitch can lie.
-import ./grid { Hole }
+import ./grid { Area, Hole }
 
 // The way from a link's start to its end. They're in the reading order of those ends.
 pub table Heading | across: Int | down: Int {
@@ -45,6 +45,11 @@ pub fn Link.fits(self, width: Int, height: Int) -> Bool {
   claim result == every hole in [@start, @end()] { 0 <= hole.x <= width and 0 <= hole.y <= height }
 
   @start.is_on_grid(width, height) and @end().is_on_grid(width, height)
+}
+
+// Whether it's inside a box of squares, or on its edge.
+pub fn Link.is_within(self, area: Area) -> Bool {
+  @moved(-area.columns.start, -area.rows.start).fits(area.columns.size(), area.rows.size())
 }
 
 // The eight links that end at a hole, in the reading order of their other ends.

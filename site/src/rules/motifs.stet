@@ -1,9 +1,15 @@
 // A small pattern that can be stamped on a chart.
-import ./chart { Chart, Placed, Stitch }
+import ./backstitch { Backstitch, are_laid, keeps_styles }
+import ./chart { Chart, Placed, Refusal, Stitch }
 import ./grid { Area, Square }
 
-// The stitches' squares count from the motif's own top left corner.
-pub data Motif { width: Int, height: Int, stitches: List<Placed> }
+// The squares and holes count from the motif's own top left corner.
+pub data Motif {
+  width: Int,
+  height: Int,
+  stitches: List<Placed>,
+  backstitches: List<Backstitch> = [],
+}
 
 // Reads rows of letters, with spaces or line breaks between the rows.
 pub fn Motif.read(picture: Str, stitch_for: fn(Char) -> Stitch?) -> Motif {
@@ -28,7 +34,8 @@ pub fn Motif.copied(chart: Chart, area: Area) -> Motif {
     stitch: try chart.at(square),
   })
 
-  Motif { width: area.columns.size(), height: area.rows.size(), stitches }
+  backstitches = chart.backstitching.within(area).map(it => it.moved(-left, -top))
+  Motif { width: area.columns.size(), height: area.rows.size(), stitches, backstitches }
 }
 
 // The motif as a mirror shows it, with left and right swapped.
@@ -38,13 +45,24 @@ pub fn Motif.flipped(self) -> Motif {
     stitch: placed.stitch.reflected(),
   })
 
-  Motif { ..self, stitches }
+  backstitches = @backstitches.map(it => Backstitch { ..it, link: it.link.flipped(@width) })
+  Motif { ..self, stitches, backstitches }
+}
+
+// Where the top left corner goes, if the motif's middle is on this square.
+fn Motif.corner_for(self, middle: Square) -> (Int, Int) {
+  (middle.x - @width / 2, middle.y - @height / 2)
 }
 
 // The stitches as they would lie with the motif's middle on this square.
 pub fn Motif.centered_on(self, middle: Square) -> List<Placed> {
-  (left, top) = (middle.x - @width / 2, middle.y - @height / 2)
+  (left, top) = @corner_for(middle)
   @stitches.map(placed => Placed { ..placed, square: placed.square.moved(left, top) })
+}
+
+pub fn Motif.backstitches_centered_on(self, middle: Square) -> List<Backstitch> {
+  (left, top) = @corner_for(middle)
+  @backstitches.map(it => it.moved(left, top))
 }
 
 // Where several stitches share a square, it has one of them.
@@ -66,6 +84,9 @@ pub fn stamp(edit chart: Chart, stitches: [Placed]) -> Bool {
     chart.at(square) == (old chart).at(square) or any placed in stitches { placed.square == square }
   }
 
+  claim chart.width == old chart.width and chart.height == old chart.height
+  claim chart.backstitching == old chart.backstitching
+
   // One that needs no new color is never refused.
   claim result or any placed in stitches { not (old chart).has_color(placed.stitch.floss) }
 
@@ -78,4 +99,30 @@ pub fn stamp(edit chart: Chart, stitches: [Placed]) -> Bool {
 
   chart = stamped
   true
+}
+
+// Adds a motif's crosses and its backstitch, or else neither, and then says why.
+pub fn place(edit chart: Chart, stitches: [Placed], backstitches: [Backstitch]) -> Refusal? {
+  spec on_grid = backstitches.filter(it => it.link.fits(old chart.width, old chart.height))
+  claim result is none or identical(chart, old chart)
+  claim if result is none { is_stamped(chart, stitches) }
+  claim if result is none {
+    are_laid(on_grid, old chart.backstitching.colors, chart.backstitching.colors)
+  }
+
+  claim keeps_styles(old chart.backstitching, chart.backstitching)
+  claim every square: Square {
+    chart.at(square) == (old chart).at(square) or any placed in stitches { placed.square == square }
+  }
+
+  // One that needs no new color and no new line style is never refused.
+  claim result is none
+    or (any placed in stitches { not (old chart).has_color(placed.stitch.floss) })
+    or any it in on_grid { not (old chart).backstitching.styles.has(it.floss) }
+
+  var changed = chart
+  if not stamp(edit changed, stitches) { return :no_symbol }
+  if changed.lay(backstitches) is some(refusal) { return refusal }
+  chart = changed
+  none
 }

@@ -1,5 +1,5 @@
 import ./floss { Floss }
-import ./sketches { drawn, red, sketch }
+import ./sketches { black, drawn, line_of, navy, outline, red, six_lines, sketch }
 
 fn hook() -> Motif {
   Motif.read("RR/ R..", letter => match letter {
@@ -34,4 +34,26 @@ test "a full key takes a motif in its own colors, even if another hangs over the
   ]
   expect stamp(edit chart, stitches)
   expect drawn(chart) == "RR"
+}
+
+test "a copy has the backstitch inside the box and on its edges, which flips with the crosses" {
+  var chart = sketch(".... .R.. .... ....")
+  outline(edit chart, black, [(0, 1), (3, 1), (3, 4)])
+  outline(edit chart, navy, [(0, 0), (2, 2), (1, 2), (1, 4)])
+  motif = Motif.copied(chart, Area.between(Square { x: 1, y: 1 }, Square { x: 2, y: 1 })).flipped()
+
+  var placed = sketch(".."), expected = sketch(".R")
+  outline(edit expected, black, [(2, 0), (0, 0), (0, 1)])
+  outline(edit expected, navy, [(2, 0), (1, 1), (2, 1)])
+  middle = Square { x: 1, y: 0 }
+  expect place(edit placed, motif.centered_on(middle), motif.backstitches_centered_on(middle))
+    is none
+  expect drawn(placed) == ".R" and placed.backstitching.colors == expected.backstitching.colors
+}
+
+test "a motif whose backstitch is in a seventh color leaves no cross and no color behind" {
+  var chart = six_lines()
+  stitches = [Placed { square: Square { x: 8, y: 8 }, stitch: Stitch { floss: :dmc_725 } }]
+  expect place(edit chart, stitches, line_of(:dmc_699, (8, 8), (9, 9))) == :no_line_style
+  expect chart == six_lines()
 }

@@ -6,7 +6,7 @@ import ../rules/chart { Chart, Refusal }
 import ../rules/floss { Floss }
 import ../rules/grid { Area, Hole, Square }
 import ../rules/line_styles { LineStyle }
-import ../rules/motifs { stamp }
+import ../rules/motifs { place }
 import ../rules/strokes { Stroke }
 import ../rules/symbols { Symbol }
 import ./camera { Spot }
@@ -110,8 +110,9 @@ pub fn finish() {
 }
 
 fn stamp_held(middle: Square) {
-  stitches = selection.held?.centered_on(middle) else return
-  change_or_refuse("motif", chart => if stamp(edit chart, stitches) { none } else { :no_symbol })
+  motif = selection.held else return
+  (stitches, backstitches) = (motif.centered_on(middle), motif.backstitches_centered_on(middle))
+  change_or_refuse("motif", chart => place(edit chart, stitches, backstitches))
 }
 
 fn change_or_refuse(subject: Str, make_change: fn(edit Chart) -> Refusal?) {

@@ -25,7 +25,11 @@ pub fn cut_area() {
 
 pub fn clear_area() {
   cleared = @area.take() else return
-  work.change(design => for square in cleared.squares() { design.chart.put(square, none) })
+  work.change(design => {
+    for square in cleared.squares() { design.chart.put(square, none) }
+    links = design.chart.backstitching.within(cleared).map(it => it.link)
+    design.chart.unpick_backstitch(links)
+  })
 }
 
 pub fn flip() { @copied = @copied?.flipped() }

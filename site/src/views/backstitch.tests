@@ -120,3 +120,45 @@ test "removing a color says how much backstitch went with it" {
   bench.tab.click("Remove, and unpick its stitches")
   expect bench.tab.is_visible("Unpicked 2 backstitches of 321 Red.")
 }
+
+test "mirrored lines are copied from a box and its edge, and resizing counts those that it cuts off" {
+  bench = backstitch_bench(10, 10)
+  bench.tab.click("Mirror left and right")
+  bench.drag_holes((0, 0), (3, 3))
+  expect [bench.read_hole(10, 0), bench.read_hole(7, 3)] == ["backstitch in 310 Black"; 2]
+  bench.drag_holes((5, 0), (5, 4))
+  expect bench.backstitch_counts() == "10 backstitches"
+
+  bench.tab.click("Copy or move")
+  bench.drag((0, 0), (4, 3))
+  bench.tab.click("Copy")
+  bench.click(4, 7)
+  expect bench.backstitch_counts() == "17 backstitches"
+  expect bench.tab.attribute(css(".ghost-motif .backstitch"), "d")?.starts_with("M20 50l10 10")
+    == true
+  bench.tab.click("Undo")
+
+  bench.tab.click("Resize")
+  bench.tab.type("Squares across", "8")
+  bench.tab.click("Keep the design centered")
+  expect bench.tab.is_visible("This cuts off 2 backstitches.")
+  bench.tab.click("Apply")
+  expect bench.backstitch_counts() == "8 backstitches"
+}
+
+test "Cut and Clear unpick a box's backstitch in one step, and resizing warns of both kinds" {
+  var chart = sketch("R..R")
+  outline(edit chart, red, [(0, 1), (0, 0), (4, 0)])
+  bench = open_bench(chart)
+  bench.tab.click("Copy or move")
+  for button in ["Clear", "Cut"] {
+    bench.drag((0, 0), (1, 0))
+    bench.tab.click(button)
+    expect bench.text(".color-key .choice") == "321 Red 2 backstitches 1"
+    bench.tab.click("Undo")
+  }
+
+  bench.tab.click("Resize")
+  bench.tab.type("Squares across", "2")
+  expect bench.tab.is_visible("This cuts off 2 stitches and 3 backstitches.")
+}

@@ -20,3 +20,5 @@ rect, path, circle { vector-effect: non-scaling-stroke }
 .dashed { stroke-dasharray: 5 4 }
 
 .ghost-motif { stroke: none; opacity: 0.7 }
+
+.backstitch { stroke-width: 2.5; stroke-linecap: round }

@@ -71,5 +71,12 @@ view Ghost(motif: Motif, middle: Square) {
     for floss, stitches in motif.centered_on(middle).group_by(placed => placed.stitch.floss) {
       <path fill="{floss.color()}" d={paths.patches(stitches)}/>
     }
+    for floss, backstitches in motif.backstitches_centered_on(middle).group_by(it => it.floss) {
+      <path
+        class="backstitch"
+        stroke="{floss.color()}"
+        d={paths.backstitch_threads(backstitches.map(it => it.link))}
+      />
+    }
   </g>
 }

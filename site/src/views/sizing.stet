@@ -1,6 +1,7 @@
 // The dialogs for starting a design and for resizing one.
 import widgets/dialog { Dialog }
-import ../rules/chart { Side }
+import ../rules/chart { Chart, Side }
+import ../rules/counts { stitches_text }
 import ../rules/design { Design }
 import ../state/work
 
@@ -57,18 +58,24 @@ pub view ResizeDialog(on.close) {
     <form on.submit={resize()}>
       <SizeFields width={edit @width} height={edit @height}/>
       <label><input type="checkbox" checked={edit @is_centered}/>"Keep the design centered"</label>
-      if @resized is some(chart) and chart.stitch_count() < work.chart.stitch_count() {
-        lost = work.chart.stitch_count() - chart.stitch_count()
-        <p class="alert warning" role="status">
-          "This cuts off {lost.with_noun("stitch", "stitches")}."
-        </p>
-      }
+      if @resized is some(chart) { <LossWarning resized={chart}/> }
       <footer>
         <button type="button" on.click={on.close()}>"Cancel"</button>
         <button class="primary" disabled={@resized is none}>"Apply"</button>
       </footer>
     </form>
   </Dialog>
+}
+
+view LossWarning(resized: Chart) {
+  crosses = work.chart.stitch_count() - resized.stitch_count()
+  backstitches = work.chart.backstitching.colors.size - resized.backstitching.colors.size
+
+  if crosses + backstitches > 0 {
+    <p class="alert warning" role="status">
+      "This cuts off {stitches_text(crosses, backstitches)}."
+    </p>
+  }
 }
 
 view SizeFields(edit width: Side?, edit height: Side?) {
