@@ -1,0 +1,173 @@
+// Groups a color's backstitches into runs, apart from its crosses.
+import ./chart { Chart }
+import ./floss { Floss }
+import ./grid { Hole }
+import ./links { Link, links_at }
+import ./needle { Span }
+import ./runs { HopLimit }
+
+// A backstitch, and the direction in which it's worked.
+pub data Pass { link: Link, is_reversed: Bool }
+
+pub fn Pass.entry(self) -> Hole {
+  if @is_reversed { @link.end() } else { @link.start }
+}
+
+pub fn Pass.exit(self) -> Hole {
+  if @is_reversed { @link.start } else { @link.end() }
+}
+
+pub data BackstitchRun { passes: List<Pass> }
+
+// From where each backstitch ends to where the next begins.
+pub fn BackstitchRun.hops(self) -> List<Span> {
+  claim result.size == @passes.size - 1
+  claim every i, hop in result {
+    hop.from == @passes[i].exit() and hop.to == @passes[i + 1].entry()
+  }
+
+  List.filled_by(@passes.size - 1, i => Span {
+    from: @passes[i].exit(),
+    to: @passes[i + 1].entry(),
+  })
+}
+
+spec fn is_in_reach(from: Hole, to: Hole, limit: HopLimit) -> Bool {
+  (to.x - from.x) * (to.x - from.x) + (to.y - from.y) * (to.y - from.y) <= limit * limit
+}
+
+pub spec fn hops_within(run: BackstitchRun, limit: HopLimit) -> Bool {
+  not run.passes.is_empty() and every i in 1..run.passes.size {
+    is_in_reach(run.passes[i - 1].exit(), run.passes[i].entry(), limit)
+  }
+}
+
+pub spec fn worked_in(runs: [BackstitchRun]) -> [Link] {
+  runs.flat_map(run => run.passes).map(pass => pass.link)
+}
+
+pub fn plan_backstitch(chart: Chart, floss: Floss, limit: HopLimit) -> List<BackstitchRun> {
+  // A run never hops farther than the limit.
+  claim every run in result { hops_within(run, limit) }
+
+  // Each of the color's backstitches is worked once, and nothing else is.
+  claim every link: Link {
+    worked_in(result).count_of(link) == Int(chart.backstitching.colors.get(link) == floss)
+  }
+
+  links = chart.backstitching.links_of(floss)
+  if links.is_empty() { return [] }
+  offsets = offsets_within(limit)
+  var unworked = Set.of(links), ends = Ends(chart, links), runs = List<BackstitchRun>()
+  while not unworked.is_empty() {
+    runs.push(work_run(edit unworked, edit ends, offsets, limit))
+  }
+
+  runs
+}
+
+fn work_run(
+  edit unworked: Set<Link>,
+  edit ends: Ends,
+  offsets: [(Int, Int)],
+  limit: HopLimit,
+) -> BackstitchRun {
+  proved require are_within(offsets, limit)
+  claim hops_within(result, limit)
+  claim every link: Link {
+    result.passes.map(pass => pass.link).count_of(link)
+      == Int((old unworked).has(link)) - Int(unworked.has(link))
+  }
+
+  var passes = List<Pass>(), next: Hole? = ends.first_start()
+  while next is some(hole) {
+    pass = work_from(hole, edit unworked)
+    ends.remove(pass.link)
+    passes.push(pass)
+    next = ends.nearest(pass.exit(), offsets)
+  }
+
+  BackstitchRun { passes }
+}
+
+// Of the backstitches at a hole, this takes the one whose other end is first in reading order.
+fn work_from(hole: Hole, edit unworked: Set<Link>) -> Pass {
+  link = links_at(hole).first_where(it => unworked.has(it)) else panic("none is left at the hole")
+  unworked.swap_remove(link)
+  Pass { link, is_reversed: link.start != hole }
+}
+
+spec fn are_within(offsets: [(Int, Int)], limit: HopLimit) -> Bool {
+  every (across, down) in offsets { across * across + down * down <= limit * limit }
+}
+
+// Where to look for the next backstitch, nearest first, and then in reading order.
+fn offsets_within(limit: HopLimit) -> List<(Int, Int)> {
+  claim are_within(result, limit)
+
+  var offsets = List<(Int, Int)>()
+  for down in -limit..=limit {
+    for across in -limit..=limit {
+      if across * across + down * down <= limit * limit { offsets.push((across, down)) }
+    }
+  }
+
+  offsets.sorted_by(((across, down)) => across * across + down * down)
+}
+
+// How many unworked backstitches end at each hole. Holes are numbered in reading order.
+type Ends {
+  columns: Int,
+  counts: List<Int>,
+  loose: Heap<Int>,  // Every loose end is here, and so are some that have since been worked.
+  topmost: Int = 0,  // No hole before this has any left.
+}
+
+fn Ends.new(chart: Chart, links: [Link]) -> Ends {
+  columns = chart.width + 1
+  var counts = List.filled(columns * (chart.height + 1), 0), loose = Heap<Int>()
+  for link in links {
+    for hole in [link.start, link.end()] { counts[hole.y * columns + hole.x] += 1 }
+  }
+
+  for number, count in counts {
+    if count == 1 { loose.push(number, is_earlier) }
+  }
+
+  Ends { columns, counts, loose }
+}
+
+fn is_earlier(one: Int, other: Int) -> Bool { one < other }
+
+fn Ends.hole(self, number: Int) -> Hole { Hole { x: number % @columns, y: number / @columns } }
+
+fn Ends.remove(edit self, link: Link) {
+  for hole in [link.start, link.end()] {
+    number = hole.y * @columns + hole.x
+    @counts[number] -= 1
+    if @counts[number] == 1 { @loose.push(number, is_earlier) }
+  }
+}
+
+// The first loose end, or the first hole with any backstitch if they're all in loops.
+fn Ends.first_start(edit self) -> Hole {
+  while @loose.pop(is_earlier) is some(number) {
+    if @counts[number] == 1 { return @hole(number) }
+  }
+
+  while @counts[@topmost] == 0 { @topmost += 1 }
+  @hole(@topmost)
+}
+
+fn Ends.nearest(self, from: Hole, offsets: [(Int, Int)]) -> Hole? {
+  for (across, down) in offsets {
+    hole = from.moved(across, down)
+    if 0 <= hole.x < @columns
+        and @counts.get(hole.y * @columns + hole.x) is some(count)
+        and count > 0 {
+      return hole
+    }
+  }
+
+  none
+}
