@@ -10,14 +10,23 @@ import ./sprites { ink_on }
 
 pub fn paint_travel(pen: CanvasRenderingContext2D, estimate: Estimate, place: Placement) {
   (threads, starts) = (Path2D(), Path2D())
-  radius = max(place.scale * 0.3, 2.0)
   for run in estimate.runs {
-    (x, y) = position(run.steps[0].entry(), place)
-    starts.move_to(x + radius, y)
-    starts.arc(x, y, radius, 0, tau)
+    trace_dot(starts, run.steps[0].entry(), place)
     for i, step in run.steps {
       if i > 0 { trace_span(threads, hop(run.steps[i - 1], step), place) }
       if step.turn() is some(turn) { trace_span(threads, turn, place) }
+    }
+  }
+
+  // A backstitch lies behind the cloth as well as in front.
+  for run in estimate.backstitch.runs {
+    trace_dot(starts, run.passes[0].entry(), place)
+    for pass in run.passes {
+      trace_span(threads, Span { from: pass.entry(), to: pass.exit() }, place)
+    }
+
+    for span in run.hops() {
+      if span.from != span.to { trace_span(threads, span, place) }
     }
   }
 
@@ -37,6 +46,13 @@ pub fn stroke_thread(pen: CanvasRenderingContext2D, threads: Path2D, color: Colo
     pen.stroke_style = "{shade}"
     pen.stroke(threads)
   }
+}
+
+fn trace_dot(path: Path2D, hole: Hole, place: Placement) {
+  (x, y) = position(hole, place)
+  radius = max(place.scale * 0.3, 2.0)
+  path.move_to(x + radius, y)
+  path.arc(x, y, radius, 0, tau)
 }
 
 pub fn trace_span(path: Path2D, span: Span, place: Placement) {

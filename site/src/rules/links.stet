@@ -25,6 +25,8 @@ pub fn Link.between(one: Hole, other: Hole) -> Link {
 
 pub fn Link.end(self) -> Hole { @start.moved(@heading.across, @heading.down) }
 
+pub fn Link.is_diagonal(self) -> Bool { @heading is :southwest | :southeast }
+
 pub fn Link.moved(self, across: Int, down: Int) -> Link {
   Link { ..self, start: @start.moved(across, down) }
 }

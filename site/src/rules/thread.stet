@@ -1,7 +1,11 @@
 // How much thread each color takes, measured along the needle's path, and what to buy.
+import ./backstitch_runs { BackstitchRun, hops_within, plan_backstitch, worked_in }
 import ./chart { Chart, KeyEntry, Placed }
 import ./counts { Count, count_of }
-import ./fabric { Fabric, Strands }
+import ./fabric { Fabric }
+import ./floss { Floss }
+import ./line_styles { LineStyle }
+import ./links { Link }
 import ./needle { Step, hop }
 import ./runs { Run, are_apart, plan_runs, stays_within }
 
@@ -24,15 +28,35 @@ const tail_length = 40 * millimeter
 // Where a color's thread goes. The lengths are of thread as it's in the needle, however many
 // strands that has.
 pub data Usage {
-  crosses: Int = 0,  // The legs on the front, and the turn behind each full cross.
+  stitches: Int = 0,  // The stitches themselves, on the front and behind.
   hops: Int = 0,
   tails: Int = 0,
   spare: Int = 0,
 }
 
-pub fn Usage.total(self) -> Int { @crosses + @hops + @tails + @spare }
+pub fn Usage.total(self) -> Int { @stitches + @hops + @tails + @spare }
 
-pub data Estimate { entry: KeyEntry, count: Count, runs: List<Run>, usage: Usage, skeins: Int }
+// `count`, `runs` and `usage` are those of a color's crosses. The skeins cover its backstitch too.
+pub data Estimate {
+  entry: KeyEntry,
+  count: Count,
+  runs: List<Run>,
+  usage: Usage,
+  backstitch: BackstitchEstimate,
+  skeins: Int,
+}
+
+// A color with no backstitch has no style.
+pub data BackstitchEstimate {
+  style: LineStyle?,
+  count: Int,
+  runs: List<BackstitchRun>,
+  usage: Usage,
+}
+
+pub fn Estimate.length(self) -> Int { @usage.total() + @backstitch.usage.total() }
+
+pub fn Estimate.run_count(self) -> Int { @runs.size + @backstitch.runs.size }
 
 // One estimate for each color that has stitches, in the shop's order.
 pub fn estimate_all(chart: Chart, fabric: Fabric) -> List<Estimate> {
@@ -43,12 +67,19 @@ pub fn estimate_all(chart: Chart, fabric: Fabric) -> List<Estimate> {
     }
   }
 
+  claim every _, floss in chart.backstitching.colors {
+    any listed in result { listed.entry.floss == floss }
+  }
+
   claim every i, one in result {
     every j, other in result { i == j or one.entry.floss != other.entry.floss }
   }
 
   claim every listed in result {
-    chart.key.has(listed.entry) and any cell in chart.cells { cell?.floss == listed.entry.floss }
+    floss = listed.entry.floss
+    chart.key.has(listed.entry)
+      and (chart.cells.any(cell => cell?.floss == floss)
+        or chart.backstitching.colors.values().has(floss))
   }
 
   claim every i in 1..result.size {
@@ -58,13 +89,19 @@ pub fn estimate_all(chart: Chart, fabric: Fabric) -> List<Estimate> {
   claim every listed in result { has_its_count(listed, chart) }
   claim every listed in result { has_its_runs(listed, chart, fabric) }
   claim every listed in result { has_its_length(listed, fabric) }
+  claim every listed in result {
+    has_its_backstitch(listed.backstitch, listed.entry.floss, chart, fabric)
+  }
+
   claim every listed in result { has_enough_skeins(listed, fabric) }
 
   // Nobody comes home without a color that they need.
   claim every listed in result { listed.skeins >= 1 }
 
   key = chart.key.sorted_by(entry => entry.floss.number())
-  key.map(entry => estimate(chart, entry, fabric)).filter(it => it.count.total() > 0)
+  key
+    .map(entry => estimate(chart, entry, fabric))
+    .filter(it => it.count.total() + it.backstitch.count > 0)
 }
 
 spec fn has_its_count(listed: Estimate, chart: Chart) -> Bool {
@@ -88,16 +125,42 @@ spec fn has_its_runs(listed: Estimate, chart: Chart, fabric: Fabric) -> Bool {
 // The length is that of the listed crosses and of the runs' hops, to a micrometer for each run.
 spec fn has_its_length(listed: Estimate, fabric: Fabric) -> Bool {
   (usage, runs) = (listed.usage, listed.runs.size)
-  covers(usage.crosses, in_crosses(listed.count.full, listed.count.half), fabric, runs)
+  covers(usage.stitches, in_crosses(listed.count.full, listed.count.half), fabric, runs)
     and covers(usage.hops, in_hops(listed.runs), fabric, runs)
     and has_tails(usage, runs)
     and has_spare(usage, fabric)
 }
 
+// The count and the style are the chart's, and the runs work each backstitch once, within the
+// limit.
+spec fn has_its_backstitch(
+  listed: BackstitchEstimate,
+  floss: Floss,
+  chart: Chart,
+  fabric: Fabric,
+) -> Bool {
+  colors = chart.backstitching.colors
+  listed.count == colors.values().count(it => it == floss)
+    and listed.style == chart.backstitching.styles.get(floss)
+    and (every link: Link {
+      worked_in(listed.runs).count_of(link) == Int(colors.get(link) == floss)
+    })
+    and (every run in listed.runs { hops_within(run, fabric.hop_limit) })
+    and is_backstitch_length(listed.usage, listed.runs, fabric)
+}
+
+spec fn is_backstitch_length(usage: Usage, runs: [BackstitchRun], fabric: Fabric) -> Bool {
+  covers(usage.stitches, in_backstitches(runs), fabric, runs.size)
+    and covers(usage.hops, in_backstitch_hops(runs), fabric, runs.size)
+    and has_tails(usage, runs.size)
+    and has_spare(usage, fabric)
+}
+
 // At 8 meters of six strands each, the skeins are enough, and one fewer wouldn't be.
 spec fn has_enough_skeins(listed: Estimate, fabric: Fabric) -> Bool {
-  usage = listed.usage
-  needed = (usage.crosses + usage.hops + usage.tails + usage.spare) * fabric.strands
+  (crosses, lines) = (listed.usage, listed.backstitch.usage)
+  needed = (crosses.stitches + crosses.hops + crosses.tails + crosses.spare) * fabric.strands
+    + (lines.stitches + lines.hops + lines.tails + lines.spare) * fabric.backstitch_strands
   listed.skeins * 48_000_000 >= needed > (listed.skeins - 1) * 48_000_000
 }
 
@@ -105,37 +168,77 @@ fn estimate(chart: Chart, entry: KeyEntry, fabric: Fabric) -> Estimate {
   claim result.entry == entry and has_its_count(result, chart)
   claim has_its_runs(result, chart, fabric)
   claim has_its_length(result, fabric)
+  claim has_its_backstitch(result.backstitch, entry.floss, chart, fabric)
   claim has_enough_skeins(result, fabric)
-  claim if result.count.full + result.count.half > 0 { result.skeins >= 1 }
+  claim if result.count.full + result.count.half + result.backstitch.count > 0 {
+    result.skeins >= 1
+  }
 
   runs = plan_runs(chart, entry.floss, fabric.hop_limit)
   usage = measure(runs, fabric)
-  skeins = skeins_for(usage.total(), fabric.strands)
+  backstitch = estimate_backstitch(chart, entry.floss, fabric)
+  skeins = skeins_for(in_single_strands(usage, backstitch.usage, fabric))
   count = count_of(chart, entry.floss)
   proof same_crosses(runs.flat_map(run => run.steps), chart.stitches_of(entry.floss))
-  Estimate { entry, count, runs, usage, skeins }
+  Estimate { entry, count, runs, usage, backstitch, skeins }
+}
+
+fn estimate_backstitch(chart: Chart, floss: Floss, fabric: Fabric) -> BackstitchEstimate {
+  claim has_its_backstitch(result, floss, chart, fabric)
+
+  runs = plan_backstitch(chart, floss, fabric.hop_limit)
+  BackstitchEstimate {
+    style: chart.backstitching.styles.get(floss),
+    count: chart.backstitching.links_of(floss).size,
+    usage: measure_backstitch(runs, fabric),
+    runs,
+  }
 }
 
 fn measure(runs: [Run], fabric: Fabric) -> Usage {
-  claim covers(result.crosses, in_steps(runs.flat_map(run => run.steps)), fabric, runs.size)
+  claim covers(result.stitches, in_steps(runs.flat_map(run => run.steps)), fabric, runs.size)
   claim covers(result.hops, in_hops(runs), fabric, runs.size)
   claim has_tails(result, runs.size) and has_spare(result, fabric)
 
   var usage = Usage {}
   for done, run in runs {
-    invariant covers(usage.crosses, in_steps(runs[..done].flat_map(it => it.steps)), fabric, done)
+    invariant covers(usage.stitches, in_steps(runs[..done].flat_map(it => it.steps)), fabric, done)
     invariant covers(usage.hops, in_hops(runs[..done]), fabric, done)
     invariant has_tails(usage, done) and usage.spare == 0
 
-    crosses = micrometers(crosses_length(run), fabric)
-    hops = micrometers(hop_lengths(run).sum(), fabric)
-    usage.crosses += crosses
-    usage.hops += hops
-    usage.tails += 2 * tail_length * lengths_to_cut(crosses + hops)
+    usage.add_run(crosses_length(run), hop_lengths(run).sum(), fabric)
   }
 
-  usage.spare = (usage.total() * fabric.spare_percent).ceil_div(100)
+  usage.add_spare(fabric)
   usage
+}
+
+fn measure_backstitch(runs: [BackstitchRun], fabric: Fabric) -> Usage {
+  claim is_backstitch_length(result, runs, fabric)
+
+  var usage = Usage {}
+  for done, run in runs {
+    invariant covers(usage.stitches, in_backstitches(runs[..done]), fabric, done)
+    invariant covers(usage.hops, in_backstitch_hops(runs[..done]), fabric, done)
+    invariant has_tails(usage, done) and usage.spare == 0
+
+    usage.add_run(backstitches_length(run), backstitch_hop_lengths(run).sum(), fabric)
+  }
+
+  usage.add_spare(fabric)
+  usage
+}
+
+// Adds a run whose stitches and hops cover these distances on the grid.
+fn Usage.add_run(edit self, stitched: Int, hopped: Int, fabric: Fabric) {
+  (stitches, hops) = (micrometers(stitched, fabric), micrometers(hopped, fabric))
+  @stitches += stitches
+  @hops += hops
+  @tails += 2 * tail_length * lengths_to_cut(stitches + hops)
+}
+
+fn Usage.add_spare(edit self, fabric: Fabric) {
+  @spare = (@total() * fabric.spare_percent).ceil_div(100)
 }
 
 // Whether a length of thread spans a distance on this fabric, with at most `slack` left over.
@@ -168,11 +271,11 @@ spec fn in_hops(runs: [Run]) -> Int { runs.sum(run => hop_lengths(run).sum()) }
 // There are two tails of 4 cm for each 37 cm that's stitched, rounded up in each run.
 spec fn has_tails(usage: Usage, runs: Int) -> Bool {
   usage.tails >= 80_000 * runs
-    and usage.tails * 37 >= (usage.crosses + usage.hops) * 8 >= (usage.tails - 80_000 * runs) * 37
+    and usage.tails * 37 >= (usage.stitches + usage.hops) * 8 >= (usage.tails - 80_000 * runs) * 37
 }
 
 spec fn has_spare(usage: Usage, fabric: Fabric) -> Bool {
-  rest = usage.crosses + usage.hops + usage.tails
+  rest = usage.stitches + usage.hops + usage.tails
   usage.spare * 100 >= rest * fabric.spare_percent > (usage.spare - 1) * 100
 }
 
@@ -196,6 +299,38 @@ fn hop_lengths(run: Run) -> List<Int> {
   )
 }
 
+// A backstitch takes three times a square's side, or three times its diagonal.
+spec fn in_backstitches(runs: [BackstitchRun]) -> Int { runs.sum(run => in_backstitch_run(run)) }
+
+spec fn in_backstitch_run(run: BackstitchRun) -> Int {
+  run.passes.sum(pass => if pass.entry().x == pass.exit().x or pass.entry().y == pass.exit().y {
+    3_000_000
+  } else {
+    4_242_642
+  })
+}
+
+spec fn in_backstitch_hops(runs: [BackstitchRun]) -> Int {
+  runs.sum(run => backstitch_hop_lengths(run).sum())
+}
+
+// Each lies once on the front, and twice behind.
+fn backstitches_length(run: BackstitchRun) -> Int {
+  claim result == in_backstitch_run(run)
+
+  run.passes.sum(pass => 3 * if pass.link.is_diagonal() { leg } else { side })
+}
+
+fn backstitch_hop_lengths(run: BackstitchRun) -> List<Int> {
+  claim result.size == run.passes.size - 1
+  claim every i, length in result {
+    (from, to) = (run.passes[i].exit(), run.passes[i + 1].entry())
+    is_root(length, (to.x - from.x) * (to.x - from.x) + (to.y - from.y) * (to.y - from.y))
+  }
+
+  run.hops().map(span => root(span.length_squared()))
+}
+
 spec fn is_root(distance: Int, squared: Int) -> Bool {
   exact = squared * 1_000_000 * 1_000_000
   (distance == 0 and exact == 0)
@@ -216,6 +351,10 @@ pub fn longest_hop(estimates: [Estimate]) -> F64 {
     for run in color.runs {
       for length in hop_lengths(run) { longest = max(longest, length) }
     }
+
+    for run in color.backstitch.runs {
+      for length in backstitch_hop_lengths(run) { longest = max(longest, length) }
+    }
   }
 
   F64(longest) / F64(side)
@@ -233,16 +372,20 @@ fn lengths_to_cut(stitched: Int) -> Int {
   stitched.ceil_div(cut_length - 2 * tail_length)
 }
 
-fn skeins_for(length: Int, strands: Strands) -> Int {
-  // At 8 meters of six strands each, the skeins are enough, and one fewer wouldn't be.
-  claim result * 48_000_000 >= length * strands > (result - 1) * 48_000_000
-
-  (length * strands).ceil_div(skein_length * strands_per_skein)
+fn in_single_strands(crosses: Usage, backstitch: Usage, fabric: Fabric) -> Int {
+  crosses.total() * fabric.strands + backstitch.total() * fabric.backstitch_strands
 }
 
-// How many skeins a length uses up, with the fraction.
-pub fn skeins_used(length: Int, strands: Strands) -> F64 {
-  F64(length * strands) / F64(skein_length * strands_per_skein)
+fn skeins_for(single_strand: Int) -> Int {
+  // At 8 meters of six strands each, the skeins are enough, and one fewer wouldn't be.
+  claim result * 48_000_000 >= single_strand > (result - 1) * 48_000_000
+
+  single_strand.ceil_div(skein_length * strands_per_skein)
+}
+
+// How many skeins a color uses up, with the fraction.
+pub fn Estimate.skeins_used(self, fabric: Fabric) -> F64 {
+  F64(in_single_strands(@usage, @backstitch.usage, fabric)) / F64(skein_length * strands_per_skein)
 }
 
 pub fn length_text(length: Int) -> Text { "{(F64(length) / F64(meter)).to_fixed(2)} m" }

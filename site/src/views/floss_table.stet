@@ -2,8 +2,9 @@
 import fields { Fields }
 import extra/data_table { Query, column }
 import ../rules/chart { KeyEntry }
+import ../rules/fabric { Fabric }
 import ../rules/floss { Floss }
-import ../rules/thread { Estimate, length_text, skeins_used }
+import ../rules/thread { Estimate, length_text }
 import ../state/work
 import ./swatch { PrintedSwatch }
 
@@ -17,11 +18,12 @@ data Purchase {
   hops: Int,
   length: Int,
   skeins: Int,
+  skeins_used: F64,
 }
 
 Purchase is Fields
 
-fn purchase(estimate: Estimate) -> Purchase {
+fn purchase(estimate: Estimate, fabric: Fabric) -> Purchase {
   Purchase {
     entry: estimate.entry,
     number: estimate.entry.floss.number().zero_pad(4),
@@ -32,6 +34,7 @@ fn purchase(estimate: Estimate) -> Purchase {
     hops: estimate.usage.hops,
     length: estimate.usage.total(),
     skeins: estimate.skeins,
+    skeins_used: estimate.skeins_used(fabric),
   }
 }
 
@@ -52,7 +55,7 @@ pub view FlossTable(is_for_paper: Bool = false) {
     )
   )
   live table = data_table.table(
-    work.estimates.map(purchase),
+    work.estimates.map(it => purchase(it, work.fabric)),
     row => row.entry.floss.code,
     @columns,
     @query,
@@ -88,7 +91,7 @@ view ColorName(floss: Floss) {
 
 // The number to buy, beside a gauge of how much of it gets used.
 view Skeins(row: Purchase) {
-  percent = (100.0 * skeins_used(row.length, work.fabric.strands) / F64(row.skeins)).ceil()
+  percent = (100.0 * row.skeins_used / F64(row.skeins)).ceil()
 
   <span class="keyed">
     <span

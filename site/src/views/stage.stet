@@ -81,7 +81,7 @@ view TravelCaption() {
   <p class="caption muted">
     if @traced is some(estimate) {
       <b>
-        "{estimate.entry.floss.label()}: {estimate.runs.size.with_noun("run")}, "
+        "{estimate.entry.floss.label()}: {estimate.run_count().with_noun("run")}, "
         "longest hop {longest_hop([estimate]).to_fixed(1)} squares"
       </b>
       "Lines are thread behind the cloth, and a dot starts each run."

@@ -1,7 +1,8 @@
 .part-0 { --part: #5f7f9c }
-.part-1 { --part: #c9474f }
-.part-2 { --part: #d9a23a }
-.part-3 { --part: #b9b1a3 }
+.part-1 { --part: #5d8f5a }
+.part-2 { --part: #c9474f }
+.part-3 { --part: #d9a23a }
+.part-4 { --part: #b9b1a3 }
 
 .bar {
   display: flex;
@@ -16,6 +17,7 @@
 
 .breakdown {
   display: flex;
+  flex-wrap: wrap;
   justify-content: space-between;
   gap: 0.25rem;
   margin: 0;
@@ -40,3 +42,7 @@ dt::before {
 dd { margin: 0; font-variant-numeric: tabular-nums }
 
 .reading { display: flex; justify-content: space-between }
+
+.beside { display: grid; grid-template-columns: 1fr 1fr; align-items: center; column-gap: 0.625rem }
+
+.beside select { width: 100%; min-width: 0 }

@@ -9,7 +9,7 @@ pub view ThreadPanel() {
     <header>
       <h2>"Thread"</h2>
       <strong class="thread-total">
-        "{length_text(work.estimates.sum(it => it.usage.total()))} from "
+        "{length_text(work.estimates.sum(it => it.length()))} from "
         {work.estimates.sum(it => it.skeins).with_noun("skein")}
       </strong>
     </header>
@@ -20,17 +20,18 @@ pub view ThreadPanel() {
 
 view Breakdown() {
   live parts = [
-    ("Crosses", work.estimates.sum(it => it.usage.crosses)),
-    ("Hops", work.estimates.sum(it => it.usage.hops)),
-    ("Tails", work.estimates.sum(it => it.usage.tails)),
-    ("Spare", work.estimates.sum(it => it.usage.spare)),
-  ]
+    (0, "Crosses", work.estimates.sum(it => it.usage.stitches)),
+    (1, "Backstitch", work.estimates.sum(it => it.backstitch.usage.stitches)),
+    (2, "Hops", work.estimates.sum(it => it.usage.hops + it.backstitch.usage.hops)),
+    (3, "Tails", work.estimates.sum(it => it.usage.tails + it.backstitch.usage.tails)),
+    (4, "Spare", work.estimates.sum(it => it.usage.spare + it.backstitch.usage.spare)),
+  ].filter(((_, name, _)) => name != "Backstitch" or work.has_backstitch)
 
   <div class="bar" aria-hidden="true">
-    for i, (_, length) in @parts key i { <span class="part-{i}" style.flex-grow="{length}"></span> }
+    for (i, _, length) in @parts key i { <span class="part-{i}" style.flex-grow="{length}"></span> }
   </div>
   <dl class="breakdown">
-    for i, (name, length) in @parts key i {
+    for (i, name, length) in @parts key i {
       <div class="part-{i}"><dt>{name}</dt><dd>{length_text(length)}</dd></div>
     }
   </dl>
@@ -55,7 +56,7 @@ view Settings() {
       on.input={work.adjust(:hop_limit, design => design.fabric.hop_limit = value)}
     />
     <small class="run-count">
-      "That makes {work.estimates.sum(it => it.runs.size).with_noun("run")} to start and fasten off."
+      "That makes {work.estimates.sum(it => it.run_count()).with_noun("run")} to start and fasten off."
     </small>
   </label>
   <div class="fields">
@@ -70,6 +71,15 @@ view Settings() {
     </label>
     <SpareField/>
   </div>
+  <label class="beside">
+    "Backstitch strands"
+    <select
+      value={fabric.backstitch_strands}
+      on.change={work.change(design => design.fabric.backstitch_strands = value)}
+    >
+      for strands in 1..=3 { <option value="{strands}">"{strands}"</option> }
+    </select>
+  </label>
 }
 
 // This takes effect as it's typed, in the same way as the fabric's `CountField`.

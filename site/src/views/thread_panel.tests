@@ -1,5 +1,5 @@
 import test_tabs
-import ../steps { Bench, bare_bench, cloth }
+import ../steps { Bench, backstitch_bench, bare_bench, cloth }
 
 with test_tabs
 
@@ -90,4 +90,24 @@ test "a refused count leaves the one that it was typed over, even with no Enter 
   bench.tab.type("Threads per inch", "20")
   bench.enter("Threads per inch", "64")
   expect bench.text(".thread-total") == "0.49 m from 1 skein"
+}
+
+test "the panel and Travel allow for backstitch, and for the hop between two lines of it" {
+  bench = backstitch_bench()
+  bench.drag_holes((0, 5), (14, 5))
+  bench.drag_holes((18, 5), (32, 5))
+  expect bench.text(".thread-total") == "0.28 m from 1 skein"
+  expect bench.text(".breakdown div")
+    == "Crosses 0.00 m | Backstitch 0.15 m | Hops 0.01 m | Tails 0.08 m | Spare 0.04 m"
+  bench.tab.click("Travel")
+  (gap, line) = (bench.hole_at(16, 5), bench.hole_at(7, 5))
+  expect bench.text(".caption b") == "310 Black: 1 run, longest hop 4.0 squares"
+  expect bench.tab.color_at(cloth(), gap.0, gap.1).r < 100
+
+  bench.tab.type("Longest hop", "3")
+  expect bench.text(".thread-total") == "0.36 m from 1 skein"
+  expect bench.text(".run-count") == "That makes 2 runs to start and fasten off."
+  expect bench.text(".caption b") == "310 Black: 2 runs, longest hop 0.0 squares"
+  expect bench.tab.color_at(cloth(), gap.0, gap.1).r > 150
+  expect bench.tab.color_at(cloth(), line.0, line.1).r < 100
 }
