@@ -53,6 +53,10 @@
 
 .symbol.solid { fill: currentColor; stroke: none }
 
+.line { fill: none; stroke: currentColor; stroke-linecap: round; stroke-linejoin: round }
+
+.line-swatch { flex: none; width: 3.52em; height: 0.8em }
+
 .fields { display: grid; grid-template-columns: repeat(2, minmax(0, 1fr)); gap: 0.625rem }
 
 .fields :is(input, select) { width: 100%; min-width: 0 }

@@ -21,7 +21,7 @@
 
 .sheet > header b { flex: 1; overflow: hidden; text-overflow: ellipsis }
 
-/* The key has to fit 40 colors on one sheet. */
+/* The key has to fit 40 colors on one sheet, and the backstitch of six. */
 .sheet :global(.floss-table) {
   margin: 0;
   padding: 0;
@@ -42,9 +42,11 @@
 
 .sheet :global(.floss-table .swatch) { width: 1.4em; height: 1.4em }
 
-.sheet :global(.floss-table.short) { font-size: 1.2em }
+.sheet :global(.floss-tables.short) { font-size: 1.2em }
 
-.sheet :global(.floss-table.short :is(th, td)) { padding-block: 0.55em }
+.sheet :global(.floss-tables.short :is(th, td)) { padding-block: 0.55em }
+
+.sheet :global(.floss-tables.long) { font-size: 0.85em }
 
 @media screen {
   .printing { display: grid; grid-template: 100% / 16rem minmax(0, 1fr); height: 100% }

@@ -9,7 +9,7 @@ import ../rules/symbols { Symbol }
 import ../state/tools
 import ../state/work
 import ./floss_picker { FlossPicker }
-import ./swatch { Swatch }
+import ./swatch { LineSwatch, Swatch }
 
 type Purpose = add | replace(Floss)
 
@@ -68,8 +68,10 @@ view ColorRow(entry: KeyEntry, on.replace) {
       <Swatch entry={entry}/>
       <span class="name">
         <b>{entry.floss.code}</b>" {entry.floss.title}"
-        if @backstitches > 0 {
-          <small class="backstitches muted">{backstitches_text(@backstitches)}</small>
+        if work.chart.backstitching.styles.get(entry.floss) is some(style) {
+          <small class="backstitches muted">
+            <LineSwatch style={style}/>{backstitches_text(@backstitches)}
+          </small>
         }
       </span>
       <span class="number muted">{@count.with_commas()}</span>

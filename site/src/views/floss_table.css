@@ -10,3 +10,9 @@
 }
 
 .gauge span { background-image: repeating-linear-gradient(115deg, #0000 0 3px, #0002 3px 4px) }
+
+h3 { margin: 0 0 0.25em; font-size: 1.125em; line-height: 1.3 }
+
+h3:not(:first-child) { margin-top: 1em }
+
+p { margin: 0 0 0.25em }

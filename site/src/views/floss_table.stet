@@ -1,12 +1,14 @@
-// The key and the shopping list in one table, for the screen and for paper.
+// The key and the shopping list in one, for the screen and for paper. Backstitch has a second
+// table.
 import fields { Fields }
 import extra/data_table { Query, column }
 import ../rules/chart { KeyEntry }
 import ../rules/fabric { Fabric }
 import ../rules/floss { Floss }
+import ../rules/line_styles { LineStyle }
 import ../rules/thread { Estimate, length_text }
 import ../state/work
-import ./swatch { PrintedSwatch }
+import ./swatch { LineSwatch, PrintedSwatch }
 
 data Purchase {
   entry: KeyEntry,
@@ -43,13 +45,31 @@ const headings = [
   ("hops", "In hops"), ("length", "In all"), ("skeins", "Skeins"),
 ]
 
+// The second table and the two headings take this many rows' room.
+live row_count = work.estimates.size
+  + if work.has_backstitch { work.chart.backstitching.styles.size + 3 } else { 0 }
+
 pub view FlossTable(is_for_paper: Bool = false) {
+  <div class="floss-tables" class.short={@row_count <= 20} class.long={@row_count > 40}>
+    if work.has_backstitch { <h3>"Crosses, and the skeins to buy"</h3> }
+    <PurchaseTable is_for_paper={is_for_paper}/>
+    if work.has_backstitch {
+      <h3>"Backstitch"</h3>
+      <p>
+        "Use {work.fabric.backstitch_strands.with_noun("strand")}. This thread is as well as the crosses', and the skeins above cover both."
+      </p>
+      <BackstitchTable is_for_paper={is_for_paper}/>
+    }
+  </div>
+}
+
+view PurchaseTable(is_for_paper: Bool) {
   // One page holds as many colors as a chart can have.
   var query = Query { page_size: 50 }
   live columns = headings.map(
     ((field, label)) => column(
       field,
-      label,
+      if field == "length" and work.has_backstitch { "For crosses" } else { label },
       sortable: not is_for_paper,
       numeric: field is not "number" | "title",
     )
@@ -66,7 +86,6 @@ pub view FlossTable(is_for_paper: Bool = false) {
     table={@table}
     label="Floss to buy"
     class="floss-table"
-    class.short={work.estimates.size <= 20}
     cards={not is_for_paper}
     empty="There's nothing to buy until you've stitched something."
   >
@@ -77,6 +96,72 @@ pub view FlossTable(is_for_paper: Bool = false) {
         "hops" => "{length_text(row.hops)}"
         "length" => "{length_text(row.length)}"
         "skeins" => <Skeins row={row}/>
+        else => "{@table.cell_text(row, field)}"
+      }
+    }
+  </data_table.Table>
+}
+
+data BackstitchRow {
+  floss: Floss,
+  style: LineStyle,
+  number: Text,
+  title: Text,
+  line: Text,
+  count: Int,
+  runs: Int,
+  hops: Int,
+  length: Int,
+}
+
+BackstitchRow is Fields
+
+fn backstitch_row(estimate: Estimate) -> BackstitchRow? {
+  (floss, backstitch) = (estimate.entry.floss, estimate.backstitch)
+  style = try backstitch.style
+  BackstitchRow {
+    floss,
+    style,
+    number: floss.number().zero_pad(4),
+    title: floss.title,
+    line: style.title,
+    count: backstitch.count,
+    runs: backstitch.runs.size,
+    hops: backstitch.usage.hops,
+    length: backstitch.usage.total(),
+  }
+}
+
+const backstitch_headings = [
+  ("number", "DMC"), ("title", "Color"), ("line", "Line style"), ("count", "Backstitches"),
+  ("runs", "Runs"), ("hops", "In hops"), ("length", "For backstitch"),
+]
+
+view BackstitchTable(is_for_paper: Bool) {
+  live columns = backstitch_headings.map(
+    ((field, label)) => column(
+      field,
+      label,
+      sortable: not is_for_paper,
+      numeric: field is not "number" | "title" | "line",
+    )
+  )
+  live table =
+    data_table.table(work.estimates.filter_map(backstitch_row), row => row.floss.code, @columns)
+
+  <data_table.Table
+    table={@table}
+    label="Backstitch"
+    class="floss-table backstitch-table"
+    cards={not is_for_paper}
+  >
+    view cell(row, field) {
+      match field {
+        "number" => <b>{row.floss.code}</b>
+        "title" => <ColorName floss={row.floss}/>
+        "line" => <span class="keyed"><LineSwatch style={row.style}/>{row.line}</span>
+        "hops" => "{length_text(row.hops)}"
+        "length" => "{length_text(row.length)}"
         else => "{@table.cell_text(row, field)}"
       }
     }

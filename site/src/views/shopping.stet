@@ -1,6 +1,7 @@
 // What to buy, and how that was worked out.
 import icons { Icon }
 import widgets/toasts
+import ../rules/counts { backstitches_text }
 import ../rules/fabric { margin_inches }
 import ../state/work
 import ./floss_table { FlossTable }
@@ -30,6 +31,9 @@ pub view Summary() {
       <dd>
         "Use {work.fabric.strands.with_noun("strand")}, over {work.fabric.threads_per_stitch.with_noun("thread")}"
       </dd>
+      if work.has_backstitch {
+        <dd>"Backstitch with {work.fabric.backstitch_strands.with_noun("strand")}"</dd>
+      }
       // These don't divide a skein's six strands, and the estimate counts all six.
       if work.fabric.strands is 4 | 5 {
         <dd>"Keep the leftover strands, and put them together."</dd>
@@ -47,6 +51,9 @@ pub view Summary() {
         "{work.estimates.sum(it => it.count.full).with_commas()} full and "
         "{work.estimates.sum(it => it.count.half).with_commas()} half crosses"
       </dd>
+      if work.has_backstitch {
+        <dd>{backstitches_text(work.estimates.sum(it => it.backstitch.count))}</dd>
+      }
     </div>
   </dl>
 }
@@ -63,13 +70,21 @@ view Method() {
         <b>"Travel. "</b>
         "Each leg on the front and each hop on the back is measured on your fabric. Every cross is finished before the next is begun."
       </li>
+      if work.has_backstitch {
+        <li>
+          <b>"Backstitch. "</b>
+          "It has runs of its own, which start from a loose end if there is one. Each takes three times its length, once in front and twice behind."
+        </li>
+      }
       <li>
         <b>"Tails. "</b>
         "A run is stitched in lengths of up to 45 cm, which lose 4 cm at each end. Then {work.fabric.spare_percent}% is added for tension and mistakes."
       </li>
       <li>
         <b>"Skeins. "</b>
-        "A skein is 8 m of six strands, and you use {work.fabric.strands} at a time. Each color is rounded up to whole skeins."
+        "A skein is 8 m of six strands, and you use {work.fabric.strands} at a time"
+        if work.has_backstitch { ", or {work.fabric.backstitch_strands} for backstitch" }
+        ". Each color is rounded up to whole skeins."
       </li>
     </ol>
   </section>

@@ -1,6 +1,6 @@
 import test_tabs { css, open_tab, role, wait }
-import ../rules/sketches { sketch }
-import ../steps { bare_bench, open_bench }
+import ../rules/sketches { outline, red, sketch }
+import ../steps { backstitch_bench, bare_bench, open_bench }
 
 with test_tabs
 
@@ -68,4 +68,58 @@ test "the list and the cover say to keep the leftovers, with four or five strand
       }
     }
   }
+}
+
+test "a color with only backstitch is listed with its style, bought and copied" {
+  bench = backstitch_bench()
+  bench.drag_holes((2, 2), (16, 2))
+  bench.tab.click("Shopping list")
+  expect bench.text("tbody tr")
+    == "310 Black 0 0 0 0.00 m 0.00 m 1 | 310 Black Beads 14 1 0.00 m 0.18 m"
+  expect bench.tab.name_of(css(".backstitch-table .line-swatch")) == "Beads line"
+  expect bench.tab.is_visible("14 backstitches")
+  bench.tab.click("Copy list")
+  expect bench.tab.copied()?.ends_with("\nDMC 310 Black: 1 skein\n") == true
+}
+
+test "the list and the key give backstitch apart from crosses, and its strands can add a skein" {
+  set_time_limit(2m)
+  var chart = sketch("{"R".repeat(41)} ".repeat(41))
+  outline(edit chart, red, [(0, 0), (41, 0), (41, 41), (0, 41), (0, 0)])
+  bench = open_bench(chart)
+  for (strands, skeins, used) in [(1, 1, 97), (2, 1, 99), (3, 2, 51)] {
+    bench.tab.click("Design")
+    bench.tab.type("Backstitch strands", "{strands}")
+    for screen in ["Shopping list", "Print"] {
+      bench.tab.click(screen)
+      [crosses, backstitch] = bench.tab.texts(css("tbody tr")) else panic("expected two rows")
+      expect crosses.starts_with("321 Red 1681 0 1 ") and crosses.ends_with(" 22.43 m {skeins}")
+      expect backstitch == "321 Red Beads 164 1 0.00 m 1.30 m"
+      expect bench.tab.name_of(css(".gauge")) == "{used}% used"
+      expect bench.tab.is_visible("Backstitch with {strands.with_noun("strand")}")
+    }
+  }
+}
+
+test "backstitch is no company for a lone cross, and outlasts Blend all and a replacement" {
+  var chart = sketch("NNN NRN NNN")
+  outline(edit chart, red, [(1, 1), (2, 1), (2, 2), (1, 2), (1, 1)])
+  bench = open_bench(chart)
+  expect bench.text(".specks .place") == "2, 2"
+  bench.tab.click("Blend all")
+  bench.tab.click("Shopping list")
+  expect bench.tab.texts(css("tbody tr"))[0] == "321 Red 0 0 0 0.00 m 0.00 m 1"
+  expect bench.text(".backstitch-table tbody tr") == "321 Red Beads 4 1 0.00 m 0.12 m"
+  for button in [
+    "Design",
+    "Change 321",
+    "Replace with another color…",
+    "336 Navy Blue",
+    "Shopping list",
+  ] {
+    bench.tab.click(button)
+  }
+
+  expect bench.text("tbody tr")
+    == "336 Navy Blue 9 0 1 0.02 m 0.19 m 1 | 336 Navy Blue Beads 4 1 0.00 m 0.12 m"
 }

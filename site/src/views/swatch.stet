@@ -1,6 +1,7 @@
 import colors { Color }
 import ../paint/sprites { ink_on }
 import ../rules/chart { KeyEntry }
+import ../rules/line_styles { LineStyle }
 import ../rules/symbols { Symbol }
 import ../rules/tints { paper, tint_of }
 import ../state/work
@@ -15,6 +16,17 @@ pub view PrintedSwatch(entry: KeyEntry) {
   behind = if work.design.layout.is_in_color { tint_of(entry.floss) } else { paper }
 
   <Patch symbol={entry.symbol} color={behind.color()}/>
+}
+
+// Two backstitches in a row, as the chart prints them.
+pub view LineSwatch(style: LineStyle) {
+  <svg class="line-swatch" viewBox="-1 -2.5 22 5" role="img" aria-label="{style.title} line">
+    <path
+      class="line"
+      stroke-width={style.weight}
+      d="M.5 0{style.tile.repeat(3)}M10.5 0{style.tile.repeat(3)}"
+    />
+  </svg>
 }
 
 view Patch(symbol: Symbol, color: Color) {
