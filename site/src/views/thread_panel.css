@@ -17,13 +17,15 @@
 
 .breakdown {
   display: flex;
-  flex-wrap: wrap;
   justify-content: space-between;
   gap: 0.25rem;
   margin: 0;
   font-size: 0.8125rem;
   line-height: 1.3;
 }
+
+/* With backstitch, the parts are too many for one row. */
+.breakdown:has(.part-1) { display: grid; grid-template-columns: repeat(3, 1fr) }
 
 .breakdown div { display: block }
 
@@ -43,6 +45,4 @@ dd { margin: 0; font-variant-numeric: tabular-nums }
 
 .reading { display: flex; justify-content: space-between }
 
-.beside { display: grid; grid-template-columns: 1fr 1fr; align-items: center; column-gap: 0.625rem }
-
-.beside select { width: 100%; min-width: 0 }
+.panel .fields { grid-template-columns: minmax(0, 1fr) auto minmax(0, 1fr) }

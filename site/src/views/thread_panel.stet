@@ -69,17 +69,17 @@ view Settings() {
         for strands in 1..=6 { <option value="{strands}">"{strands}"</option> }
       </select>
     </label>
+    <label>
+      "Backstitch strands"
+      <select
+        value={fabric.backstitch_strands}
+        on.change={work.change(design => design.fabric.backstitch_strands = value)}
+      >
+        for strands in 1..=3 { <option value="{strands}">"{strands}"</option> }
+      </select>
+    </label>
     <SpareField/>
   </div>
-  <label class="beside">
-    "Backstitch strands"
-    <select
-      value={fabric.backstitch_strands}
-      on.change={work.change(design => design.fabric.backstitch_strands = value)}
-    >
-      for strands in 1..=3 { <option value="{strands}">"{strands}"</option> }
-    </select>
-  </label>
 }
 
 // This takes effect as it's typed, in the same way as the fabric's `CountField`.
