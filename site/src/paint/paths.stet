@@ -31,6 +31,22 @@ pub fn half_symbols(stitches: [Placed], symbol: Symbol) -> Text {
   marks(stitches, wide_unit, kind => if kind == :full { "" } else { symbol.outline })
 }
 
+// Under a backstitch, a full cross's symbol is as small as a half cross's.
+pub fn small_symbols(stitches: [Placed], symbol: Symbol) -> Text {
+  marks(stitches, wide_unit, _ => symbol.outline)
+}
+
+// A half cross's corner marks, made large enough to show on both sides of a backstitch.
+pub fn wide_corner_marks(stitches: [Placed]) -> Text {
+  marks(stitches, unit, kind => wide_corners(kind))
+}
+
+table wide_corners(kind: Kind) -> Str {
+  :full    => ""
+  :rising  => "m-5 5v-5.4l5.4 5.4zm10-10v5.4l-5.4-5.4z"
+  :falling => "m-5-5v5.4l5.4-5.4zm10 10v-5.4l-5.4 5.4z"
+}
+
 pub fn corner_marks(stitches: [Placed]) -> Text { marks(stitches, unit, kind => kind.corner_marks) }
 
 pub fn patches(stitches: [Placed]) -> Text { marks(stitches, unit, _ => "m-5-5h10v10h-10z") }

@@ -1,8 +1,8 @@
 // A design's backstitches, and the line style of each color that has any.
 import ./floss { Floss }
-import ./grid { Area }
+import ./grid { Area, Square }
 import ./line_styles { LineStyle }
-import ./links { Link }
+import ./links { Link, diagonals_of }
 
 pub data Backstitch { link: Link, floss: Floss }
 
@@ -37,6 +37,10 @@ pub fn Backstitching.within(self, area: Area) -> List<Backstitch> {
   } else {
     none
   })
+}
+
+pub fn Backstitching.lies_across(self, square: Square) -> Bool {
+  diagonals_of(square).any(link => @colors.has(link))
 }
 
 pub fn Backstitching.links_of(self, floss: Floss) -> List<Link> {

@@ -1,5 +1,5 @@
 // The places where a backstitch can lie.
-import ./grid { Area, Hole }
+import ./grid { Area, Hole, Square }
 
 // The way from a link's start to its end. They're in the reading order of those ends.
 pub table Heading | across: Int | down: Int {
@@ -52,6 +52,26 @@ pub fn Link.fits(self, width: Int, height: Int) -> Bool {
 // Whether it's inside a box of squares, or on its edge.
 pub fn Link.is_within(self, area: Area) -> Bool {
   @moved(-area.columns.start, -area.rows.start).fits(area.columns.size(), area.rows.size())
+}
+
+// The square that it's printed and counted with. That's the one that it crosses, or else the one to
+// its left or above it, or at the grid's edge the only one.
+pub fn Link.square(self) -> Square {
+  (x, y) = (@start.x, @start.y)
+  match @heading {
+    :east => Square { x, y: max(y - 1, 0) }
+    :southwest => Square { x: x - 1, y }
+    :south => Square { x: max(x - 1, 0), y }
+    :southeast => Square { x, y }
+  }
+}
+
+pub fn diagonals_of(square: Square) -> [Link; 2] {
+  corner = Hole { x: square.x, y: square.y }
+  [
+    Link { start: corner, heading: :southeast },
+    Link { start: corner.moved(1, 0), heading: :southwest },
+  ]
 }
 
 // The eight links that end at a hole, in the reading order of their other ends.

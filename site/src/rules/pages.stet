@@ -4,6 +4,7 @@ import ./chart { Chart, Placed, Side }
 import ./counts { Count, count_of }
 import ./floss { Floss }
 import ./grid { Area, Band, Square }
+import ./links { Link }
 
 pub type Overlap = Int where 0 <= it <= 5
 
@@ -122,6 +123,10 @@ pub fn ChartPage.count(self, stitches: [Placed]) -> Count {
   }
 }
 
+pub fn ChartPage.count_backstitches(self, links: [Link]) -> Int {
+  links.count(link => @own.has(link.square()))
+}
+
 // A square is shaded just when the page shows it and doesn't count it.
 pub proof fn repeats_are_shaded(width: Side, height: Side, layout: Layout, square: Square) {
   claim every page in paginate(width, height, layout) {
@@ -164,4 +169,32 @@ proof fn first_stitch_adds(pages: [ChartPage], stitches: [Placed]) {
     == pages.sum(page => page.count(stitches[1..]).half) + if is_full { 0 } else { added }
 
   if not pages.is_empty() { first_stitch_adds(pages[1..], stitches) }
+}
+
+// The pages' counts of a color's backstitches add up to the chart's, even for those on its edges.
+pub proof fn backstitch_counts_add_up(chart: Chart, layout: Layout, floss: Floss) {
+  spec pages = paginate(chart.width, chart.height, layout)
+  spec links = chart.backstitching.links_of(floss)
+  claim pages.sum(page => page.count_backstitches(links))
+    == chart.backstitching.colors.values().count(it => it == floss)
+
+  links_counted_once(pages, links)
+}
+
+proof fn links_counted_once(pages: [ChartPage], links: [Link]) {
+  require every link in links { owners(pages, link.square()) == 1 }
+  claim pages.sum(page => page.count_backstitches(links)) == links.size
+
+  if not links.is_empty() {
+    links_counted_once(pages, links[1..])
+    first_link_adds(pages, links)
+  }
+}
+
+proof fn first_link_adds(pages: [ChartPage], links: [Link]) {
+  require not links.is_empty()
+  claim pages.sum(page => page.count_backstitches(links))
+    == pages.sum(page => page.count_backstitches(links[1..])) + owners(pages, links[0].square())
+
+  if not pages.is_empty() { first_link_adds(pages[1..], links) }
 }

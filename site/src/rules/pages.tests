@@ -1,4 +1,4 @@
-import ./sketches { red, sketch }
+import ./sketches { links_along, red, sketch }
 
 fn describe(area: Area) -> Text { "{area.columns.label()} by {area.rows.label()}" }
 
@@ -24,4 +24,13 @@ test "a stitch in the overlap is counted on the earlier page only" {
   stitches = sketch(".".repeat(37) + "RR/R`").stitches_of(red)
   counts = paginate(42, 1, Layout {}).map(page => page.count(stitches))
   expect counts == [Count { full: 2, half: 1 }, Count { full: 1, half: 1 }]
+}
+
+test "a backstitch's square is the one it crosses, or is above or left of it, or is the only one" {
+  for (from, to, (x, y)) in [
+    ((3, 5), (4, 6), (3, 5)), ((3, 6), (4, 5), (3, 5)), ((3, 5), (4, 5), (3, 4)),
+    ((3, 5), (3, 6), (2, 5)), ((3, 0), (4, 0), (3, 0)), ((0, 5), (0, 6), (0, 5)),
+  ] {
+    expect links_along(from, to)[0].square() == Square { x, y }
+  }
 }

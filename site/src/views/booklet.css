@@ -46,7 +46,7 @@
 
 .sheet :global(.floss-tables.short :is(th, td)) { padding-block: 0.55em }
 
-.sheet :global(.floss-tables.long) { font-size: 0.85em }
+.sheet :global(.floss-tables.long) { font-size: 0.8em }
 
 @media screen {
   .printing { display: grid; grid-template: 100% / 16rem minmax(0, 1fr); height: 100% }

@@ -1,7 +1,8 @@
 import test_tabs { BoundingBox, css, open_tab }
 import ../rules/chart { Chart, Stitch }
+import ../rules/floss { Floss }
 import ../rules/grid { Square }
-import ../rules/sketches { dark_red, sketch }
+import ../rules/sketches { black, dark_red, outline, six_lines, sketch }
 import ../rules/symbols { Symbol }
 import ../steps { Bench, open_bench }
 
@@ -187,4 +188,68 @@ test "the printout ends with its last sheet, even while a refused number's notic
   expect bench.text("#notices").starts_with("Threads per inch:")
   bench.tab.set_printing(true)
   expect bench.tab.bounding_box(css("body")).height == bench.tab.bounding_box(css(".sheets")).height
+}
+
+// How many backstitches some of a page's paths draw.
+fn lines(bench: Bench, selector: Str) -> Int {
+  if bench.tab.count(css(selector)) == 0 {
+    0
+  } else {
+    path(bench, selector).bytes.count(letter => letter == 'M')
+  }
+}
+
+test "a backstitch is counted on its square's page, and shaded where that square is repeated" {
+  var chart = Chart(80, 50)
+  outline(edit chart, black, [(35, 5), (45, 5)])
+  outline(edit chart, black, [(40, 10), (40, 14)])
+  bench = open_bench(chart)
+  bench.tab.click("Print")
+  expect bench.text("#page-2 .backstitch-table tbody tr").starts_with("310 Black Beads 14 2 ")
+  drawn = ["east:not(.repeated)", "south:not(.repeated)", "east.repeated", "south.repeated"]
+  for (overlap, shaded) in [("3 squares", [3, 4]), ("None", [0, 0])] {
+    bench.tab.type("Overlap", overlap)
+    expect bench.text(".line-key li") == "310: 9 backstitches | 310: 5 backstitches"
+    expect bench.tab.count(css(".page-key li")) == 0
+    expect drawn.map(it => lines(bench, "#page-3 .{it}")) == [5, 4, 0, 0]
+    expect drawn.map(it => lines(bench, "#page-4 .{it}")) == [5, 0, shaded[0], shaded[1]]
+  }
+}
+
+test "backstitch round the grid's edge is all counted, and a page says if it only repeats some" {
+  var chart = Chart(41, 51)
+  outline(edit chart, black, [(0, 0), (41, 0), (41, 51), (0, 51), (0, 0)])
+  outline(edit chart, dark_red, [(40, 49), (39, 50)])
+  bench = open_bench(chart)
+  bench.tab.click("Print")
+  expect [3, 4, 5, 6].map(page => bench.text("#page-{page} .line-key li")) == [
+    "310: 90 backstitches | 498: 1 backstitch",
+    "310: 51 backstitches | 498: backstitch only shaded",
+    "310: 41 backstitches | 498: backstitch only shaded",
+    "310: 2 backstitches | 498: backstitch only shaded",
+  ]
+}
+
+test "the cover draws backstitch in its color, and its legend has each color's line style" {
+  bench = open_bench(six_lines())
+  bench.tab.click("Print")
+  expect path(bench, ".finished .backstitch[stroke='#c72b3bff']") == "M0 10l10 0M10 10l10 0"
+  expect bench.text(".styles b") == "310 | 321 | 336 | 498 | 712 | 3799"
+  expect [1, 2, 3, 4, 5, 6].map(n => bench.tab.name_of(css(".styles span:nth-of-type({n}) svg")))
+    == ["Arrows line", "Beads line", "Zigzag line", "Double line", "Barred line", "Rings line"]
+}
+
+test "the key fits its sheet with the most rows that each size of type is used for" {
+  set_time_limit(2m)
+  (colors, styles) = each((11, 6), (16, 1), (31, 6), (36, 1), (40, 6))
+  var chart = Chart(40, 6)
+  for x, floss in Floss.all[..colors] {
+    _ = chart.add_color(floss)
+    chart.put(Square { x, y: 0 }, Stitch { floss })
+    if x < styles { outline(edit chart, floss, [(0, x), (1, x)]) }
+  }
+
+  tab = open_bench(chart).tab
+  tab.set_printing(true)
+  expect is_inside(tab.bounding_box(css(".backstitch-table")), tab.bounding_box(css("#page-2")))
 }

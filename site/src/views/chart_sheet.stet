@@ -1,15 +1,20 @@
 // One printed page of the symbol chart.
+import ../paint/lines { Setting }
 import ../paint/paths { half_symbol_scale, lines_in, unit }
-import ../rules/chart { KeyEntry, Placed }
+import ../rules/chart { Chart, KeyEntry, Placed }
+import ../rules/counts { backstitches_text }
 import ../rules/grid { Area }
+import ../rules/line_styles { LineStyle }
+import ../rules/links { Link }
 import ../rules/pages { ChartPage }
 import ../rules/symbols { Symbol }
 import ../rules/tints { shading, tint_of }
 import ../state/work
-import ./swatch { PrintedSwatch }
+import ./backstitch_lines { Batch, Lines }
+import ./swatch { LineSwatch, PrintedSwatch }
 
-// One color, and its stitches.
-pub data Layer { entry: KeyEntry, stitches: List<Placed> }
+// One color, with its crosses and its backstitch.
+pub data Layer { entry: KeyEntry, stitches: List<Placed>, style: LineStyle?, links: List<Link> }
 
 // The room for numbers and arrows at the top and the left.
 const gutter = 24
@@ -22,18 +27,23 @@ pub view ChartSheet(page: ChartPage, layers: [Layer]) {
     .map(layer => Layer {
       entry: layer.entry,
       stitches: layer.stitches.filter(placed => page.shown.has(placed.square)),
+      style: layer.style,
+      links: layer.links.filter(link => page.shown.has(link.square())),
     })
-    .filter(layer => not layer.stitches.is_empty())
+    .filter(layer => not layer.stitches.is_empty() or not layer.links.is_empty())
+  live has_backstitch = @shown.any(layer => not layer.links.is_empty())
 
   <Grid page={page} layers={@shown}/>
   <p>
     <b>"Stitches on this page. "</b>
     if not page.repeats().is_empty() {
-      "The squares shaded dark gray repeat earlier pages, and aren't counted again."
+      if @has_backstitch { "The squares and backstitches " } else { "The squares " }
+      "shaded dark gray repeat earlier pages, and aren't counted again."
     }
   </p>
-  <ul class="page-key">
+  <ul class="page-key" class.compact={@has_backstitch}>
     for layer in @shown key layer.entry.floss {
+      if layer.stitches.is_empty() { continue }
       count = page.count(layer.stitches)
       <li>
         <PrintedSwatch entry={layer.entry}/>
@@ -43,9 +53,52 @@ pub view ChartSheet(page: ChartPage, layers: [Layer]) {
     }
     if @shown.is_empty() { <li>"None"</li> }
   </ul>
+  if @has_backstitch { <LineKey page={page} layers={@shown}/> }
+}
+
+view LineKey(page: ChartPage, layers: [Layer]) {
+  <ul class="line-key">
+    for layer in layers key layer.entry.floss {
+      if layer.links.is_empty() { continue }
+      style = layer.style else continue
+      count = page.count_backstitches(layer.links)
+      <li>
+        <LineSwatch style={style}/>
+        <b>"{layer.entry.floss.code}: "</b>
+        if count == 0 { "backstitch only shaded" } else { {backstitches_text(count)} }
+      </li>
+    }
+  </ul>
+}
+
+fn batches(page: ChartPage, layers: [Layer], chart: Chart) -> List<(Batch, List<Link>)> {
+  var found = List<(Batch, List<Link>)>()
+  for layer in layers {
+    style = layer.style else continue
+    grouped = layer.links.group_by(link => Batch {
+      style,
+      heading: link.heading,
+      setting: setting_of(link, chart),
+      is_repeated: not page.own.has(link.square()),
+    })
+
+    found += grouped.into_list()
+  }
+
+  found
+}
+
+fn setting_of(link: Link, chart: Chart) -> Setting {
+  if not link.is_diagonal() { return :side }
+  if chart.at(link.square()) is none { :bare } else { :crossed }
 }
 
 view Grid(page: ChartPage, layers: [Layer]) {
+  live drawn = batches(page, layers, work.chart)
+  live sides = @drawn.filter(((batch, _)) => batch.setting == :side)
+  live repeated_sides =
+    @sides.filter(((batch, _)) => batch.is_repeated).flat_map(((_, links)) => links)
+
   layout = work.design.layout
   (left, top) = (page.shown.columns.start * unit, page.shown.rows.start * unit)
 
@@ -72,13 +125,49 @@ view Grid(page: ChartPage, layers: [Layer]) {
           d={paths.patches(layer.stitches.filter(placed => page.own.has(placed.square)))}
         />
       }
-      <Marks symbol={layer.entry.symbol} stitches={layer.stitches}/>
+    }
+    // The shading spreads round a repeated backstitch, which may be on the very edge of its strip.
+    if not @repeated_sides.is_empty() {
+      <path
+        class="spread"
+        stroke="{shading.color()}"
+        d={paths.backstitch_threads(@repeated_sides)}
+      />
     }
     <path class="fine" d={paths.grid_lines(page.shown, 1)}/>
     <path class="heavy" d={paths.grid_lines(page.shown, 10)}/>
     <Box class="border" area={page.own}/>
+    <Lines batches={@sides}/>
+    for layer in layers key layer.entry.floss { <Crosses layer={layer}/> }
+    <Lines batches={@drawn.filter(((batch, _)) => batch.setting != :side)}/>
     <Rulers shown={page.shown}/>
   </svg>
+}
+
+view Crosses(layer: Layer) {
+  backstitching = work.chart.backstitching
+  crossed = layer.stitches.filter(placed => backstitching.lies_across(placed.square))
+
+  if crossed.size < layer.stitches.size {
+    <Marks
+      symbol={layer.entry.symbol}
+      stitches={layer.stitches.filter(placed => not backstitching.lies_across(placed.square))}
+    />
+  }
+  if not crossed.is_empty() {
+    <CrossedMarks symbol={layer.entry.symbol} stitches={crossed}/>
+  }
+}
+
+// The marks of crosses that have a backstitch across them.
+pub view CrossedMarks(symbol: Symbol, stitches: [Placed]) {
+  <path
+    class="symbol crossed"
+    class.solid={symbol.is_solid}
+    transform="scale({half_symbol_scale})"
+    d={paths.small_symbols(stitches, symbol)}
+  />
+  <path class="symbol solid wide-corners" d={paths.wide_corner_marks(stitches)}/>
 }
 
 pub view Marks(symbol: Symbol, stitches: [Placed]) {

@@ -14,6 +14,10 @@ h2 {
   stroke-linecap: round;
 }
 
+.edging { stroke-width: 3; opacity: 0.45 }
+
+.backstitch { stroke-width: 2 }
+
 .guides { display: grid; grid-template-columns: 2fr 1fr; gap: 2em; margin-top: 1em }
 
 h3 { margin: 0 0 0.5em; font-size: 1.125em }
@@ -21,6 +25,10 @@ h3 { margin: 0 0 0.5em; font-size: 1.125em }
 ul { display: grid; gap: 0.375em; margin: 0; padding: 0 }
 
 li { display: flex; align-items: center; gap: 0.625em; margin: 0; padding: 0 }
+
+.styles { flex-wrap: wrap; row-gap: 0.125em }
+
+.styles :global(.line-swatch) { width: 2.64em; vertical-align: middle }
 
 .sample { width: 1.5em; height: 1.5em; border: 1px solid #777 }
 

@@ -1,12 +1,17 @@
 // The pattern's first page: the finished piece, what it needs, and how to read the chart.
 import ../paint/paths { unit }
+import ../paint/sprites { ink_on }
 import ../rules/chart { Kind, Placed, Stitch }
 import ../rules/grid { Band, Square }
+import ../rules/line_styles { LineStyle }
+import ../rules/links { diagonals_of }
 import ../rules/pages { ChartPage }
 import ../rules/tints { Ink, paper, shading }
 import ../state/work
-import ./chart_sheet { Box, Layer, Marks }
+import ./backstitch_lines { Batch, Lines }
+import ./chart_sheet { Box, CrossedMarks, Layer, Marks }
 import ./shopping { Summary }
+import ./swatch { LineSwatch }
 
 pub view Cover(layers: [Layer], pages: [ChartPage], first_number: Int) {
   <h2>{work.design.shown_title()}</h2>
@@ -15,7 +20,7 @@ pub view Cover(layers: [Layer], pages: [ChartPage], first_number: Int) {
   <div class="guides">
     <section>
       <h3>"Reading the chart"</h3>
-      <Legend/>
+      <Legend layers={layers}/>
     </section>
     <section>
       <h3>"How the pages fit together"</h3>
@@ -33,19 +38,54 @@ view Finished(layers: [Layer]) {
       for layer in layers key layer.entry.floss {
         <path stroke="{layer.entry.floss.color()}" d={paths.threads(layer.stitches)}/>
       }
+      for layer in layers key layer.entry.floss {
+        if layer.links.is_empty() { continue }
+        (color, threads) = (layer.entry.floss.color(), paths.backstitch_threads(layer.links))
+
+        // The edging shows up backstitch that's on crosses of its own color.
+        <path class="edging" stroke="{ink_on(color)}" d={threads}/>
+        <path class="backstitch" stroke="{color}" d={threads}/>
+      }
     </g>
   </svg>
 }
 
-view Legend() {
+view Legend(layers: [Layer]) {
   <ul>
     for kind in Kind.all {
       <li><Sample kind={kind} fill={paper}/>{kind.title}</li>
+    }
+    if layers.filter_map(layer => layer.style).first() is some(style) {
+      <BackstitchLegend layers={layers} example={style}/>
     }
     <li><Sample kind={:full} fill={shading}/>"Repeated from another page. Stitch it once."</li>
     <li>"The arrows at the edges point to the middle."</li>
     <li>"Fasten off rather than hop more than {work.fabric.hop_limit} squares."</li>
   </ul>
+}
+
+view BackstitchLegend(layers: [Layer], example: LineStyle) {
+  <li class="styles">
+    "Backstitch:"
+    for layer in layers key layer.entry.floss {
+      style = layer.style else continue
+      <span><LineSwatch style={style}/><b>" {layer.entry.floss.code}"</b></span>
+    }
+  </li>
+  <li>
+    <CrossedSample kind={:full} style={example}/>"Backstitch over a full cross,"
+    <CrossedSample kind={:falling} style={example}/>"and along a half cross"
+  </li>
+}
+
+view CrossedSample(kind: Kind, style: LineStyle) {
+  placed = Placed { square: Square { x: 0, y: 0 }, stitch: Stitch { floss: :dmc_310, kind } }
+  link = diagonals_of(placed.square)[0]
+
+  <svg class="sample" viewBox="0 0 {unit} {unit}" aria-hidden="true">
+    <CrossedMarks symbol={:plus} stitches={[placed]}/>
+    <Lines batches={[(Batch { style, heading: link.heading, setting: :crossed }, [link])]}/>
+  </svg>
 }
 
 view Sample(kind: Kind, fill: Ink) {

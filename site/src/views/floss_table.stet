@@ -56,7 +56,7 @@ pub view FlossTable(is_for_paper: Bool = false) {
     if work.has_backstitch {
       <h3>"Backstitch"</h3>
       <p>
-        "Use {work.fabric.backstitch_strands.with_noun("strand")}. This thread is as well as the crosses', and the skeins above cover both."
+        "Use {work.fabric.backstitch_strands.with_noun("strand")}. The skeins above already allow for this thread."
       </p>
       <BackstitchTable is_for_paper={is_for_paper}/>
     }

@@ -1,0 +1,55 @@
+// SVG paths for printed backstitch. Each is drawn as if its backstitches were level, and then
+// turned to their heading.
+import math { tau }
+import ../rules/line_styles { LineStyle, tile_length }
+import ../rules/links { Heading, Link }
+import ./paths { unit }
+
+// A backstitch lies along a side, across a bare square, or across a cross. There it leaves out its
+// middle, to show the symbol.
+pub type Setting = side | bare | crossed
+
+// A stretch of a backstitch that's drawn, which starts this far from its first hole.
+data Stretch { start: F64, tiles: Int }
+
+table stretches(setting: Setting) -> List<Stretch> {
+  :side    => [Stretch { start: 0.5, tiles: 3 }]
+  :bare    => [Stretch { start: 1.07, tiles: 4 }]
+  :crossed => [Stretch { start: 0.6, tiles: 1 }, Stretch { start: 10.54, tiles: 1 }]
+}
+
+pub table degrees(heading: Heading) -> F64 {
+  :east      => 0.0
+  :southeast => 45.0
+  :south     => 90.0
+  :southwest => 135.0
+}
+
+pub fn patterns(links: [Link], setting: Setting, style: LineStyle) -> Text {
+  along(links, setting, tiles => style.tile.repeat(tiles))
+}
+
+// The strip that's cleared under a pattern. It's a little longer, so that no grid line shows there.
+pub fn clearings(links: [Link], setting: Setting) -> Text {
+  spare = if setting == :side { 0.5 } else { 0.2 }
+  along(links, setting, tiles => "m-{spare} 0h{F64(tiles) * tile_length + 2.0 * spare}")
+}
+
+// The links all have the same heading.
+fn along(links: [Link], setting: Setting, mark_for: fn(Int) -> Text) -> Text {
+  first = links.first() else return ""
+  angle = degrees(first.heading) * tau / 360.0
+  (cosine, sine) = (angle.cos(), angle.sin())
+  var path = ""
+  for stretch in stretches(setting) {
+    mark = mark_for(stretch.tiles)
+    for link in links {
+      (x, y) = (F64(link.start.x * unit), F64(link.start.y * unit))
+      path.add(
+        "M{(x * cosine + y * sine + stretch.start).to_fixed(2)} {(y * cosine - x * sine).to_fixed(2)}{mark}"
+      )
+    }
+  }
+
+  path
+}

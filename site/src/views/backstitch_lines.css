@@ -1,0 +1,1 @@
+.clearing { fill: none; stroke-width: 3.2 }
