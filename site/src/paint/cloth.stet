@@ -78,7 +78,7 @@ fn paint_patches(pen: CanvasRenderingContext2D, chart: Chart, place: Placement) 
 // The pixel at which a column or a row starts.
 fn edge(origin: F64, line: Int, scale: F64) -> F64 { (origin + F64(line) * scale).round() }
 
-fn visible(origin: F64, pixels: Int, lines: Int, scale: F64) -> Band {
+pub fn visible(origin: F64, pixels: Int, lines: Int, scale: F64) -> Band {
   Band {
     start: (-origin / scale).floor().to_int_clamped(0, lines),
     end: ((F64(pixels) - origin) / scale).ceil().to_int_clamped(0, lines),

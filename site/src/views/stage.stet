@@ -140,7 +140,7 @@ fn paint(canvas: HTMLCanvasElement) {
   pen.global_alpha = 1
   paint_tens(pen, chart, color, place)
   pen.global_alpha = opacity
-  paint_backstitch(pen, chart.backstitching, place)
+  paint_backstitch(pen, chart, place)
   pen.global_alpha = 1
   if @traced is some(estimate) { paint_travel(pen, estimate, place) }
 }
