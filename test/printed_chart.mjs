@@ -5,6 +5,7 @@ import assert from "node:assert/strict";
 import { withPage } from "./support/chromium.mjs";
 import { grid, openDesign, symbols } from "./support/designs.mjs";
 import { cameraFlags, photograph } from "./support/photos.mjs";
+import { background, differences, inked, photographRow, samples, squareOf } from "./support/reading.mjs";
 
 // These have every gray and the darkest colors, whose tints are likeliest to pass for shading.
 const codes = `
@@ -29,22 +30,6 @@ const sheets = [
   { number: 6, left: 27, right: 34, top: 37, bottom: 44 },
 ];
 
-// A square is 10 units wide, and is looked at from its middle.
-const squareOf = (photo, column, row) => (x, y) => photo(10 * column + 5 + x, 10 * row + 5 + y);
-
-// The grays all over a square, short of the grid's lines, or over a smaller share of it.
-function samples(square, share = 1) {
-  const step = 0.3 * share;
-  return grid(25, 25, (x, y) => square(step * (x - 12), step * (y - 12))).flat();
-}
-
-const background = (square) => Math.max(...samples(square));
-
-// How much ink each sample has, from 0 to 1.
-const inked = (grays, behind) => grays.map((gray) => (behind - gray) / behind);
-
-const differences = (one, other) => one.filter((ink, i) => Math.abs(ink - other[i]) > 0.5).length;
-
 // A half cross has marks in the two corners where its thread ends.
 function readKind(square) {
   const corners = { "↖": [-3.8, -3.8], "↗": [3.8, -3.8], "↙": [-3.8, 3.8], "↘": [3.8, 3.8] };
@@ -60,14 +45,6 @@ function readStitch(square, key) {
   const misses = key.map((symbol) => differences(symbol, shape));
   const fewest = Math.min(...misses);
   return { color: fewest < shape.length / 20 ? misses.indexOf(fewest) : "not in the key", kind };
-}
-
-// Photographs the drawing in the row of a list or a table that starts with these words.
-async function photographRow(page, rows, words) {
-  const texts = await page.texts(rows);
-  const place = texts.findIndex((text) => text.startsWith(words));
-  assert.ok(place >= 0, `no row starts with "${words}"`);
-  return photograph(page, `${rows}:nth-child(${place + 1}) svg`);
 }
 
 async function readKey(page) {

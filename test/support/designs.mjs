@@ -8,13 +8,31 @@ export const symbols = `
   letter_k colon letter_r
 `.match(/\S+/g);
 
+export const lineStyles = ["beads", "double", "zigzag", "rings", "barred", "arrows"];
+
+// A backstitch has the `x` and `y` of its first hole, a `heading`, which is a place in this list, and
+// a `color`. Only the first six flosses have any, each in the line style at its own place.
+export const headings = [[1, 0], [-1, 1], [0, 1], [1, 1]];
+
 export function grid(width, height, valueAt) {
   const row = (y) => Array.from({ length: width }, (_, x) => valueAt(x, y));
   return Array.from({ length: height }, (_, y) => row(y));
 }
 
-function toFile({ title, fabric = {}, layout, flosses, rows }) {
-  const letters = "ABCDEFGHIJKLMNOPQRSTUVWXYZabcdefghijklmn";
+const letters = "ABCDEFGHIJKLMNOPQRSTUVWXYZabcdefghijklmn";
+
+function backstitchFields(backstitches, flosses, rows) {
+  const marks = grid(4 * (rows[0].length + 1), rows.length + 1, () => ".");
+  for (const { x, y, heading, color } of backstitches) marks[y][4 * x + heading] = letters[color];
+  const colors = [...new Set(backstitches.map(({ color }) => color))];
+  return {
+    line_styles: colors.map((color) => ({ floss: flosses[color], style: lineStyles[color] })),
+    backstitch_rows: marks.map((row) => row.join("")),
+  };
+}
+
+// With no `backstitches`, this is a file as it was saved before there were any.
+export function toFile({ title, fabric = {}, layout, flosses, rows, backstitches }) {
   const spell = (stitch) => (stitch ? letters[stitch.color] + stitch.kind : "..");
   return {
     title,
@@ -22,6 +40,7 @@ function toFile({ title, fabric = {}, layout, flosses, rows }) {
     layout,
     key: flosses.map((floss, i) => ({ floss, symbol: symbols[i] })),
     rows: rows.map((row) => row.map(spell).join("")),
+    ...(backstitches && backstitchFields(backstitches, flosses, rows)),
   };
 }
 
