@@ -4,24 +4,7 @@
 import assert from "node:assert/strict";
 import { withPage } from "./support/chromium.mjs";
 import { grid, openDesign } from "./support/designs.mjs";
-
-const codes = `
-  3713 760 353 349 321 902 899 3354 3685 718 550 209 800 796 3325 939 930 995 3808 503 955 699
-  368 3348 3345 937 3078 744 676 947 921 948 356 437 433 842 642 712 318 413
-`.match(/\S+/g);
-
-// A whole page has full and half crosses of all 40 colors, which gives it the longest key. The title
-// and the five strands give the cover the most text.
-const largest = {
-  title: "W".repeat(60),
-  fabric: { strands: 5 },
-  layout: { scale: "small", overlap: 5 },
-  flosses: codes.map((code) => `dmc_${code}`),
-  rows: grid(200, 200, (x, y) => ({
-    color: ((x >> 1) + 7 * (y >> 1)) % 40,
-    kind: "xxxrf"[(y >> 1) % 5],
-  })),
-};
+import { checkFit, codes, largest } from "./support/largest.mjs";
 
 // How many full and half crosses a color has in some of the design's squares.
 function countOf(code, squares) {
@@ -49,30 +32,16 @@ async function checkCounts({ texts }) {
   }
 }
 
-// The next two functions run in the page.
+// This runs in the page.
 function addUpPageCounts() {
   const text = [...document.querySelectorAll(".page-key li")].map((li) => li.textContent).join();
   return text.match(/\d+(?= (full|half))/g).reduce((sum, count) => sum + Number(count), 0);
 }
 
-function overflowingSheets() {
-  const overflows = (it) => it.scrollHeight > it.clientHeight || it.scrollWidth > it.clientWidth;
-  return [...document.querySelectorAll(".sheet")].filter(overflows).map((sheet) => sheet.id);
-}
-
 await withPage(process.env.SITE, async (page) => {
-  const { send, run } = page;
   await openDesign(page, largest);
-
-  // There's a cover, a key, and four rows of four pages, on A4 and then on Letter.
-  for (const [paperWidth, paperHeight] of [[8.27, 11.69], [8.5, 11]]) {
-    const { data } = await send("Page.printToPDF", { paperWidth, paperHeight });
-    assert.equal(atob(data).match(/\/Type \/Page\b/g).length, 18);
-  }
-
-  assert.equal(await run(addUpPageCounts), 200 * 200);
+  await checkFit(page);
+  assert.equal(await page.run(addUpPageCounts), 200 * 200);
   await checkCounts(page);
   assert.match((await page.texts("#page-1 .summary"))[0], /Keep the leftover strands/);
-  await send("Emulation.setEmulatedMedia", { media: "print" });
-  assert.deepEqual(await run(overflowingSheets), []);
 });

@@ -45,7 +45,7 @@ function connect(browser) {
   };
 }
 
-// Calls `use` with the open page, and then stops all that it started.
+// Calls `use` with the open page, stops all that it started, and returns what `use` did.
 export async function withPage(folder, use, extraFlags = []) {
   if (!findChromium()) {
     writeFileSync(process.env.SKIP_FILE, "Chromium isn't installed.");
@@ -80,7 +80,7 @@ export async function withPage(folder, use, extraFlags = []) {
       return (await run(read, selector)).map((text) => text.trim().replace(/\s+/g, " "));
     };
     await send("Page.navigate", { url: `http://127.0.0.1:${server.address().port}/` });
-    await use({ send, run, texts, waitForText });
+    return await use({ send, run, texts, waitForText });
   } finally {
     sendToBrowser("Browser.close");
     await exited;

@@ -45,7 +45,7 @@ export function toFile({ title, fabric = {}, layout, flosses, rows, backstitches
 }
 
 // This runs in the page.
-function chooseFile(contents) {
+export function chooseFile(contents) {
   const transfer = new DataTransfer();
   transfer.items.add(new File([JSON.stringify(contents)], "design.json"));
   const input = document.querySelector("header input[type=file]");

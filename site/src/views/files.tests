@@ -1,5 +1,6 @@
 import test_tabs { css, open_tab }
-import ../steps { Bench, bare_bench }
+import ../rules/sketches { six_lines }
+import ../steps { Bench, bare_bench, open_bench }
 
 with test_tabs
 
@@ -83,4 +84,26 @@ test "printing while the question is open prints the design, and doesn't replace
   bench.tab.set_printing(false)
   bench.tab.click("Cancel")
   expect bench.tab.value("Title") == "Trial"
+}
+
+test "a file with a backstitch off the grid, or one style for two colors, is refused" {
+  tab = open_bench(six_lines()).tab
+  good = tab.stored(:unsent, "design") else panic("nothing is saved")
+  for (name, sound, damaged) in [
+    ("off.json", `"A...A...`, `"AA..A...`),
+    ("twice.json", "rings", "beads"),
+  ] {
+    expect good.contains(sound)
+    tab.add_file(name, "application/json", good.replace(sound, damaged).bytes)
+    tab.type(css("header input[type=file]"), name)
+    expect tab.is_visible("{name} isn't a design that this page saved.") and tab.is_disabled("Undo")
+  }
+}
+
+test "the example has no backstitch, and keeps its figures" {
+  bench = Bench { tab: open_tab("/") }
+  expect bench.text(".thread-total") == "34.12 m from 9 skeins"
+  bench.tab.click("Print")
+  expect bench.tab.is_visible("Print 6 pages")
+    and not bench.tab.screen().lower_ascii().contains("backstitch")
 }
