@@ -1,4 +1,5 @@
 // A design's backstitches, and the line style of each color that has any.
+import ./chart { Side, longest_side }
 import ./floss { Floss }
 import ./grid { Area, Square }
 import ./line_styles { LineStyle }
@@ -45,6 +46,8 @@ pub fn Backstitching.lies_across(self, square: Square) -> Bool {
 
 pub fn Backstitching.links_of(self, floss: Floss) -> List<Link> {
   claim result.size == @colors.values().count(it => it == floss)
+  claim (result.size > 0) == @styles.has(floss)
+  claim every link in result { @colors.has(link) }
   claim every link: Link { result.count_of(link) == Int(@colors.get(link) == floss) }
 
   if not @styles.has(floss) { return [] }
@@ -91,10 +94,23 @@ pub fn Backstitching.lay(edit self, backstitches: [Backstitch]) -> Bool {
 
   var colors = @colors
   for it in backstitches { colors[it.link] = it.floss }
+  prove are_laid(backstitches, @colors, colors)
+  prove every link, floss in colors {
+    @styles.has(floss) or any it in backstitches { it.link == link and it.floss == floss }
+  }
 
   // A color that has just been covered gives up its style first.
   var styles = @styles.filter((floss, _) => is_used(colors, floss))
-  for it in backstitches {
+  for done, it in backstitches {
+    invariant are_distinct(styles) and every floss, _ in styles { is_used(colors, floss) }
+    invariant every floss, style in @styles {
+      not is_used(colors, floss) or styles.get(floss) == style
+    }
+
+    invariant every earlier in backstitches[..done] {
+      colors.get(earlier.link) != earlier.floss or styles.has(earlier.floss)
+    }
+
     if styles.has(it.floss) or colors.get(it.link) != it.floss { continue }
     styles[it.floss] = free_style(styles) else return false
   }
@@ -110,7 +126,7 @@ fn free_style(styles: Map<Floss, LineStyle>) -> LineStyle? {
 // Gives the colors the styles that they were saved with. Returns false unless each has its own, and
 // no other color has one.
 pub fn Backstitching.restyle(edit self, styles: Map<Floss, LineStyle>) -> Bool {
-  claim @colors == old @colors and (not result or @styles == styles)
+  claim identical(@colors, old @colors) and (not result or @styles == styles)
 
   is_shared = styles.any((one, style) => styles.any((other, it) => other != one and it == style))
   if is_shared
@@ -161,7 +177,14 @@ pub spec fn is_replaced(
 }
 
 // Moves all of it as one piece, and leaves out what's then off a grid of this size.
-pub fn Backstitching.moved(self, across: Int, down: Int, width: Int, height: Int) -> Backstitching {
+pub fn Backstitching.moved(
+  self,
+  across: Int,
+  down: Int,
+  width: Side,
+  height: Side,
+) -> Backstitching {
+  require -longest_side <= across <= longest_side and -longest_side <= down <= longest_side
   claim keeps_styles(self, result)
   claim every link: Link {
     result.colors.get(link)
@@ -170,6 +193,16 @@ pub fn Backstitching.moved(self, across: Int, down: Int, width: Int, height: Int
 
   var colors = Map<Link, Floss>()
   for link, floss in @colors {
+    invariant every _, color in colors { @styles.has(color) }
+    invariant every other: Link {
+      if other.fits(width, height) {
+        source = other.moved(-across, -down)
+        colors.get(other) == if _rest.has(source) { none } else { @colors.get(source) }
+      } else {
+        not colors.has(other)
+      }
+    }
+
     moved = link.moved(across, down)
     if moved.fits(width, height) { colors[moved] = floss }
   }

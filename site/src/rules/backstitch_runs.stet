@@ -14,6 +14,10 @@ pub fn Pass.entry(self) -> Hole {
 }
 
 pub fn Pass.exit(self) -> Hole {
+  // The needle comes up at one end of the backstitch, and goes down at the other.
+  claim (@entry(), result) == (@link.start, @link.end())
+    or (@entry(), result) == (@link.end(), @link.start)
+
   if @is_reversed { @link.start } else { @link.end() }
 }
 
@@ -32,34 +36,44 @@ pub fn BackstitchRun.hops(self) -> List<Span> {
   })
 }
 
-spec fn is_in_reach(from: Hole, to: Hole, limit: HopLimit) -> Bool {
-  (to.x - from.x) * (to.x - from.x) + (to.y - from.y) * (to.y - from.y) <= limit * limit
-}
-
-pub spec fn hops_within(run: BackstitchRun, limit: HopLimit) -> Bool {
+spec fn hops_within(run: BackstitchRun, limit: HopLimit) -> Bool {
   not run.passes.is_empty() and every i in 1..run.passes.size {
-    is_in_reach(run.passes[i - 1].exit(), run.passes[i].entry(), limit)
+    (from, to) = (run.passes[i - 1].exit(), run.passes[i].entry())
+    (to.x - from.x) * (to.x - from.x) + (to.y - from.y) * (to.y - from.y) <= limit * limit
   }
 }
 
-pub spec fn worked_in(runs: [BackstitchRun]) -> [Link] {
+spec fn worked_in(runs: [BackstitchRun]) -> [Link] {
   runs.flat_map(run => run.passes).map(pass => pass.link)
 }
 
-pub fn plan_backstitch(chart: Chart, floss: Floss, limit: HopLimit) -> List<BackstitchRun> {
-  // A run never hops farther than the limit.
-  claim every run in result { hops_within(run, limit) }
-
-  // Each of the color's backstitches is worked once, and nothing else is.
-  claim every link: Link {
-    worked_in(result).count_of(link) == Int(chart.backstitching.colors.get(link) == floss)
+// No run hops farther than the limit. Each of the color's backstitches is worked once, and nothing
+// else is.
+pub spec fn are_its_runs(
+  runs: [BackstitchRun],
+  floss: Floss,
+  chart: Chart,
+  limit: HopLimit,
+) -> Bool {
+  (every run in runs { hops_within(run, limit) }) and every link: Link {
+    worked_in(runs).count_of(link) == Int(chart.backstitching.colors.get(link) == floss)
   }
+}
+
+pub fn plan_backstitch(chart: Chart, floss: Floss, limit: HopLimit) -> List<BackstitchRun> {
+  claim are_its_runs(result, floss, chart, limit)
+  claim result.is_empty() == not chart.backstitching.styles.has(floss)
 
   links = chart.backstitching.links_of(floss)
   if links.is_empty() { return [] }
   offsets = offsets_within(limit)
   var unworked = Set.of(links), ends = Ends(chart, links), runs = List<BackstitchRun>()
   while not unworked.is_empty() {
+    invariant every run in runs { hops_within(run, limit) }
+    invariant every link: Link {
+      worked_in(runs).count_of(link) + Int(unworked.has(link)) == links.count_of(link)
+    }
+
     runs.push(work_run(edit unworked, edit ends, offsets, limit))
   }
 
@@ -81,6 +95,22 @@ fn work_run(
 
   var passes = List<Pass>(), next: Hole? = ends.first_start()
   while next is some(hole) {
+    invariant every link: Link {
+      passes.map(it => it.link).count_of(link)
+        == Int((old unworked).has(link)) - Int(unworked.has(link))
+    }
+
+    invariant if passes.is_empty() {
+      next is not none
+    } else {
+      hops_within(BackstitchRun { passes }, limit)
+    }
+
+    invariant if passes.last() is some(last) and next is some(to) {
+      from = last.exit()
+      (to.x - from.x) * (to.x - from.x) + (to.y - from.y) * (to.y - from.y) <= limit * limit
+    }
+
     pass = work_from(hole, edit unworked)
     ends.remove(pass.link)
     passes.push(pass)
@@ -92,6 +122,12 @@ fn work_run(
 
 // Of the backstitches at a hole, this takes the one whose other end is first in reading order.
 fn work_from(hole: Hole, edit unworked: Set<Link>) -> Pass {
+  claim result.entry() == hole
+  claim (old unworked).has(result.link)
+  claim every link: Link {
+    unworked.has(link) == (link != result.link and (old unworked).has(link))
+  }
+
   link = links_at(hole).first_where(it => unworked.has(it)) else panic("none is left at the hole")
   unworked.swap_remove(link)
   Pass { link, is_reversed: link.start != hole }
@@ -107,11 +143,10 @@ fn offsets_within(limit: HopLimit) -> List<(Int, Int)> {
 
   var offsets = List<(Int, Int)>()
   for down in -limit..=limit {
-    for across in -limit..=limit {
-      if across * across + down * down <= limit * limit { offsets.push((across, down)) }
-    }
+    for across in -limit..=limit { offsets.push((across, down)) }
   }
 
+  offsets.retain(((across, down)) => across * across + down * down <= limit * limit)
   offsets.sorted_by(((across, down)) => across * across + down * down)
 }
 
@@ -160,6 +195,10 @@ fn Ends.first_start(edit self) -> Hole {
 }
 
 fn Ends.nearest(self, from: Hole, offsets: [(Int, Int)]) -> Hole? {
+  claim if result is some(hole) {
+    any (across, down) in offsets { hole.x == from.x + across and hole.y == from.y + down }
+  }
+
   for (across, down) in offsets {
     hole = from.moved(across, down)
     if 0 <= hole.x < @columns

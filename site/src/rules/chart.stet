@@ -131,7 +131,7 @@ pub fn Chart.stitches_of(self, floss: Floss) -> List<Placed> {
 pub fn Chart.put(edit self, square: Square, cell: Stitch?) {
   require if cell is some(stitch) { @has_color(stitch.floss) }
   claim @width == old @width and @height == old @height and @key == old @key
-  claim @backstitching == old @backstitching
+  claim identical(@backstitching, old @backstitching)
   claim if @has_square(square) { @at(square) == cell }
   claim every other: Square { other == square or @at(other) == (old self).at(other) }
 
@@ -152,7 +152,7 @@ pub fn Chart.add_color(edit self, floss: Floss) -> Bool {
   claim result == @has_color(floss)
   claim result or Symbol.all.all(symbol => @uses_symbol(symbol))
   claim @cells == old @cells and @key.starts_with(old @key)
-  claim @backstitching == old @backstitching
+  claim identical(@backstitching, old @backstitching)
 
   if @has_color(floss) { return true }
   symbol = Symbol.all.first_where(symbol => not @uses_symbol(symbol)) else return false
@@ -180,7 +180,10 @@ pub fn Chart.lay(edit self, backstitches: [Backstitch]) -> Refusal? {
 
   fitting = backstitches.filter(it => it.link.fits(@width, @height))
   var changed = self
-  for it in fitting {
+  for done, it in fitting {
+    invariant every earlier in fitting[..done] { changed.has_color(earlier.floss) }
+    invariant identical(changed.backstitching, @backstitching)
+
     if not changed.add_color(it.floss) { return :no_symbol }
   }
 

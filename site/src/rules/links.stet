@@ -23,7 +23,15 @@ pub fn Link.between(one: Hole, other: Hole) -> Link {
   panic("the holes aren't neighbors")
 }
 
-pub fn Link.end(self) -> Hole { @start.moved(@heading.across, @heading.down) }
+pub fn Link.end(self) -> Hole {
+  // The holes are neighbors, and the start is first in reading order.
+  spec across = result.x - @start.x
+  spec down = result.y - @start.y
+  claim (down == 1 and -1 <= across <= 1) or (down == 0 and across == 1)
+  claim @is_diagonal() == (across != 0 and down != 0)
+
+  @start.moved(@heading.across, @heading.down)
+}
 
 pub fn Link.is_diagonal(self) -> Bool { @heading is :southwest | :southeast }
 
@@ -44,7 +52,11 @@ pub fn Link.upside_down(self, height: Int) -> Link {
 
 // Whether both holes are on a grid of this many squares.
 pub fn Link.fits(self, width: Int, height: Int) -> Bool {
-  claim result == every hole in [@start, @end()] { 0 <= hole.x <= width and 0 <= hole.y <= height }
+  claim result
+    == (0 <= @start.x <= width
+      and 0 <= @start.x + @heading.across <= width
+      and 0 <= @start.y
+      and @start.y + @heading.down <= height)
 
   @start.is_on_grid(width, height) and @end().is_on_grid(width, height)
 }
@@ -59,9 +71,8 @@ pub fn Link.is_within(self, area: Area) -> Bool {
 pub fn Link.square(self) -> Square {
   (x, y) = (@start.x, @start.y)
   match @heading {
-    :east => Square { x, y: max(y - 1, 0) }
-    :southwest => Square { x: x - 1, y }
-    :south => Square { x: max(x - 1, 0), y }
+    :east => Square { x, y: max(y, 1) - 1 }
+    :southwest | :south => Square { x: max(x, 1) - 1, y }
     :southeast => Square { x, y }
   }
 }
@@ -76,6 +87,8 @@ pub fn diagonals_of(square: Square) -> [Link; 2] {
 
 // The eight links that end at a hole, in the reading order of their other ends.
 pub fn links_at(hole: Hole) -> List<Link> {
+  claim every link in result { link.start == hole or link.end() == hole }
+
   arriving = Heading.all.reversed()
     .map(heading => Link { start: hole.moved(-heading.across, -heading.down), heading })
   arriving + Heading.all.map(heading => Link { start: hole, heading })

@@ -85,7 +85,7 @@ pub fn stamp(edit chart: Chart, stitches: [Placed]) -> Bool {
   }
 
   claim chart.width == old chart.width and chart.height == old chart.height
-  claim chart.backstitching == old chart.backstitching
+  claim identical(chart.backstitching, old chart.backstitching)
 
   // One that needs no new color is never refused.
   claim result or any placed in stitches { not (old chart).has_color(placed.stitch.floss) }

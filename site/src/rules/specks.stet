@@ -42,7 +42,7 @@ spec fn differs_only_in_crosses(one: Chart, other: Chart) -> Bool {
   one.width == other.width
     and one.height == other.height
     and one.key == other.key
-    and one.backstitching == other.backstitching
+    and identical(one.backstitching, other.backstitching)
 }
 
 // Whether a stitch of this color touches the square, at a side or a corner.

@@ -18,7 +18,7 @@ pub fn Stroke.apply(self, edit chart: Chart) {
     }
   }
 
-  claim chart.backstitching == old chart.backstitching
+  claim identical(chart.backstitching, old chart.backstitching)
 
   if @stitch is some(stitch) and not chart.add_color(stitch.floss) { return }
   for change in @changes(chart) { chart.put(change.square, change.stitch) }

@@ -1,11 +1,10 @@
 // How much thread each color takes, measured along the needle's path, and what to buy.
-import ./backstitch_runs { BackstitchRun, hops_within, plan_backstitch, worked_in }
+import ./backstitch_runs { BackstitchRun, are_its_runs, plan_backstitch }
 import ./chart { Chart, KeyEntry, Placed }
 import ./counts { Count, count_of }
 import ./fabric { Fabric }
 import ./floss { Floss }
 import ./line_styles { LineStyle }
-import ./links { Link }
 import ./needle { Step, hop }
 import ./runs { Run, are_apart, plan_runs, stays_within }
 
@@ -75,11 +74,10 @@ pub fn estimate_all(chart: Chart, fabric: Fabric) -> List<Estimate> {
     every j, other in result { i == j or one.entry.floss != other.entry.floss }
   }
 
+  claim every listed in result { chart.key.has(listed.entry) }
   claim every listed in result {
     floss = listed.entry.floss
-    chart.key.has(listed.entry)
-      and (chart.cells.any(cell => cell?.floss == floss)
-        or chart.backstitching.colors.values().has(floss))
+    chart.backstitching.styles.has(floss) or any cell in chart.cells { cell?.floss == floss }
   }
 
   claim every i in 1..result.size {
@@ -90,7 +88,15 @@ pub fn estimate_all(chart: Chart, fabric: Fabric) -> List<Estimate> {
   claim every listed in result { has_its_runs(listed, chart, fabric) }
   claim every listed in result { has_its_length(listed, fabric) }
   claim every listed in result {
-    has_its_backstitch(listed.backstitch, listed.entry.floss, chart, fabric)
+    has_its_backstitch(listed.backstitch, listed.entry.floss, chart)
+  }
+
+  claim every listed in result {
+    are_its_runs(listed.backstitch.runs, listed.entry.floss, chart, fabric.hop_limit)
+  }
+
+  claim every listed in result {
+    is_backstitch_length(listed.backstitch.usage, listed.backstitch.runs, fabric)
   }
 
   claim every listed in result { has_enough_skeins(listed, fabric) }
@@ -131,22 +137,12 @@ spec fn has_its_length(listed: Estimate, fabric: Fabric) -> Bool {
     and has_spare(usage, fabric)
 }
 
-// The count and the style are the chart's, and the runs work each backstitch once, within the
-// limit.
-spec fn has_its_backstitch(
-  listed: BackstitchEstimate,
-  floss: Floss,
-  chart: Chart,
-  fabric: Fabric,
-) -> Bool {
-  colors = chart.backstitching.colors
-  listed.count == colors.values().count(it => it == floss)
+// The count and the line style are the chart's.
+spec fn has_its_backstitch(listed: BackstitchEstimate, floss: Floss, chart: Chart) -> Bool {
+  listed.count == chart.backstitching.colors.values().count(it => it == floss)
     and listed.style == chart.backstitching.styles.get(floss)
-    and (every link: Link {
-      worked_in(listed.runs).count_of(link) == Int(colors.get(link) == floss)
-    })
-    and (every run in listed.runs { hops_within(run, fabric.hop_limit) })
-    and is_backstitch_length(listed.usage, listed.runs, fabric)
+    and (listed.count > 0) == chart.backstitching.styles.has(floss)
+    and (listed.count > 0) == (listed.runs.size > 0)
 }
 
 spec fn is_backstitch_length(usage: Usage, runs: [BackstitchRun], fabric: Fabric) -> Bool {
@@ -168,7 +164,9 @@ fn estimate(chart: Chart, entry: KeyEntry, fabric: Fabric) -> Estimate {
   claim result.entry == entry and has_its_count(result, chart)
   claim has_its_runs(result, chart, fabric)
   claim has_its_length(result, fabric)
-  claim has_its_backstitch(result.backstitch, entry.floss, chart, fabric)
+  claim has_its_backstitch(result.backstitch, entry.floss, chart)
+  claim are_its_runs(result.backstitch.runs, entry.floss, chart, fabric.hop_limit)
+  claim is_backstitch_length(result.backstitch.usage, result.backstitch.runs, fabric)
   claim has_enough_skeins(result, fabric)
   claim if result.count.full + result.count.half + result.backstitch.count > 0 {
     result.skeins >= 1
@@ -184,7 +182,9 @@ fn estimate(chart: Chart, entry: KeyEntry, fabric: Fabric) -> Estimate {
 }
 
 fn estimate_backstitch(chart: Chart, floss: Floss, fabric: Fabric) -> BackstitchEstimate {
-  claim has_its_backstitch(result, floss, chart, fabric)
+  claim has_its_backstitch(result, floss, chart)
+  claim are_its_runs(result.runs, floss, chart, fabric.hop_limit)
+  claim is_backstitch_length(result.usage, result.runs, fabric)
 
   runs = plan_backstitch(chart, floss, fabric.hop_limit)
   BackstitchEstimate {
@@ -303,11 +303,7 @@ fn hop_lengths(run: Run) -> List<Int> {
 spec fn in_backstitches(runs: [BackstitchRun]) -> Int { runs.sum(run => in_backstitch_run(run)) }
 
 spec fn in_backstitch_run(run: BackstitchRun) -> Int {
-  run.passes.sum(pass => if pass.entry().x == pass.exit().x or pass.entry().y == pass.exit().y {
-    3_000_000
-  } else {
-    4_242_642
-  })
+  run.passes.sum(pass => if pass.link.is_diagonal() { 4_242_642 } else { 3_000_000 })
 }
 
 spec fn in_backstitch_hops(runs: [BackstitchRun]) -> Int {
