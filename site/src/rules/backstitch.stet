@@ -94,6 +94,8 @@ pub fn Backstitching.lay(edit self, backstitches: [Backstitch]) -> Bool {
 
   var colors = @colors
   for it in backstitches { colors[it.link] = it.floss }
+
+  // So the only colors that can lack a style are among those that the next loop goes through.
   prove are_laid(backstitches, @colors, colors)
   prove every link, floss in colors {
     @styles.has(floss) or any it in backstitches { it.link == link and it.floss == floss }

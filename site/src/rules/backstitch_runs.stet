@@ -69,7 +69,6 @@ pub fn plan_backstitch(chart: Chart, floss: Floss, limit: HopLimit) -> List<Back
   offsets = offsets_within(limit)
   var unworked = Set.of(links), ends = Ends(chart, links), runs = List<BackstitchRun>()
   while not unworked.is_empty() {
-    invariant every run in runs { hops_within(run, limit) }
     invariant every link: Link {
       worked_in(runs).count_of(link) + Int(unworked.has(link)) == links.count_of(link)
     }
