@@ -14,7 +14,8 @@ It's written in Stet, whose pages are experimental. It has only been tried in Ch
 ## Using it
 
 1. **Design.** Paint full and half crosses on the example, or choose New for bare cloth or to start
-   from a picture. There are lines, outlines, fills, lettering, mirrors and copying. Enter your
+   from a picture. There are lines, outlines, fills, lettering, mirrors and copying, and
+   **Backstitch** for outlines and stems, which is dragged from hole to hole. Enter your
    fabric's threads per inch, and slide the longest hop that you'll carry thread. **Travel** shows
    the chosen color's thread behind the cloth. Lone stitches are ringed and listed, to blend into a
    neighbor, keep or unpick.
@@ -22,8 +23,8 @@ It's written in Stet, whose pages are experimental. It has only been tried in Ch
 3. **Print** makes a cover, the key and the chart, for A4 or Letter paper.
 
 Pinch, or hold Ctrl and scroll, to zoom. Each tool's tooltip gives its key. On the cloth, the arrow
-keys move and Space stitches. Escape drops a stroke. The browser keeps the design that's open, and
-Save and Open keep others as files.
+keys move and Space stitches, or draws a line while it's held. Escape drops a stroke. The browser
+keeps the design that's open, and Save and Open keep others as files.
 
 ## The rules that it keeps
 
@@ -34,31 +35,39 @@ with the right values, and draws and prints their answers, is only tested.
 | Rule | Proved | Only tested |
 |-|-|-|
 | Every color has its own symbol | A chart's key repeats no color or symbol, and has every stitch's color. Adding, removing or replacing a color leaves the others' symbols alone | The symbols look different. Each printed cross has the key's symbol, in black in both, and each half cross its own slant |
-| A listed count matches the chart | The shopping list has each stitched color once, and no other. Each has the key's symbol, and the numbers of its full and half crosses in the grid | The tables on screen and on paper show those figures |
+| A listed count matches the chart | The shopping list has each color with crosses or backstitch once, and no other. Each has the key's symbol, and the numbers of its full and half crosses in the grid | The tables on screen and on paper show those figures |
 | A run never hops past the limit | No hop in a listed color's runs is longer than the chosen limit, from the end of one stitch's last leg to the start of the next one's first. A listed run goes on while the route's next hop is within the limit. Joining two stitches takes the shortest hop that the first one's start allows, without coming up through the same hole | That the route uses those joins and goes to the nearest stitch in reach, and so that a run only ends when nothing at all is left in reach |
 | The overlap is shaded, and counted once | Each square is counted on one page, and the pages' counts add up to the chart's. A page repeats the chosen number of lines, and shades just what it shows and doesn't count. Every floss's tint is lighter than the shading, by at least a fifth of the way from black to white | The pages' order. Those squares are printed in those colors, as the cover's legend shows. Each page fits its paper, at the largest size |
-| You buy enough for the estimate | A color's length is that of its listed crosses and its runs' hops on your fabric, rounded up, with tails and the chosen spare. There are two tails for each run at least, and for each 37 cm. The skeins cover that length, one fewer wouldn't, and there's at least one | The exact number of tails. Nothing checks the model against real stitching |
+| You buy enough for the estimate | A color's length is that of its listed crosses and its runs' hops on your fabric, rounded up, with tails and the chosen spare. There are two tails for each run at least, and for each 37 cm. Its backstitch has a length of its own, from three times each one's side or diagonal, and its hops, tails and spare. The skeins cover the two, each times its own strands, one fewer wouldn't, and there's at least one | The exact number of tails. Nothing checks the model against real stitching |
 | Tidying only touches lone stitches | The list has just the stitches that are alone and aren't kept, each once, in reading order. Blend all changes only those stitches, and only to a color that then touches them. It leaves no stitch newly alone, and reports how many changed. Blending, keeping or unpicking one changes no other square. Keep all and Review change only which are kept | The list and the rings show those stitches |
 | Blend all prefers a patch, and spares what's kept | The suggestions are just the colors that touch a stitch, each once, in the order of their groups. A kept stitch that's alone is unchanged and still alone after Blend all. In one turn, a stitch that has a color of the first group joins a patch. One that's still listed at the end had no color outside the last group at its turn. Something changes just when a listed stitch has such a color | The order within a group, and that Blend all is made of those turns, each of which takes the top suggestion. These are compared with a plain model |
 | Replacing a color and resizing keep the design | Replacing changes just that color's stitches, in nothing but their color. A color that's new to the key takes over the symbol. Resizing moves the stitches as one piece, adds none, and loses just those that fall outside, which is none if neither side shrinks | The warning's count of stitches that are cut off |
 | A fill spares the other colors | Whatever mirrors are on, it only changes squares of the color that was clicked, or only bare ones | That it fills the whole patch, and no other but those under the mirrored clicks |
-| A motif is placed whole | Every square of the cloth that it covers gets its stitch, or else nothing changes. No other square changes, and a motif that needs no new color isn't refused | That one with new colors is placed if they fit in the key |
+| A motif is placed whole | Every square of the cloth that it covers gets its stitch, and all of its backstitch that's on the grid is laid, or else nothing changes. No other square or backstitch changes, and a motif that needs no new color or line style isn't refused | That one with new colors is placed if they fit in the key and the six styles. What Copy, Cut and Clear take, and Flip |
+| No two backstitch colors share a line style | Every chart has that, including one from a file. Its backstitches are on the grid and in the key's colors, and a color has a style just while it has any. Laying, unpicking, replacing, removing and resizing change no remaining color's style, and a replacement with none takes over the old one | That a drag is refused only if it would leave seven, which is compared with a plain model. That a style can be told in gray from the others and from the grid, and the symbol under it read |
+| A backstitch count matches the chart | Each listed color has the chart's number of backstitches and its style. The pages' counts add up to that number | Which square a backstitch belongs to, and so which page counts or shades it. The tables and keys show those figures |
+| Every backstitch is in exactly one run | A listed color's runs work each of its backstitches once, from one end to the other, and nothing else. No hop in them is longer than the limit | Where a run starts, that it goes on to the nearest end while one is in reach, and the ties. These are compared with a plain model |
+| Backstitch and crosses leave each other alone | Laying or unpicking backstitch changes no cross, and a refused drag changes nothing. Stitching, Unpick, Fill and tidying change no backstitch. Replacing or removing a color changes just that color's backstitch. Resizing moves it with the crosses, and loses just those with a hole off the grid | Which holes a drag joins, with or without mirrors, and the resize warning's count |
 
 Three things are checked as the page runs:
 
 - **No stitch is worked twice.** The proof that a color's runs hold each of its stitches once rests
-  on a check at each step of the route, which panics if it fails.
+  on a check at each step of the route, which panics if it fails. Likewise, a backstitch run
+  panics if it comes to a hole that has none left.
 - **A stitch's color is in the key** before it's put on the chart, wherever that isn't proved.
 - **Typed numbers and opened files** are refused if they're out of range or damaged.
 
 The other drawing tools, pictures, undo and saving are only tested.
 
-Three scripts check the printed pattern in the built site. test/printed_chart.mjs photographs a
+Five scripts check the printed pattern in the built site. test/printed_chart.mjs photographs a
 four-page chart of 40 colors in gray, under the print styles, and reads every square back from its
 pixels by the printed key. test/largest_chart.mjs prints the largest chart to PDF, and checks its
 pages and every count in their keys. test/open_dialogs.mjs checks that each tab gives the same PDF
-with a dialog or a notice open. Nothing has been checked on paper. A fourth, test/missed_release.mjs,
-checks a click that follows a press whose release the page never heard.
+with a dialog or a notice open. test/printed_backstitch.mjs matches single backstitches to the key by
+their pixels, with Small squares: on heavy lines, across each symbol, and in the shading.
+test/largest_backstitch.mjs reloads, saves, opens and prints the largest chart with 20,000 of them.
+Nothing has been checked on paper. A sixth, test/missed_release.mjs, checks a click that follows a
+press whose release the page never heard.
 
 ## What was decided where the brief is silent
 
@@ -125,6 +134,15 @@ crosses and changes none. Each pair of holes has one at most, so drawing again r
   other end comes first. So the order in which they were drawn changes no figure.
 - **Its square** is the one that it crosses, or else the one to its left or above it, or at the grid's
   edge the only one. It's printed wherever that square is, and shaded or counted as that square is.
+- **On the printed chart,** the styles are beads, double, zigzag, rings, barred and arrows. None is a
+  plain line, and the grid is cleared under them. Across a cross, a backstitch leaves out its middle,
+  and the symbol is as small as a half cross's. A half cross there has larger corner marks, which show
+  on both sides of it. The shading spreads round a repeated backstitch on its strip's edge.
+- **The shopping list and the key** have a second table for it, and the first table's lengths are then
+  the crosses' alone. The Thread panel and Travel add the two together. "Copy list" has the skeins for
+  both. With no backstitch, the list and the pattern don't mention it.
+- **Choosing a color** with Unpick backstitch in hand goes to Backstitch, and choosing a kind of cross
+  goes to Stitch. Pick up color only looks at crosses.
 - **A file** is damaged if it has a backstitch off the grid, or one line style for two colors. One from
   before backstitch opens with none, and keeps all its figures.
 
