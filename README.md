@@ -109,6 +109,23 @@ press whose release the page never heard.
 - **If the browser's data is cleared** while the page is open, the design stays, with a warning. The
   next change saves it again.
 
+## The stitched area
+
+It's the smallest box of whole squares that has every cross inside it, and every backstitch inside
+it or on its edge. With nothing stitched, it's the whole grid.
+
+- **It's at least one square each way.** If all that's stitched lies along one upright line of the
+  grid, it takes the column to the left, and along a level line, the row above. At the grid's edge it
+  takes the only one.
+- **The design's size and the fabric to cut** go by it, and so do the cover's size in squares, its
+  picture and its page map. The editor, its mirrors, the size beside Resize and files go by the grid.
+- **The chart** prints only that area, including any bare page inside it, and the arrows point to its
+  middle. The overlap repeats nothing from outside it.
+- **Columns and rows** keep the editor's numbers and heavy lines. Pages are measured off from the last
+  heavy line at or before the area's left edge, and likewise its top. So moving a design on its grid
+  can change how many pages it takes.
+- **The page map** draws a thin page wide and tall enough to hold its number, and so not to scale.
+
 ## Backstitch
 
 A backstitch joins two neighboring holes, along a square's side or either diagonal. It lies over the
@@ -132,12 +149,15 @@ crosses and changes none. Each pair of holes has one at most, so drawing again r
 - **Ties** go by reading order, which is row by row from the top, and left to right. Of holes that are
   equally near, the run takes the first. Of several backstitches at that hole, it takes the one whose
   other end comes first. So the order in which they were drawn changes no figure.
-- **Its square** is the one that it crosses, or else the one to its left or above it, or at the grid's
-  edge the only one. It's printed wherever that square is, and shaded or counted as that square is.
+- **Its square** is the one that it crosses, or else the one to its left or above it, or at the
+  stitched area's edge the only one inside. It's printed wherever that square is, and shaded or counted
+  as that square is.
 - **On the printed chart,** the styles are beads, double, zigzag, rings, barred and arrows. None is a
   plain line, and the grid is cleared under them. Across a cross, a backstitch leaves out its middle,
   and the symbol is as small as a half cross's. A half cross there has larger corner marks, which show
   on both sides of it. The shading spreads round a repeated backstitch on its strip's edge.
+- **Choose Medium or Large squares** if a half cross has backstitch along its slant and on all four
+  sides. With Small ones it's crowded, and its corner marks are hard to pick out.
 - **The shopping list and the key** have a second table for it, and the first table's lengths are then
   the crosses' alone. The Thread panel and Travel add the two together. "Copy list" has the skeins for
   both. With no backstitch, the list and the pattern don't mention it.
