@@ -35,6 +35,13 @@ pub data Area { columns: Band, rows: Band }
 
 pub fn Area.has(self, square: Square) -> Bool { @columns.has(square.x) and @rows.has(square.y) }
 
+// How many squares it is across, and down.
+pub fn Area.size(self) -> (Int, Int) { (@columns.size(), @rows.size()) }
+
+pub fn Area.of_grid(width: Int, height: Int) -> Area {
+  Area { columns: Band { start: 0, end: width }, rows: Band { start: 0, end: height } }
+}
+
 // The rectangle that has these squares at opposite corners.
 pub fn Area.between(one: Square, other: Square) -> Area {
   Area {
