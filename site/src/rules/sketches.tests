@@ -2,7 +2,7 @@
 import ./backstitch { Backstitch }
 import ./chart { Chart, Kind, Stitch }
 import ./floss { Floss }
-import ./grid { Hole, Square }
+import ./grid { Area, Hole, Square }
 import ./links { Heading, Link }
 
 pub const red = Floss.dmc_321
@@ -37,6 +37,15 @@ pub fn sketch(picture: Str) -> Chart {
     }
   }
 
+  chart
+}
+
+// Black crosses on a roomy grid, from one column and row to another. These count from 1.
+pub fn block(columns: (Int, Int), rows: (Int, Int)) -> Chart {
+  var chart = Chart(120, 120)
+  _ = chart.add_color(black)
+  area = Area.between(Square { x: columns.0, y: rows.0 }, Square { x: columns.1, y: rows.1 })
+  for square in area.squares() { chart.put(square.moved(-1, -1), Stitch { floss: black }) }
   chart
 }
 

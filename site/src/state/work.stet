@@ -4,6 +4,7 @@ import extra/undo { History }
 import ../rules/design { Design }
 import ../rules/design_file { to_file }
 import ../rules/sampler { sampler }
+import ../rules/stitched { stitched_area }
 import ../rules/thread { estimate_all }
 
 // The settings that change bit by bit, as they're typed or slid.
@@ -31,6 +32,7 @@ var open_step: Adjustment? = none
 
 pub live is_example = @design == sampler()
 pub live chart = @design.chart
+pub live stitched = stitched_area(@chart)
 pub live has_backstitch = not @chart.backstitching.colors.is_empty()
 pub live fabric = @design.fabric
 pub live estimates = estimate_all(@chart, @fabric)

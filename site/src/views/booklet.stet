@@ -21,10 +21,12 @@ live layers = work.estimates.map(it => Layer {
 })
 
 pub view Booklet() {
+  (width, height) = work.stitched.size()
+
   <div class="printing">
     <Options/>
     <div class="sheets">
-      <Sheet number={1} subject="{work.chart.width} × {work.chart.height} squares">
+      <Sheet number={1} subject="{width} × {height} squares">
         <Cover layers={@layers} pages={@chart_pages} first_number={first_chart_page}/>
       </Sheet>
       <Sheet number={2} subject="Key and shopping list">

@@ -30,11 +30,12 @@ pub view Cover(layers: [Layer], pages: [ChartPage], first_number: Int) {
 }
 
 view Finished(layers: [Layer]) {
-  (width, height) = ((work.chart.width + 4) * unit, (work.chart.height + 4) * unit)
+  (columns, rows) = (work.stitched.columns, work.stitched.rows)
+  (width, height) = ((columns.size() + 4) * unit, (rows.size() + 4) * unit)
 
   <svg class="finished" viewBox="0 0 {width} {height}" role="img" aria-label="The finished piece">
     <rect width={width} height={height} fill="{work.fabric.cloth.color}"/>
-    <g transform="translate({2 * unit} {2 * unit})">
+    <g transform="translate({(2 - columns.start) * unit} {(2 - rows.start) * unit})">
       for layer in layers key layer.entry.floss {
         <path stroke="{layer.entry.floss.color()}" d={paths.threads(layer.stitches)}/>
       }

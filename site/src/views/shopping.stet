@@ -7,7 +7,12 @@ import ../state/work
 import ./floss_table { FlossTable }
 
 live cloth_name = "{work.fabric.cloth.title}, {work.fabric.threads_per_inch} threads per inch"
-live cut_size = work.fabric.size_text(work.chart.width, work.chart.height, margin: margin_inches)
+live cut_size = stitched_size(margin_inches)
+
+fn stitched_size(margin: Int) -> Text {
+  (width, height) = work.stitched.size()
+  work.fabric.size_text(width, height, margin: margin)
+}
 
 pub view Shopping() {
   <div class="shopping">
@@ -46,7 +51,7 @@ pub view Summary() {
     </div>
     <div>
       <dt>"Design"</dt>
-      <dd>{work.fabric.size_text(work.chart.width, work.chart.height)}</dd>
+      <dd>{stitched_size(0)}</dd>
       <dd>
         "{work.estimates.sum(it => it.count.full).with_commas()} full and "
         "{work.estimates.sum(it => it.count.half).with_commas()} half crosses"
