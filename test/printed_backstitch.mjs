@@ -13,8 +13,10 @@ const codes = `
 const [east, southwest, south, southeast] = [0, 1, 2, 3];
 const shading = 160;
 
-// The last page counts from column 50 and row 60, and repeats the five lines before each.
+// The last page counts from column 50 and row 60, and repeats the five lines before each. Pages are
+// measured off from the corner, since it has a cross.
 const rows = grid(80, 80, () => null);
+rows[0][0] = { color: 0, kind: "x" };
 const backstitches = [];
 for (let color = 0; color < 6; color++) {
   const [x, y] = [52 + 3 * color, 61 + 3 * color];

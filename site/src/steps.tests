@@ -106,3 +106,9 @@ pub fn Bench.enter(self, field: Str, text: Str) {
 }
 
 pub fn Bench.text(self, selector: Str) -> Text { @tab.texts(css(selector)).join(" | ") }
+
+// How many backstitches a printed path draws, which is none if there's no such path.
+pub fn Bench.lines(self, selector: Str) -> Int {
+  if @tab.count(css(selector)) == 0 { return 0 }
+  (@tab.attribute(css(selector), "d") else "").bytes.count(letter => letter == 'M')
+}

@@ -67,12 +67,12 @@ pub fn Link.is_within(self, area: Area) -> Bool {
 }
 
 // The square that it's printed and counted with. That's the one that it crosses, or else the one to
-// its left or above it, or at the grid's edge the only one.
-pub fn Link.square(self) -> Square {
+// its left or above it, or at the edge of the area that's printed the only one inside.
+pub fn Link.square_in(self, area: Area) -> Square {
   (x, y) = (@start.x, @start.y)
   match @heading {
-    :east => Square { x, y: max(y, 1) - 1 }
-    :southwest | :south => Square { x: max(x, 1) - 1, y }
+    :east => Square { x, y: max(y - 1, area.rows.start) }
+    :southwest | :south => Square { x: max(x - 1, area.columns.start), y }
     :southeast => Square { x, y }
   }
 }

@@ -1,15 +1,16 @@
-// Splits a chart across printed pages. Each page repeats the last few columns of the one to its
-// left, and the last few rows of the one above it.
-import ./chart { Chart, Placed, Side }
+// Splits a chart's stitched area across printed pages. Each page repeats the last few columns of
+// the one to its left, and the last few rows of the one above it.
+import ./chart { Chart, Placed, Side, longest_side }
 import ./counts { Count, count_of }
 import ./floss { Floss }
 import ./grid { Area, Band, Square }
 import ./links { Link }
+import ./stitched { stitched_area }
 
 pub type Overlap = Int where 0 <= it <= 5
 
-// How many new columns and rows a page has. They're multiples of ten, so that pages break at the
-// grid's heavy lines.
+// How many new columns and rows a page has at most. They're multiples of ten, so that pages break
+// at the grid's heavy lines.
 pub table Scale | title: Str | columns: Side | rows: Side {
   large         | "Large"    | 30            | 40
   medium        | "Medium"   | 40            | 50
@@ -18,8 +19,9 @@ pub table Scale | title: Str | columns: Side | rows: Side {
 
 pub data Layout { scale: Scale = :medium, overlap: Overlap = 3, is_in_color: Bool = true }
 
-// A page draws the squares in `shown`, and counts only those in `own`.
-pub data ChartPage { own: Area, shown: Area }
+// A page draws the squares in `shown`, and counts only those in `own`. All the pages together cover
+// `whole`.
+pub data ChartPage { own: Area, shown: Area, whole: Area }
 
 spec fn owners(pages: [ChartPage], square: Square) -> Int {
   pages.count(page => page.own.has(square))
@@ -27,21 +29,33 @@ spec fn owners(pages: [ChartPage], square: Square) -> Int {
 
 spec fn bands_with(all: [Band], line: Int) -> Int { all.count(band => band.has(line)) }
 
-spec fn reaches_back(shown: Band, own: Band, lines: Int) -> Bool {
-  shown.end == own.end and own.start - shown.start == min(lines, own.start)
+spec fn reaches_back(shown: Band, own: Band, whole: Band, lines: Int) -> Bool {
+  shown.end == own.end and own.start - shown.start == min(lines, own.start - whole.start)
 }
 
-pub fn paginate(width: Side, height: Side, layout: Layout) -> List<ChartPage> {
-  // Every square of the chart is counted on exactly one page.
-  claim every square: Square {
-    owners(result, square) == Int(0 <= square.x < width and 0 <= square.y < height)
-  }
+// Whether a band is one page's share of the whole, when pages of `step` lines are measured off from
+// the last heavy line at or before its start.
+spec fn is_measured_off(own: Band, whole: Band, step: Int) -> Bool {
+  origin = whole.start - whole.start % 10
+  whole.start <= own.start < own.end <= whole.end
+    and own.end - own.start <= step
+    and (own.start == whole.start or (own.start - origin) % step == 0)
+    and own.end == min(own.start + step - (own.start - origin) % step, whole.end)
+}
+
+pub fn paginate(whole: Area, layout: Layout) -> List<ChartPage> {
+  require 0 <= whole.columns.start and whole.columns.end <= longest_side
+  require 0 <= whole.rows.start and whole.rows.end <= longest_side
+
+  // Every square of the area is counted on exactly one page, and no other is.
+  claim every square: Square { owners(result, square) == Int(whole.has(square)) }
+  claim every page in result { page.whole == whole }
 
   // A page repeats as many lines as were chosen, where there are any before it.
-  claim every page in result { page.shown == with_overlap(page.own, layout.overlap) }
+  claim every page in result { page.shown == with_overlap(page.own, whole, layout.overlap) }
   claim every page in result {
-    reaches_back(page.shown.columns, page.own.columns, layout.overlap)
-      and reaches_back(page.shown.rows, page.own.rows, layout.overlap)
+    reaches_back(page.shown.columns, page.own.columns, whole.columns, layout.overlap)
+      and reaches_back(page.shown.rows, page.own.rows, whole.rows, layout.overlap)
   }
 
   // A page with more squares than its scale allows would have some cut off.
@@ -56,13 +70,24 @@ pub fn paginate(width: Side, height: Side, layout: Layout) -> List<ChartPage> {
       and 0 <= page.own.rows.start < page.own.rows.end
   }
 
-  all_rows = bands(height, layout.scale.rows)
-  all_columns = bands(width, layout.scale.columns)
+  claim every page in result {
+    is_measured_off(page.own.columns, whole.columns, layout.scale.columns)
+      and is_measured_off(page.own.rows, whole.rows, layout.scale.rows)
+  }
+
+  // Pages only ever meet on heavy lines.
+  claim every page in result {
+    (page.own.columns.end == whole.columns.end or page.own.columns.end % 10 == 0)
+      and (page.own.rows.end == whole.rows.end or page.own.rows.end % 10 == 0)
+  }
+
+  all_rows = bands(whole.rows, layout.scale.rows)
+  all_columns = bands(whole.columns, layout.scale.columns)
   var pages = List<ChartPage>()
   for down, rows in all_rows {
     invariant every square: Square {
       owners(pages, square)
-        == if 0 <= square.x < width { bands_with(all_rows[..down], square.y) } else { 0 }
+        == if whole.columns.has(square.x) { bands_with(all_rows[..down], square.y) } else { 0 }
     }
 
     spec above = pages
@@ -73,20 +98,23 @@ pub fn paginate(width: Side, height: Side, layout: Layout) -> List<ChartPage> {
       }
 
       own = Area { columns, rows }
-      pages.push(ChartPage { own, shown: with_overlap(own, layout.overlap) })
+      pages.push(ChartPage { own, shown: with_overlap(own, whole, layout.overlap), whole })
     }
   }
 
   pages
 }
 
-fn bands(size: Side, step: Side) -> List<Band> {
-  claim every line: Int { bands_with(result, line) == Int(0 <= line < size) }
-  claim every band in result { 0 <= band.start < band.end <= band.start + step }
+fn bands(whole: Band, step: Side) -> List<Band> {
+  require 0 <= whole.start and whole.end <= longest_side and step % 10 == 0
+  claim every line: Int { bands_with(result, line) == Int(whole.has(line)) }
+  claim every band in result { is_measured_off(band, whole, step) }
+  claim every band in result { band.end == whole.end or band.end % 10 == 0 }
 
-  var found = List<Band>(), start = 0
-  while start < size {
-    end = min(start + step, size)
+  var found = List<Band>(), start = whole.start, heavy_line = whole.start / 10 * 10
+  while start < whole.end {
+    heavy_line += step
+    end = min(heavy_line, whole.end)
     found.push(Band { start, end })
     start = end
   }
@@ -94,15 +122,15 @@ fn bands(size: Side, step: Side) -> List<Band> {
   found
 }
 
-fn with_overlap(own: Area, overlap: Overlap) -> Area {
+fn with_overlap(own: Area, whole: Area, overlap: Overlap) -> Area {
   // A page never counts a square that it doesn't show.
   claim every square: Square {
-    if own.has(square) and square.x >= 0 and square.y >= 0 { result.has(square) }
+    if own.has(square) and whole.has(square) { result.has(square) }
   }
 
   Area {
-    columns: Band { ..own.columns, start: max(own.columns.start, overlap) - overlap },
-    rows: Band { ..own.rows, start: max(own.rows.start, overlap) - overlap },
+    columns: Band { ..own.columns, start: max(own.columns.start - overlap, whole.columns.start) },
+    rows: Band { ..own.rows, start: max(own.rows.start - overlap, whole.rows.start) },
   }
 }
 
@@ -124,12 +152,12 @@ pub fn ChartPage.count(self, stitches: [Placed]) -> Count {
 }
 
 pub fn ChartPage.count_backstitches(self, links: [Link]) -> Int {
-  links.count(link => @own.has(link.square()))
+  links.count(link => @own.has(link.square_in(@whole)))
 }
 
 // A square is shaded just when the page shows it and doesn't count it.
-pub proof fn repeats_are_shaded(width: Side, height: Side, layout: Layout, square: Square) {
-  claim every page in paginate(width, height, layout) {
+pub proof fn repeats_are_shaded(chart: Chart, layout: Layout, square: Square) {
+  claim every page in paginate(stitched_area(chart), layout) {
     page.repeats().any(strip => strip.has(square))
       == (page.shown.has(square) and not page.own.has(square))
   }
@@ -137,7 +165,7 @@ pub proof fn repeats_are_shaded(width: Side, height: Side, layout: Layout, squar
 
 // The counts on the pages add up to the color's count in the whole chart.
 pub proof fn page_counts_add_up(chart: Chart, layout: Layout, floss: Floss) {
-  spec pages = paginate(chart.width, chart.height, layout)
+  spec pages = paginate(stitched_area(chart), layout)
   spec stitches = chart.stitches_of(floss)
   claim pages.sum(page => page.count(stitches).full) == count_of(chart, floss).full
   claim pages.sum(page => page.count(stitches).half) == count_of(chart, floss).half
@@ -171,30 +199,33 @@ proof fn first_stitch_adds(pages: [ChartPage], stitches: [Placed]) {
   if not pages.is_empty() { first_stitch_adds(pages[1..], stitches) }
 }
 
-// The pages' counts of a color's backstitches add up to the chart's, even for those on its edges.
+// The pages' counts of a color's backstitches add up to the chart's, even on the area's edges.
 pub proof fn backstitch_counts_add_up(chart: Chart, layout: Layout, floss: Floss) {
-  spec pages = paginate(chart.width, chart.height, layout)
+  spec pages = paginate(stitched_area(chart), layout)
   spec links = chart.backstitching.links_of(floss)
   claim pages.sum(page => page.count_backstitches(links))
     == chart.backstitching.colors.values().count(it => it == floss)
 
-  links_counted_once(pages, links)
+  links_counted_once(pages, stitched_area(chart), links)
 }
 
-proof fn links_counted_once(pages: [ChartPage], links: [Link]) {
-  require every link in links { owners(pages, link.square()) == 1 }
+proof fn links_counted_once(pages: [ChartPage], whole: Area, links: [Link]) {
+  require every page in pages { page.whole == whole }
+  require every link in links { owners(pages, link.square_in(whole)) == 1 }
   claim pages.sum(page => page.count_backstitches(links)) == links.size
 
   if not links.is_empty() {
-    links_counted_once(pages, links[1..])
-    first_link_adds(pages, links)
+    links_counted_once(pages, whole, links[1..])
+    first_link_adds(pages, whole, links)
   }
 }
 
-proof fn first_link_adds(pages: [ChartPage], links: [Link]) {
+proof fn first_link_adds(pages: [ChartPage], whole: Area, links: [Link]) {
+  require every page in pages { page.whole == whole }
   require not links.is_empty()
   claim pages.sum(page => page.count_backstitches(links))
-    == pages.sum(page => page.count_backstitches(links[1..])) + owners(pages, links[0].square())
+    == pages.sum(page => page.count_backstitches(links[1..]))
+      + owners(pages, links[0].square_in(whole))
 
-  if not pages.is_empty() { first_link_adds(pages[1..], links) }
+  if not pages.is_empty() { first_link_adds(pages[1..], whole, links) }
 }

@@ -10,7 +10,7 @@ import ./floss_table { FlossTable }
 const first_chart_page = 3
 
 live layout = work.design.layout
-live chart_pages = paginate(work.chart.width, work.chart.height, @layout)
+live chart_pages = paginate(work.stitched, @layout)
 live page_count = first_chart_page - 1 + @chart_pages.size
 
 live layers = work.estimates.map(it => Layer {

@@ -8,8 +8,8 @@ import ../steps { Bench, open_bench }
 
 with test_tabs
 
-// Columns 37 to 42 are stitched, and the first page ends after column 40.
-fn straddling() -> Bench { open_bench(sketch(".".repeat(36) + "RR/RR`")) }
+// Columns 1 and 37 to 42 are stitched, and the first page ends after column 40.
+fn straddling() -> Bench { open_bench(sketch("R" + ".".repeat(35) + "RR/RR`")) }
 
 fn path(bench: Bench, selector: Str) -> Text { bench.tab.attribute(css(selector), "d") else "" }
 
@@ -21,19 +21,19 @@ fn places(bench: Bench, selector: Str) -> List<Text> {
 test "stitches in the overlap are drawn again, shaded, and counted once" {
   bench = straddling()
   bench.tab.click("Print")
-  expect places(bench, "#page-3 .full") == ["365 5", "375 5", "395 5"]
+  expect places(bench, "#page-3 .full") == ["5 5", "365 5", "375 5", "395 5"]
   expect places(bench, "#page-4 .full") == ["375 5", "395 5", "405 5"]
   expect places(bench, "#page-4 .corners") == ["385 5", "415 5"]
   expect places(bench, "#page-4 .half") == ["539 7", "581 7"]
   expect bench.tab.count(css("#page-3 .shaded")) == 0
   expect ["x", "width"].map(name => bench.tab.attribute(css("#page-4 .shaded"), name) else "")
     == ["370", "30"]
-  expect bench.text(".page-key li") == "321: 3 full, 1 half | 321: 1 full, 1 half"
-  expect bench.text("tbody tr").starts_with("321 Red 4 2 ")
+  expect bench.text(".page-key li") == "321: 4 full, 1 half | 321: 1 full, 1 half"
+  expect bench.text("tbody tr").starts_with("321 Red 5 2 ")
 }
 
 test "only counted stitches are tinted, and even black is lighter than the shading" {
-  var chart = sketch(".".repeat(39) + "RR.")
+  var chart = sketch("R" + ".".repeat(38) + "RR.")
   _ = chart.add_color(:dmc_310)
   chart.put(Square { x: 41, y: 0 }, Stitch { floss: :dmc_310 })
   bench = open_bench(chart)
@@ -84,7 +84,7 @@ test "the options change the pages, and not the total" {
   bench.tab.type("Overlap", "None")
   expect places(bench, "#page-4 .full") == ["405 5"]
   bench.tab.type("Squares", "Small, 50 × 60 a page")
-  expect bench.text(".page-key li") == "321: 4 full, 2 half"
+  expect bench.text(".page-key li") == "321: 5 full, 2 half"
   expect bench.text("#page-3 text") == "10 | 20 | 30 | 40"
   expect bench.tab.count(css(".tint")) == 1
   bench.tab.click("Tint the squares")
@@ -103,7 +103,8 @@ test "the browser's own Print command prints the pattern, and not the editor" {
 test "the cover shows the stitches, and its map has each page's number in its place" {
   bench = straddling()
   bench.tab.click("Print")
-  expect places(bench, ".finished path") == ["365 5", "375 5", "385 5", "395 5", "405 5", "415 5"]
+  expect places(bench, ".finished path")
+    == ["5 5", "365 5", "375 5", "385 5", "395 5", "405 5", "415 5"]
   expect bench.text(".page-map text") == "3 | 4"
   expect bench.tab.attribute(css(".page-map text", text: "3"), "x") == "200"
   expect bench.tab.attribute(css(".page-map text", text: "4"), "x") == "500"
@@ -119,16 +120,16 @@ fn bounds(bench: Bench, selector: Str) -> Text {
 test "a corner page is shaded on two sides, and the arrows point to the middle" {
   bench = Bench { tab: open_tab("/") }
   bench.tab.click("Print")
-  expect bounds(bench, "#page-6 .shaded:nth-of-type(1)") == "370 470 420 30"
-  expect bounds(bench, "#page-6 .shaded:nth-of-type(2)") == "370 500 30 170"
+  expect bounds(bench, "#page-6 .shaded:nth-of-type(1)") == "370 470 410 30"
+  expect bounds(bench, "#page-6 .shaded:nth-of-type(2)") == "370 500 30 160"
   expect path(bench, "#page-6 .middle").starts_with("M395 469")
-  expect path(bench, "#page-3 .middle:last-of-type").starts_with("M-1 335")
+  expect path(bench, "#page-3 .middle:last-of-type").starts_with("M9 335")
 }
 
 test "a page says that a color is only shaded just when it counts none of it" {
-  bench = open_bench(sketch(".".repeat(38) + "NR/"))
+  bench = open_bench(sketch("N" + ".".repeat(37) + "NR/"))
   bench.tab.click("Print")
-  expect bench.text("#page-3 .page-key li") == "321: 1 full | 336: 1 full"
+  expect bench.text("#page-3 .page-key li") == "321: 1 full | 336: 2 full"
   expect bench.text("#page-4 .page-key li") == "321: 1 half | 336: only shaded"
 }
 
@@ -190,29 +191,21 @@ test "the printout ends with its last sheet, even while a refused number's notic
   expect bench.tab.bounding_box(css("body")).height == bench.tab.bounding_box(css(".sheets")).height
 }
 
-// How many backstitches some of a page's paths draw.
-fn lines(bench: Bench, selector: Str) -> Int {
-  if bench.tab.count(css(selector)) == 0 {
-    0
-  } else {
-    path(bench, selector).bytes.count(letter => letter == 'M')
-  }
-}
-
 test "a backstitch is counted on its square's page, and shaded where that square is repeated" {
   var chart = Chart(80, 50)
+  outline(edit chart, black, [(0, 5), (1, 5)])
   outline(edit chart, black, [(35, 5), (45, 5)])
   outline(edit chart, black, [(40, 10), (40, 14)])
   bench = open_bench(chart)
   bench.tab.click("Print")
-  expect bench.text("#page-2 .backstitch-table tbody tr").starts_with("310 Black Beads 14 2 ")
+  expect bench.text("#page-2 .backstitch-table tbody tr").starts_with("310 Black Beads 15 3 ")
   drawn = ["east:not(.repeated)", "south:not(.repeated)", "east.repeated", "south.repeated"]
   for (overlap, shaded) in [("3 squares", [3, 4]), ("None", [0, 0])] {
     bench.tab.type("Overlap", overlap)
-    expect bench.text(".line-key li") == "310: 9 backstitches | 310: 5 backstitches"
+    expect bench.text(".line-key li") == "310: 10 backstitches | 310: 5 backstitches"
     expect bench.tab.count(css(".page-key li")) == 0
-    expect drawn.map(it => lines(bench, "#page-3 .{it}")) == [5, 4, 0, 0]
-    expect drawn.map(it => lines(bench, "#page-4 .{it}")) == [5, 0, shaded[0], shaded[1]]
+    expect drawn.map(it => bench.lines("#page-3 .{it}")) == [6, 4, 0, 0]
+    expect drawn.map(it => bench.lines("#page-4 .{it}")) == [5, 0, shaded[0], shaded[1]]
   }
 }
 

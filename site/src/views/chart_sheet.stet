@@ -3,7 +3,7 @@ import ../paint/lines { Setting }
 import ../paint/paths { half_symbol_scale, lines_in, unit }
 import ../rules/chart { Chart, KeyEntry, Placed }
 import ../rules/counts { backstitches_text }
-import ../rules/grid { Area }
+import ../rules/grid { Area, Band }
 import ../rules/line_styles { LineStyle }
 import ../rules/links { Link }
 import ../rules/pages { ChartPage }
@@ -28,7 +28,7 @@ pub view ChartSheet(page: ChartPage, layers: [Layer]) {
       entry: layer.entry,
       stitches: layer.stitches.filter(placed => page.shown.has(placed.square)),
       style: layer.style,
-      links: layer.links.filter(link => page.shown.has(link.square())),
+      links: layer.links.filter(link => page.shown.has(link.square_in(page.whole))),
     })
     .filter(layer => not layer.stitches.is_empty() or not layer.links.is_empty())
   live has_backstitch = @shown.any(layer => not layer.links.is_empty())
@@ -78,8 +78,8 @@ fn batches(page: ChartPage, layers: [Layer], chart: Chart) -> List<(Batch, List<
     grouped = layer.links.group_by(link => Batch {
       style,
       heading: link.heading,
-      setting: setting_of(link, chart),
-      is_repeated: not page.own.has(link.square()),
+      setting: setting_of(link, page, chart),
+      is_repeated: not page.own.has(link.square_in(page.whole)),
     })
 
     found += grouped.into_list()
@@ -88,9 +88,9 @@ fn batches(page: ChartPage, layers: [Layer], chart: Chart) -> List<(Batch, List<
   found
 }
 
-fn setting_of(link: Link, chart: Chart) -> Setting {
+fn setting_of(link: Link, page: ChartPage, chart: Chart) -> Setting {
   if not link.is_diagonal() { return :side }
-  if chart.at(link.square()) is none { :bare } else { :crossed }
+  if chart.at(link.square_in(page.whole)) is none { :bare } else { :crossed }
 }
 
 view Grid(page: ChartPage, layers: [Layer]) {
@@ -140,7 +140,7 @@ view Grid(page: ChartPage, layers: [Layer]) {
     <Lines batches={@sides}/>
     for layer in layers key layer.entry.floss { <Crosses layer={layer}/> }
     <Lines batches={@drawn.filter(((batch, _)) => batch.setting != :side)}/>
-    <Rulers shown={page.shown}/>
+    <Rulers shown={page.shown} whole={page.whole}/>
   </svg>
 }
 
@@ -181,10 +181,12 @@ pub view Marks(symbol: Symbol, stitches: [Placed]) {
   <path class="symbol solid corners" d={paths.corner_marks(stitches)}/>
 }
 
+fn middle_of(band: Band) -> Int { (band.start + band.end) * unit / 2 }
+
 // The numbers at every tenth line, and the arrows that point to the middle of the design.
-view Rulers(shown: Area) {
+view Rulers(shown: Area, whole: Area) {
   (left, top) = (shown.columns.start * unit, shown.rows.start * unit)
-  (middle_x, middle_y) = (work.chart.width * unit / 2, work.chart.height * unit / 2)
+  (middle_x, middle_y) = (middle_of(whole.columns), middle_of(whole.rows))
 
   for x in lines_in(shown.columns, 10) {
     if x > 0 {

@@ -104,12 +104,14 @@ const number_room = 20 * unit
 fn number_place(band: Band) -> Int { band.start * unit + max(band.size() * unit, number_room) / 2 }
 
 view PageMap(pages: [ChartPage], first_number: Int) {
-  (width, height) = (work.chart.width * unit, work.chart.height * unit)
+  (columns, rows) = (work.stitched.columns, work.stitched.rows)
+  (left, top) = (columns.start * unit, rows.start * unit)
+  (width, height) = (columns.size() * unit, rows.size() * unit)
 
   // The margin has room for the number of a page that's only a sliver.
   <svg
     class="page-map"
-    viewBox="-10 -10 {width + number_room + 10} {height + number_room + 10}"
+    viewBox="{left - 10} {top - 10} {width + number_room + 10} {height + number_room + 10}"
     preserveAspectRatio="xMinYMin"
     role="img"
     aria-label="Map of the pages"
