@@ -70,6 +70,8 @@ pub fn backstitch_threads(links: [Link]) -> Text {
   path
 }
 
+pub fn middle_of(band: Band) -> Int { (band.start + band.end) * unit / 2 }
+
 // The grid lines in a band, edges included, whose numbers are multiples of `spacing`.
 pub fn lines_in(band: Band, spacing: Int) -> List<Int> {
   var lines = List<Int>()

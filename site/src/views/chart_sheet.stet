@@ -1,9 +1,9 @@
 // One printed page of the symbol chart.
 import ../paint/lines { Setting }
-import ../paint/paths { half_symbol_scale, lines_in, unit }
+import ../paint/paths { half_symbol_scale, lines_in, middle_of, unit }
 import ../rules/chart { Chart, KeyEntry, Placed }
 import ../rules/counts { backstitches_text }
-import ../rules/grid { Area, Band }
+import ../rules/grid { Area }
 import ../rules/line_styles { LineStyle }
 import ../rules/links { Link }
 import ../rules/pages { ChartPage }
@@ -180,8 +180,6 @@ pub view Marks(symbol: Symbol, stitches: [Placed]) {
   />
   <path class="symbol solid corners" d={paths.corner_marks(stitches)}/>
 }
-
-fn middle_of(band: Band) -> Int { (band.start + band.end) * unit / 2 }
 
 // The numbers at every tenth line, and the arrows that point to the middle of the design.
 view Rulers(shown: Area, whole: Area) {

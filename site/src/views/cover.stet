@@ -1,8 +1,8 @@
 // The pattern's first page: the finished piece, what it needs, and how to read the chart.
-import ../paint/paths { unit }
+import ../paint/paths { middle_of, unit }
 import ../paint/sprites { ink_on }
 import ../rules/chart { Kind, Placed, Stitch }
-import ../rules/grid { Band, Square }
+import ../rules/grid { Area, Band, Square }
 import ../rules/line_styles { LineStyle }
 import ../rules/links { diagonals_of }
 import ../rules/pages { ChartPage }
@@ -98,29 +98,29 @@ view Sample(kind: Kind, fill: Ink) {
   </svg>
 }
 
-// A page's number needs this much of the map each way, even if the page has less.
-const number_room = 20 * unit
+// A page's number needs this many squares of the map each way. Only the last page across or down can
+// have fewer, so its tile can grow without covering another.
+const number_room = 20
 
-fn number_place(band: Band) -> Int { band.start * unit + max(band.size() * unit, number_room) / 2 }
+fn with_room(band: Band) -> Band { Band { ..band, end: max(band.end, band.start + number_room) } }
 
 view PageMap(pages: [ChartPage], first_number: Int) {
   (columns, rows) = (work.stitched.columns, work.stitched.rows)
   (left, top) = (columns.start * unit, rows.start * unit)
-  (width, height) = (columns.size() * unit, rows.size() * unit)
+  (width, height) = ((columns.size() + number_room) * unit, (rows.size() + number_room) * unit)
 
-  // The margin has room for the number of a page that's only a sliver.
+  // The margin has room for the tile of a page that's only a sliver.
   <svg
     class="page-map"
-    viewBox="{left - 10} {top - 10} {width + number_room + 10} {height + number_room + 10}"
+    viewBox="{left - 10} {top - 10} {width + 10} {height + 10}"
     preserveAspectRatio="xMinYMin"
     role="img"
     aria-label="Map of the pages"
   >
     for i, page in pages key i {
-      <Box class="tile" area={page.own}/>
-      <text x={number_place(page.own.columns)} y={number_place(page.own.rows)}>
-        "{first_number + i}"
-      </text>
+      tile = Area { columns: with_room(page.own.columns), rows: with_room(page.own.rows) }
+      <Box class="tile" area={tile}/>
+      <text x={middle_of(tile.columns)} y={middle_of(tile.rows)}>"{first_number + i}"</text>
     }
   </svg>
 }
