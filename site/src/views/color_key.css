@@ -15,15 +15,31 @@ li:has([aria-pressed="true"]) {
 }
 
 .choice {
-  display: flex;
+  display: grid;
+  grid-template:
+    "swatch name number" 1fr
+    "swatch backstitches backstitches" auto / auto minmax(0, 1fr) auto;
   flex: 1;
   align-items: center;
-  gap: 0.5rem;
+  gap: 0 0.5rem;
   min-width: 0;
   padding: 0.375rem 0 0.375rem 0.375rem;
   background: none;
 }
 
-.name { flex: 1; font-size: 0.8125rem; line-height: 1.15; text-align: start }
+.choice :global(.swatch) { grid-area: swatch }
 
-.backstitches { display: flex; align-items: center; gap: 0.375em }
+.name { grid-area: name; font-size: 0.8125rem; line-height: 1.15; text-align: start }
+
+.number { grid-area: number }
+
+/* If there's no room beside the line style, the count goes under it whole. */
+.backstitches {
+  grid-area: backstitches;
+  display: flex;
+  flex-wrap: wrap;
+  align-items: center;
+  gap: 0 0.375em;
+  line-height: 1.15;
+  white-space: nowrap;
+}

@@ -66,14 +66,12 @@ view ColorRow(entry: KeyEntry, on.replace) {
       on.click={tools.choose_floss(entry.floss)}
     >
       <Swatch entry={entry}/>
-      <span class="name">
-        <b>{entry.floss.code}</b>" {entry.floss.title}"
-        if work.chart.backstitching.styles.get(entry.floss) is some(style) {
-          <small class="backstitches muted">
-            <LineSwatch style={style}/>{backstitches_text(@backstitches)}
-          </small>
-        }
-      </span>
+      <span class="name"><b>{entry.floss.code}</b>" {entry.floss.title}"</span>
+      if work.chart.backstitching.styles.get(entry.floss) is some(style) {
+        <small class="backstitches muted">
+          <LineSwatch style={style}/>{backstitches_text(@backstitches)}
+        </small>
+      }
       <span class="number muted">{@count.with_commas()}</span>
     </button>
     <Menu class="ghost icon small" aria-label="Change {entry.floss.code}">

@@ -1,5 +1,8 @@
 import test_tabs { BrowserTab, css, open_tab }
-import ../rules/chart { Chart }
+import ../rules/backstitch { Backstitch }
+import ../rules/chart { Chart, Stitch }
+import ../rules/grid { Hole }
+import ../rules/links { Link }
 import ../steps { Bench, open_bench }
 
 with test_tabs
@@ -57,4 +60,28 @@ test "a 41st color is refused, with the reason" {
   tab.click("Add color")
   tab.click("310 Black")
   expect tab.is_visible("All 40 symbols are in use. Remove a color first.") and rows(tab).size == 40
+}
+
+// One color has this many crosses and backstitches, in rows of 100.
+fn outlined(crosses: Int, backstitches: Int) -> Chart {
+  var chart = Chart(100, 120)
+  _ = chart.add_color(:dmc_3347)
+  for i in 0..crosses { chart.put(chart.square_of(i), Stitch { floss: :dmc_3347 }) }
+  expect chart.lay(List.filled_by(backstitches, i => Backstitch {
+    link: Link { start: Hole { x: i % 100, y: i / 100 }, heading: :east },
+    floss: :dmc_3347,
+  })) is none
+
+  chart
+}
+
+test "a color's count of backstitches is on one line, and clear of its count of crosses" {
+  set_time_limit(2m)
+  (crosses, backstitches) = each((650, 430), (10_000, 10_000))
+  tab = open_bench(outlined(crosses, backstitches)).tab
+  tab.resize(1280, 800)
+  (line, row) = (tab.bounding_box(css(".backstitches")), tab.bounding_box(css(".choice")))
+  expect line.height < 1.5 * tab.bounding_box(css(".choice b")).height
+  expect line.x + line.width <= row.x + row.width and not tab.overflows_horizontally(css(".choice"))
+  expect not line.overlaps(tab.bounding_box(css(".choice .number")))
 }
