@@ -71,8 +71,8 @@ pub fn Link.is_within(self, area: Area) -> Bool {
 pub fn Link.square_in(self, area: Area) -> Square {
   (x, y) = (@start.x, @start.y)
   match @heading {
-    :east => Square { x, y: max(y - 1, area.rows.start) }
-    :southwest | :south => Square { x: max(x - 1, area.columns.start), y }
+    :east => Square { x, y: if y > area.rows.start { y - 1 } else { y } }
+    :southwest | :south => Square { x: if x > area.columns.start { x - 1 } else { x }, y }
     :southeast => Square { x, y }
   }
 }
