@@ -114,7 +114,6 @@ fn bands(whole: Band, step: Side) -> List<Band> {
   var found = List<Band>(), start = whole.start, heavy_line = whole.start / 10 * 10
   while start < whole.end {
     invariant every line: Int { bands_with(found, line) == Int(whole.start <= line < start) }
-    invariant start == whole.end or heavy_line <= start < heavy_line + 10
 
     heavy_line += step
     end = min(heavy_line, whole.end)

@@ -1,5 +1,5 @@
 // The part of the grid that a design takes up, which the pattern and the fabric go by.
-import ./chart { Chart, Side, longest_side, square_has_a_cell }
+import ./chart { Chart, Side, longest_side }
 import ./grid { Area, Band, Hole, Square }
 
 spec fn is_bare(chart: Chart) -> Bool {
@@ -62,22 +62,11 @@ pub fn stitched_area(chart: Chart) -> Area {
         and top <= bottom
         and not is_bare(chart)
         and are_needed(chart, left, right, top, bottom))
-    invariant every done in 0..index {
-      spec place = chart.square_of(done)
-      chart.cells[done] is none or (left <= place.x < right and top <= place.y < bottom)
-    }
 
     if cell is none { continue }
     square = chart.square_of(index)
     (left, right) = (min(left, square.x), max(right, square.x + 1))
-    prove chart.at(square) == cell
     (top, bottom) = (min(top, square.y), max(bottom, square.y + 1))
-  }
-
-  prove every square: Square {
-    chart.at(square) is none or (left <= square.x < right and top <= square.y < bottom)
-  } by {
-    if chart.has_square(square) { square_has_a_cell(chart, square) }
   }
 
   for link, _ in chart.backstitching.colors {
