@@ -20,7 +20,8 @@ It's written in Stet, whose pages are experimental. It has only been tried in Ch
    the chosen color's thread behind the cloth. Lone stitches are ringed and listed, to blend into a
    neighbor, keep or unpick.
 2. **Shopping list** has each color's stitches, thread and skeins, and the size of fabric to cut.
-3. **Print** makes a cover, the key and the chart, for A4 or Letter paper.
+3. **Print** makes a cover, the key and the chart, for A4 or Letter paper. The fabric and the chart go
+   by what's stitched, so a roomy grid costs nothing.
 
 Pinch, or hold Ctrl and scroll, to zoom. Each tool's tooltip gives its key. On the cloth, the arrow
 keys move and Space stitches, or draws a line while it's held. Escape drops a stroke. The browser
@@ -37,7 +38,10 @@ with the right values, and draws and prints their answers, is only tested.
 | Every color has its own symbol | A chart's key repeats no color or symbol, and has every stitch's color. Adding, removing or replacing a color leaves the others' symbols alone | The symbols look different. Each printed cross has the key's symbol, in black in both, and each half cross its own slant |
 | A listed count matches the chart | The shopping list has each color with crosses or backstitch once, and no other. Each has the key's symbol, and the numbers of its full and half crosses in the grid | The tables on screen and on paper show those figures |
 | A run never hops past the limit | No hop in a listed color's runs is longer than the chosen limit, from the end of one stitch's last leg to the start of the next one's first. A listed run goes on while the route's next hop is within the limit. Joining two stitches takes the shortest hop that the first one's start allows, without coming up through the same hole | That the route uses those joins and goes to the nearest stitch in reach, and so that a run only ends when nothing at all is left in reach |
-| The overlap is shaded, and counted once | Each square is counted on one page, and the pages' counts add up to the chart's. A page repeats the chosen number of lines, and shades just what it shows and doesn't count. Every floss's tint is lighter than the shading, by at least a fifth of the way from black to white | The pages' order. Those squares are printed in those colors, as the cover's legend shows. Each page fits its paper, at the largest size |
+| The stitched area is the smallest box round the design | Every cross is inside it, and every backstitch inside it or on its edge. No box of at least one square each way that holds them is narrower or shorter. It's on the grid, a single line takes the side that's given below, and with nothing stitched it's the whole grid | The list, "Copy list" and the cover go by it, and the arrows point to its middle |
+| Bare cloth never changes a design's size | If anything is stitched, the area has the same size in squares on any grid and at any place on it, and so after any resize that cuts nothing off | The inches, the centimeters and the fabric to cut, which are worked out from that size |
+| Pages break on heavy lines | The pages count the stitched area's squares, and show no others. They're measured off from the last heavy line at or before its left edge and its top, and only meet on heavy lines | The printed numbers and heavy lines are the editor's. No line of the page map runs through a number |
+| The overlap is shaded, and counted once | Each square of the stitched area is counted on one page, and the pages' counts add up to the chart's. A page repeats the chosen number of lines, if the area has any before it, and shades just what it shows and doesn't count. Every floss's tint is lighter than the shading, by at least a fifth of the way from black to white | The pages' order. Those squares are printed in those colors, as the cover's legend shows. Each page fits its paper, at the largest size |
 | You buy enough for the estimate | A color's length is that of its listed crosses and its runs' hops on your fabric, rounded up, with tails and the chosen spare. There are two tails for each run at least, and for each 37 cm. Its backstitch has a length of its own, from three times each one's side or diagonal, and its hops, tails and spare. The skeins cover the two, each times its own strands, one fewer wouldn't, and there's at least one | The exact number of tails. Nothing checks the model against real stitching |
 | Tidying only touches lone stitches | The list has just the stitches that are alone and aren't kept, each once, in reading order. Blend all changes only those stitches, and only to a color that then touches them. It leaves no stitch newly alone, and reports how many changed. Blending, keeping or unpicking one changes no other square. Keep all and Review change only which are kept | The list and the rings show those stitches |
 | Blend all prefers a patch, and spares what's kept | The suggestions are just the colors that touch a stitch, each once, in the order of their groups. A kept stitch that's alone is unchanged and still alone after Blend all. In one turn, a stitch that has a color of the first group joins a patch. One that's still listed at the end had no color outside the last group at its turn. Something changes just when a listed stitch has such a color | The order within a group, and that Blend all is made of those turns, each of which takes the top suggestion. These are compared with a plain model |
@@ -45,7 +49,7 @@ with the right values, and draws and prints their answers, is only tested.
 | A fill spares the other colors | Whatever mirrors are on, it only changes squares of the color that was clicked, or only bare ones | That it fills the whole patch, and no other but those under the mirrored clicks |
 | A motif is placed whole | Every square of the cloth that it covers gets its stitch, and all of its backstitch that's on the grid is laid, or else nothing changes. No other square or backstitch changes, and a motif that needs no new color or line style isn't refused | That one with new colors is placed if they fit in the key and the six styles. What Copy, Cut and Clear take, and Flip |
 | No two backstitch colors share a line style | Every chart has that, including one from a file. Its backstitches are on the grid and in the key's colors, and a color has a style just while it has any. Laying, unpicking, replacing, removing and resizing change no remaining color's style, and a replacement with none takes over the old one | That a drag is refused only if it would leave seven, which is compared with a plain model. That a style can be told in gray from the others and from the grid, and the symbol under it read |
-| A backstitch count matches the chart | Each listed color has the chart's number of backstitches and its style. The pages' counts add up to that number | Which square a backstitch belongs to, and so which page counts or shades it. The tables and keys show those figures |
+| A backstitch count matches the chart | Each listed color has the chart's number of backstitches and its style. The pages' counts add up to that number, including those on the stitched area's edge | Which square a backstitch belongs to, and so which page counts or shades it. The tables and keys show those figures |
 | Every backstitch is in exactly one run | A listed color's runs work each of its backstitches once, from one end to the other, and nothing else. No hop in them is longer than the limit | Where a run starts, that it goes on to the nearest end while one is in reach, and the ties. These are compared with a plain model |
 | Backstitch and crosses leave each other alone | Laying or unpicking backstitch changes no cross, and a refused drag changes nothing. Stitching, Unpick, Fill and tidying change no backstitch. Replacing or removing a color changes just that color's backstitch. Resizing moves it with the crosses, and loses just those with a hole off the grid | Which holes a drag joins, with or without mirrors, and the resize warning's count |
 
@@ -164,7 +168,7 @@ crosses and changes none. Each pair of holes has one at most, so drawing again r
 - **Choosing a color** with Unpick backstitch in hand goes to Backstitch, and choosing a kind of cross
   goes to Stitch. Pick up color only looks at crosses.
 - **A file** is damaged if it has a backstitch off the grid, or one line style for two colors. One from
-  before backstitch opens with none, and keeps all its figures.
+  before backstitch opens with none, and keeps its counts, thread and skeins.
 
 ## Stet's parts
 
