@@ -98,11 +98,13 @@ view Sample(kind: Kind, fill: Ink) {
   </svg>
 }
 
-// A page's number needs this many squares of the map each way. Only the last page across or down can
-// have fewer, so its tile can grow without covering another.
+// A page's number needs this many squares of the map each way. Only the last page across or down
+// can have fewer, so its tile can grow without covering another.
 const number_room = 20
 
-fn with_room(band: Band) -> Band { Band { ..band, end: max(band.end, band.start + number_room) } }
+fn with_room(band: Band) -> Band {
+  Band { ..band, end: max(band.end, band.start + number_room) }
+}
 
 view PageMap(pages: [ChartPage], first_number: Int) {
   (columns, rows) = (work.stitched.columns, work.stitched.rows)
