@@ -29,35 +29,36 @@ keeps the design that's open, and Save and Open keep others as files.
 
 ## The rules that it keeps
 
-The rules are in site/src/rules, apart from the page's state/, paint/ and views/. The proofs are
-about those functions, whenever they return, and don't rule out a panic. That the page calls them
-with the right values, and draws and prints their answers, is only tested.
+The proofs are about the calculations in site/src/rules. They show that an answer is right, and not
+that one always comes, since a calculation could still stop with an error. **For every rule, what you
+see on screen and on paper is only tested,** and so is passing your clicks and settings to those
+calculations. The last column has what else is only tested. Words such as *hop*, *alone* and
+*stitched area* are explained in the sections below.
 
 | Rule | Proved | Only tested |
 |-|-|-|
-| Every color has its own symbol | A chart's key repeats no color or symbol, and has every stitch's color. Adding, removing or replacing a color leaves the others' symbols alone | The symbols look different. Each printed cross has the key's symbol, in black in both, and each half cross its own slant |
-| A listed count matches the chart | The shopping list has each color with crosses or backstitch once, and no other. Each has the key's symbol, and the numbers of its full and half crosses in the grid | The tables on screen and on paper show those figures |
-| A run never hops past the limit | No hop in a listed color's runs is longer than the chosen limit, from the end of one stitch's last leg to the start of the next one's first. A listed run goes on while the route's next hop is within the limit. Joining two stitches takes the shortest hop that the first one's start allows, without coming up through the same hole | That the route uses those joins and goes to the nearest stitch in reach, and so that a run only ends when nothing at all is left in reach |
-| The stitched area is the smallest box round the design | Every cross is inside it, and every backstitch inside it or on its edge. No box of at least one square each way that holds them is narrower or shorter. It's on the grid, a single line takes the side that's given below, and with nothing stitched it's the whole grid | The list, "Copy list" and the cover go by it, and the arrows point to its middle |
-| Bare cloth never changes a design's size | If anything is stitched, the area has the same size in squares on any grid and at any place on it, and so after any resize that cuts nothing off | The inches, the centimeters and the fabric to cut, which are worked out from that size |
-| Pages break on heavy lines | The pages count the stitched area's squares, and show no others. They're measured off from the last heavy line at or before its left edge and its top, and only meet on heavy lines | The printed numbers and heavy lines are the editor's. No line of the page map runs through a number |
-| The overlap is shaded, and counted once | Each square of the stitched area is counted on one page, and the pages' counts add up to the chart's. A page repeats the chosen number of lines, if the area has any before it, and shades just what it shows and doesn't count. Every floss's tint is lighter than the shading, by at least a fifth of the way from black to white | The pages' order. Those squares are printed in those colors, as the cover's legend shows. Each page fits its paper, at the largest size |
-| You buy enough for the estimate | A color's length is that of its listed crosses and its runs' hops on your fabric, rounded up, with tails and the chosen spare. There are two tails for each run at least, and for each 37 cm. Its backstitch has a length of its own, from three times each one's side or diagonal, and its hops, tails and spare. The skeins cover the two, each times its own strands, one fewer wouldn't, and there's at least one | The exact number of tails. Nothing checks the model against real stitching |
-| Tidying only touches lone stitches | The list has just the stitches that are alone and aren't kept, each once, in reading order. Blend all changes only those stitches, and only to a color that then touches them. It leaves no stitch newly alone, and reports how many changed. Blending, keeping or unpicking one changes no other square. Keep all and Review change only which are kept | The list and the rings show those stitches |
-| Blend all prefers a patch, and spares what's kept | The suggestions are just the colors that touch a stitch, each once, in the order of their groups. A kept stitch that's alone is unchanged and still alone after Blend all. In one turn, a stitch that has a color of the first group joins a patch. One that's still listed at the end had no color outside the last group at its turn. Something changes just when a listed stitch has such a color | The order within a group, and that Blend all is made of those turns, each of which takes the top suggestion. These are compared with a plain model |
-| Replacing a color and resizing keep the design | Replacing changes just that color's stitches, in nothing but their color. A color that's new to the key takes over the symbol. Resizing moves the stitches as one piece, adds none, and loses just those that fall outside, which is none if neither side shrinks | The warning's count of stitches that are cut off |
-| A fill spares the other colors | Whatever mirrors are on, it only changes squares of the color that was clicked, or only bare ones | That it fills the whole patch, and no other but those under the mirrored clicks |
-| A motif is placed whole | Every square of the cloth that it covers gets its stitch, and all of its backstitch that's on the grid is laid, or else nothing changes. No other square or backstitch changes, and a motif that needs no new color or line style isn't refused | That one with new colors is placed if they fit in the key and the six styles. What Copy, Cut and Clear take, and Flip |
-| No two backstitch colors share a line style | Every chart has that, including one from a file. Its backstitches are on the grid and in the key's colors, and a color has a style just while it has any. Laying, unpicking, replacing, removing and resizing change no remaining color's style, and a replacement with none takes over the old one | That a drag is refused only if it would leave seven, which is compared with a plain model. That a style can be told in gray from the others and from the grid, and the symbol under it read |
-| A backstitch count matches the chart | Each listed color has the chart's number of backstitches and its style. The pages' counts add up to that number, including those on the stitched area's edge | Which square a backstitch belongs to, and so which page counts or shades it. The tables and keys show those figures |
-| Every backstitch is in exactly one run | A listed color's runs work each of its backstitches once, from one end to the other, and nothing else. No hop in them is longer than the limit | Where a run starts, that it goes on to the nearest end while one is in reach, and the ties. These are compared with a plain model |
-| Backstitch and crosses leave each other alone | Laying or unpicking backstitch changes no cross, and a refused drag changes nothing. Stitching, Unpick, Fill and tidying change no backstitch. Replacing or removing a color changes just that color's backstitch. Resizing moves it with the crosses, and loses just those with a hole off the grid | Which holes a drag joins, with or without mirrors, and the resize warning's count |
+| Every color has its own symbol | Every stitch's color is in the key, and no color or symbol is there twice. Adding, removing or replacing a color leaves the others' symbols alone | The symbols look different from each other |
+| No two backstitch colors share a line style | That holds of every chart, including one from a file. A color keeps its style while it has any backstitch, and a replacement with no style takes over the old one | The styles can be told apart in gray, and a symbol under one can be read. A drag is only refused if it would leave seven colors |
+| A listed count matches the chart | The shopping list has each stitched color once, and no other. Each has the chart's symbol and line style, and its numbers of full crosses, half crosses and backstitches | |
+| A run never hops past the limit | No hop is longer than the limit that you chose, for crosses or for backstitch. A color's runs work each of its crosses and backstitches once, and nothing else | The route is a sensible one: it starts where it should, goes to the nearest stitch, and only fastens off when none is in reach |
+| You buy enough for the estimate | A color's thread is that of its stitches and its route's hops on your fabric, with tails and your spare. There are at least two tails for each run, and for each 37 cm. The skeins cover the crosses and the backstitch, each with its own strands, and one fewer wouldn't | The exact number of tails. Nothing at all checks the estimate against real stitching |
+| The stitched area is the smallest box round the design | Every cross is inside it, every backstitch is inside it or on its edge, and no smaller box would do | With nothing stitched, it's the whole grid |
+| Bare cloth never changes a design's size | Once anything is stitched, the size in squares is the same on any grid and at any place on it. So a resize that cuts nothing off leaves it alone | The inches, the centimeters and the fabric to cut |
+| Pages break on heavy lines | The pages have all of the stitched area, and nothing outside it. They're measured off from the last heavy line at or before its left edge and its top, and only meet on heavy lines | The pages' order, and that each fits its paper |
+| The overlap is shaded, and counted once | Each square is counted on just one page, and the pages' counts of crosses and of backstitches add up to the chart's. A page repeats as much of its earlier neighbors as you chose, and shades just those squares. No floss's tint is nearly as dark as the shading | Which page counts a backstitch, and which shade it |
+| Tidying only touches lone stitches | The list has just the stitches that are alone and aren't kept. Blend all changes only those, each to a color that then touches it, and reports how many. It leaves no stitch newly alone. Blending, keeping or unpicking one changes no other square. Keep all and Review only change which are kept | |
+| Blend all spares what's kept | A kept stitch that's alone stays as it is, and stays alone. Blend all only leaves a stitch lone if it had no neighbor to blend into, or none without doubling such a kept stitch | |
+| Blend all prefers a patch | A stitch's suggestions are just the colors that touch it, with a patch's color first unless that would double a kept stitch. The step that blends one stitch takes such a color if there is one | Blend all takes that step for each lone stitch in turn. Among equally good colors, the most similar comes first |
+| Replacing a color keeps the design | Only that color's crosses and backstitch change, and only in color. A color that's new to the key takes over the symbol | |
+| Resizing keeps the design | The crosses and the backstitch move as one piece. None is added, and just those that fall off the grid are lost | The number that the warning gives |
+| A fill spares the other colors | Whatever mirrors are on, it only changes squares of the color that was clicked, or only bare ones | It fills the whole patch, and no other but those under the mirrored clicks |
+| A motif is placed whole, apart from what hangs over the edge | All of it that's on the grid is stitched, or else nothing changes. Nothing else is touched. One that needs no new color or line style is never refused | Where it lands, and that one with new colors is placed if there's room for them. What Copy, Cut, Clear and Flip do |
+| Backstitch and crosses leave each other alone | Laying or unpicking backstitch changes no cross, and a refused drag changes nothing. Stitching, Unpick, Fill and tidying change no backstitch. Removing a color unpicks only its own | Which holes a drag joins, with or without mirrors |
 
 Three things are checked as the page runs:
 
-- **No stitch is worked twice.** The proof that a color's runs hold each of its stitches once rests
-  on a check at each step of the route, which panics if it fails. Likewise, a backstitch run
-  panics if it comes to a hole that has none left.
+- **No stitch is worked twice.** The proof that runs work each stitch once rests on a check at each
+  step of the route, which stops with an error if it fails.
 - **A stitch's color is in the key** before it's put on the chart, wherever that isn't proved.
 - **Typed numbers and opened files** are refused if they're out of range or damaged.
 
@@ -102,7 +103,8 @@ press whose release the page never heard.
   editor draws it on the floss's full color, in white if that's dark.
 - **Printing** leaves out an open dialog. The "Replace?" question still waits for its answer afterward.
 - **A mirrored fill** also fills the patch across from the click, if that has the same color.
-- **A motif** that would make more than 40 colors is refused, and stays in hand.
+- **A motif** that would make more than 40 colors is refused, and stays in hand. Any part that hangs
+  over the grid's edge is left out, with no warning.
 - **Cut** unpicks at once. A reload loses a cut motif that's still in hand.
 - **Threads per inch and the spare** take effect as they're typed. A refused number leaves the
   design, Undo and Redo as they were before it was begun.
