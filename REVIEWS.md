@@ -1,5 +1,87 @@
 # Reviews
 
+## 2027-01-08, of dee38a0, a second look
+
+Three bugs were found, and none loses work. The last two need a browser setting for low vision.
+Everything was tried on the built site, in Chromium. The code is the same as in the review below, so
+its bug and its questions are still open.
+
+### Bug 1: a picture's black is charted and bought as brown
+
+**Input.** Make a white PNG of 700 × 700, with a square of 500 × 500 in #111111 in its middle. Choose
+New, From a picture, and "Leave white as bare cloth", and then Start.
+
+**Right answer.** The square is 310 Black. It looks black and has no hue, and 310 is on the card.
+The black of a photo, a scan or a logo is seldom exactly #000000.
+
+**What it did.** The shopping list has 2 skeins of 938 Ultra Dark Coffee Brown, for 2,496 crosses,
+and no 310. The stitcher has to notice, and replace the color.
+
+- Every neutral gray from #090909 to #303030 becomes 938, and so does the #231f20 of many logos.
+- With the square in #000000, it's 310, but with a rim of 196 crosses and a skein of 938.
+- "Anna" in bold #000000 on white, with up to 2 colors and the white left bare, came out in 938 and
+  318 Light Steel Gray, with no black.
+
+### Bug 2: a minimum font size cuts counts off the printed chart
+
+**Input.** Set Chromium's minimum font size to 16 (`--blink-settings=minimumFontSize=16`). On 40 × 50,
+stitch five stripes of 8 columns, in 3713, 761, 760, 3328 and 347. Make the top 25 rows full crosses,
+and the rest half crosses. Print to PDF on Letter paper.
+
+**Right answer.** Page 3's key ends with "3713: 200 full, 200 half". A listed count matches the chart,
+and the Print tab says that the pages fit.
+
+**What it did.** The key runs off the right edge, and ends with "3713: 20" and a sliver of the next
+digit. The chart shrinks too. With 40 colors, all eight in the key's last column lose their counts
+of half crosses. At a minimum of 20, the example's page 3 cuts "437: 90 full" off in its 0.
+A larger default font size, of 24, does no harm.
+
+### Bug 3: with high contrast on, the chart on screen and the shade card can't be read
+
+**Input.** Turn on a dark high-contrast theme, and open the example. This was tried by emulating
+`forced-colors: active`, and not on Windows itself.
+
+**Right answer.** The chart's symbols, the shades and the chosen color's name can be seen.
+
+**What it did.** The chart still prints properly, but on screen:
+
+- The Print tab has white symbols on the pale tints. The rulers' numbers, the arrows and the page map's
+  numbers are black on black, and the legend's three crosses are blank squares.
+- All 108 shades in Add color are black, and so are the seven cloth colors that aren't chosen.
+- In Colors, the chosen color loses its number and its name.
+
+### For the owner to decide
+
+1. **Should Enter take a near miss for a DMC number?** Replace the example's 3347, type 520, and press
+   Enter. That green isn't on the card, so all 650 crosses become B5200 Snow White, which the list
+   did show. Likewise 371 offers 3713. "Dark green", "grey" and "blanc" find nothing.
+2. **Should a kept stitch stay kept when it's stitched over in its own color?** Double-click a kept
+   eye with Pick up color. The second click restitches it, and it's back among the lone stitches,
+   where Blend all would take it.
+3. **Should an accented letter be stitched without its accent?** "Zoë & José" is stitched as
+   "Zo & Jos". The note under Words does say that the alphabet has no ë or é.
+4. **Should Escape drop a motif that's been cut?** It does so with no notice. Undo brings the
+   stitches back, but README.md only warns of a reload.
+
+### What was tried, and held
+
+- **A crash:** killing the browser 0, 0.3 and 1.5 seconds after a stitch lost nothing.
+- **The most backstitch:** all 160,400 in one run, and 80,400 on linen over two. A stitch takes 0.3
+  seconds, and the Print tab under 2. The length of the 80,400 matches a sum by hand.
+- **Line, Box and Oval,** in 135 drags by mouse and finger, at three zooms and three pixel ratios. The
+  only oddity is that a long oval two squares thick stops short of the drag's ends.
+- **8,000 random events,** mixing keys, presses, the wheel and buttons in the middle of strokes. There
+  was no error, and the Colors panel's counts matched the saved design at every 40th.
+- **Stray input:** closing a menu by clicking the cloth, a dialog's backdrop, shortcuts in a dialog,
+  zooming past the limit, and double clicks on Cut, Copy and a lone stitch's Unpick.
+- **Pictures:** a rotated JPEG, a long Cyrillic name, and 36 exact floss colors, which all came back.
+  An SVG is refused with a message.
+- **Files:** opening the same one twice, and one with a byte order mark and Windows line ends.
+- **Lists:** scrolling to the end of over 32,000 lone stitches, on a phone, a tablet and with large
+  type, and sorting and printing a shopping list of 40 colors.
+
+Paper itself, other browsers, a real touch screen and a screen reader weren't tried.
+
 ## 2027-01-08, of ea6d8e6
 
 One bug was found. Everything was tried on the built site, in Chromium, in a window 1280 wide.
