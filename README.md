@@ -24,8 +24,9 @@ It's written in Stet, whose pages are experimental. It has only been tried in Ch
    by what's stitched, so a roomy grid costs nothing.
 
 Pinch, or hold Ctrl and scroll, to zoom. Each tool's tooltip gives its key. On the cloth, the arrow
-keys move and Space stitches, or draws a line while it's held. Escape drops a stroke. The browser
-keeps the design that's open, and Save and Open keep others as files.
+keys move and Space stitches, or draws a line while it's held. Escape drops a stroke, or a motif
+that's been cut or copied. The browser keeps the design that's open, and Save and Open keep others as
+files.
 
 ## The rules that it keeps
 
@@ -71,8 +72,11 @@ pages and every count in their keys. test/open_dialogs.mjs checks that each tab 
 with a dialog or a notice open. test/printed_backstitch.mjs matches single backstitches to the key by
 their pixels, with Small squares: on heavy lines, across each symbol, and in the shading.
 test/largest_backstitch.mjs reloads, saves, opens and prints the largest chart with 20,000 of them.
-Nothing has been checked on paper. A sixth, test/missed_release.mjs, checks a click that follows a
-press whose release the page never heard.
+Nothing has been checked on paper.
+
+Two more check the pointer. test/missed_release.mjs checks a click that follows a press whose release
+the page never heard. test/double_clicks.mjs closes each dialog and menu with a double click, by
+mouse and by finger.
 
 ## What was decided where the brief is silent
 
@@ -105,7 +109,13 @@ press whose release the page never heard.
 - **A mirrored fill** also fills the patch across from the click, if that has the same color.
 - **A motif** that would make more than 40 colors is refused, and stays in hand. Any part that hangs
   over the grid's edge is left out, with no warning.
-- **Cut** unpicks at once. A reload loses a cut motif that's still in hand.
+- **Cut** unpicks at once. Escape drops a cut motif that's still in hand, with no notice, though Undo
+  brings its stitches back. A reload loses it.
+- **The cloth is only stitched by a press that was aimed at it.** When a click closes a dialog, a menu
+  or a notice, the rest of that double click or double tap does nothing, whatever is behind. That's a
+  press within half a second and 10 pixels, or 40 for a finger, or one that the browser counts as part
+  of a double click. The browser's own drop-down lists, such as Strands, aren't covered, since the page
+  isn't told where they're clicked.
 - **Threads per inch and the spare** take effect as they're typed. A refused number leaves the
   design, Undo and Redo as they were before it was begun.
 - **A chart** has up to 200 × 200 squares, with one stitch in each, and up to 40 of 108 DMC shades.

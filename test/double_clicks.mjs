@@ -31,16 +31,28 @@ const inAnyWindow = [
 ];
 const inWideWindow = [...inAnyWindow, [["Resize"], behind], [["Change 321"], behind]];
 
-// The second press comes `pause` seconds after the first, and `slip` pixels to its right. The browser
+// The second press comes `pause` ms after the first, and `slip` pixels to its right. The browser
 // counts a slow pair as a double click if the device has been set up for that.
 const people = [
-  { name: "mouse", width: 1280, press: click, pause: 0.12, slip: 2, cases: inWideWindow },
-  { name: "slow mouse", width: 1280, press: click, pause: 0.8, slip: 0, cases: inWideWindow },
-  { name: "finger", width: 1280, press: tap, pause: 0.2, slip: 12, cases: inWideWindow },
-  { name: "phone", width: 390, press: tap, pause: 0.2, slip: 12, cases: inAnyWindow },
+  { name: "mouse", width: 1280, press: click, pause: 120, slip: 2, cases: inWideWindow },
+  { name: "slow mouse", width: 1280, press: click, pause: 800, slip: 0, cases: inWideWindow },
+  { name: "finger", width: 1280, press: tap, pause: 200, slip: 12, cases: inWideWindow },
+  { name: "phone", width: 390, press: tap, pause: 200, slip: 12, cases: inAnyWindow },
 ];
 
-// The next three functions run in the page.
+// The next four functions run in the page. This one stops its timers, apart from when `passTime` is
+// called, so that a busy machine can't turn a double click into two single ones.
+function stopTimers() {
+  const timers = new Map();
+  let [now, nextId] = [0, 1];
+  window.setTimeout = (run, delay = 0) => (timers.set(nextId, { run, due: now + delay }), nextId++);
+  window.clearTimeout = (id) => timers.delete(id);
+  window.passTime = (time) => {
+    now += time;
+    for (const [id, { run, due }] of timers) if (due <= now && timers.delete(id)) run();
+  };
+}
+
 function savedDesign() {
   return localStorage[Object.keys(localStorage).find((key) => key.endsWith("/design"))];
 }
@@ -72,9 +84,11 @@ async function findFaults(page, { name, width, press, pause, slip, cases }) {
   await page.send("Emulation.setDeviceMetricsOverride", screen);
   await openDesign(page, design);
   const start = await saved(page);
-  let now = Date.now() / 1000;
-  const pressAfter = (seconds, place, clickCount) =>
-    press(page, place, { clickCount, timestamp: (now += seconds) });
+  await page.run(stopTimers);
+  const pressAfter = async (time, place, clickCount) => {
+    await page.run((time) => passTime(time), time);
+    await press(page, place, clickCount);
+  };
 
   const faults = [];
   let timesOverCloth = 0;
@@ -82,16 +96,16 @@ async function findFaults(page, { name, width, press, pause, slip, cases }) {
     for (const closer of closers) {
       const report = (fault) => faults.push(`${name}: ${[...opening, closer].join(" > ")} ${fault}`);
       await goBackTo(page, start);
-      for (const control of opening) await pressAfter(1, await placeOf(page, control));
+      for (const control of opening) await pressAfter(1000, await placeOf(page, control));
       const place = await placeOf(page, closer);
-      await pressAfter(1, place);
+      await pressAfter(1000, place);
       const afterFirst = await saved(page);
       await pressAfter(pause, { ...place, x: place.x + slip }, 2);
       if ((await saved(page)) !== afterFirst) {
         report("changed the design");
       } else if (await page.run(isOnCloth, place)) {
         timesOverCloth++;
-        await pressAfter(1, place);
+        await pressAfter(1000, place);
         if ((await saved(page)) === afterFirst) report("lost a separate click");
       }
     }

@@ -4,6 +4,7 @@ import widgets/tabs
 import widgets/toasts { ToastList }
 import widgets/tooltips { Tooltips }
 import ./state/commands
+import ./state/double_clicks
 import ./state/navigation
 import ./state/work
 import ./views/booklet { Booklet }
@@ -19,7 +20,7 @@ import ./views/toolbox { Toolbox }
 const config = site.Config { base: "./" }
 
 view Page() {
-  <div class="app" on.keydown={commands.press(event)}>
+  <div class="app" on.keydown={commands.press(event)} on.mount={double_clicks.stop_strays()}>
     <Masthead/>
     <StorageWarning/>
     <main>

@@ -26,18 +26,16 @@ export async function placeOf(page, name) {
   return place;
 }
 
-// `timestamp` is in seconds. Giving it keeps a busy machine from changing the time between clicks.
-export async function click(page, place, { clickCount = 1, timestamp } = {}) {
+export async function click(page, place, clickCount = 1) {
   for (const type of ["mousePressed", "mouseReleased"]) {
-    const event = { type, ...place, button: "left", clickCount, timestamp };
-    await page.send("Input.dispatchMouseEvent", event);
+    await page.send("Input.dispatchMouseEvent", { type, ...place, button: "left", clickCount });
   }
   await settle(page);
 }
 
-export async function tap(page, place, { timestamp } = {}) {
+export async function tap(page, place) {
   for (const [type, touchPoints] of [["touchStart", [place]], ["touchEnd", []]]) {
-    await page.send("Input.dispatchTouchEvent", { type, touchPoints, timestamp });
+    await page.send("Input.dispatchTouchEvent", { type, touchPoints });
   }
   await settle(page);
 }

@@ -43,6 +43,14 @@ test "a click in the same place a second later stitches" {
   expect bench.text(".color-key .choice") == "310 Black 400 | 666 Bright Red 1"
 }
 
+test "a click somewhere else stitches at once" {
+  bench = Bench { tab: open_tab("/") }
+  bench.tab.click("Add color")
+  bench.tab.click("666 Bright Red")
+  bench.click(9, 9)
+  expect bench.read(9, 9) == "666 Bright Red, full cross"
+}
+
 test "a double click on Start leaves the cloth bare, and quick clicks on the cloth all stitch" {
   bench = Bench { tab: open_tab("/"), columns: 60, rows: 50 }
   bench.tab.resize(1280, 900)
