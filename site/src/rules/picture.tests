@@ -1,4 +1,6 @@
+import ./fabric { Fabric }
 import ./sketches { drawn }
+import ./thread { estimate_all, length_text }
 
 fn strip(pixels: [u32]) -> Picture {
   var bytes = List<u8>()
@@ -22,4 +24,35 @@ test "every solid pixel is stitched, within the limit" (pixels: List<u32>, limit
   solid = pixels.first_items(199).map(pixel => pixel | 0xff) + [0xff]
   chart = strip(solid).chart(limit, false)
   expect chart.key.size <= limit and chart.stitch_count() == solid.size
+}
+
+fn painted(width: Side, height: Side, rgb_at: fn(Int, Int) -> u32) -> Picture {
+  var bytes = List<u8>()
+  for i in 0..width * height { bytes.put_be32((rgb_at(i % width, i / width) << 8) | 0xff) }
+  Picture { width, height, bytes }
+}
+
+fn codes_in(chart: Chart) -> List<Text> { chart.key.map(entry => "{entry.floss.code}") }
+
+const plain_codes: List<Text> = ["310", "3799", "413", "414", "318", "415", "762", "B5200"]
+
+test "a nearly black square is bought in black, and a brown one in brown" {
+  (rgb, code) = each(
+    (u32(0x111111), "310"),
+    (u32(0x231f20), "310"),
+    (u32(0x282828), "310"),
+    (u32(0x303030), "3799"),
+    (u32(0x361f0e), "938"),
+  )
+  picture = painted(70, 70, (x, y) => if 10 <= x < 60 and 10 <= y < 60 { rgb } else { 0xffffff })
+  listed = estimate_all(picture.chart(12, true), Fabric {})
+  expect listed.map(it => "{it.entry.floss.code}: {it.count.full}") == ["{code}: 2500"]
+  expect length_text(listed[0].length()) == "33.32 m" and listed[0].skeins == 2
+}
+
+test "light grays aren't charted as blue or beige" {
+  stripes: List<u32> = [0x787878, 0x9b9b9b, 0xb8b8b8, 0xbebebe, 0xc4c4c4, 0xe0e0e0, 0xf7f7f7]
+  chart = painted(70, 10, (x, _) => stripes[x / 10]).chart(each(12, 2), false)
+  expect chart.stitch_count() == 700
+  expect codes_in(chart).filter(code => not plain_codes.has(code)) == []
 }

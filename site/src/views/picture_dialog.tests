@@ -23,3 +23,22 @@ test "a picture becomes a chart, after a file that isn't one is refused" {
   expect bench.text(".color-key .choice") == "321 Red 100 | 336 Navy Blue 100"
   expect bench.read(9, 0) == "321 Red, full cross"
 }
+
+// A white PNG of 700 × 700, with a square of 500 × 500 in #000000 in its middle.
+const black_square = "iVBORw0KGgoAAAANSUhEUgAAArwAAAK8AQMAAAA3dP4AAAAABlBMVEX///8AAABVwtN+AAAAyElE"
+  + "QVR42u3MMQEAAAgDIBvYP62G2KEHBKAKAAAAAAAAAAAe6YmIxWKxWCwWi8VisVgsFovFYrFYLBaL"
+  + "xWKxWCwWi8VisVgsFovFYrFYLBaLxWKxWCwWi8VisVgsFovFYrFYLBaLxWKxWCwWi8VisVgsFovF"
+  + "YrFYLBaLxWKxWCwWi8VisVgsFovFYrFYLBaLxWKxWCwWi8VisVgsFovFYrFYLBaLxWKxWCwWi8Vi"
+  + "sVgsFovFYrFYLBaLxWJxFAMAAAAAAAAAwIEFDYjDPbzP+GAAAAAASUVORK5CYII="
+
+test "a black square gets no brown rim as it shrinks" {
+  tab = open_tab("/")
+  tab.add_file("square.png", "image/png", codec.from_base64(black_square) else [])
+  tab.click("New")
+  tab.click("From a picture…")
+  tab.type(css("dialog input[type=file]"), "square.png")
+  tab.click("Start")
+  codes = tab.texts(css(".color-key .choice b"))
+  plain: List<Text> = ["310", "3799", "413", "414", "318", "415", "762", "B5200"]
+  expect codes.has("310") and codes.filter(code => not plain.has(code)) == []
+}
