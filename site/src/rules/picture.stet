@@ -11,7 +11,24 @@ pub type ColorLimit = Int where 2 <= it <= 40
 // A floss, and how many pixels it stands for.
 data Candidate { floss: Floss, shade: Shade, pixels: Int = 0 }
 
+spec fn has_no_hue(pixel: [u8]) -> Bool {
+  every one in 0..3 {
+    every other in 0..3 { pixel[one] - pixel[other] <= 8 }
+  }
+}
+
+spec fn is_plain(floss: Floss) -> Bool {
+  floss is :dmc_310 | :dmc_3799 | :dmc_413 | :dmc_414 | :dmc_318 | :dmc_415 | :dmc_762 | :dmc_b5200
+}
+
 pub fn Picture.chart(self, most_colors: ColorLimit, leaves_white_bare: Bool) -> Chart {
+  // A picture that's all black, white and gray only takes plain shades, whatever the limit.
+  spec is_all_gray = every i in 0..@width * @height {
+    @bytes.chunk(i, 4)[3] < 128 or has_no_hue(@bytes.chunk(i, 4))
+  }
+
+  claim every entry in result.key { not is_all_gray or is_plain(entry.floss) }
+
   shades = List.filled_by(@width * @height, i => shade_of(@bytes.chunk(i, 4), leaves_white_bare))
   chosen = choose_colors(shades, most_colors)
   var chart = Chart(@width, @height)

@@ -56,3 +56,43 @@ test "light grays aren't charted as blue or beige" {
   expect chart.stitch_count() == 700
   expect codes_in(chart).filter(code => not plain_codes.has(code)) == []
 }
+
+// README.md's rule, one pixel at a time.
+fn expected_match(red: u8, green: u8, blue: u8) -> Floss {
+  levels = [red, green, blue].sorted()
+  is_gray = levels[2] - levels[0] <= 8
+  if is_gray and levels[2] <= 40 { return :dmc_310 }
+  shade = Shade.of(colors.rgb(red, green, blue))
+  Floss.all
+    .filter(floss => not is_gray or plain_codes.has(floss.code))
+    .sorted_by(floss => floss.shade().difference(shade))[0]
+}
+
+test "every gray, and every color that's only just not one, has its match" {
+  (redder, greener, bluer) =
+    each((0, 0, 0), (8, 0, 0), (0, 8, 4), (4, 0, 8), (9, 0, 0), (0, 9, 4), (4, 0, 9), (0, 0, 40))
+  for level in 0..256 - max(redder, max(greener, bluer)) {
+    (red, green, blue) = (u8(level + redder), u8(level + greener), u8(level + bluer))
+    chart = Picture { width: 1, height: 1, bytes: [red, green, blue, 255] }.chart(2, false)
+    expect (level, chart.cells[0]?.floss) == (level, some(expected_match(red, green, blue)))
+  }
+}
+
+test "a pixel among others takes its match, unless the limit has dropped that" (
+  colorful: List<u32>,
+  grays: List<u8>,
+  limit: ColorLimit,
+) {
+  solid = colorful.first_items(99).map(pixel => pixel | 0xff)
+    + grays.first_items(99).map(level => (u32(level) * 0x01010100) | 0xff)
+    + [0x111111ff]
+  picture = strip(solid)
+  matches =
+    picture.bytes.chunks(4).list().map(pixel => expected_match(pixel[0], pixel[1], pixel[2]))
+  chart = picture.chart(limit, false)
+  expect chart.key.size == min(limit, Set.of(matches).size)
+  expect chart.key.all(entry => matches.has(entry.floss))
+  for i, floss in matches {
+    expect not chart.has_color(floss) or chart.cells[i]?.floss == floss
+  }
+}
