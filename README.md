@@ -55,6 +55,7 @@ calculations. The last column has what else is only tested. Words such as *hop*,
 | A fill spares the other colors | Whatever mirrors are on, it only changes squares of the color that was clicked, or only bare ones | It fills the whole patch, and no other but those under the mirrored clicks |
 | A motif is placed whole, apart from what hangs over the edge | All of it that's on the grid is stitched, or else nothing changes. Nothing else is touched. One that needs no new color or line style is never refused | Where it lands, and that one with new colors is placed if there's room for them. What Copy, Cut, Clear and Flip do |
 | Backstitch and crosses leave each other alone | Laying or unpicking backstitch changes no cross, and a refused drag changes nothing. Stitching, Unpick, Fill and tidying change no backstitch. Removing a color unpicks only its own | Which holes a drag joins, with or without mirrors |
+| A gray picture is charted in plain shades | If every pixel that isn't clear is black, white or gray, the key has none but the eight plain shades, whatever the limit on colors | Shrinking the picture, that every such pixel is stitched, and which shade it takes |
 
 Three things are checked as the page runs:
 
@@ -63,7 +64,7 @@ Three things are checked as the page runs:
 - **A stitch's color is in the key** before it's put on the chart, wherever that isn't proved.
 - **Typed numbers and opened files** are refused if they're out of range or damaged.
 
-The other drawing tools, pictures, undo and saving are only tested.
+The other drawing tools, pictures in color, undo and saving are only tested.
 
 Five scripts check the printed pattern in the built site. test/printed_chart.mjs photographs a
 four-page chart of 40 colors in gray, under the print styles, and reads every square back from its
@@ -116,6 +117,11 @@ mouse and by finger.
   press within half a second and 10 pixels, or 40 for a finger, or one that the browser counts as part
   of a double click. The browser's own drop-down lists, such as Strands, aren't covered, since the page
   isn't told where they're clicked.
+- **A picture's grays stay gray.** Once the picture is at its size in squares, a pixel is gray if its
+  red, green and blue are all within 8 of each other, out of 255. If none of the three is above 40, its
+  match is 310. Any other gray's match is the most similar of the eight plain shades: 310, 3799, 413,
+  414, 318, 415, 762 and B5200. Any other pixel's is the most similar on the whole card. The limit on
+  colors may still merge shades, and a pixel whose match has gone takes the most similar that's left.
 - **Threads per inch and the spare** take effect as they're typed. A refused number leaves the
   design, Undo and Redo as they were before it was begun.
 - **A chart** has up to 200 × 200 squares, with one stitch in each, and up to 40 of 108 DMC shades.
