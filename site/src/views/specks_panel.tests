@@ -1,6 +1,9 @@
 import test_tabs { css }
+import ../rules/chart { Chart, Stitch }
+import ../rules/grid { Square }
 import ../rules/sketches { sketch }
 import ../steps { Bench, open_bench }
+import ../rules/floss { Floss }
 
 with test_tabs
 
@@ -83,4 +86,50 @@ test "a kept stitch's color can be chosen by hand, but not by Blend all" {
   bench.tab.click("Blend column 2, row 1 into 310")
   expect bench.text(".color-key .choice") == "310 Black 2 | 3799 Very Dark Pewter Gray 0"
   expect bench.tab.is_visible("Review 1 kept")
+}
+
+// A black cross in the middle of 9 × 9 in topaz, which has just been kept.
+fn kept_eye() -> Bench {
+  var chart = Chart(9, 9)
+  for floss in [Floss.dmc_725, :dmc_310, :dmc_666] { _ = chart.add_color(floss) }
+  for index in 0..81 {
+    chart.put(chart.square_of(index), Stitch { floss: :dmc_725 })
+  }
+
+  chart.put(Square { x: 4, y: 4 }, Stitch { floss: :dmc_310 })
+  bench = open_bench(chart)
+  bench.tab.click("Keep column 5, row 5")
+  bench
+}
+
+fn is_still_kept(bench: Bench) -> Bool {
+  bench.text(".badge") == "0"
+    and bench.tab.is_visible("Review 1 kept")
+    and bench.tab.is_disabled("Blend all")
+}
+
+test "a double click with Pick up color leaves a cross kept, and isn't a step" {
+  bench = kept_eye()
+  bench.tab.click("Pick up color")
+  for _ in 0..2 { bench.click(4, 4) }
+  expect is_still_kept(bench)
+  bench.tab.click("Undo")
+  expect bench.text(".badge") == "1" and bench.tab.is_disabled("Undo")
+}
+
+test "a kept cross stays kept under its own color, and not under another" {
+  set_time_limit(2m)
+  bench = kept_eye()
+  bench.choose("310")
+  for button in ["Stitch", "Line", "Fill", "Half cross /"] {
+    bench.tab.click(button)
+    bench.click(4, 4)
+    expect (button, is_still_kept(bench)) == (button, true)
+  }
+
+  bench.tab.reload()
+  expect is_still_kept(bench) and bench.read(4, 4) == "310 Black, half cross /"
+  bench.choose("666")
+  bench.click(4, 4)
+  expect bench.text(".badge") == "1" and not bench.tab.is_visible("Review 1 kept")
 }
