@@ -138,6 +138,15 @@ pub fn Chart.put(edit self, square: Square, cell: Stitch?) {
   if @has_square(square) { @cells[square.y * @width + square.x] = cell }
 }
 
+// A kept cross is still kept wherever its square still has its color, so Blend all can't take it.
+pub spec fn spares_kept(before: Chart, after: Chart) -> Bool {
+  every square: Square {
+    if before.at(square)?.is_kept == true and after.at(square)?.floss == before.at(square)?.floss {
+      after.at(square)?.is_kept == true
+    }
+  }
+}
+
 // Returns false if the key already has the entry's color or its symbol.
 pub fn Chart.add_entry(edit self, entry: KeyEntry) -> Bool {
   if @has_color(entry.floss) or @uses_symbol(entry.symbol) { return false }

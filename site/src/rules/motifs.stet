@@ -1,6 +1,6 @@
 // A small pattern that can be stamped on a chart.
 import ./backstitch { Backstitch, are_laid, keeps_styles }
-import ./chart { Chart, Placed, Refusal, Stitch }
+import ./chart { Chart, Placed, Refusal, Stitch, spares_kept }
 import ./grid { Area, Square }
 
 // The squares and holes count from the motif's own top left corner.
@@ -86,6 +86,7 @@ pub fn stamp(edit chart: Chart, stitches: [Placed]) -> Bool {
 
   claim chart.width == old chart.width and chart.height == old chart.height
   claim identical(chart.backstitching, old chart.backstitching)
+  claim spares_kept(old chart, chart)
 
   // One that needs no new color is never refused.
   claim result or any placed in stitches { not (old chart).has_color(placed.stitch.floss) }
@@ -111,6 +112,7 @@ pub fn place(edit chart: Chart, stitches: [Placed], backstitches: [Backstitch]) 
   }
 
   claim keeps_styles(old chart.backstitching, chart.backstitching)
+  claim spares_kept(old chart, chart)
   claim every square: Square {
     chart.at(square) == (old chart).at(square) or any placed in stitches { placed.square == square }
   }

@@ -1,5 +1,5 @@
 // What one drag of a drawing tool does to a chart.
-import ./chart { Chart, Stitch }
+import ./chart { Chart, Stitch, spares_kept }
 import ./grid { Area, Square }
 
 pub type Shape = freehand | line | box | oval | flood
@@ -19,6 +19,15 @@ pub fn Stroke.apply(self, edit chart: Chart) {
   }
 
   claim identical(chart.backstitching, old chart.backstitching)
+  claim spares_kept(old chart, chart)
+
+  // An ordinary stitch isn't kept on bare cloth, or over any cross but a kept one of its color.
+  claim every square: Square {
+    if chart.at(square)?.is_kept == true and @stitch?.is_kept != true {
+      (old chart).at(square)?.is_kept == true
+        and (old chart).at(square)?.floss == chart.at(square)?.floss
+    }
+  }
 
   if @stitch is some(stitch) and not chart.add_color(stitch.floss) { return }
   for change in @changes(chart) { chart.put(change.square, change.stitch) }
