@@ -49,6 +49,7 @@ calculations. The last column has what else is only tested. Words such as *hop*,
 | The overlap is shaded, and counted once | Each square is counted on just one page, and the pages' counts of crosses and of backstitches add up to the chart's. A page repeats as much of its earlier neighbors as you chose, and shades just those squares. No floss's tint is nearly as dark as the shading | Which page counts a backstitch, and which shade it |
 | Tidying only touches lone stitches | The list has just the stitches that are alone and aren't kept. Blend all changes only those, each to a color that then touches it, and reports how many. It leaves no stitch newly alone. Blending, keeping or unpicking one changes no other square. Keep all and Review only change which are kept | |
 | Blend all spares what's kept | A kept stitch that's alone stays as it is, and stays alone. Blend all only leaves a stitch lone if it had no neighbor to blend into, or none without doubling such a kept stitch | |
+| A kept cross stays kept in its own color | No stroke or motif frees a kept cross and leaves its square that color, whatever the kind of cross. Neither keeps any other cross, except that a motif's kept crosses arrive kept | The stitch that a tool lays is never itself a kept one |
 | Blend all prefers a patch | A stitch's suggestions are just the colors that touch it, with a patch's color first unless that would double a kept stitch. The step that blends one stitch takes such a color if there is one | Blend all takes that step for each lone stitch in turn. Among equally good colors, the most similar comes first |
 | Replacing a color keeps the design | Only that color's crosses and backstitch change, and only in color. A color that's new to the key takes over the symbol | |
 | Resizing keeps the design | The crosses and the backstitch move as one piece. None is added, and just those that fall off the grid are lost | The number that the warning gives |
@@ -92,6 +93,9 @@ mouse and by finger.
   shopping list and the cover say to keep the leftovers and put them together.
 - **A stitch is alone** if it touches no other of its color, at a side or a corner, whatever the hop
   limit is. It's listed as a lone stitch unless it's kept.
+- **A kept cross** stays kept when it's stitched over in its own color, by any tool or motif, even as
+  another kind of cross. Stitched over in another color, or unpicked, it's no longer kept. A motif's
+  own kept crosses arrive kept.
 - **The colors that touch a lone stitch** are suggested in three groups. A color is last if a touching
   stitch of it is kept and alone. Otherwise it's first if a touching stitch of it isn't alone, and the
   rest are in the middle. Within a group the most similar comes first, and a tie goes by reading

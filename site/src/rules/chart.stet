@@ -30,6 +30,11 @@ pub fn Stitch.reflected(self) -> Stitch {
   }
 }
 
+// The stitch as it's worked over what's in its square. A kept cross stays kept in its own color.
+pub fn Stitch.over(self, under: Stitch?) -> Stitch {
+  Stitch { ..self, is_kept: @is_kept or (under?.floss == @floss and under?.is_kept == true) }
+}
+
 pub data Placed { square: Square, stitch: Stitch }
 pub data KeyEntry { floss: Floss, symbol: Symbol }
 

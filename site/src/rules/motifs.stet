@@ -65,12 +65,20 @@ pub fn Motif.backstitches_centered_on(self, middle: Square) -> List<Backstitch> 
   @backstitches.map(it => it.moved(left, top))
 }
 
+// The square has the stitch as it came, or else kept, if it had a kept cross of that color.
+spec fn has_arrived(before: Chart, after: Chart, placed: Placed) -> Bool {
+  under = before.at(placed.square)
+  was_kept = under?.is_kept == true and under?.floss == placed.stitch.floss
+  after.at(placed.square)
+    == if was_kept { Stitch { ..placed.stitch, is_kept: true } } else { placed.stitch }
+}
+
 // Where several stitches share a square, it has one of them.
-spec fn is_stamped(chart: Chart, stitches: [Placed]) -> Bool {
+spec fn is_stamped(before: Chart, after: Chart, stitches: [Placed]) -> Bool {
   every placed in stitches {
-    if chart.has_square(placed.square) {
+    if after.has_square(placed.square) {
       any other in stitches {
-        other.square == placed.square and chart.at(placed.square) == other.stitch
+        other.square == placed.square and has_arrived(before, after, other)
       }
     }
   }
@@ -79,7 +87,7 @@ spec fn is_stamped(chart: Chart, stitches: [Placed]) -> Bool {
 // Adds the stitches that fall on the cloth. Returns false if the key has no room for their colors.
 pub fn stamp(edit chart: Chart, stitches: [Placed]) -> Bool {
   // A motif is never stamped with holes in it, and changes no square that it doesn't cover.
-  claim if result { is_stamped(chart, stitches) } else { identical(chart, old chart) }
+  claim if result { is_stamped(old chart, chart, stitches) } else { identical(chart, old chart) }
   claim every square: Square {
     chart.at(square) == (old chart).at(square) or any placed in stitches { placed.square == square }
   }
@@ -95,7 +103,7 @@ pub fn stamp(edit chart: Chart, stitches: [Placed]) -> Bool {
   for placed in stitches {
     if not stamped.has_square(placed.square) { continue }
     if not stamped.add_color(placed.stitch.floss) { return false }
-    stamped.put(placed.square, placed.stitch)
+    stamped.put(placed.square, placed.stitch.over(chart.at(placed.square)))
   }
 
   chart = stamped
@@ -106,7 +114,7 @@ pub fn stamp(edit chart: Chart, stitches: [Placed]) -> Bool {
 pub fn place(edit chart: Chart, stitches: [Placed], backstitches: [Backstitch]) -> Refusal? {
   spec on_grid = backstitches.filter(it => it.link.fits(old chart.width, old chart.height))
   claim result is none or identical(chart, old chart)
-  claim if result is none { is_stamped(chart, stitches) }
+  claim if result is none { is_stamped(old chart, chart, stitches) }
   claim if result is none {
     are_laid(on_grid, old chart.backstitching.colors, chart.backstitching.colors)
   }

@@ -25,6 +25,11 @@ test "flipping a motif turns its half crosses too" {
   expect stamped("... ...", hook().flipped(), 1, 1) == "`RR ..R"
 }
 
+test "a motif's kept crosses arrive kept, and it only frees those that it recolors" {
+  motif = Motif.copied(sketch("kkKKR"), Area.between(Square { x: 0, y: 0 }, Square { x: 4, y: 0 }))
+  expect stamped("R.kKk", motif, 2, 0) == "kkkKR"
+}
+
 test "a full key takes a motif in its own colors, even if another hangs over the edge" {
   var chart = sketch("R.")
   for floss in Floss.all[..40] { expect chart.add_color(floss) }

@@ -30,12 +30,19 @@ pub fn Stroke.apply(self, edit chart: Chart) {
   }
 
   if @stitch is some(stitch) and not chart.add_color(stitch.floss) { return }
-  for change in @changes(chart) { chart.put(change.square, change.stitch) }
+  before = chart
+  for change in @changes(before) {
+    invariant spares_kept(before, chart)
+
+    chart.put(change.square, change.stitch?.over(before.at(change.square)))
+  }
 }
 
 data Change { square: Square, stitch: Stitch? }
 
 fn Stroke.changes(self, chart: Chart) -> List<Change> {
+  claim every change in result { change.stitch?.is_kept == @stitch?.is_kept }
+
   start = @path.first() else return []
   end = @path[@path.size - 1]
   squares = match @shape {

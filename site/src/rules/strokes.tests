@@ -1,4 +1,4 @@
-import ./sketches { drawn, red, sketch }
+import ./sketches { black, drawn, red, sketch }
 
 const cross = Stitch { floss: red }
 
@@ -52,4 +52,12 @@ test "a mirror fills the whole patch across from the click, if it's of the same 
   (half, mirror) = (Stitch { floss: red, kind: :rising }, Mirror { is_left_right: true })
   expect stroked("..N...", :flood, [(0, 0)], half, mirror) == "//N```"
   expect stroked("..N.DD", :flood, [(0, 0)], half, mirror) == "//N.DD"
+}
+
+test "every shape, and its mirror image, leaves a kept cross kept only in its own color" {
+  (shape, mirror) = (each(Shape.all), Mirror { is_top_bottom: true })
+  ends = [(0, 0), (2, 0)]
+  expect stroked("KkK kKK", shape, ends, Stitch { floss: black }, mirror) == "KkK kKK"
+  expect stroked("KkK kKK", shape, ends, cross, mirror) == "RRR RRR"
+  expect stroked("KkK kKK", shape, ends, none, mirror) == "... ..."
 }

@@ -1,9 +1,9 @@
 import test_tabs { css }
 import ../rules/chart { Chart, Stitch }
+import ../rules/floss { Floss }
 import ../rules/grid { Square }
 import ../rules/sketches { sketch }
 import ../steps { Bench, open_bench }
-import ../rules/floss { Floss }
 
 with test_tabs
 
