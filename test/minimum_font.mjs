@@ -1,11 +1,14 @@
 #!/usr/bin/env node
-// Prints patterns from browsers that have a minimum font size, which a page test can't set.
+// Whatever the browser's minimum font size, up to 24, a pattern prints as the very same PDF as it
+// does with none, and all of its words are whole. A page test can't set a minimum.
 import assert from "node:assert/strict";
+import { createHash } from "node:crypto";
 import { withPage } from "./support/chromium.mjs";
 import { grid, openDesign } from "./support/designs.mjs";
 import { largest } from "./support/largest.mjs";
 import { click, placeOf } from "./support/pointers.mjs";
 
+const minimums = [0, 10, 16, 24];
 const papers = { A4: [8.27, 11.69], Letter: [8.5, 11] };
 
 // The top half of each stripe is in full crosses, and the rest in half crosses.
@@ -21,6 +24,15 @@ const forty = {
   ...stripes("Forty", largest.flosses),
   backstitches: grid(4, 6, (x, y) => ({ x, y, heading: 0, color: y })).flat(),
 };
+
+// Between them, the designs have each size of key, and all that a cover or a chart's page can say.
+const overlapping = {
+  ...largest,
+  title: "A title that takes two whole lines on the cover",
+  rows: largest.rows.slice(0, 62).map((row) => row.slice(0, 52)),
+};
+const bare = { title: "Bare", layout: {}, flosses: [], rows: grid(9, 9, () => null) };
+const designs = [[five, 3], [forty, 3], [overlapping, 6], [bare, 3]];
 
 // This runs in the page, and returns the words that are off their sheet or printed over others.
 function misplacedWords() {
@@ -47,30 +59,50 @@ function misplacedWords() {
   });
 }
 
-async function checkPattern(page, design, minimum) {
-  const subject = `${design.title}, at a minimum of ${minimum}`;
-  await openDesign(page, design);
+// Returns a digest of the PDF for each size of paper.
+async function printPattern(page, design, pageCount) {
   await click(page, await placeOf(page, "Print"));
-  await page.waitForText("Print 3 pages");
-  for (const [paperWidth, paperHeight] of Object.values(papers)) {
-    const { data } = await page.send("Page.printToPDF", { paperWidth, paperHeight });
-    assert.equal(atob(data).match(/\/Type \/Page\b/g).length, 3, subject);
+  await page.waitForText(`Print ${pageCount} pages`);
+  const digests = [];
+  for (const [paper, [paperWidth, paperHeight]] of Object.entries(papers)) {
+    const options = { paperWidth, paperHeight, printBackground: true, generateTaggedPDF: false };
+    const { data } = await page.send("Page.printToPDF", options);
+    const pdf = atob(data).replace(/\/(Creation|Mod)Date \(.*?\)|127\.0\.0\.1:\d+/g, "");
+    assert.equal(pdf.match(/\/Type \/Page\b/g).length, pageCount);
+    digests.push(`${design.title} on ${paper}: ${createHash("sha256").update(pdf).digest("hex")}`);
   }
 
+  return digests;
+}
+
+async function checkWords(page, design) {
   await page.send("Emulation.setEmulatedMedia", { media: "print" });
-  assert.deepEqual([subject, await page.run(misplacedWords)], [subject, []]);
+  assert.deepEqual(await page.run(misplacedWords), []);
   if (design === five) {
     const counts = salmons.map((code) => `${code}: 200 full, 200 half`);
     assert.deepEqual(await page.texts("#page-3 .page-key li"), counts);
   }
 
   await page.send("Emulation.setEmulatedMedia", { media: "" });
-  for (const control of ["Design", "Undo"]) await click(page, await placeOf(page, control));
 }
 
-for (const minimum of [0, 16, 24]) {
-  const check = async (page) => {
-    for (const design of [five, forty]) await checkPattern(page, design, minimum);
-  };
-  await withPage(process.env.SITE, check, [`--blink-settings=minimumFontSize=${minimum}`]);
+async function printAll(page) {
+  const digests = [];
+  for (const [design, pageCount] of designs) {
+    await openDesign(page, design);
+    digests.push(...(await printPattern(page, design, pageCount)));
+    await checkWords(page, design);
+    for (const control of ["Design", "Undo"]) await click(page, await placeOf(page, control));
+  }
+
+  return digests;
+}
+
+let expected;
+for (const minimum of minimums) {
+  console.log(`The minimum is ${minimum}.`);
+  const flags = [`--blink-settings=minimumFontSize=${minimum}`];
+  const printed = await withPage(process.env.SITE, printAll, flags);
+  expected ??= printed;
+  assert.deepEqual(printed, expected);
 }
