@@ -67,14 +67,15 @@ Three things are checked as the page runs:
 
 The other drawing tools, pictures in color, undo and saving are only tested.
 
-Five scripts check the printed pattern in the built site. test/printed_chart.mjs photographs a
+Six scripts check the printed pattern in the built site. test/printed_chart.mjs photographs a
 four-page chart of 40 colors in gray, under the print styles, and reads every square back from its
 pixels by the printed key. test/largest_chart.mjs prints the largest chart to PDF, and checks its
 pages and every count in their keys. test/open_dialogs.mjs checks that each tab gives the same PDF
 with a dialog or a notice open. test/printed_backstitch.mjs matches single backstitches to the key by
 their pixels, with Small squares: on heavy lines, across each symbol, and in the shading.
 test/largest_backstitch.mjs reloads, saves, opens and prints the largest chart with 20,000 of them.
-Nothing has been checked on paper.
+test/minimum_font.mjs checks that a minimum font size gives the same PDF as none, with no words cut
+off or overlapping. Nothing has been checked on paper.
 
 Two more check the pointer. test/missed_release.mjs checks a click that follows a press whose release
 the page never heard. test/double_clicks.mjs closes each dialog and menu with a double click, by
@@ -110,6 +111,9 @@ mouse and by finger.
   from a printer with only black ink. The darkest grays and black therefore have much the same tint.
 - **The printed keys and the shopping list** draw each symbol as the chart does, in black. The
   editor draws it on the floss's full color, in white if that's dark.
+- **A minimum font size** of up to 24 changes nothing in the pattern. Every count prints whole, each
+  page fits one sheet, and the squares keep their size. The type doesn't grow, on paper or on the
+  Print tab's pages, but it does everywhere else.
 - **Printing** leaves out an open dialog. The "Replace?" question still waits for its answer afterward.
 - **A mirrored fill** also fills the patch across from the click, if that has the same color.
 - **A motif** that would make more than 40 colors is refused, and stays in hand. Any part that hangs

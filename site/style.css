@@ -8,6 +8,9 @@
 
   /* The surface that the cloth and the printed pages lie on. */
   --table: light-dark(#ddd5c8, #38332f);
+
+  /* Whatever can be on a printed sheet measures in this or in ems, since that's drawn to scale. */
+  --hairline: 1px;
 }
 
 .panel {
@@ -31,8 +34,8 @@
   width: 1.625em;
   height: 1.625em;
   border-radius: 0.25em;
-  outline: 1px solid #8885;
-  outline-offset: -1px;
+  outline: var(--hairline) solid #8885;
+  outline-offset: calc(-1 * var(--hairline));
 }
 
 .dab {
@@ -40,7 +43,7 @@
   width: 1.125em;
   height: 1.125em;
   border-radius: 0.25em;
-  box-shadow: inset 0 0 0 1px #8885;
+  box-shadow: inset 0 0 0 var(--hairline) #8885;
   print-color-adjust: exact;
 }
 

@@ -98,11 +98,10 @@ async function printAll(page) {
   return digests;
 }
 
-let expected;
-for (const minimum of minimums) {
-  console.log(`The minimum is ${minimum}.`);
-  const flags = [`--blink-settings=minimumFontSize=${minimum}`];
-  const printed = await withPage(process.env.SITE, printAll, flags);
-  expected ??= printed;
-  assert.deepEqual(printed, expected);
+const flagsFor = (minimum) => [`--blink-settings=minimumFontSize=${minimum}`];
+const printed = await Promise.all(
+  minimums.map((minimum) => withPage(process.env.SITE, printAll, flagsFor(minimum))),
+);
+for (const [i, minimum] of minimums.entries()) {
+  assert.deepEqual([minimum, printed[i]], [minimum, printed[0]]);
 }

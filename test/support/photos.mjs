@@ -12,11 +12,15 @@ function locate(selector) {
   const { a: unit, e: originX, f: originY } = drawing.getScreenCTM();
   const [x, y] = [Math.floor(left + scrollX), Math.floor(top + scrollY)];
 
-  // Chromium moves a drawing to the nearest whole pixel.
+  // Chromium moves a drawing to the nearest whole pixel, or on a sheet, all the contents as one.
+  const moved = (drawing.closest(".contents") ?? drawing).getBoundingClientRect();
   const nudge = (edge) => Math.round(edge * devicePixelRatio) / devicePixelRatio - edge;
   return {
     clip: { x, y, width: Math.ceil(width) + 1, height: Math.ceil(height) + 1 },
-    origin: { x: originX + nudge(left) + scrollX - x, y: originY + nudge(top) + scrollY - y },
+    origin: {
+      x: originX + nudge(moved.left) + scrollX - x,
+      y: originY + nudge(moved.top) + scrollY - y,
+    },
     unit,
   };
 }

@@ -1,8 +1,6 @@
 /* A sheet is measured in ems, so its font size scales all of it. On paper it's 186 by 250 mm. */
 .sheet {
-  display: flex;
-  flex-direction: column;
-  gap: 0.5em;
+  contain: size;
   box-sizing: content-box;
   width: 58em;
   height: 78em;
@@ -11,15 +9,30 @@
   line-height: 1.3;
 }
 
-.sheet > header {
+/* A browser's minimum font size would enlarge the type, but not the sheet. So the contents are laid
+   out eight times as large, where no type is that small, and then shrunk. */
+.contents {
+  --hairline: 8px;
+
+  display: flex;
+  flex-direction: column;
+  gap: 0.5em;
+  width: 800%;
+  height: 800%;
+  font-size: 800%;
+  scale: calc(1 / 8);
+  transform-origin: 0 0;
+}
+
+.contents > header {
   display: flex;
   gap: 2em;
   padding-bottom: 0.5em;
-  border-bottom: 1px solid #999;
+  border-bottom: var(--hairline) solid #999;
   white-space: nowrap;
 }
 
-.sheet > header b { flex: 1; overflow: hidden; text-overflow: ellipsis }
+.contents > header b { flex: 1; overflow: hidden; text-overflow: ellipsis }
 
 /* The key has to fit 40 colors on one sheet, and the backstitch of six. */
 .sheet :global(.floss-table) {
@@ -38,7 +51,20 @@
   line-height: 1.3;
 }
 
-.sheet :global(.floss-table :is(th, td)) { padding: 0.1em 0.5em }
+.sheet :global(.floss-table :is(th, td)) {
+  padding: 0.1em 0.5em;
+  border-bottom-width: var(--hairline);
+  box-shadow: none;
+}
+
+.sheet :global(.floss-table th) { border-bottom: var(--hairline) solid var(--input) }
+
+/* This stands in for the rows when nothing is stitched. */
+.sheet :global(.table-message) { gap: 0.25em; padding: 4.5em 1em; font-size: 1em }
+
+.sheet :global(.table-icon) { zoom: 8 }
+
+.sheet :global(.table-message strong) { max-width: 26em; font-size: 1.1em }
 
 .sheet :global(.floss-table .swatch) { width: 1.4em; height: 1.4em }
 

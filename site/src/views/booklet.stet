@@ -46,12 +46,14 @@ pub view Booklet() {
 
 view Sheet(number: Int, subject: Str, children: view()) {
   <article class="sheet light" id="page-{number}" aria-label="Page {number}">
-    <header>
-      <b>{work.design.shown_title()}</b>
-      <span class="subject">{subject}</span>
-      <span>"Page {number} of {@page_count}"</span>
-    </header>
-    children()
+    <div class="contents">
+      <header>
+        <b>{work.design.shown_title()}</b>
+        <span class="subject">{subject}</span>
+        <span>"Page {number} of {@page_count}"</span>
+      </header>
+      children()
+    </div>
   </article>
 }
 

@@ -30,10 +30,10 @@ li { display: flex; align-items: center; gap: 0.625em; margin: 0; padding: 0 }
 
 .styles :global(.line-swatch) { width: 2.64em; vertical-align: middle }
 
-.sample { width: 1.5em; height: 1.5em; border: 1px solid #777 }
+.sample { width: 1.5em; height: 1.5em; border: var(--hairline) solid #777 }
 
 .page-map { width: 100%; height: 11em }
 
-.tile { fill: none; stroke: #555; vector-effect: non-scaling-stroke }
+.tile { fill: none; stroke: #555; stroke-width: var(--hairline); vector-effect: non-scaling-stroke }
 
 text { font-size: 150px; text-anchor: middle; dominant-baseline: central }

@@ -5,11 +5,17 @@
   width: 5em;
   height: 0.75em;
   overflow: hidden;
-  border: 1px solid #8887;
+  border: var(--hairline) solid #8887;
   border-radius: 0.375em;
 }
 
-.gauge span { background-image: repeating-linear-gradient(115deg, #0000 0 3px, #0002 3px 4px) }
+.gauge span {
+  background-image: repeating-linear-gradient(
+    115deg,
+    #0000 0 calc(3 * var(--hairline)),
+    #0002 0 calc(4 * var(--hairline))
+  );
+}
 
 h3 { margin: 0 0 0.25em; font-size: 1.125em; line-height: 1.3 }
 

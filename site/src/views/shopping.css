@@ -25,7 +25,7 @@ h2 { margin: 0; font: 700 1.75rem/1.2 var(--font-heading); overflow-wrap: anywhe
   display: block;
   padding: 1em 1.125em;
   border-radius: 0.5em;
-  outline: 1.5px dashed #a8323e70;
+  outline: calc(1.5 * var(--hairline)) dashed #a8323e70;
   outline-offset: -0.375em;
   background: light-dark(#f8f2e4, #302a26);
 }
