@@ -1,7 +1,9 @@
 #!/usr/bin/env node
-// Looks at the example with a dark high-contrast theme and a light one, which a page test can't set.
+// With a high-contrast theme, dark or light, every word can be read, every sample of a color shows
+// that color, and every sheet is as it is with no theme. A page test can't set one.
 import assert from "node:assert/strict";
 import { withPage } from "./support/chromium.mjs";
+import { grid, openDesign } from "./support/designs.mjs";
 import { click, placeOf, settle } from "./support/pointers.mjs";
 
 // These two run in the page. This one gives the color behind each match, and its words' contrast.
@@ -22,8 +24,13 @@ function readColors(selector) {
     const layers = layersOf(element);
     const ink = painted([...layers, getComputedStyle(element).color]);
     const ratio = light(ink) / light(painted(layers));
-    const [text, behind] = [element.textContent, painted(layers).join()];
-    return { text, behind, contrast: Math.max(ratio, 1 / ratio) };
+    return {
+      text: element.textContent,
+      hasWords: [...element.childNodes].some((node) => node.nodeType === 3 && node.data.trim()),
+      behind: painted(layers).join(),
+      bullet: painted([getComputedStyle(element, "::before").backgroundColor]).join(),
+      contrast: Math.max(ratio, 1 / ratio),
+    };
   });
 }
 
@@ -49,10 +56,10 @@ async function picture(page, selector) {
 }
 
 const choose = async (page, name) => click(page, await placeOf(page, name));
-const faults = [];
+const faults = new Set();
 
 async function checkExample(page, scheme) {
-  const check = (isRight, fault) => isRight || faults.push(`${scheme}: ${fault}`);
+  const check = (isRight, fault) => isRight || faults.add(`${scheme}: ${fault}`);
   await setTheme(page, "active", scheme);
   const [name] = await page.run(readColors, ".choice[aria-pressed=true] .name");
   const [chosen] = await page.run(readColors, ".choice[aria-pressed=true]");
@@ -71,14 +78,58 @@ async function checkExample(page, scheme) {
 
   await choose(page, "Cancel");
   await choose(page, "Print");
-  for (const sheet of ["#page-1", "#page-3"]) {
-    await setTheme(page, "none", "light");
-    const usual = await picture(page, sheet);
-    await setTheme(page, "active", scheme);
-    check((await picture(page, sheet)) === usual, `${sheet} isn't as it is on paper`);
+  for (const sheet of ["#page-1", "#page-3"]) await checkSheet(page, scheme, sheet);
+  await choose(page, "Design");
+}
+
+// Returns what `look` finds with no theme, and then with this one.
+async function compare(page, scheme, look) {
+  await setTheme(page, "none", "light");
+  const usual = await look();
+  await setTheme(page, "active", scheme);
+  return [usual, await look()];
+}
+
+async function checkSheet(page, scheme, sheet) {
+  const [usual, themed] = await compare(page, scheme, () => picture(page, sheet));
+  if (themed !== usual) faults.add(`${scheme}: ${sheet} isn't as it is on paper`);
+}
+
+// Whatever is given a color of its own is a sample, and so are the parts of the thread.
+const aspects = [
+  ["[style*=background-color], .bar span", (usual, themed) => themed.behind === usual.behind],
+  [".breakdown dt", (usual, themed) => themed.bullet === usual.bullet],
+  [
+    ".app :not(svg *, :disabled, option)",
+    (usual, themed) => !themed.hasWords || themed.contrast >= Math.min(usual.contrast, 4.5),
+  ],
+];
+
+async function checkScreen(page, scheme, place) {
+  for (const [selector, isRight] of aspects) {
+    const [usual, themed] = await compare(page, scheme, () => page.run(readColors, selector));
+    const wrong = themed.filter((it, i) => !isRight(usual[i], it));
+    if (wrong.length > 0) faults.add(`${scheme}: ${place} spoils ${wrong.length} of ${selector}`);
+  }
+}
+
+// This has lone stitches, each kind of cross, backstitch and an overlap.
+const design = {
+  title: "Every part",
+  layout: {},
+  flosses: ["dmc_347", "dmc_310", "dmc_b5200"],
+  rows: grid(45, 6, (x, y) => ({ color: x % 9 === 4 && y === 2 ? 2 : x % 2, kind: "xrf"[y % 3] })),
+  backstitches: grid(45, 2, (x, y) => ({ x, y, heading: 3 * y, color: y })).flat(),
+};
+
+async function checkEveryScreen(page, scheme) {
+  const adding = ["Add color", "Search by DMC number or name", "[role=option]", "Undo"];
+  for (const control of ["Design", ...adding, "Change 310", "#cloth", "Shopping list", "Print"]) {
+    await choose(page, control);
+    await checkScreen(page, scheme, control);
   }
 
-  await choose(page, "Design");
+  for (const number of [1, 2, 3, 4]) await checkSheet(page, scheme, `#page-${number}`);
 }
 
 await withPage(process.env.SITE, async (page) => {
@@ -86,5 +137,7 @@ await withPage(process.env.SITE, async (page) => {
   await page.send("Emulation.setDeviceMetricsOverride", screen);
   await page.waitForText("79 × 67 squares");
   for (const scheme of ["dark", "light"]) await checkExample(page, scheme);
+  await openDesign(page, design);
+  for (const scheme of ["dark", "light"]) await checkEveryScreen(page, scheme);
 });
-assert.deepEqual(faults, []);
+assert.deepEqual([...faults], []);
