@@ -77,9 +77,10 @@ test/largest_backstitch.mjs reloads, saves, opens and prints the largest chart w
 test/minimum_font.mjs checks that a minimum font size gives the same PDF as none, with no words cut
 off or overlapping. Nothing has been checked on paper.
 
-Two more check the pointer. test/missed_release.mjs checks a click that follows a press whose release
+Three more check the screen. test/missed_release.mjs checks a click that follows a press whose release
 the page never heard. test/double_clicks.mjs closes each dialog and menu with a double click, by
-mouse and by finger.
+mouse and by finger. test/high_contrast.mjs compares each tab with and without a high-contrast theme,
+which is emulated, and hasn't been tried on Windows.
 
 ## What was decided where the brief is silent
 
@@ -114,6 +115,9 @@ mouse and by finger.
 - **A minimum font size** of up to 24 changes nothing in the pattern. Every count prints whole, each
   page fits one sheet, and the squares keep their size. The type doesn't grow, on paper or on the
   Print tab's pages, but it does everywhere else.
+- **With a high-contrast theme,** dark or light, the Print tab's pages look as they will on paper.
+  Shades, cloths, the Thread panel's bar and every other sample keep their own colors. The chosen
+  color's row is in the theme's highlight, and the chosen cloth is ringed in it.
 - **Printing** leaves out an open dialog. The "Replace?" question still waits for its answer afterward.
 - **A mirrored fill** also fills the patch across from the click, if that has the same color.
 - **A motif** that would make more than 40 colors is refused, and stays in hand. Any part that hangs

@@ -45,6 +45,7 @@
   border-radius: 0.25em;
   box-shadow: inset 0 0 0 var(--hairline) #8885;
   print-color-adjust: exact;
+  forced-color-adjust: none;
 }
 
 .symbol {

@@ -7,6 +7,7 @@
   background: white;
   color: black;
   line-height: 1.3;
+  forced-color-adjust: none;
 }
 
 /* A browser's minimum font size would enlarge the type, but not the sheet. So the contents are laid

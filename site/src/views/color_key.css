@@ -43,3 +43,10 @@ li:has([aria-pressed="true"]) {
   line-height: 1.15;
   white-space: nowrap;
 }
+
+/* A high-contrast theme takes away the row's tint and its ring, so it's marked in the theme's way. */
+@media (forced-colors: active) {
+  .choice[aria-pressed="true"] { background: Highlight; color: HighlightText }
+
+  .choice[aria-pressed="true"] .muted { color: inherit }
+}

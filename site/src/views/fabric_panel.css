@@ -11,3 +11,9 @@
 .cloths [aria-pressed="true"] { box-shadow: 0 0 0 2px var(--primary-text) }
 
 footer { display: flex; align-items: center; justify-content: space-between }
+
+@media (forced-colors: active) {
+  .cloths button { border-color: CanvasText; outline-color: Highlight; forced-color-adjust: none }
+
+  .cloths [aria-pressed="true"] { box-shadow: 0 0 0 3px Highlight }
+}

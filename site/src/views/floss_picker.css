@@ -22,3 +22,7 @@
 .shades button:hover { scale: 1.1 }
 
 footer { align-items: center; justify-content: space-between }
+
+@media (forced-colors: active) {
+  .shades button { border-color: CanvasText; outline-color: Highlight; forced-color-adjust: none }
+}

@@ -15,6 +15,7 @@
     #0000 0 calc(3 * var(--hairline)),
     #0002 0 calc(4 * var(--hairline))
   );
+  forced-color-adjust: none;
 }
 
 h3 { margin: 0 0 0.25em; font-size: 1.125em; line-height: 1.3 }

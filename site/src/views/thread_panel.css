@@ -13,7 +13,7 @@
   background: var(--muted);
 }
 
-.bar span { background: var(--part); transition: flex-grow 0.2s }
+.bar span { background: var(--part); transition: flex-grow 0.2s; forced-color-adjust: none }
 
 .breakdown {
   display: flex;
@@ -39,6 +39,7 @@ dt::before {
   margin-right: 0.25rem;
   border-radius: 50%;
   background: var(--part);
+  forced-color-adjust: none;
 }
 
 dd { margin: 0; font-variant-numeric: tabular-nums }
