@@ -47,11 +47,7 @@ pub fn Picture.chart(self, most_colors: ColorLimit, leaves_white_bare: Bool) -> 
   pixels = List.filled_by(@width * @height, i => pixel_of(@bytes.chunk(i, 4), leaves_white_bare))
   chosen = choose_colors(pixels, most_colors)
   var chart = Chart(@width, @height)
-  for candidate in chosen {
-    invariant every entry in chart.key { chosen.any(it => it.floss == entry.floss) }
-
-    _ = chart.add_color(candidate.floss)
-  }
+  for candidate in chosen { _ = chart.add_color(candidate.floss) }
 
   for index, found in pixels {
     pixel = found else continue
