@@ -87,7 +87,10 @@ which is emulated, and hasn't been tried on Windows.
 - **A hop** is measured from the hole where the needle goes down to the one where it next comes up.
   The limit is 2 to 12 squares, since even crosses that are side by side are a diagonal apart.
 - **The route** goes to the nearest stitch in reach, and finishes each cross before the next. It's a
-  likely route, and not the shortest.
+  likely route, and not the shortest. A run starts at the first unworked cross in reading order, and
+  of crosses that are equally near, it takes the first.
+- **Resize** centers the grid, and not what's stitched on it.
+- **The alphabet** has no accents, and Blend all takes lettering's dots unless they've been kept.
 - **Thread** is cut into 45 cm lengths that lose 4 cm at each end, and 15% is added unless you
   change that. A skein is 8 m of six strands. That comes to about 1,800 crosses a skein, with two
   strands on 14 count. It hasn't been checked against real stitching.
@@ -128,7 +131,7 @@ which is emulated, and hasn't been tried on Windows.
   or a notice, the rest of that double click or double tap does nothing, whatever is behind. That's a
   press within half a second and 10 pixels, or 40 for a finger, or one that the browser counts as part
   of a double click. The browser's own drop-down lists, such as Strands, aren't covered, since the page
-  isn't told where they're clicked.
+  isn't told where they're clicked. Nor is a double click that opens a dialog.
 - **A picture's grays stay gray.** Once the picture is at its size in squares, a pixel is gray if its
   red, green and blue are all within 8 of each other, out of 255. If none of the three is above 40, its
   match is 310. Any other gray's match is the most similar of the eight plain shades: 310, 3799, 413,
