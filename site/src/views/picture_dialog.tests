@@ -42,3 +42,20 @@ test "a black square gets no brown rim as it shrinks" {
   plain: List<Text> = ["310", "3799", "413", "414", "318", "415", "762", "B5200"]
   expect codes.has("310") and codes.filter(code => not plain.has(code)) == []
 }
+
+// A PNG of 10 × 1, with four pixels of #c72b3b, five of #c0ccde and one of #c4c4c4.
+const red_blue_gray = "iVBORw0KGgoAAAANSUhEUgAAAAoAAAABCAIAAABol6gpAAAAFklEQVR42mM4rm0NRwfO3ENGR44c"
+  + "AQD+URMTNcnNLQAAAABJRU5ErkJggg=="
+
+test "a gray whose shade the limit drops takes the most similar color left, plain or not" {
+  (most_colors, counts) = each(("3", "800 | 5 | 321 | 4 | 415 | 1"), ("2", "800 | 6 | 321 | 4"))
+  bench = Bench { tab: open_tab("/") }
+  bench.tab.add_file("strip.png", "image/png", codec.from_base64(red_blue_gray) else [])
+  bench.tab.click("New")
+  bench.tab.click("From a picture…")
+  bench.tab.type(css("dialog input[type=file]"), "strip.png")
+  bench.tab.type("Longer side", "10")
+  bench.tab.type("Most colors", most_colors)
+  bench.tab.click("Start")
+  expect bench.text(".choice b, .choice .number") == counts
+}

@@ -40,3 +40,24 @@ test "the example can be brought back, after a warning" {
   bench.tab.click("Replace")
   expect bench.text(".size").starts_with("79 × 67")
 }
+
+test "a new design keeps the settings, and has the usual size, colors and title" {
+  set_time_limit(2m)
+  bench = Bench { tab: open_tab("/") }
+  bench.tab.click("Navy cloth")
+  bench.enter("Threads per inch", "18")
+  bench.tab.type("Strands", "3")
+  bench.tab.click("Print")
+  bench.tab.type("Squares", "Large, 30 × 40 a page")
+  for button in ["New", "Bare cloth…", "Start"] { bench.tab.click(button) }
+  expect bench.tab.attribute("Navy cloth", "aria-pressed") == "true"
+  expect bench.tab.value("Threads per inch") == "18" and bench.tab.value("Strands") == "3"
+  expect bench.text(".size") == "60 × 50 squares 3.3 × 2.8 in (8.5 × 7.1 cm)"
+  expect bench.text(".choice b") == "347 | 783 | 3347 | 930 | 433"
+
+  bench.tab.click("Print")
+  expect bench.tab.value("Squares") == "large"
+  expect bench.text("#page-1 h2") == "Untitled sampler" and bench.tab.is_visible("Print 6 pages")
+  bench.tab.click("Save")
+  expect bench.tab.downloads().map(file => file.name) == ["Untitled sampler.stitch.json"]
+}

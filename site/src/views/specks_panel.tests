@@ -1,4 +1,4 @@
-import test_tabs { css }
+import test_tabs { css, open_tab }
 import ../rules/chart { Chart, Stitch }
 import ../rules/floss { Floss }
 import ../rules/grid { Square }
@@ -132,4 +132,22 @@ test "a kept cross stays kept under its own color, and not under another" {
   bench.choose("666")
   bench.click(4, 4)
   expect bench.text(".badge") == "1" and not bench.tab.is_visible("Review 1 kept")
+}
+
+// These are the steps and the figures of README.md's example.
+test "Blend all takes the example's 12 lone stitches, with 10 runs and 1.09 m of thread" {
+  set_time_limit(2m)
+  bench = Bench { tab: open_tab("/") }
+  figures = ".thread-total, .run-count, .badge"
+  expect bench.text(figures)
+    == "34.12 m from 9 skeins | That makes 147 runs to start and fasten off. | 12"
+  bench.tab.click("Blend all")
+  expect bench.tab.is_visible("Blended 12 stitches, which saves 1.09 m of thread.")
+  expect bench.text(figures)
+    == "33.03 m from 9 skeins | That makes 137 runs to start and fasten off. | 0"
+  bench.tab.click("Shopping list")
+  expect bench.tab.texts(css(".summary dt + dd"))[..2]
+    == ["9 skeins in 9 colors", "11.5 × 10.6 in (29.2 × 27.0 cm)"]
+  bench.tab.click("Print")
+  expect bench.tab.is_visible("Print 6 pages")
 }

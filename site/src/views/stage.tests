@@ -1,6 +1,6 @@
 import test_tabs { css, open_tab }
 import ../rules/chart { Chart }
-import ../rules/sketches { sketch }
+import ../rules/sketches { black, outline, sketch }
 import ../state/tools { Tool }
 import ../steps { Bench, bare_bench, cloth, open_bench }
 
@@ -176,4 +176,26 @@ test "a click doesn't lose a stroke that the keyboard is drawing" {
   bench.click(3, 3)
   bench.tab.key_up("space")
   expect bench.text(".color-key .choice") == "310 Black 3"
+}
+
+// The tool and the kind of cross that are chosen, and then the color.
+fn in_hand(bench: Bench) -> List<Text> {
+  tools: List<Text> = ["Stitch", "Pick up color", "Full cross", "Half cross /", "Half cross \\"]
+  tools.filter(name => bench.tab.attribute(name, "aria-pressed") == "true")
+    + bench.tab.texts(css(".choice[aria-pressed=true] b"))
+}
+
+test "Pick up color passes over backstitch, and takes a cross's kind with its color" {
+  var chart = sketch("`...")
+  outline(edit chart, :dmc_699, [(1, 0), (2, 1)])
+  _ = chart.add_color(black)
+  bench = open_bench(chart)
+  bench.choose("310")
+  bench.tab.click("Pick up color")
+  bench.click(1, 0)
+  expect in_hand(bench) == ["Pick up color", "Full cross", "310"]
+  bench.click(0, 0)
+  expect in_hand(bench) == ["Stitch", "Half cross \\", "321"]
+  bench.click(3, 0)
+  expect bench.read(3, 0) == "321 Red, half cross \\"
 }

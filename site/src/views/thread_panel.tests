@@ -1,5 +1,6 @@
 import test_tabs
-import ../steps { Bench, backstitch_bench, bare_bench, cloth }
+import ../rules/sketches { outline, red, sketch }
+import ../steps { Bench, backstitch_bench, bare_bench, cloth, open_bench }
 
 with test_tabs
 
@@ -110,4 +111,28 @@ test "the panel and Travel allow for backstitch, and for the hop between two lin
   expect bench.text(".caption b") == "310 Black: 2 runs, longest hop 0.0 squares"
   expect bench.tab.color_at(cloth(), gap.0, gap.1).r > 150
   expect bench.tab.color_at(cloth(), line.0, line.1).r < 100
+}
+
+test "a tie goes to the left, so a design's mirror image can take another run" {
+  (second_row, runs) = each(("....K...K...K", "1 run"), ("K...K...K....", "2 runs"))
+  bench = open_bench(sketch("......K...... {second_row} ............."))
+  expect bench.text(".run-count") == "That makes {runs} to start and fasten off."
+}
+
+test "the panel and Travel add a color's crosses to its backstitch, and the list keeps them apart" {
+  var chart = sketch("RRRRRRRRRR..RRRRRRRRRR........" + " {".".repeat(30)}".repeat(9))
+  for (from, to) in [(0, 10), (13, 20), (25, 30)] { outline(edit chart, red, [(from, 5), (to, 5)]) }
+  bench = open_bench(chart)
+  expect bench.text(".thread-total") == "0.64 m from 1 skein"
+  expect bench.text(".breakdown div")
+    == "Crosses 0.14 m | Backstitch 0.12 m | Hops 0.06 m | Tails 0.24 m | Spare 0.08 m"
+  expect bench.text(".run-count") == "That makes 3 runs to start and fasten off."
+  bench.tab.click("Travel")
+  expect bench.text(".caption b") == "321 Red: 3 runs, longest hop 3.0 squares"
+  bench.tab.click("Shopping list")
+  expect bench.text("thead tr")
+    == "DMC Color Full Half Runs In hops For crosses Skeins | "
+      + "DMC Color Line style Backstitches Runs In hops For backstitch"
+  expect bench.text("tbody tr")
+    == "321 Red 20 0 1 0.05 m 0.31 m 1 | 321 Red Beads 22 2 0.01 m 0.33 m"
 }

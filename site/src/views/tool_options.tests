@@ -1,7 +1,8 @@
 import test_tabs
+import ../rules/design_file
 import ../rules/floss { Floss }
-import ../rules/sketches { sketch }
-import ../steps { bare_bench, open_bench }
+import ../rules/sketches { drawn, sketch }
+import ../steps { Bench, bare_bench, open_bench }
 
 with test_tabs
 
@@ -66,4 +67,43 @@ test "a motif that needs a 41st color is refused whole, and can be placed once t
   bench.tab.click("Remove, and unpick its stitches")
   bench.click(5, 0)
   expect [4, 5].map(x => bench.read(x, 0)) == ["321 Red, full cross", "336 Navy Blue, full cross"]
+}
+
+// The rows of the design that the browser has saved, as `sketch` would read them.
+fn saved_rows(bench: Bench) -> List<Text> {
+  text = bench.tab.stored(:unsent, "design") else panic("nothing is saved")
+  saved = design_file.parse(text)?.design() else panic("what's saved is damaged")
+  drawn(saved.chart).words().list().map(row => "{row}")
+}
+
+// The rows of 20 × 20 squares, with red crosses from the first column to the second in some rows.
+// These count from 1.
+fn red_rows(stretches: [(Int, Int, Int)]) -> List<Text> {
+  var rows = List.filled(20, ".".repeat(20))
+  for (row, first, last) in stretches {
+    rows[row - 1] = ".".repeat(first - 1) + "R".repeat(last - first + 1) + ".".repeat(20 - last)
+  }
+
+  rows
+}
+
+test "Escape drops a cut motif, and one that's placed is centered and loses what hangs over" {
+  set_time_limit(2m)
+  original = red_rows([(1, 1, 4), (2, 1, 4)])
+  bench = open_bench(sketch(original.join(" ")))
+  bench.tab.click("Copy or move")
+  bench.drag((0, 0), (3, 1))
+  bench.tab.click("Cut")
+  bench.tab.press("escape")
+  bench.click(9, 9)
+  expect saved_rows(bench) == red_rows([])
+  bench.tab.click("Undo")
+  expect saved_rows(bench) == original
+
+  bench.drag((0, 0), (3, 1))
+  bench.tab.click("Cut")
+  bench.click(9, 9)
+  expect saved_rows(bench) == red_rows([(9, 8, 11), (10, 8, 11)])
+  bench.click(0, 0)
+  expect saved_rows(bench) == red_rows([(1, 1, 2), (9, 8, 11), (10, 8, 11)])
 }
