@@ -4,37 +4,32 @@ import colors { Color }
 import math { tau }
 import extra/gestures { Placement }
 import ../rules/grid { Hole }
-import ../rules/needle { Span, hop }
+import ../rules/needle { Span, Worked }
+import ../rules/runs { Run }
 import ../rules/thread { Estimate }
 import ./sprites { ink_on }
 
 pub fn paint_travel(pen: CanvasRenderingContext2D, estimate: Estimate, place: Placement) {
   (threads, starts) = (Path2D(), Path2D())
-  for run in estimate.runs {
-    trace_dot(starts, run.steps[0].entry(), place)
-    for i, step in run.steps {
-      if i > 0 { trace_span(threads, hop(run.steps[i - 1], step), place) }
-      if step.turn() is some(turn) { trace_span(threads, turn, place) }
-    }
-  }
-
-  // A backstitch lies behind the cloth as well as in front.
-  for run in estimate.backstitch.runs {
-    trace_dot(starts, run.passes[0].entry(), place)
-    for pass in run.passes {
-      trace_span(threads, Span { from: pass.entry(), to: pass.exit() }, place)
-    }
-
-    for span in run.hops() {
-      if span.from != span.to { trace_span(threads, span, place) }
-    }
-  }
+  for run in estimate.runs { trace_run(threads, starts, run, place) }
+  for run in estimate.backstitch.runs { trace_run(threads, starts, run, place) }
 
   color = estimate.entry.floss.color()
   stroke_thread(pen, threads, color, max(place.scale * 0.16, 1.0))
   pen.fill_style = "{ink_on(color)}"
   pen.fill(starts)
   pen.stroke(starts)
+}
+
+fn trace_run<S: Worked>(threads: Path2D, starts: Path2D, run: Run<S>, place: Placement) {
+  trace_dot(starts, run.steps[0].entry(), place)
+  for step in run.steps {
+    if step.behind() is some(span) { trace_span(threads, span, place) }
+  }
+
+  for span in run.hops() {
+    if span.from != span.to { trace_span(threads, span, place) }
+  }
 }
 
 pub fn stroke_thread(pen: CanvasRenderingContext2D, threads: Path2D, color: Color, thickness: F64) {

@@ -3,71 +3,49 @@ import ./chart { Chart }
 import ./floss { Floss }
 import ./grid { Hole }
 import ./links { Link, links_at }
-import ./needle { Span }
-import ./runs { HopLimit }
+import ./needle { Span, Worked, gap_squared }
+import ./runs { HopLimit, Run, stays_within }
 
 // A backstitch, and the direction in which it's worked.
 pub data Pass { link: Link, is_reversed: Bool }
 
-pub fn Pass.entry(self) -> Hole {
-  if @is_reversed { @link.end() } else { @link.start }
-}
-
-pub fn Pass.exit(self) -> Hole {
-  // The needle comes up at one end of the backstitch, and goes down at the other.
-  claim (@entry(), result) == (@link.start, @link.end())
-    or (@entry(), result) == (@link.end(), @link.start)
-
-  if @is_reversed { @link.start } else { @link.end() }
-}
-
-pub data BackstitchRun { passes: List<Pass> }
-
-// From where each backstitch ends to where the next begins.
-pub fn BackstitchRun.hops(self) -> List<Span> {
-  claim result.size == @passes.size - 1
-  claim every i, hop in result {
-    hop.from == @passes[i].exit() and hop.to == @passes[i + 1].entry()
+pub Pass is Worked {
+  fn entry(self) -> Hole {
+    if @is_reversed { @link.end() } else { @link.start }
   }
 
-  List.filled_by(@passes.size - 1, i => Span {
-    from: @passes[i].exit(),
-    to: @passes[i + 1].entry(),
-  })
-}
+  fn exit(self) -> Hole {
+    // The needle comes up at one end of the backstitch, and goes down at the other.
+    claim (@entry(), result) == (@link.start, @link.end())
+      or (@entry(), result) == (@link.end(), @link.start)
 
-spec fn hops_within(run: BackstitchRun, limit: HopLimit) -> Bool {
-  not run.passes.is_empty() and every i in 1..run.passes.size {
-    (from, to) = (run.passes[i - 1].exit(), run.passes[i].entry())
-    (to.x - from.x) * (to.x - from.x) + (to.y - from.y) * (to.y - from.y) <= limit * limit
+    if @is_reversed { @link.start } else { @link.end() }
   }
+
+  // A backstitch lies behind the cloth as well as in front.
+  fn behind(self) -> Span? { Span { from: @entry(), to: @exit() } }
 }
 
-spec fn worked_in(runs: [BackstitchRun]) -> [Link] {
-  runs.flat_map(run => run.passes).map(pass => pass.link)
+spec fn worked_in(runs: [Run<Pass>]) -> [Link] {
+  runs.flat_map(run => run.steps).map(pass => pass.link)
 }
 
 // No run hops farther than the limit. Each of the color's backstitches is worked once, and nothing
 // else is.
-pub spec fn are_its_runs(
-  runs: [BackstitchRun],
-  floss: Floss,
-  chart: Chart,
-  limit: HopLimit,
-) -> Bool {
-  (every run in runs { hops_within(run, limit) }) and every link: Link {
+pub spec fn are_its_runs(runs: [Run<Pass>], floss: Floss, chart: Chart, limit: HopLimit) -> Bool {
+  (every run in runs { stays_within(run, limit) }) and every link: Link {
     worked_in(runs).count_of(link) == Int(chart.backstitching.colors.get(link) == floss)
   }
 }
 
-pub fn plan_backstitch(chart: Chart, floss: Floss, limit: HopLimit) -> List<BackstitchRun> {
+pub fn plan_backstitch(chart: Chart, floss: Floss, limit: HopLimit) -> List<Run<Pass>> {
   claim are_its_runs(result, floss, chart, limit)
   claim result.is_empty() == not chart.backstitching.styles.has(floss)
 
   links = chart.backstitching.links_of(floss)
   if links.is_empty() { return [] }
   offsets = offsets_within(limit)
-  var unworked = Set.of(links), ends = Ends(chart, links), runs = List<BackstitchRun>()
+  var unworked = Set.of(links), ends = Ends(chart, links), runs = List<Run<Pass>>()
   while not unworked.is_empty() {
     invariant every link: Link {
       worked_in(runs).count_of(link) + Int(unworked.has(link)) == links.count_of(link)
@@ -84,11 +62,11 @@ fn work_run(
   edit ends: Ends,
   offsets: [(Int, Int)],
   limit: HopLimit,
-) -> BackstitchRun {
+) -> Run<Pass> {
   proved require are_within(offsets, limit)
-  claim hops_within(result, limit)
+  claim stays_within(result, limit)
   claim every link: Link {
-    result.passes.map(pass => pass.link).count_of(link)
+    result.steps.map(pass => pass.link).count_of(link)
       == Int((old unworked).has(link)) - Int(unworked.has(link))
   }
 
@@ -102,12 +80,11 @@ fn work_run(
     invariant if passes.is_empty() {
       next is not none
     } else {
-      hops_within(BackstitchRun { passes }, limit)
+      stays_within(Run { steps: passes }, limit)
     }
 
     invariant if passes.last() is some(last) and next is some(to) {
-      from = last.exit()
-      (to.x - from.x) * (to.x - from.x) + (to.y - from.y) * (to.y - from.y) <= limit * limit
+      gap_squared(last.exit(), to) <= limit * limit
     }
 
     pass = work_from(hole, edit unworked)
@@ -116,7 +93,7 @@ fn work_run(
     next = ends.nearest(pass.exit(), offsets)
   }
 
-  BackstitchRun { passes }
+  Run { steps: passes }
 }
 
 // Of the backstitches at a hole, this takes the one whose other end is first in reading order.

@@ -3,7 +3,7 @@ import ./sketches { Dash, dashed, outline, red }
 // Each run, as the holes that its backstitches go from and to.
 fn planned(chart: Chart, limit: HopLimit) -> List<List<Span>> {
   plan_backstitch(chart, red, limit)
-    .map(run => run.passes.map(it => Span { from: it.entry(), to: it.exit() }))
+    .map(run => run.steps.map(it => Span { from: it.entry(), to: it.exit() }))
 }
 
 fn route(lines: [List<(Int, Int)>], limit: HopLimit) -> Text {

@@ -13,7 +13,14 @@ pub fn Span.length_squared(self) -> Int {
   across * across + down * down
 }
 
-// A stitch, and the direction in which it's worked. A full cross lays its rising leg first, so that
+// A cross or a backstitch, with the direction in which it's worked.
+pub trait Worked {
+  entry(self) -> Hole    // Where the needle first comes up.
+  exit(self) -> Hole     // Where it last goes down.
+  behind(self) -> Span?  // Where the stitch itself lies behind the cloth, if it does.
+}
+
+// A cross, and the direction in which it's worked. A full cross lays its rising leg first, so that
 // all the top legs slant the same way. Each of its legs can be worked from either end.
 pub data Step { placed: Placed, starts_high: Bool = false, second_leg_ends_high: Bool = false }
 
@@ -36,43 +43,43 @@ spec fn is_on_rising_leg(hole: Hole, square: Square) -> Bool {
   hole.x - square.x != hole.y - square.y
 }
 
-// Where the needle first comes up.
-pub fn Step.entry(self) -> Hole {
-  claim is_corner(result, @placed.square)
-  claim is_on_rising_leg(result, @placed.square) == (@placed.stitch.kind != :falling)
-  claim (result.y == @placed.square.y) == @starts_high
+pub Step is Worked {
+  fn entry(self) -> Hole {
+    claim is_corner(result, @placed.square)
+    claim is_on_rising_leg(result, @placed.square) == (@placed.stitch.kind != :falling)
+    claim (result.y == @placed.square.y) == @starts_high
 
-  match @placed.stitch.kind {
-    :full | :rising => @rising_end(@starts_high)
-    :falling => @falling_end(@starts_high)
+    match @placed.stitch.kind {
+      :full | :rising => @rising_end(@starts_high)
+      :falling => @falling_end(@starts_high)
+    }
   }
-}
 
-// Where the needle last goes down.
-pub fn Step.exit(self) -> Hole {
-  claim is_corner(result, @placed.square)
-  claim is_on_rising_leg(result, @placed.square) == (@placed.stitch.kind == :rising)
-  claim if @placed.stitch.kind != :full { (result.y == @placed.square.y) != @starts_high }
+  fn exit(self) -> Hole {
+    claim is_corner(result, @placed.square)
+    claim is_on_rising_leg(result, @placed.square) == (@placed.stitch.kind == :rising)
+    claim if @placed.stitch.kind != :full { (result.y == @placed.square.y) != @starts_high }
 
-  match @placed.stitch.kind {
-    :full => @falling_end(@second_leg_ends_high)
-    :rising => @rising_end(not @starts_high)
-    :falling => @falling_end(not @starts_high)
+    match @placed.stitch.kind {
+      :full => @falling_end(@second_leg_ends_high)
+      :rising => @rising_end(not @starts_high)
+      :falling => @falling_end(not @starts_high)
+    }
   }
-}
 
-// The thread behind the cloth between a full cross's two legs.
-pub fn Step.turn(self) -> Span? {
-  claim if result is some(span) { span.length_squared() == 1 }
+  // This is the turn between a full cross's two legs.
+  fn behind(self) -> Span? {
+    claim if result is some(span) { span.length_squared() == 1 }
 
-  if @placed.stitch.kind != :full { return none }
-  Span { from: @rising_end(not @starts_high), to: @falling_end(not @second_leg_ends_high) }
+    if @placed.stitch.kind != :full { return none }
+    Span { from: @rising_end(not @starts_high), to: @falling_end(not @second_leg_ends_high) }
+  }
 }
 
 // The thread behind the cloth from one stitch to the next.
-pub fn hop(from: Step, to: Step) -> Span { Span { from: from.exit(), to: to.entry() } }
+pub fn hop<S: Worked>(from: S, to: S) -> Span { Span { from: from.exit(), to: to.entry() } }
 
-spec fn gap_squared(from: Hole, to: Hole) -> Int {
+pub spec fn gap_squared(from: Hole, to: Hole) -> Int {
   (to.x - from.x) * (to.x - from.x) + (to.y - from.y) * (to.y - from.y)
 }
 

@@ -2,34 +2,43 @@
 import ./chart { Chart, Placed }
 import ./floss { Floss }
 import ./grid { Square }
-import ./needle { Step, hop, join }
+import ./needle { Span, Step, Worked, gap_squared, hop, join }
 
 // The farthest that thread is carried behind the cloth, in squares from hole to hole. It starts at
 // 2 because the hop between two crosses that are side by side is a diagonal.
 pub type HopLimit = Int where 2 <= it <= 12
 
-pub data Run { steps: List<Step> }
+// A color's crosses make runs of Steps, and its backstitch makes runs of Passes.
+pub data Run<S> { steps: List<S> }
 
-pub spec fn stays_within(run: Run, limit: HopLimit) -> Bool {
-  every i in 1..run.steps.size {
-    (from, to) = (run.steps[i - 1].exit(), run.steps[i].entry())
-    (to.x - from.x) * (to.x - from.x) + (to.y - from.y) * (to.y - from.y) <= limit * limit
+// From where each stitch ends to where the next begins.
+pub fn Run.hops<S: Worked>(self) -> List<Span> {
+  claim result.size == @steps.size - 1
+  claim every i, span in result {
+    span.from == @steps[i].exit() and span.to == @steps[i + 1].entry()
+  }
+
+  List.filled_by(@steps.size - 1, i => hop(@steps[i], @steps[i + 1]))
+}
+
+// Whether a run has some stitches, and no hop that's longer than the limit.
+pub spec fn stays_within<S: Worked>(run: Run<S>, limit: HopLimit) -> Bool {
+  not run.steps.is_empty() and every i in 1..run.steps.size {
+    gap_squared(run.steps[i - 1].exit(), run.steps[i].entry()) <= limit * limit
   }
 }
 
-pub spec fn are_apart(run: Run, next: Run, limit: HopLimit) -> Bool {
+pub spec fn are_apart(run: Run<Step>, next: Run<Step>, limit: HopLimit) -> Bool {
   if run.steps.last() is some(last) and next.steps.first() is some(first) {
-    (from, to) = (last.exit(), first.entry())
-    (to.x - from.x) * (to.x - from.x) + (to.y - from.y) * (to.y - from.y) > limit * limit
+    gap_squared(last.exit(), first.entry()) > limit * limit
   }
 }
 
-pub fn plan_runs(chart: Chart, floss: Floss, limit: HopLimit) -> List<Run> {
+pub fn plan_runs(chart: Chart, floss: Floss, limit: HopLimit) -> List<Run<Step>> {
   // A run never hops farther than the limit.
   claim every run in result { stays_within(run, limit) }
 
   // Nor does one end while the next stitch is in reach.
-  claim every run in result { not run.steps.is_empty() }
   claim every i in 1..result.size { are_apart(result[i - 1], result[i], limit) }
 
   // No stitch is left out or worked twice.
@@ -42,12 +51,12 @@ pub fn plan_runs(chart: Chart, floss: Floss, limit: HopLimit) -> List<Run> {
 }
 
 // Fastens off at each hop that's too long.
-fn split(steps: [Step], limit: HopLimit) -> List<Run> {
-  claim every run in result { stays_within(run, limit) and not run.steps.is_empty() }
+fn split(steps: [Step], limit: HopLimit) -> List<Run<Step>> {
+  claim every run in result { stays_within(run, limit) }
   claim result.flat_map(run => run.steps) == steps
   claim every i in 1..result.size { are_apart(result[i - 1], result[i], limit) }
 
-  var runs = List<Run>(), current = Run { steps: [] }
+  var runs = List<Run<Step>>(), current = Run { steps: List<Step>() }
   for step in steps {
     if current.steps.last() is some(last) and not is_in_reach(last, step, limit) {
       runs.push(current)

@@ -1,11 +1,11 @@
 // How much thread each color takes, measured along the needle's path, and what to buy.
-import ./backstitch_runs { BackstitchRun, are_its_runs, plan_backstitch }
+import ./backstitch_runs { Pass, are_its_runs, plan_backstitch }
 import ./chart { Chart, KeyEntry, Placed }
 import ./counts { Count, count_of }
 import ./fabric { Fabric }
 import ./floss { Floss }
 import ./line_styles { LineStyle }
-import ./needle { Step, hop }
+import ./needle { Step, Worked, gap_squared }
 import ./runs { Run, are_apart, plan_runs, stays_within }
 
 // Lengths are whole micrometers, so that they add up exactly.
@@ -39,19 +39,14 @@ pub fn Usage.total(self) -> Int { @stitches + @hops + @tails + @spare }
 pub data Estimate {
   entry: KeyEntry,
   count: Count,
-  runs: List<Run>,
+  runs: List<Run<Step>>,
   usage: Usage,
   backstitch: BackstitchEstimate,
   skeins: Int,
 }
 
 // A color with no backstitch has no style.
-pub data BackstitchEstimate {
-  style: LineStyle?,
-  count: Int,
-  runs: List<BackstitchRun>,
-  usage: Usage,
-}
+pub data BackstitchEstimate { style: LineStyle?, count: Int, runs: List<Run<Pass>>, usage: Usage }
 
 pub fn Estimate.length(self) -> Int { @usage.total() + @backstitch.usage.total() }
 
@@ -120,9 +115,7 @@ spec fn has_its_count(listed: Estimate, chart: Chart) -> Bool {
 spec fn has_its_runs(listed: Estimate, chart: Chart, fabric: Fabric) -> Bool {
   worked = listed.runs.flat_map(run => run.steps).map(step => step.placed)
   is_permutation(worked, chart.stitches_of(listed.entry.floss))
-    and every run in listed.runs {
-      stays_within(run, fabric.hop_limit) and not run.steps.is_empty()
-    }
+    and every run in listed.runs { stays_within(run, fabric.hop_limit) }
     and every i in 1..listed.runs.size {
       are_apart(listed.runs[i - 1], listed.runs[i], fabric.hop_limit)
     }
@@ -145,9 +138,9 @@ spec fn has_its_backstitch(listed: BackstitchEstimate, floss: Floss, chart: Char
     and (listed.count > 0) == (listed.runs.size > 0)
 }
 
-spec fn is_backstitch_length(usage: Usage, runs: [BackstitchRun], fabric: Fabric) -> Bool {
+spec fn is_backstitch_length(usage: Usage, runs: [Run<Pass>], fabric: Fabric) -> Bool {
   covers(usage.stitches, in_backstitches(runs), fabric, runs.size)
-    and covers(usage.hops, in_backstitch_hops(runs), fabric, runs.size)
+    and covers(usage.hops, in_hops(runs), fabric, runs.size)
     and has_tails(usage, runs.size)
     and has_spare(usage, fabric)
 }
@@ -195,7 +188,7 @@ fn estimate_backstitch(chart: Chart, floss: Floss, fabric: Fabric) -> Backstitch
   }
 }
 
-fn measure(runs: [Run], fabric: Fabric) -> Usage {
+fn measure(runs: [Run<Step>], fabric: Fabric) -> Usage {
   claim covers(result.stitches, in_steps(runs.flat_map(run => run.steps)), fabric, runs.size)
   claim covers(result.hops, in_hops(runs), fabric, runs.size)
   claim has_tails(result, runs.size) and has_spare(result, fabric)
@@ -213,16 +206,16 @@ fn measure(runs: [Run], fabric: Fabric) -> Usage {
   usage
 }
 
-fn measure_backstitch(runs: [BackstitchRun], fabric: Fabric) -> Usage {
+fn measure_backstitch(runs: [Run<Pass>], fabric: Fabric) -> Usage {
   claim is_backstitch_length(result, runs, fabric)
 
   var usage = Usage {}
   for done, run in runs {
     invariant covers(usage.stitches, in_backstitches(runs[..done]), fabric, done)
-    invariant covers(usage.hops, in_backstitch_hops(runs[..done]), fabric, done)
+    invariant covers(usage.hops, in_hops(runs[..done]), fabric, done)
     invariant has_tails(usage, done) and usage.spare == 0
 
-    usage.add_run(backstitches_length(run), backstitch_hop_lengths(run).sum(), fabric)
+    usage.add_run(backstitches_length(run), hop_lengths(run).sum(), fabric)
   }
 
   usage.add_spare(fabric)
@@ -266,7 +259,7 @@ proof fn same_crosses(steps: [Step], stitches: [Placed]) {
     == stitches.count(placed => placed.stitch.kind != :full)
 }
 
-spec fn in_hops(runs: [Run]) -> Int { runs.sum(run => hop_lengths(run).sum()) }
+spec fn in_hops<S: Worked>(runs: [Run<S>]) -> Int { runs.sum(run => hop_lengths(run).sum()) }
 
 // There are two tails of 4 cm for each 37 cm that's stitched, rounded up in each run.
 spec fn has_tails(usage: Usage, runs: Int) -> Bool {
@@ -279,52 +272,34 @@ spec fn has_spare(usage: Usage, fabric: Fabric) -> Bool {
   usage.spare * 100 >= rest * fabric.spare_percent > (usage.spare - 1) * 100
 }
 
-fn crosses_length(run: Run) -> Int {
+fn crosses_length(run: Run<Step>) -> Int {
   claim result == in_steps(run.steps)
 
   run.steps.sum(step => if step.placed.stitch.kind == :full { leg + side + leg } else { leg })
 }
 
-fn hop_lengths(run: Run) -> List<Int> {
+fn hop_lengths<S: Worked>(run: Run<S>) -> List<Int> {
   // Each is the straight line from where the needle goes down to where it next comes up.
   claim result.size == run.steps.size - 1
   claim every i, length in result {
-    (from, to) = (run.steps[i].exit(), run.steps[i + 1].entry())
-    is_root(length, (to.x - from.x) * (to.x - from.x) + (to.y - from.y) * (to.y - from.y))
-  }
-
-  List.filled_by(
-    run.steps.size - 1,
-    i => root(hop(run.steps[i], run.steps[i + 1]).length_squared()),
-  )
-}
-
-// A backstitch takes three times a square's side, or three times its diagonal.
-spec fn in_backstitches(runs: [BackstitchRun]) -> Int { runs.sum(run => in_backstitch_run(run)) }
-
-spec fn in_backstitch_run(run: BackstitchRun) -> Int {
-  run.passes.sum(pass => if pass.link.is_diagonal() { 4_242_642 } else { 3_000_000 })
-}
-
-spec fn in_backstitch_hops(runs: [BackstitchRun]) -> Int {
-  runs.sum(run => backstitch_hop_lengths(run).sum())
-}
-
-// Each lies once on the front, and twice behind.
-fn backstitches_length(run: BackstitchRun) -> Int {
-  claim result == in_backstitch_run(run)
-
-  run.passes.sum(pass => 3 * if pass.link.is_diagonal() { leg } else { side })
-}
-
-fn backstitch_hop_lengths(run: BackstitchRun) -> List<Int> {
-  claim result.size == run.passes.size - 1
-  claim every i, length in result {
-    (from, to) = (run.passes[i].exit(), run.passes[i + 1].entry())
-    is_root(length, (to.x - from.x) * (to.x - from.x) + (to.y - from.y) * (to.y - from.y))
+    is_root(length, gap_squared(run.steps[i].exit(), run.steps[i + 1].entry()))
   }
 
   run.hops().map(span => root(span.length_squared()))
+}
+
+// A backstitch takes three times a square's side, or three times its diagonal.
+spec fn in_backstitches(runs: [Run<Pass>]) -> Int { runs.sum(run => in_backstitch_run(run)) }
+
+spec fn in_backstitch_run(run: Run<Pass>) -> Int {
+  run.steps.sum(pass => if pass.link.is_diagonal() { 4_242_642 } else { 3_000_000 })
+}
+
+// Each lies once on the front, and twice behind.
+fn backstitches_length(run: Run<Pass>) -> Int {
+  claim result == in_backstitch_run(run)
+
+  run.steps.sum(pass => 3 * if pass.link.is_diagonal() { leg } else { side })
 }
 
 spec fn is_root(distance: Int, squared: Int) -> Bool {
@@ -349,7 +324,7 @@ pub fn longest_hop(estimates: [Estimate]) -> F64 {
     }
 
     for run in color.backstitch.runs {
-      for length in backstitch_hop_lengths(run) { longest = max(longest, length) }
+      for length in hop_lengths(run) { longest = max(longest, length) }
     }
   }
 
