@@ -11,7 +11,7 @@ import ./sprites { ink_on }
 
 pub fn paint_travel(pen: CanvasRenderingContext2D, estimate: Estimate, place: Placement) {
   (threads, starts) = (Path2D(), Path2D())
-  for run in estimate.runs { trace_run(threads, starts, run, place) }
+  for run in estimate.crosses.runs { trace_run(threads, starts, run, place) }
   for run in estimate.backstitch.runs { trace_run(threads, starts, run, place) }
 
   color = estimate.entry.floss.color()

@@ -32,14 +32,19 @@ spec fn worked_in(runs: [Run<Pass>]) -> [Link] {
 
 // No run hops farther than the limit. Each of the color's backstitches is worked once, and nothing
 // else is.
-pub spec fn are_its_runs(runs: [Run<Pass>], floss: Floss, chart: Chart, limit: HopLimit) -> Bool {
+pub spec fn are_its_backstitch_runs(
+  runs: [Run<Pass>],
+  floss: Floss,
+  chart: Chart,
+  limit: HopLimit,
+) -> Bool {
   (every run in runs { stays_within(run, limit) }) and every link: Link {
     worked_in(runs).count_of(link) == Int(chart.backstitching.colors.get(link) == floss)
   }
 }
 
 pub fn plan_backstitch(chart: Chart, floss: Floss, limit: HopLimit) -> List<Run<Pass>> {
-  claim are_its_runs(result, floss, chart, limit)
+  claim are_its_backstitch_runs(result, floss, chart, limit)
   claim result.is_empty() == not chart.backstitching.styles.has(floss)
 
   links = chart.backstitching.links_of(floss)

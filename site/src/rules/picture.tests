@@ -46,8 +46,8 @@ test "a nearly black square is bought in black, and a brown one in brown" {
   )
   picture = painted(70, 70, (x, y) => if 10 <= x < 60 and 10 <= y < 60 { rgb } else { 0xffffff })
   listed = estimate_all(picture.chart(12, true), Fabric {})
-  expect listed.map(it => "{it.entry.floss.code}: {it.count.full}") == ["{code}: 2500"]
-  expect length_text(listed[0].length()) == "33.32 m" and listed[0].skeins == 2
+  expect listed.map(it => "{it.entry.floss.code}: {it.crosses.count.full}") == ["{code}: 2500"]
+  expect length_text(listed[0].usage().total()) == "33.32 m" and listed[0].skeins == 2
 }
 
 test "light grays aren't charted as blue or beige" {

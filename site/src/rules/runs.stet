@@ -28,24 +28,23 @@ pub spec fn stays_within<S: Worked>(run: Run<S>, limit: HopLimit) -> Bool {
   }
 }
 
-pub spec fn are_apart(run: Run<Step>, next: Run<Step>, limit: HopLimit) -> Bool {
+spec fn are_apart(run: Run<Step>, next: Run<Step>, limit: HopLimit) -> Bool {
   if run.steps.last() is some(last) and next.steps.first() is some(first) {
     gap_squared(last.exit(), first.entry()) > limit * limit
   }
 }
 
+// No run hops farther than the limit, nor ends while the next cross is in reach. None of the
+// color's crosses is left out or worked twice.
+pub spec fn are_its_runs(runs: [Run<Step>], floss: Floss, chart: Chart, limit: HopLimit) -> Bool {
+  worked = runs.flat_map(run => run.steps).map(step => step.placed)
+  (every run in runs { stays_within(run, limit) })
+    and (every i in 1..runs.size { are_apart(runs[i - 1], runs[i], limit) })
+    and is_permutation(worked, chart.stitches_of(floss))
+}
+
 pub fn plan_runs(chart: Chart, floss: Floss, limit: HopLimit) -> List<Run<Step>> {
-  // A run never hops farther than the limit.
-  claim every run in result { stays_within(run, limit) }
-
-  // Nor does one end while the next stitch is in reach.
-  claim every i in 1..result.size { are_apart(result[i - 1], result[i], limit) }
-
-  // No stitch is left out or worked twice.
-  claim is_permutation(
-    result.flat_map(run => run.steps).map(step => step.placed),
-    chart.stitches_of(floss),
-  )
+  claim are_its_runs(result, floss, chart, limit)
 
   split(route(chart, chart.stitches_of(floss), limit), limit)
 }

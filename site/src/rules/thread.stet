@@ -1,12 +1,12 @@
 // How much thread each color takes, measured along the needle's path, and what to buy.
-import ./backstitch_runs { Pass, are_its_runs, plan_backstitch }
+import ./backstitch_runs { Pass, are_its_backstitch_runs, plan_backstitch }
 import ./chart { Chart, KeyEntry, Placed }
 import ./counts { Count, count_of }
 import ./fabric { Fabric }
 import ./floss { Floss }
 import ./line_styles { LineStyle }
 import ./needle { Step, Worked, gap_squared }
-import ./runs { Run, are_apart, plan_runs, stays_within }
+import ./runs { Run, are_its_runs, plan_runs }
 
 // Lengths are whole micrometers, so that they add up exactly.
 const millimeter = 1000
@@ -35,22 +35,50 @@ pub data Usage {
 
 pub fn Usage.total(self) -> Int { @stitches + @hops + @tails + @spare }
 
-// `count`, `runs` and `usage` are those of a color's crosses. The skeins cover its backstitch too.
+pub fn Usage.plus(self, other: Usage) -> Usage {
+  Usage {
+    stitches: @stitches + other.stitches,
+    hops: @hops + other.hops,
+    tails: @tails + other.tails,
+    spare: @spare + other.spare,
+  }
+}
+
+// A color's crosses, or its backstitch. Each has runs of its own, and its own number of strands.
+pub data Portion<C, S> { count: C, runs: List<Run<S>>, usage: Usage }
+
+pub type CrossPortion = Portion<Count, Step>
+pub type BackstitchPortion = Portion<Int, Pass>
+
+// Whatever isn't in one of the two portions is about the whole color, and so are the methods.
 pub data Estimate {
   entry: KeyEntry,
-  count: Count,
-  runs: List<Run<Step>>,
-  usage: Usage,
-  backstitch: BackstitchEstimate,
+  style: LineStyle?,  // A color with no backstitch has none.
+  crosses: CrossPortion,
+  backstitch: BackstitchPortion,
   skeins: Int,
 }
 
-// A color with no backstitch has no style.
-pub data BackstitchEstimate { style: LineStyle?, count: Int, runs: List<Run<Pass>>, usage: Usage }
+pub fn Estimate.usage(self) -> Usage { @crosses.usage.plus(@backstitch.usage) }
 
-pub fn Estimate.length(self) -> Int { @usage.total() + @backstitch.usage.total() }
+pub fn Estimate.run_count(self) -> Int { @crosses.runs.size + @backstitch.runs.size }
 
-pub fn Estimate.run_count(self) -> Int { @runs.size + @backstitch.runs.size }
+// This is in squares.
+pub fn Estimate.longest_hop(self) -> F64 {
+  F64(max(longest_hop_in(@crosses.runs), longest_hop_in(@backstitch.runs))) / F64(side)
+}
+
+// How many skeins a color uses up, with the fraction.
+pub fn Estimate.skeins_used(self, fabric: Fabric) -> F64 {
+  single_strand = in_single_strands(@crosses.usage, @backstitch.usage, fabric)
+  F64(single_strand) / F64(skein_length * strands_per_skein)
+}
+
+pub fn usage_of_all(estimates: [Estimate]) -> Usage {
+  var sum = Usage {}
+  for color in estimates { sum = sum.plus(color.usage()) }
+  sum
+}
 
 // One estimate for each color that has stitches, in the shop's order.
 pub fn estimate_all(chart: Chart, fabric: Fabric) -> List<Estimate> {
@@ -79,19 +107,16 @@ pub fn estimate_all(chart: Chart, fabric: Fabric) -> List<Estimate> {
     result[i - 1].entry.floss.number() <= result[i].entry.floss.number()
   }
 
-  claim every listed in result { has_its_count(listed, chart) }
-  claim every listed in result { has_its_runs(listed, chart, fabric) }
-  claim every listed in result { has_its_length(listed, fabric) }
   claim every listed in result {
-    has_its_backstitch(listed.backstitch, listed.entry.floss, chart)
+    listed.style == chart.backstitching.styles.get(listed.entry.floss)
   }
 
   claim every listed in result {
-    are_its_runs(listed.backstitch.runs, listed.entry.floss, chart, fabric.hop_limit)
+    has_its_crosses(listed.crosses, listed.entry.floss, chart, fabric)
   }
 
   claim every listed in result {
-    is_backstitch_length(listed.backstitch.usage, listed.backstitch.runs, fabric)
+    has_its_backstitch(listed.backstitch, listed.entry.floss, chart, fabric)
   }
 
   claim every listed in result { has_enough_skeins(listed, fabric) }
@@ -102,44 +127,40 @@ pub fn estimate_all(chart: Chart, fabric: Fabric) -> List<Estimate> {
   key = chart.key.sorted_by(entry => entry.floss.number())
   key
     .map(entry => estimate(chart, entry, fabric))
-    .filter(it => it.count.total() + it.backstitch.count > 0)
+    .filter(it => it.crosses.count.total() + it.backstitch.count > 0)
 }
 
-spec fn has_its_count(listed: Estimate, chart: Chart) -> Bool {
-  floss = listed.entry.floss
-  listed.count.full == chart.cells.count(cell => cell?.floss == floss and cell?.kind == :full)
-    and listed.count.half == chart.cells.count(cell => cell?.floss == floss and cell?.kind != :full)
+// The count is the chart's, the runs work each cross once, and the thread is that of those runs.
+spec fn has_its_crosses(listed: CrossPortion, floss: Floss, chart: Chart, fabric: Fabric) -> Bool {
+  (full, half) = (listed.count.full, listed.count.half)
+  full == chart.cells.count(cell => cell?.floss == floss and cell?.kind == :full)
+    and half == chart.cells.count(cell => cell?.floss == floss and cell?.kind != :full)
+    and are_its_runs(listed.runs, floss, chart, fabric.hop_limit)
+    and is_measured(listed.usage, in_crosses(full, half), listed.runs, fabric)
 }
 
-// The runs work each of the color's stitches once, and break just where a hop is over the limit.
-spec fn has_its_runs(listed: Estimate, chart: Chart, fabric: Fabric) -> Bool {
-  worked = listed.runs.flat_map(run => run.steps).map(step => step.placed)
-  is_permutation(worked, chart.stitches_of(listed.entry.floss))
-    and every run in listed.runs { stays_within(run, fabric.hop_limit) }
-    and every i in 1..listed.runs.size {
-      are_apart(listed.runs[i - 1], listed.runs[i], fabric.hop_limit)
-    }
-}
-
-// The length is that of the listed crosses and of the runs' hops, to a micrometer for each run.
-spec fn has_its_length(listed: Estimate, fabric: Fabric) -> Bool {
-  (usage, runs) = (listed.usage, listed.runs.size)
-  covers(usage.stitches, in_crosses(listed.count.full, listed.count.half), fabric, runs)
-    and covers(usage.hops, in_hops(listed.runs), fabric, runs)
-    and has_tails(usage, runs)
-    and has_spare(usage, fabric)
-}
-
-// The count and the line style are the chart's.
-spec fn has_its_backstitch(listed: BackstitchEstimate, floss: Floss, chart: Chart) -> Bool {
+// The same goes for backstitch, which a color has just when it has a line style.
+spec fn has_its_backstitch(
+  listed: BackstitchPortion,
+  floss: Floss,
+  chart: Chart,
+  fabric: Fabric,
+) -> Bool {
   listed.count == chart.backstitching.colors.values().count(it => it == floss)
-    and listed.style == chart.backstitching.styles.get(floss)
     and (listed.count > 0) == chart.backstitching.styles.has(floss)
     and (listed.count > 0) == (listed.runs.size > 0)
+    and are_its_backstitch_runs(listed.runs, floss, chart, fabric.hop_limit)
+    and is_measured(listed.usage, in_backstitches(listed.runs), listed.runs, fabric)
 }
 
-spec fn is_backstitch_length(usage: Usage, runs: [Run<Pass>], fabric: Fabric) -> Bool {
-  covers(usage.stitches, in_backstitches(runs), fabric, runs.size)
+// The thread covers the stitched distance and the runs' hops, to a micrometer for each run.
+spec fn is_measured<S: Worked>(
+  usage: Usage,
+  stitched: Int,
+  runs: [Run<S>],
+  fabric: Fabric,
+) -> Bool {
+  covers(usage.stitches, stitched, fabric, runs.size)
     and covers(usage.hops, in_hops(runs), fabric, runs.size)
     and has_tails(usage, runs.size)
     and has_spare(usage, fabric)
@@ -147,91 +168,92 @@ spec fn is_backstitch_length(usage: Usage, runs: [Run<Pass>], fabric: Fabric) ->
 
 // At 8 meters of six strands each, the skeins are enough, and one fewer wouldn't be.
 spec fn has_enough_skeins(listed: Estimate, fabric: Fabric) -> Bool {
-  (crosses, lines) = (listed.usage, listed.backstitch.usage)
+  (crosses, lines) = (listed.crosses.usage, listed.backstitch.usage)
   needed = (crosses.stitches + crosses.hops + crosses.tails + crosses.spare) * fabric.strands
     + (lines.stitches + lines.hops + lines.tails + lines.spare) * fabric.backstitch_strands
   listed.skeins * 48_000_000 >= needed > (listed.skeins - 1) * 48_000_000
 }
 
 fn estimate(chart: Chart, entry: KeyEntry, fabric: Fabric) -> Estimate {
-  claim result.entry == entry and has_its_count(result, chart)
-  claim has_its_runs(result, chart, fabric)
-  claim has_its_length(result, fabric)
-  claim has_its_backstitch(result.backstitch, entry.floss, chart)
-  claim are_its_runs(result.backstitch.runs, entry.floss, chart, fabric.hop_limit)
-  claim is_backstitch_length(result.backstitch.usage, result.backstitch.runs, fabric)
+  claim result.entry == entry and result.style == chart.backstitching.styles.get(entry.floss)
+  claim has_its_crosses(result.crosses, entry.floss, chart, fabric)
+  claim has_its_backstitch(result.backstitch, entry.floss, chart, fabric)
   claim has_enough_skeins(result, fabric)
-  claim if result.count.full + result.count.half + result.backstitch.count > 0 {
+  claim if result.crosses.count.full + result.crosses.count.half + result.backstitch.count > 0 {
     result.skeins >= 1
   }
 
-  runs = plan_runs(chart, entry.floss, fabric.hop_limit)
-  usage = measure(runs, fabric)
+  crosses = estimate_crosses(chart, entry.floss, fabric)
   backstitch = estimate_backstitch(chart, entry.floss, fabric)
-  skeins = skeins_for(in_single_strands(usage, backstitch.usage, fabric))
-  count = count_of(chart, entry.floss)
-  proof same_crosses(runs.flat_map(run => run.steps), chart.stitches_of(entry.floss))
-  Estimate { entry, count, runs, usage, backstitch, skeins }
+  skeins = skeins_for(in_single_strands(crosses.usage, backstitch.usage, fabric))
+  Estimate {
+    entry,
+    style: chart.backstitching.styles.get(entry.floss),
+    crosses,
+    backstitch,
+    skeins,
+  }
 }
 
-fn estimate_backstitch(chart: Chart, floss: Floss, fabric: Fabric) -> BackstitchEstimate {
-  claim has_its_backstitch(result, floss, chart)
-  claim are_its_runs(result.runs, floss, chart, fabric.hop_limit)
-  claim is_backstitch_length(result.usage, result.runs, fabric)
+fn estimate_crosses(chart: Chart, floss: Floss, fabric: Fabric) -> CrossPortion {
+  claim has_its_crosses(result, floss, chart, fabric)
+
+  runs = plan_runs(chart, floss, fabric.hop_limit)
+  usage = measure(runs, fabric)
+  prove in_stitches(runs) == in_steps(runs.flat_map(run => run.steps))
+  proof same_crosses(runs.flat_map(run => run.steps), chart.stitches_of(floss))
+  Portion { count: count_of(chart, floss), runs, usage }
+}
+
+fn estimate_backstitch(chart: Chart, floss: Floss, fabric: Fabric) -> BackstitchPortion {
+  claim has_its_backstitch(result, floss, chart, fabric)
 
   runs = plan_backstitch(chart, floss, fabric.hop_limit)
-  BackstitchEstimate {
-    style: chart.backstitching.styles.get(floss),
-    count: chart.backstitching.links_of(floss).size,
-    usage: measure_backstitch(runs, fabric),
-    runs,
+  usage = measure(runs, fabric)
+  prove in_stitches(runs) == in_backstitches(runs)
+  Portion { count: chart.backstitching.links_of(floss).size, runs, usage }
+}
+
+trait Measured {
+  // The distance on the grid that one stitch's thread covers, on the front and behind.
+  length(self) -> Int
+}
+
+Step is Measured {
+  fn length(self) -> Int {
+    if @placed.stitch.kind == :full { leg + side + leg } else { leg }
   }
 }
 
-fn measure(runs: [Run<Step>], fabric: Fabric) -> Usage {
-  claim covers(result.stitches, in_steps(runs.flat_map(run => run.steps)), fabric, runs.size)
-  claim covers(result.hops, in_hops(runs), fabric, runs.size)
-  claim has_tails(result, runs.size) and has_spare(result, fabric)
+Pass is Measured {
+  // It lies once on the front, and twice behind.
+  fn length(self) -> Int {
+    3 * if @link.is_diagonal() { leg } else { side }
+  }
+}
+
+spec fn in_stitches<S: Measured>(runs: [Run<S>]) -> Int {
+  runs.flat_map(run => run.steps).sum(step => step.length())
+}
+
+fn measure<S: Worked + Measured>(runs: [Run<S>], fabric: Fabric) -> Usage {
+  claim is_measured(result, in_stitches(runs), runs, fabric)
 
   var usage = Usage {}
   for done, run in runs {
-    invariant covers(usage.stitches, in_steps(runs[..done].flat_map(it => it.steps)), fabric, done)
+    invariant covers(usage.stitches, in_stitches(runs[..done]), fabric, done)
     invariant covers(usage.hops, in_hops(runs[..done]), fabric, done)
     invariant has_tails(usage, done) and usage.spare == 0
 
-    usage.add_run(crosses_length(run), hop_lengths(run).sum(), fabric)
+    stitches = micrometers(run.steps.sum(step => step.length()), fabric)
+    hops = micrometers(hop_lengths(run).sum(), fabric)
+    usage.stitches += stitches
+    usage.hops += hops
+    usage.tails += 2 * tail_length * lengths_to_cut(stitches + hops)
   }
 
-  usage.add_spare(fabric)
+  usage.spare = (usage.total() * fabric.spare_percent).ceil_div(100)
   usage
-}
-
-fn measure_backstitch(runs: [Run<Pass>], fabric: Fabric) -> Usage {
-  claim is_backstitch_length(result, runs, fabric)
-
-  var usage = Usage {}
-  for done, run in runs {
-    invariant covers(usage.stitches, in_backstitches(runs[..done]), fabric, done)
-    invariant covers(usage.hops, in_hops(runs[..done]), fabric, done)
-    invariant has_tails(usage, done) and usage.spare == 0
-
-    usage.add_run(backstitches_length(run), hop_lengths(run).sum(), fabric)
-  }
-
-  usage.add_spare(fabric)
-  usage
-}
-
-// Adds a run whose stitches and hops cover these distances on the grid.
-fn Usage.add_run(edit self, stitched: Int, hopped: Int, fabric: Fabric) {
-  (stitches, hops) = (micrometers(stitched, fabric), micrometers(hopped, fabric))
-  @stitches += stitches
-  @hops += hops
-  @tails += 2 * tail_length * lengths_to_cut(stitches + hops)
-}
-
-fn Usage.add_spare(edit self, fabric: Fabric) {
-  @spare = (@total() * fabric.spare_percent).ceil_div(100)
 }
 
 // Whether a length of thread spans a distance on this fabric, with at most `slack` left over.
@@ -272,12 +294,6 @@ spec fn has_spare(usage: Usage, fabric: Fabric) -> Bool {
   usage.spare * 100 >= rest * fabric.spare_percent > (usage.spare - 1) * 100
 }
 
-fn crosses_length(run: Run<Step>) -> Int {
-  claim result == in_steps(run.steps)
-
-  run.steps.sum(step => if step.placed.stitch.kind == :full { leg + side + leg } else { leg })
-}
-
 fn hop_lengths<S: Worked>(run: Run<S>) -> List<Int> {
   // Each is the straight line from where the needle goes down to where it next comes up.
   claim result.size == run.steps.size - 1
@@ -289,17 +305,10 @@ fn hop_lengths<S: Worked>(run: Run<S>) -> List<Int> {
 }
 
 // A backstitch takes three times a square's side, or three times its diagonal.
-spec fn in_backstitches(runs: [Run<Pass>]) -> Int { runs.sum(run => in_backstitch_run(run)) }
-
-spec fn in_backstitch_run(run: Run<Pass>) -> Int {
-  run.steps.sum(pass => if pass.link.is_diagonal() { 4_242_642 } else { 3_000_000 })
-}
-
-// Each lies once on the front, and twice behind.
-fn backstitches_length(run: Run<Pass>) -> Int {
-  claim result == in_backstitch_run(run)
-
-  run.steps.sum(pass => 3 * if pass.link.is_diagonal() { leg } else { side })
+spec fn in_backstitches(runs: [Run<Pass>]) -> Int {
+  runs
+    .flat_map(run => run.steps)
+    .sum(pass => if pass.link.is_diagonal() { 4_242_642 } else { 3_000_000 })
 }
 
 spec fn is_root(distance: Int, squared: Int) -> Bool {
@@ -315,20 +324,13 @@ fn root(squared: Int) -> Int {
   if squared == 0 { 0 } else { (squared * side * side - 1).isqrt() + 1 }
 }
 
-// The longest hop in any run, in squares.
-pub fn longest_hop(estimates: [Estimate]) -> F64 {
+fn longest_hop_in<S: Worked>(runs: [Run<S>]) -> Int {
   var longest = 0
-  for color in estimates {
-    for run in color.runs {
-      for length in hop_lengths(run) { longest = max(longest, length) }
-    }
-
-    for run in color.backstitch.runs {
-      for length in hop_lengths(run) { longest = max(longest, length) }
-    }
+  for run in runs {
+    for length in hop_lengths(run) { longest = max(longest, length) }
   }
 
-  F64(longest) / F64(side)
+  longest
 }
 
 fn micrometers(distance: Int, fabric: Fabric) -> Int {
@@ -352,11 +354,6 @@ fn skeins_for(single_strand: Int) -> Int {
   claim result * 48_000_000 >= single_strand > (result - 1) * 48_000_000
 
   single_strand.ceil_div(skein_length * strands_per_skein)
-}
-
-// How many skeins a color uses up, with the fraction.
-pub fn Estimate.skeins_used(self, fabric: Fabric) -> F64 {
-  F64(in_single_strands(@usage, @backstitch.usage, fabric)) / F64(skein_length * strands_per_skein)
 }
 
 pub fn length_text(length: Int) -> Text { "{(F64(length) / F64(meter)).to_fixed(2)} m" }

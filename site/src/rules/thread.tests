@@ -4,7 +4,7 @@ import ./sketches { Dab, dabbed, navy, outline, red, sketch }
 const ten_count = Fabric { threads_per_inch: 10, spare_percent: 0 }
 
 fn usage_of(picture: Str, fabric: Fabric) -> Usage {
-  estimate_all(sketch(picture), fabric)[0].usage
+  estimate_all(sketch(picture), fabric)[0].crosses.usage
 }
 
 test "a cross takes two legs and a turn, and a half cross takes one leg" {
@@ -49,15 +49,16 @@ test "the longest run there can be is measured on the coarsest fabric" {
 test "a color with no stitches isn't bought" {
   var chart = sketch("R/`")
   _ = chart.add_color(navy)
-  listed = estimate_all(chart, ten_count).map(it => (it.entry.floss, it.count))
+  listed = estimate_all(chart, ten_count).map(it => (it.entry.floss, it.crosses.count))
   expect listed == [(red, Count { full: 1, half: 2 })]
 }
 
 test "every stitch is listed, and no hop is over the limit" (dabs: List<Dab>, fabric: Fabric) {
   estimates = estimate_all(dabbed(dabs), fabric)
-  expect estimates.sum(it => it.count.total()) == Set.of(dabs.map(dab => (dab.x, dab.y))).size
+  expect estimates.sum(it => it.crosses.count.total())
+    == Set.of(dabs.map(dab => (dab.x, dab.y))).size
   expect estimates.all(it => it.skeins >= 1)
-  expect longest_hop(estimates) <= F64(fabric.hop_limit)
+  expect estimates.all(it => it.longest_hop() <= F64(fabric.hop_limit))
 }
 
 fn backstitch_figures(chart: Chart, fabric: Fabric) -> (Int, Int, Text) {
@@ -70,7 +71,7 @@ test "a backstitch takes three times its length, and none of that is a hop" {
   outline(edit chart, red, [(0, 0), (1, 0), (2, 1)])
   [listed] = estimate_all(chart, ten_count) else panic("expected one color")
   expect listed.backstitch.usage == Usage { stitches: 18_397, tails: 80_000 }
-  expect listed.usage == Usage {} and listed.skeins == 1
+  expect listed.crosses.usage == Usage {} and listed.skeins == 1
 }
 
 test "two lines are one run if the limit spans the gap, and a peak is one from its loose end" {
@@ -87,7 +88,7 @@ test "two lines are one run if the limit spans the gap, and a peak is one from i
 test "crosses and backstitch share their skeins, each with its own strands" {
   var chart = sketch("{"R".repeat(41)} ".repeat(41))
   outline(edit chart, red, [(0, 0), (41, 0), (41, 41), (0, 41), (0, 0)])
-  expect length_text(estimate_all(chart, Fabric {})[0].usage.total()) == "22.43 m"
+  expect length_text(estimate_all(chart, Fabric {})[0].crosses.usage.total()) == "22.43 m"
   expect backstitch_figures(chart, Fabric {}) == (164, 1, "1.30 m")
   for (backstitch_strands, skeins) in [(1, 1), (2, 1), (3, 2)] {
     expect estimate_all(chart, Fabric { backstitch_strands })[0].skeins == skeins

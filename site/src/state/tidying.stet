@@ -26,10 +26,10 @@ pub fn go_to(square: Square) {
 }
 
 pub fn blend_all() {
-  before = work.estimates.sum(it => it.usage.total())
+  before = work.usage.total()
   var blended = 0
   work.change(design => blended = specks.blend_all(edit design.chart))
-  saved = before - work.estimates.sum(it => it.usage.total())
+  saved = before - work.usage.total()
   saving = if saved > 0 { ", which saves {length_text(saved)} of thread" } else { "" }
   toasts.show("Blended {blended.with_noun("stitch", "stitches")}{saving}.", kind: :success)
 }

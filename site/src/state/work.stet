@@ -5,7 +5,7 @@ import ../rules/design { Design }
 import ../rules/design_file { to_file }
 import ../rules/sampler { sampler }
 import ../rules/stitched { stitched_area }
-import ../rules/thread { estimate_all }
+import ../rules/thread { estimate_all, usage_of_all }
 
 // The settings that change bit by bit, as they're typed or slid.
 pub type Setting = title | hop_limit | threads_per_inch | spare_percent
@@ -36,6 +36,7 @@ pub live stitched = stitched_area(@chart)
 pub live has_backstitch = not @chart.backstitching.colors.is_empty()
 pub live fabric = @design.fabric
 pub live estimates = estimate_all(@chart, @fabric)
+pub live usage = usage_of_all(@estimates)
 
 pub live can_undo = @open_step is not none or @history.can_undo()
 pub live can_redo = @open_step is none and @history.can_redo()

@@ -16,7 +16,7 @@ live page_count = first_chart_page - 1 + @chart_pages.size
 live layers = work.estimates.map(it => Layer {
   entry: it.entry,
   stitches: work.chart.stitches_of(it.entry.floss),
-  style: it.backstitch.style,
+  style: it.style,
   links: work.chart.backstitching.links_of(it.entry.floss),
 })
 

@@ -30,11 +30,11 @@ fn purchase(estimate: Estimate, fabric: Fabric) -> Purchase {
     entry: estimate.entry,
     number: estimate.entry.floss.number().zero_pad(4),
     title: estimate.entry.floss.title,
-    full: estimate.count.full,
-    half: estimate.count.half,
-    runs: estimate.runs.size,
-    hops: estimate.usage.hops,
-    length: estimate.usage.total(),
+    full: estimate.crosses.count.full,
+    half: estimate.crosses.count.half,
+    runs: estimate.crosses.runs.size,
+    hops: estimate.crosses.usage.hops,
+    length: estimate.crosses.usage.total(),
     skeins: estimate.skeins,
     skeins_used: estimate.skeins_used(fabric),
   }
@@ -118,7 +118,7 @@ BackstitchRow is Fields
 
 fn backstitch_row(estimate: Estimate) -> BackstitchRow? {
   (floss, backstitch) = (estimate.entry.floss, estimate.backstitch)
-  style = try backstitch.style
+  style = try estimate.style
   BackstitchRow {
     floss,
     style,

@@ -53,8 +53,8 @@ pub view Summary() {
       <dt>"Design"</dt>
       <dd>{stitched_size(0)}</dd>
       <dd>
-        "{work.estimates.sum(it => it.count.full).with_commas()} full and "
-        "{work.estimates.sum(it => it.count.half).with_commas()} half crosses"
+        "{work.estimates.sum(it => it.crosses.count.full).with_commas()} full and "
+        "{work.estimates.sum(it => it.crosses.count.half).with_commas()} half crosses"
       </dd>
       if work.has_backstitch {
         <dd>{backstitches_text(work.estimates.sum(it => it.backstitch.count))}</dd>

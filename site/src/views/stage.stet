@@ -8,7 +8,7 @@ import ../paint/sprites { Look }
 import ../paint/travel { paint_travel }
 import ../rules/grid { Hole }
 import ../rules/links { links_at }
-import ../rules/thread { Estimate, longest_hop }
+import ../rules/thread { Estimate }
 import ../state/camera { Frame }
 import ../state/gesture
 import ../state/input
@@ -82,7 +82,7 @@ view TravelCaption() {
     if @traced is some(estimate) {
       <b>
         "{estimate.entry.floss.label()}: {estimate.run_count().with_noun("run")}, "
-        "longest hop {longest_hop([estimate]).to_fixed(1)} squares"
+        "longest hop {estimate.longest_hop().to_fixed(1)} squares"
       </b>
       "Lines are thread behind the cloth, and a dot starts each run."
     } else {

@@ -1,8 +1,8 @@
-.part-0 { --part: #5f7f9c }
-.part-1 { --part: #5d8f5a }
-.part-2 { --part: #c9474f }
-.part-3 { --part: #d9a23a }
-.part-4 { --part: #b9b1a3 }
+.part-crosses { --part: #5f7f9c }
+.part-backstitch { --part: #5d8f5a }
+.part-hops { --part: #c9474f }
+.part-tails { --part: #d9a23a }
+.part-spare { --part: #b9b1a3 }
 
 .bar {
   display: flex;
@@ -25,7 +25,7 @@
 }
 
 /* With backstitch, the parts are too many for one row. */
-.breakdown:has(.part-1) { display: grid; grid-template-columns: repeat(3, 1fr) }
+.breakdown:has(.part-backstitch) { display: grid; grid-template-columns: repeat(3, 1fr) }
 
 .breakdown div { display: block }
 

@@ -9,7 +9,7 @@ pub view ThreadPanel() {
     <header>
       <h2>"Thread"</h2>
       <strong class="thread-total">
-        "{length_text(work.estimates.sum(it => it.length()))} from "
+        "{length_text(work.usage.total())} from "
         {work.estimates.sum(it => it.skeins).with_noun("skein")}
       </strong>
     </header>
@@ -18,21 +18,38 @@ pub view ThreadPanel() {
   </section>
 }
 
+// Where the thread goes. The style sheet colors each part by its name.
+table Part   | title: Str {
+  crosses    | "Crosses"
+  backstitch | "Backstitch"
+  hops       | "Hops"
+  tails      | "Tails"
+  spare      | "Spare"
+}
+
+fn length_of(part: Part) -> Int {
+  match part {
+    :crosses => work.estimates.sum(it => it.crosses.usage.stitches)
+    :backstitch => work.estimates.sum(it => it.backstitch.usage.stitches)
+    :hops => work.usage.hops
+    :tails => work.usage.tails
+    :spare => work.usage.spare
+  }
+}
+
 view Breakdown() {
-  live parts = [
-    (0, "Crosses", work.estimates.sum(it => it.usage.stitches)),
-    (1, "Backstitch", work.estimates.sum(it => it.backstitch.usage.stitches)),
-    (2, "Hops", work.estimates.sum(it => it.usage.hops + it.backstitch.usage.hops)),
-    (3, "Tails", work.estimates.sum(it => it.usage.tails + it.backstitch.usage.tails)),
-    (4, "Spare", work.estimates.sum(it => it.usage.spare + it.backstitch.usage.spare)),
-  ].filter(((_, name, _)) => name != "Backstitch" or work.has_backstitch)
+  live parts = Part.all.filter(part => part != :backstitch or work.has_backstitch)
 
   <div class="bar" aria-hidden="true">
-    for (i, _, length) in @parts key i { <span class="part-{i}" style.flex-grow="{length}"></span> }
+    for part in @parts {
+      <span class="part-{part.name}" style.flex-grow="{length_of(part)}"></span>
+    }
   </div>
   <dl class="breakdown">
-    for (i, name, length) in @parts key i {
-      <div class="part-{i}"><dt>{name}</dt><dd>{length_text(length)}</dd></div>
+    for part in @parts {
+      <div class="part-{part.name}">
+        <dt>{part.title}</dt><dd>{length_text(length_of(part))}</dd>
+      </div>
     }
   </dl>
 }
