@@ -2,9 +2,9 @@
 // However a dialog, a menu or a notice is closed, and whatever lies behind it, the second half of a
 // double click leaves the design as the first half left it. A separate click there works as usual.
 import assert from "node:assert/strict";
-import { withPage } from "./support/chromium.mjs";
+import { setWidth, withPage } from "./support/chromium.mjs";
+import { click, placeOf, pressKey, settle, tap } from "./support/controls.mjs";
 import { grid, openDesign } from "./support/designs.mjs";
-import { click, placeOf, settle, tap } from "./support/pointers.mjs";
 
 // The lone stitch gives Blend all something to do.
 const design = {
@@ -68,10 +68,7 @@ function isOnCloth({ x, y }) {
 const saved = (page) => page.run(savedDesign);
 
 async function goBackTo(page, start) {
-  for (const type of ["keyDown", "keyUp", "keyDown", "keyUp"]) {
-    await page.send("Input.dispatchKeyEvent", { type, key: "Escape", windowsVirtualKeyCode: 27 });
-  }
-
+  for (const key of ["Escape", "Escape"]) await pressKey(page, key);
   while ((await saved(page)) !== start) await page.run(clickEvery, "Undo");
 
   // Zooming in puts cloth all over the frame, and the cloth's color is a step to undo.
@@ -80,8 +77,7 @@ async function goBackTo(page, start) {
 }
 
 async function findFaults(page, { name, width, press, pause, slip, cases }) {
-  const screen = { width, height: 900, deviceScaleFactor: 1, mobile: false };
-  await page.send("Emulation.setDeviceMetricsOverride", screen);
+  await setWidth(page, width);
   await openDesign(page, design);
   const start = await saved(page);
   await page.run(stopTimers);

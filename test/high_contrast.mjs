@@ -2,9 +2,9 @@
 // With a high-contrast theme, dark or light, every word can be read, every sample of a color shows
 // that color, and every sheet is as it is with no theme. A page test can't set one.
 import assert from "node:assert/strict";
-import { withPage } from "./support/chromium.mjs";
+import { setWidth, withPage } from "./support/chromium.mjs";
+import { choose, settle } from "./support/controls.mjs";
 import { grid, openDesign } from "./support/designs.mjs";
-import { click, placeOf, settle } from "./support/pointers.mjs";
 
 // These two run in the page. This one gives the color behind each match, and its words' contrast.
 function readColors(selector) {
@@ -55,7 +55,6 @@ async function picture(page, selector) {
   return (await page.send("Page.captureScreenshot", { clip })).data;
 }
 
-const choose = async (page, name) => click(page, await placeOf(page, name));
 const faults = new Set();
 
 async function checkExample(page, scheme) {
@@ -76,8 +75,7 @@ async function checkExample(page, scheme) {
     check(shade.behind === color && shade.contrast >= 4.5, `${label} is wrong`);
   }
 
-  await choose(page, "Cancel");
-  await choose(page, "Print");
+  await choose(page, "Cancel", "Print");
   for (const sheet of ["#page-1", "#page-3"]) await checkSheet(page, scheme, sheet);
   await choose(page, "Design");
 }
@@ -133,8 +131,7 @@ async function checkEveryScreen(page, scheme) {
 }
 
 await withPage(process.env.SITE, async (page) => {
-  const screen = { width: 1280, height: 900, deviceScaleFactor: 1, mobile: false };
-  await page.send("Emulation.setDeviceMetricsOverride", screen);
+  await setWidth(page, 1280);
   await page.waitForText("79 × 67 squares");
   for (const scheme of ["dark", "light"]) await checkExample(page, scheme);
   await openDesign(page, design);

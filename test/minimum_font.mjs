@@ -4,9 +4,9 @@
 import assert from "node:assert/strict";
 import { createHash } from "node:crypto";
 import { withPage } from "./support/chromium.mjs";
+import { choose } from "./support/controls.mjs";
 import { grid, openDesign } from "./support/designs.mjs";
 import { largest } from "./support/largest.mjs";
-import { click, placeOf } from "./support/pointers.mjs";
 
 const minimums = [0, 10, 16, 24];
 const papers = { A4: [8.27, 11.69], Letter: [8.5, 11] };
@@ -61,7 +61,7 @@ function misplacedWords() {
 
 // Returns a digest of the PDF for each size of paper.
 async function printPattern(page, design, pageCount) {
-  await click(page, await placeOf(page, "Print"));
+  await choose(page, "Print");
   await page.waitForText(`Print ${pageCount} pages`);
   const digests = [];
   for (const [paper, [paperWidth, paperHeight]] of Object.entries(papers)) {
@@ -92,7 +92,7 @@ async function printAll(page) {
     await openDesign(page, design);
     digests.push(...(await printPattern(page, design, pageCount)));
     await checkWords(page, design);
-    for (const control of ["Design", "Undo"]) await click(page, await placeOf(page, control));
+    await choose(page, "Design", "Undo");
   }
 
   return digests;

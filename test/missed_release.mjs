@@ -3,16 +3,12 @@
 // mustn't stitch all the way from there. A page test can't press a button that it hasn't released.
 import assert from "node:assert/strict";
 import { withPage } from "./support/chromium.mjs";
+import { click, moveTo, placeOf } from "./support/controls.mjs";
 import { grid, openDesign } from "./support/designs.mjs";
 
 const bare = { title: "Bare", layout: {}, flosses: ["dmc_310"], rows: grid(40, 40, () => null) };
 
-// The next two functions run in the page.
-function middleOfCloth() {
-  const { left, top, width, height } = document.querySelector("#cloth").getBoundingClientRect();
-  return { x: left + width / 2, y: top + height / 2 };
-}
-
+// This runs in the page.
 function swallowNextRelease() {
   const swallow = (event) => event.stopImmediatePropagation();
   addEventListener("pointerup", swallow, { capture: true, once: true });
@@ -20,13 +16,11 @@ function swallowNextRelease() {
 
 await withPage(process.env.SITE, async (page) => {
   await openDesign(page, bare);
-  const { x, y } = await page.run(middleOfCloth);
+  const { x, y } = await placeOf(page, "#cloth");
   await page.run(swallowNextRelease);
   for (const place of [{ x, y }, { x: x + 100, y }]) {
-    await page.send("Input.dispatchMouseEvent", { type: "mouseMoved", ...place });
-    for (const type of ["mousePressed", "mouseReleased"]) {
-      await page.send("Input.dispatchMouseEvent", { type, ...place, button: "left", clickCount: 1 });
-    }
+    await moveTo(page, place);
+    await click(page, place);
   }
 
   await page.waitForText("310 Black, full cross");

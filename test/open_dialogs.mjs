@@ -2,6 +2,7 @@
 // Whatever is open over a tab, printing gives the very same PDF as it does with nothing open.
 import assert from "node:assert/strict";
 import { withPage } from "./support/chromium.mjs";
+import { choose, pressKey, settle } from "./support/controls.mjs";
 import { grid, openDesign } from "./support/designs.mjs";
 
 const rows = grid(45, 4, () => ({ color: 0, kind: "x" }));
@@ -19,36 +20,18 @@ const inEditor = [
   [["Add color"], "Add a color"],
 ];
 
-// The next two functions run in the page.
-async function click(name) {
-  const controls = [...document.querySelectorAll("button, [role=tab], [role=menuitem]")];
-  controls.find((it) => (it.ariaLabel ?? it.innerText.trim()) === name).click();
-  await new Promise(requestAnimationFrame);
-}
-
-async function settle() {
-  await new Promise(requestAnimationFrame);
-  await Promise.allSettled(document.getAnimations().map((it) => it.finished));
-}
-
-async function printout({ send, run }) {
-  await run(settle);
+async function printout(page) {
+  await settle(page);
   const options = { printBackground: true, generateTaggedPDF: false };
-  const { data } = await send("Page.printToPDF", options);
+  const { data } = await page.send("Page.printToPDF", options);
   return atob(data).replace(/\/(Creation|Mod)Date \(.*?\)/g, "");
 }
 
-async function press({ send }, key, windowsVirtualKeyCode) {
-  for (const type of ["keyDown", "keyUp"]) {
-    await send("Input.dispatchKeyEvent", { type, key, windowsVirtualKeyCode });
-  }
-}
-
 async function raiseNotice(page) {
-  await page.run(click, "Design");
+  await choose(page, "Design");
   await page.run(() => document.querySelector("input[type=number]").focus());
   await page.send("Input.insertText", { text: "64" });
-  await press(page, "Tab", 9);
+  await pressKey(page, "Tab");
   await page.waitForText("Threads per inch:");
 }
 
@@ -56,21 +39,21 @@ await withPage(process.env.SITE, async (page) => {
   await openDesign(page, design);
   const spoiled = [];
   for (const tab of ["Design", "Shopping list", "Print"]) {
-    await page.run(click, tab);
+    await choose(page, tab);
     const expected = await printout(page);
     assert.equal(expected.match(/\/Type \/Page\b/g).length, tab === "Shopping list" ? 1 : 4);
 
     for (const [clicks, text] of tab === "Design" ? [...onEveryTab, ...inEditor] : onEveryTab) {
-      for (const name of [tab, ...clicks]) await page.run(click, name);
+      await choose(page, tab, ...clicks);
       await page.waitForText(text);
       if ((await printout(page)) !== expected) spoiled.push([tab, ...clicks].join(" > "));
-      await press(page, "Escape", 27);
+      await pressKey(page, "Escape");
     }
 
     await raiseNotice(page);
-    await page.run(click, tab);
+    await choose(page, tab);
     if ((await printout(page)) !== expected) spoiled.push(`${tab}, with a notice`);
-    await page.run(click, "Dismiss");
+    await choose(page, "Dismiss");
   }
 
   assert.deepEqual(spoiled, []);

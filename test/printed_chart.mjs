@@ -3,6 +3,7 @@
 // attributes, and not what the style sheets and the order of its layers make of them.
 import assert from "node:assert/strict";
 import { withPage } from "./support/chromium.mjs";
+import { choose } from "./support/controls.mjs";
 import { grid, openDesign, symbols } from "./support/designs.mjs";
 import { cameraFlags, photograph } from "./support/photos.mjs";
 import { background, differences, inked, photographRow, samples, squareOf } from "./support/reading.mjs";
@@ -111,30 +112,28 @@ async function checkPattern(page, key, isTinted) {
   assert.equal(seen.size, width * height);
 }
 
-async function openTab({ run }, title) {
-  await run((wanted) => {
-    [...document.querySelectorAll("[role=tab]")].find((it) => it.textContent === wanted).click();
-    return new Promise(requestAnimationFrame);
-  }, title);
+// The print styles hide the controls, so this goes back to the screen to click one.
+async function printAfter(page, control, features = []) {
+  await page.send("Emulation.setEmulatedMedia", { media: "" });
+  await choose(page, control);
+  await page.send("Emulation.setEmulatedMedia", { media: "print", features });
 }
 
 async function printTwice(page) {
   await openDesign(page, design);
-  await page.send("Emulation.setEmulatedMedia", { media: "print" });
 
   // The shopping list can be printed by itself, and used as a key.
-  await openTab(page, "Shopping list");
+  await printAfter(page, "Shopping list");
   await checkInks(page);
 
-  await openTab(page, "Design");
+  await printAfter(page, "Design");
   await page.run(() => dispatchEvent(new Event("beforeprint")));
   const key = await readKey(page);
   await checkPattern(page, key, true);
 
   // The second printing has no tint, and comes from a screen that's in dark mode.
   const features = [{ name: "prefers-color-scheme", value: "dark" }];
-  await page.send("Emulation.setEmulatedMedia", { media: "print", features });
-  await page.run(() => document.querySelector(".printing [role=switch]").click());
+  await printAfter(page, ".printing [role=switch]", features);
   await checkPattern(page, key, false);
 }
 

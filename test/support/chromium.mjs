@@ -87,3 +87,8 @@ export async function withPage(folder, use, extraFlags = []) {
     rmSync(profile, { recursive: true, force: true, maxRetries: 10 });
   }
 }
+
+export async function setWidth({ send }, width) {
+  const screen = { width, height: 900, deviceScaleFactor: 1, mobile: false };
+  await send("Emulation.setDeviceMetricsOverride", screen);
+}

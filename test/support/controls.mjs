@@ -1,4 +1,4 @@
-// Clicks and taps at places in the window, which go to whatever is there.
+// Works the page as a person does. A click or a tap goes to whatever is at its place in the window.
 
 // This runs in the page. A control is named by its label or its text, or else by a selector.
 function locate(name) {
@@ -26,6 +26,10 @@ export async function placeOf(page, name) {
   return place;
 }
 
+export async function moveTo(page, place) {
+  await page.send("Input.dispatchMouseEvent", { type: "mouseMoved", ...place });
+}
+
 export async function click(page, place, clickCount = 1) {
   for (const type of ["mousePressed", "mouseReleased"]) {
     await page.send("Input.dispatchMouseEvent", { type, ...place, button: "left", clickCount });
@@ -33,9 +37,23 @@ export async function click(page, place, clickCount = 1) {
   await settle(page);
 }
 
+// Clicks each of these controls in turn.
+export async function choose(page, ...names) {
+  for (const name of names) await click(page, await placeOf(page, name));
+}
+
 export async function tap(page, place) {
   for (const [type, touchPoints] of [["touchStart", [place]], ["touchEnd", []]]) {
     await page.send("Input.dispatchTouchEvent", { type, touchPoints });
+  }
+  await settle(page);
+}
+
+const keyCodes = { Tab: 9, Escape: 27 };
+
+export async function pressKey(page, key) {
+  for (const type of ["keyDown", "keyUp"]) {
+    await page.send("Input.dispatchKeyEvent", { type, key, windowsVirtualKeyCode: keyCodes[key] });
   }
   await settle(page);
 }
