@@ -7,9 +7,9 @@ import { withPage } from "./support/chromium.mjs";
 import { choose } from "./support/controls.mjs";
 import { grid, openDesign } from "./support/designs.mjs";
 import { largest } from "./support/largest.mjs";
+import { pagesIn, papers, printToPdf, showAsPrinted, showOnScreen } from "./support/printing.mjs";
 
 const minimums = [0, 10, 16, 24];
-const papers = { A4: [8.27, 11.69], Letter: [8.5, 11] };
 
 // The top half of each stripe is in full crosses, and the rest in half crosses.
 function stripes(title, flosses) {
@@ -64,11 +64,9 @@ async function printPattern(page, design, pageCount) {
   await choose(page, "Print");
   await page.waitForText(`Print ${pageCount} pages`);
   const digests = [];
-  for (const [paper, [paperWidth, paperHeight]] of Object.entries(papers)) {
-    const options = { paperWidth, paperHeight, printBackground: true, generateTaggedPDF: false };
-    const { data } = await page.send("Page.printToPDF", options);
-    const pdf = atob(data).replace(/\/(Creation|Mod)Date \(.*?\)|127\.0\.0\.1:\d+/g, "");
-    assert.equal(pdf.match(/\/Type \/Page\b/g).length, pageCount);
+  for (const [paper, size] of Object.entries(papers)) {
+    const pdf = await printToPdf(page, size);
+    assert.equal(pagesIn(pdf), pageCount);
     digests.push(`${design.title} on ${paper}: ${createHash("sha256").update(pdf).digest("hex")}`);
   }
 
@@ -76,14 +74,14 @@ async function printPattern(page, design, pageCount) {
 }
 
 async function checkWords(page, design) {
-  await page.send("Emulation.setEmulatedMedia", { media: "print" });
+  await showAsPrinted(page);
   assert.deepEqual(await page.run(misplacedWords), []);
   if (design === five) {
     const counts = salmons.map((code) => `${code}: 200 full, 200 half`);
     assert.deepEqual(await page.texts("#page-3 .page-key li"), counts);
   }
 
-  await page.send("Emulation.setEmulatedMedia", { media: "" });
+  await showOnScreen(page);
 }
 
 async function printAll(page) {

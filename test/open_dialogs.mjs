@@ -4,6 +4,7 @@ import assert from "node:assert/strict";
 import { withPage } from "./support/chromium.mjs";
 import { choose, pressKey, settle } from "./support/controls.mjs";
 import { grid, openDesign } from "./support/designs.mjs";
+import { pagesIn, printToPdf } from "./support/printing.mjs";
 
 const rows = grid(45, 4, () => ({ color: 0, kind: "x" }));
 const design = { title: "Band", layout: {}, flosses: ["dmc_310"], rows };
@@ -22,9 +23,7 @@ const inEditor = [
 
 async function printout(page) {
   await settle(page);
-  const options = { printBackground: true, generateTaggedPDF: false };
-  const { data } = await page.send("Page.printToPDF", options);
-  return atob(data).replace(/\/(Creation|Mod)Date \(.*?\)/g, "");
+  return printToPdf(page);
 }
 
 async function raiseNotice(page) {
@@ -41,7 +40,7 @@ await withPage(process.env.SITE, async (page) => {
   for (const tab of ["Design", "Shopping list", "Print"]) {
     await choose(page, tab);
     const expected = await printout(page);
-    assert.equal(expected.match(/\/Type \/Page\b/g).length, tab === "Shopping list" ? 1 : 4);
+    assert.equal(pagesIn(expected), tab === "Shopping list" ? 1 : 4);
 
     for (const [clicks, text] of tab === "Design" ? [...onEveryTab, ...inEditor] : onEveryTab) {
       await choose(page, tab, ...clicks);

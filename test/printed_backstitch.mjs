@@ -4,12 +4,9 @@ import assert from "node:assert/strict";
 import { withPage } from "./support/chromium.mjs";
 import { grid, headings, openDesign } from "./support/designs.mjs";
 import { cameraFlags, photograph } from "./support/photos.mjs";
-import { background, differences, inked, photographRow, samples, squareOf } from "./support/reading.mjs";
+import { announcePrinting, showAsPrinted } from "./support/printing.mjs";
+import { codes, inked, lookUp, photographRow, readSymbols, shapeOf, squareOf } from "./support/reading.mjs";
 
-const codes = `
-  310 3799 413 645 414 318 415 762 b5200 712 938 939 500 550 815 336 796 801 3685 699
-  3345 319 902 498 930 333 433 3808 501 321 349 718 798 937 642 840 725 996 704 3713
-`.match(/\S+/g);
 const [east, southwest, south, southeast] = [0, 1, 2, 3];
 const shading = 160;
 
@@ -105,26 +102,18 @@ function readKind(square) {
 }
 
 async function checkSymbols(page, photo) {
-  const key = [];
-  for (const code of codes) {
-    const swatch = await photographRow(page, "#page-6 .page-key li", `${code.toUpperCase()}:`);
-    key.push(inked(samples(swatch), background(swatch)));
-  }
+  const key = await readSymbols(page, "#page-6 .page-key li", ":");
   for (const { x, y, stitch } of crossed) {
     const square = squareOf(photo, x, y);
-    const shape = inked(samples(square, 5 / 7), square(0, 4));
-    const misses = key.map((symbol) => differences(symbol, shape));
-    const fewest = Math.min(...misses);
-    const color = fewest < shape.length / 20 ? misses.indexOf(fewest) : "not in the key";
+    const color = lookUp(shapeOf(square, square(0, 4), { isShrunk: true }), key);
     assert.deepEqual({ color, kind: readKind(square) }, stitch, `the symbol at ${x}, ${y} is spoiled`);
   }
 }
 
 async function print(page) {
   await openDesign(page, design);
-  const features = [{ name: "prefers-color-scheme", value: "dark" }];
-  await page.send("Emulation.setEmulatedMedia", { media: "print", features });
-  await page.run(() => dispatchEvent(new Event("beforeprint")));
+  await showAsPrinted(page, "dark");
+  await announcePrinting(page);
   const photo = await photograph(page, "#page-6 .chart");
   for (const rowsOfKey of ["#page-2 .backstitch-table tbody tr", "#page-6 .line-key li"]) {
     checkLines(photo, await readStyles(page, rowsOfKey));

@@ -6,13 +6,8 @@ import { withPage } from "./support/chromium.mjs";
 import { choose } from "./support/controls.mjs";
 import { grid, openDesign, symbols } from "./support/designs.mjs";
 import { cameraFlags, photograph } from "./support/photos.mjs";
-import { background, differences, inked, photographRow, samples, squareOf } from "./support/reading.mjs";
-
-// These have every gray and the darkest colors, whose tints are likeliest to pass for shading.
-const codes = `
-  310 3799 413 645 414 318 415 762 b5200 712 938 939 500 550 815 336 796 801 3685 699
-  3345 319 902 498 930 333 433 3808 501 321 349 718 798 937 642 840 725 996 704 3713
-`.match(/\S+/g);
+import { announcePrinting, showAsPrinted, showOnScreen } from "./support/printing.mjs";
+import { background, codes, lookUp, photographRow, readSymbols, shapeOf, squareOf } from "./support/reading.mjs";
 
 // There are four pages. Each color has every kind of stitch, both shaded and not.
 const [width, height] = [34, 44];
@@ -41,19 +36,13 @@ function readKind(square) {
 // Looks the square's symbol up in the key. A half cross has a smaller one.
 function readStitch(square, key) {
   const kind = readKind(square);
-  const shape = inked(samples(square, kind === "x" ? 1 : 5 / 7), background(square));
+  const shape = shapeOf(square, background(square), { isShrunk: kind !== "x" });
   if (kind === "x" && shape.every((ink) => ink === 0)) return null;
-  const misses = key.map((symbol) => differences(symbol, shape));
-  const fewest = Math.min(...misses);
-  return { color: fewest < shape.length / 20 ? misses.indexOf(fewest) : "not in the key", kind };
+  return { color: lookUp(shape, key), kind };
 }
 
 async function readKey(page) {
-  const key = [];
-  for (const code of codes) {
-    const swatch = await photographRow(page, "#page-2 tbody tr", `${code.toUpperCase()} `);
-    key.push(inked(samples(swatch), background(swatch)));
-  }
+  const key = await readSymbols(page, "#page-2 tbody tr", " ");
 
   // These pairs have much the same outline, so one has to be filled in and the other not.
   const twins = { dot: "ring", triangle: "open_triangle", block: "box", diamond: "open_diamond" };
@@ -113,10 +102,10 @@ async function checkPattern(page, key, isTinted) {
 }
 
 // The print styles hide the controls, so this goes back to the screen to click one.
-async function printAfter(page, control, features = []) {
-  await page.send("Emulation.setEmulatedMedia", { media: "" });
+async function printAfter(page, control, scheme) {
+  await showOnScreen(page);
   await choose(page, control);
-  await page.send("Emulation.setEmulatedMedia", { media: "print", features });
+  await showAsPrinted(page, scheme);
 }
 
 async function printTwice(page) {
@@ -127,13 +116,12 @@ async function printTwice(page) {
   await checkInks(page);
 
   await printAfter(page, "Design");
-  await page.run(() => dispatchEvent(new Event("beforeprint")));
+  await announcePrinting(page);
   const key = await readKey(page);
   await checkPattern(page, key, true);
 
   // The second printing has no tint, and comes from a screen that's in dark mode.
-  const features = [{ name: "prefers-color-scheme", value: "dark" }];
-  await printAfter(page, ".printing [role=switch]", features);
+  await printAfter(page, ".printing [role=switch]", "dark");
   await checkPattern(page, key, false);
 }
 

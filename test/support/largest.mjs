@@ -1,6 +1,7 @@
 // The largest chart, with the most colors.
 import assert from "node:assert/strict";
 import { grid } from "./designs.mjs";
+import { pagesIn, papers, printToPdf, showAsPrinted } from "./printing.mjs";
 
 export const codes = `
   3713 760 353 349 321 902 899 3354 3685 718 550 209 800 796 3325 939 930 995 3808 503 955 699
@@ -26,13 +27,9 @@ function overflowingSheets() {
   return [...document.querySelectorAll(".sheet")].filter(overflows).map((sheet) => sheet.id);
 }
 
-export async function checkFit({ send, run }) {
+export async function checkFit(page) {
   // There's a cover, a key, and four rows of four pages, on A4 and then on Letter.
-  for (const [paperWidth, paperHeight] of [[8.27, 11.69], [8.5, 11]]) {
-    const { data } = await send("Page.printToPDF", { paperWidth, paperHeight });
-    assert.equal(atob(data).match(/\/Type \/Page\b/g).length, 18);
-  }
-
-  await send("Emulation.setEmulatedMedia", { media: "print" });
-  assert.deepEqual(await run(overflowingSheets), []);
+  for (const paper of Object.values(papers)) assert.equal(pagesIn(await printToPdf(page, paper)), 18);
+  await showAsPrinted(page);
+  assert.deepEqual(await page.run(overflowingSheets), []);
 }
