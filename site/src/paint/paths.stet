@@ -7,9 +7,28 @@ import ../rules/symbols { Symbol }
 
 pub const unit = 10
 
-// Half crosses are drawn on a wider grid and then scaled down, which shrinks their symbols.
-const wide_unit = 14
-pub const half_symbol_scale = F64(unit) / F64(wide_unit)
+// A symbol is shrunk by drawing it on a grid of wider squares, and scaling that down.
+pub table SymbolSize | spacing: Int {
+  full               | unit
+  half               | 14
+}
+
+pub fn SymbolSize.scale(self) -> F64 { F64(unit) / F64(@spacing) }
+
+// Under a backstitch, a full cross's symbol is as small as a half cross's.
+fn size_of(kind: Kind, is_crossed: Bool) -> SymbolSize {
+  if kind == :full and not is_crossed { :full } else { :half }
+}
+
+// A half cross is marked in the two corners where its thread ends. Under a backstitch the marks are
+// larger, so that they show on both sides of it.
+pub table corners(kind: Kind, is_crossed: Bool) -> Str {
+  :full    | _     => ""
+  :rising  | false => "m-5 5v-3.4l3.4 3.4zm10-10v3.4l-3.4-3.4z"
+  :rising  | true  => "m-5 5v-5.4l5.4 5.4zm10-10v5.4l-5.4-5.4z"
+  :falling | false => "m-5-5v3.4l3.4-3.4zm10 10v-3.4l-3.4 3.4z"
+  :falling | true  => "m-5-5v5.4l5.4-5.4zm10 10v-5.4l-5.4 5.4z"
+}
 
 // Draws each stitch's mark from the middle of its square.
 fn marks(stitches: [Placed], spacing: Int, mark_for: fn(Kind) -> Text) -> Text {
@@ -23,31 +42,18 @@ fn marks(stitches: [Placed], spacing: Int, mark_for: fn(Kind) -> Text) -> Text {
   path
 }
 
-pub fn full_symbols(stitches: [Placed], symbol: Symbol) -> Text {
-  marks(stitches, unit, kind => if kind == :full { symbol.outline } else { "" })
+// The symbols of those stitches that take this size.
+pub fn symbols(stitches: [Placed], symbol: Symbol, size: SymbolSize, is_crossed: Bool) -> Text {
+  marks(stitches, size.spacing, kind => if size_of(kind, is_crossed) == size {
+    symbol.outline
+  } else {
+    ""
+  })
 }
 
-pub fn half_symbols(stitches: [Placed], symbol: Symbol) -> Text {
-  marks(stitches, wide_unit, kind => if kind == :full { "" } else { symbol.outline })
+pub fn corner_marks(stitches: [Placed], is_crossed: Bool) -> Text {
+  marks(stitches, unit, kind => corners(kind, is_crossed))
 }
-
-// Under a backstitch, a full cross's symbol is as small as a half cross's.
-pub fn small_symbols(stitches: [Placed], symbol: Symbol) -> Text {
-  marks(stitches, wide_unit, _ => symbol.outline)
-}
-
-// A half cross's corner marks, made large enough to show on both sides of a backstitch.
-pub fn wide_corner_marks(stitches: [Placed]) -> Text {
-  marks(stitches, unit, kind => wide_corners(kind))
-}
-
-table wide_corners(kind: Kind) -> Str {
-  :full    => ""
-  :rising  => "m-5 5v-5.4l5.4 5.4zm10-10v5.4l-5.4-5.4z"
-  :falling => "m-5-5v5.4l5.4-5.4zm10 10v-5.4l-5.4 5.4z"
-}
-
-pub fn corner_marks(stitches: [Placed]) -> Text { marks(stitches, unit, kind => kind.corner_marks) }
 
 pub fn patches(stitches: [Placed]) -> Text { marks(stitches, unit, _ => "m-5-5h10v10h-10z") }
 

@@ -3,6 +3,7 @@ import browser
 import colors { Color }
 import palette { contrast }
 import ../rules/chart { KeyEntry, Kind }
+import ./paths { corners }
 
 pub table Look | title: Str {
   stitches     | "Stitches"
@@ -68,7 +69,7 @@ fn draw_symbol(pen: OffscreenCanvasRenderingContext2D, entry: KeyEntry, kind: Ki
   pen.fill_style = ink
   pen.stroke_style = ink
   if kind != :full {
-    pen.fill(Path2D(kind.corner_marks))
+    pen.fill(Path2D(corners(kind, false)))
     pen.scale(0.7, 0.7)
   }
 

@@ -9,13 +9,11 @@ import ./symbols { Symbol }
 pub const longest_side = 200
 pub type Side = Int where 1 <= it <= longest_side, "Enter a whole number from 1 to 200."
 
-// A half cross is one diagonal, which either rises or falls from left to right. On a chart it has a
-// smaller symbol, and `corner_marks` where its thread ends, which are a path like a symbol's
-// outline.
-pub table Kind | title: Str      | corner_marks: Str {
-  full         | "Full cross"    | ""
-  rising       | "Half cross /"  | "m-5 5v-3.4l3.4 3.4zm10-10v3.4l-3.4-3.4z"
-  falling      | "Half cross \\" | "m-5-5v3.4l3.4-3.4zm10 10v-3.4l-3.4 3.4z"
+// A half cross is one diagonal, which either rises or falls from left to right.
+pub table Kind | title: Str {
+  full         | "Full cross"
+  rising       | "Half cross /"
+  falling      | "Half cross \\"
 }
 
 // `is_kept` marks a lone stitch that the designer wants, such as an eye.

@@ -1,11 +1,36 @@
 // Backstitch as the chart prints it.
 import ../paint/lines { Setting, clearings, degrees, patterns }
+import ../rules/chart { Chart }
+import ../rules/layers { Layer }
 import ../rules/line_styles { LineStyle }
 import ../rules/links { Heading, Link }
+import ../rules/pages { ChartPage }
 import ../rules/tints { paper, shading }
 
 // The backstitches that are drawn alike, and so can share a path.
 pub data Batch { style: LineStyle, heading: Heading, setting: Setting, is_repeated: Bool = false }
+
+pub fn batches_of(page: ChartPage, layers: [Layer], chart: Chart) -> List<(Batch, List<Link>)> {
+  var found = List<(Batch, List<Link>)>()
+  for layer in layers {
+    style = layer.style else continue
+    grouped = layer.links.group_by(link => Batch {
+      style,
+      heading: link.heading,
+      setting: setting_of(link, page, chart),
+      is_repeated: not page.own.has(link.square_in(page.whole)),
+    })
+
+    found += grouped.into_list()
+  }
+
+  found
+}
+
+fn setting_of(link: Link, page: ChartPage, chart: Chart) -> Setting {
+  if not link.is_diagonal() { return :side }
+  if chart.at(link.square_in(page.whole)) is none { :bare } else { :crossed }
+}
 
 pub view Lines(batches: [(Batch, List<Link>)]) {
   // All the clearing comes first, or it would cut into the lines that it meets.

@@ -1,8 +1,9 @@
 // The pattern as it's printed, and the choices about how.
 import icons { Icon }
+import ../rules/layers { Layer }
 import ../rules/pages { Scale, paginate }
 import ../state/work
-import ./chart_sheet { ChartSheet, Layer }
+import ./chart_sheet { ChartSheet }
 import ./cover { Cover }
 import ./floss_table { FlossTable }
 
@@ -13,12 +14,7 @@ live layout = work.design.layout
 live chart_pages = paginate(work.stitched, @layout)
 live page_count = first_chart_page - 1 + @chart_pages.size
 
-live layers = work.estimates.map(it => Layer {
-  entry: it.entry,
-  stitches: work.chart.stitches_of(it.entry.floss),
-  style: it.style,
-  links: work.chart.backstitching.links_of(it.entry.floss),
-})
+live layers = work.estimates.map(it => Layer.of(work.chart, it.entry))
 
 pub view Booklet() {
   (width, height) = work.stitched.size()

@@ -3,13 +3,14 @@ import ../paint/paths { middle_of, unit }
 import ../paint/sprites { ink_on }
 import ../rules/chart { Kind, Placed, Stitch }
 import ../rules/grid { Area, Band, Square }
+import ../rules/layers { Layer }
 import ../rules/line_styles { LineStyle }
 import ../rules/links { diagonals_of }
 import ../rules/pages { ChartPage }
 import ../rules/tints { Ink, paper, shading }
 import ../state/work
 import ./backstitch_lines { Batch, Lines }
-import ./chart_sheet { Box, CrossedMarks, Layer, Marks }
+import ./marks { Box, Marks }
 import ./shopping { Summary }
 import ./swatch { LineSwatch }
 
@@ -74,27 +75,27 @@ view BackstitchLegend(layers: [Layer], example: LineStyle) {
     }
   </li>
   <li>
-    <CrossedSample kind={:full} style={example}/>"Backstitch over a full cross,"
-    <CrossedSample kind={:falling} style={example}/>"and along a half cross"
+    <Sample kind={:full} crossed_by={example}/>"Backstitch over a full cross,"
+    <Sample kind={:falling} crossed_by={example}/>"and along a half cross"
   </li>
 }
 
-view CrossedSample(kind: Kind, style: LineStyle) {
+// One square of a chart, which may have a backstitch across it.
+view Sample(kind: Kind, fill: Ink? = none, crossed_by: LineStyle? = none) {
   placed = Placed { square: Square { x: 0, y: 0 }, stitch: Stitch { floss: :dmc_310, kind } }
-  link = diagonals_of(placed.square)[0]
+  is_crossed = crossed_by is not none
 
   <svg class="sample" viewBox="0 0 {unit} {unit}" aria-hidden="true">
-    <CrossedMarks symbol={:plus} stitches={[placed]}/>
-    <Lines batches={[(Batch { style, heading: link.heading, setting: :crossed }, [link])]}/>
-  </svg>
-}
-
-view Sample(kind: Kind, fill: Ink) {
-  placed = Placed { square: Square { x: 0, y: 0 }, stitch: Stitch { floss: :dmc_310, kind } }
-
-  <svg class="sample" viewBox="0 0 {unit} {unit}" aria-hidden="true">
-    <rect width={unit} height={unit} fill="{fill.color()}"/>
-    <Marks symbol={:ring} stitches={[placed]}/>
+    if fill is some(ink) { <rect width={unit} height={unit} fill="{ink.color()}"/> }
+    <Marks
+      symbol={if is_crossed { :plus } else { :ring }}
+      stitches={[placed]}
+      is_crossed={is_crossed}
+    />
+    if crossed_by is some(style) {
+      link = diagonals_of(placed.square)[0]
+      <Lines batches={[(Batch { style, heading: link.heading, setting: :crossed }, [link])]}/>
+    }
   </svg>
 }
 

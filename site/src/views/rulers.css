@@ -1,0 +1,1 @@
+text { font-size: 7.5px }
