@@ -1,6 +1,7 @@
 // SVG paths for printed backstitch. Each is drawn as if its backstitches were level, and then
 // turned to their heading.
 import math { tau }
+import ../rules/grid { Hole }
 import ../rules/line_styles { LineStyle, tile_length }
 import ../rules/links { Heading, Link }
 import ./paths { unit }
@@ -12,10 +13,23 @@ pub type Setting = side | bare | crossed
 // A stretch of a backstitch that's drawn, which starts this far from its first hole.
 data Stretch { start: F64, tiles: Int }
 
+const side_length = F64(unit)
+
+// This is a side times the square root of 2, to the hundredth that the paths are written to.
+const diagonal_length = 14.14
+
+// Across a cross, the tile at each end stands this far in from its hole.
+const end_gap = 0.6
+
+// A whole line has as many tiles as fit.
 table stretches(setting: Setting) -> List<Stretch> {
-  :side    => [Stretch { start: 0.5, tiles: 3 }]
-  :bare    => [Stretch { start: 1.07, tiles: 4 }]
-  :crossed => [Stretch { start: 0.6, tiles: 1 }, Stretch { start: 10.54, tiles: 1 }]
+  :side    => [centered(3, side_length)]
+  :bare    => [centered(4, diagonal_length)]
+  :crossed => [Stretch { start: end_gap, tiles: 1 }, Stretch { start: diagonal_length - end_gap - tile_length, tiles: 1 }]
+}
+
+fn centered(tiles: Int, length: F64) -> Stretch {
+  Stretch { start: (length - F64(tiles) * tile_length) / 2.0, tiles }
 }
 
 pub table degrees(heading: Heading) -> F64 {
@@ -27,6 +41,11 @@ pub table degrees(heading: Heading) -> F64 {
 
 pub fn patterns(links: [Link], setting: Setting, style: LineStyle) -> Text {
   along(links, setting, tiles => style.tile.repeat(tiles))
+}
+
+// Two level backstitches in a row, from the origin.
+pub fn sample_of(style: LineStyle) -> Text {
+  patterns([0, 1].map(x => Link { start: Hole { x, y: 0 }, heading: :east }), :side, style)
 }
 
 // The strip that's cleared under a pattern. It's a little longer, so that no grid line shows there.

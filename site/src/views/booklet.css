@@ -11,17 +11,18 @@
 }
 
 /* A browser's minimum font size would enlarge the type, but not the sheet. So the contents are laid
-   out eight times as large, where no type is that small, and then shrunk. */
+   out much larger, where no type is that small, and then shrunk. */
 .contents {
-  --hairline: 8px;
+  --enlargement: 8;
+  --hairline: calc(1px * var(--enlargement));
 
   display: flex;
   flex-direction: column;
   gap: 0.5em;
-  width: 800%;
-  height: 800%;
-  font-size: 800%;
-  scale: calc(1 / 8);
+  width: calc(100% * var(--enlargement));
+  height: calc(100% * var(--enlargement));
+  font-size: calc(100% * var(--enlargement));
+  scale: calc(1 / var(--enlargement));
   transform-origin: 0 0;
 }
 
@@ -63,7 +64,8 @@
 /* This stands in for the rows when nothing is stitched. */
 .sheet :global(.table-message) { gap: 0.25em; padding: 4.5em 1em; font-size: 1em }
 
-.sheet :global(.table-icon) { zoom: 8 }
+/* The message's icon has a fixed size, and not one in ems, so it doesn't grow with the contents. */
+.sheet :global(.table-icon) { zoom: var(--enlargement) }
 
 .sheet :global(.table-message strong) { max-width: 26em; font-size: 1.1em }
 

@@ -1,4 +1,6 @@
 import colors { Color }
+import ../paint/lines { sample_of }
+import ../paint/paths { unit }
 import ../paint/sprites { ink_on }
 import ../rules/chart { KeyEntry }
 import ../rules/line_styles { LineStyle }
@@ -20,11 +22,11 @@ pub view PrintedSwatch(entry: KeyEntry) {
 
 // Two backstitches in a row, as the chart prints them.
 pub view LineSwatch(style: LineStyle) {
-  <svg class="line-swatch" viewBox="-1 -2.5 22 5" role="img" aria-label="{style.title} line">
+  <svg class="line-swatch" viewBox="-1 -2.5 {2 * unit + 2} 5" role="img" aria-label="{style.title} line">
     <path
       class="line"
       stroke-width={style.weight}
-      d="M.5 0{style.tile.repeat(3)}M10.5 0{style.tile.repeat(3)}"
+      d={sample_of(style)}
     />
   </svg>
 }
