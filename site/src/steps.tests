@@ -74,7 +74,7 @@ pub fn Bench.read_hole(self, x: Int, y: Int) -> Text {
 
 pub fn Bench.choose(self, code: Str) { @tab.click(css(".choice", showing: code)) }
 
-pub fn Bench.backstitch_counts(self) -> Text { @text(".color-key .backstitches") }
+pub fn Bench.backcross_counts(self) -> Text { @text(".color-key .backstitches") }
 
 // Opens the page as if this chart had been saved in it.
 pub fn open_bench(chart: Chart) -> Bench {

@@ -6,9 +6,9 @@ import ../rules/line_styles { LineStyle, tile_length }
 import ../rules/links { Heading, Link }
 import ./paths { unit }
 
-// A backstitch lies along a side, across a bare square, or across a cross. There it leaves out its
-// middle, to show the symbol.
-pub type Setting = side | bare | crossed
+// What a backstitch lies on, which is a square's side, a bare square or a cross. On a cross it leaves
+// out its middle, to show the symbol.
+pub type Ground = side | bare | cross
 
 // A stretch of a backstitch that's drawn, which starts this far from its first hole.
 data Stretch { start: F64, tiles: Int }
@@ -22,10 +22,10 @@ const diagonal_length = 14.14
 const end_gap = 0.6
 
 // A whole line has as many tiles as fit.
-table stretches(setting: Setting) -> List<Stretch> {
+table stretches(ground: Ground) -> List<Stretch> {
   :side    => [centered(3, side_length)]
   :bare    => [centered(4, diagonal_length)]
-  :crossed => [Stretch { start: end_gap, tiles: 1 }, Stretch { start: diagonal_length - end_gap - tile_length, tiles: 1 }]
+  :cross   => [Stretch { start: end_gap, tiles: 1 }, Stretch { start: diagonal_length - end_gap - tile_length, tiles: 1 }]
 }
 
 fn centered(tiles: Int, length: F64) -> Stretch {
@@ -39,8 +39,8 @@ pub table degrees(heading: Heading) -> F64 {
   :southwest => 135.0
 }
 
-pub fn patterns(links: [Link], setting: Setting, style: LineStyle) -> Text {
-  along(links, setting, tiles => style.tile.repeat(tiles))
+pub fn patterns(links: [Link], ground: Ground, style: LineStyle) -> Text {
+  along(links, ground, tiles => style.tile.repeat(tiles))
 }
 
 // Two level backstitches in a row, from the origin.
@@ -49,18 +49,18 @@ pub fn sample_of(style: LineStyle) -> Text {
 }
 
 // The strip that's cleared under a pattern. It's a little longer, so that no grid line shows there.
-pub fn clearings(links: [Link], setting: Setting) -> Text {
-  spare = if setting == :side { 0.5 } else { 0.2 }
-  along(links, setting, tiles => "m-{spare} 0h{F64(tiles) * tile_length + 2.0 * spare}")
+pub fn clearings(links: [Link], ground: Ground) -> Text {
+  spare = if ground == :side { 0.5 } else { 0.2 }
+  along(links, ground, tiles => "m-{spare} 0h{F64(tiles) * tile_length + 2.0 * spare}")
 }
 
 // The links all have the same heading.
-fn along(links: [Link], setting: Setting, mark_for: fn(Int) -> Text) -> Text {
+fn along(links: [Link], ground: Ground, mark_for: fn(Int) -> Text) -> Text {
   first = links.first() else return ""
   angle = degrees(first.heading) * tau / 360.0
   (cosine, sine) = (angle.cos(), angle.sin())
   var path = ""
-  for stretch in stretches(setting) {
+  for stretch in stretches(ground) {
     mark = mark_for(stretch.tiles)
     for link in links {
       (x, y) = (F64(link.start.x * unit), F64(link.start.y * unit))

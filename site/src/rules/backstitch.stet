@@ -12,14 +12,14 @@ pub fn Backstitch.moved(self, across: Int, down: Int) -> Backstitch {
 }
 
 pub type Backstitching {
-  pub readonly colors: Map<Link, Floss> = Map(),
-  pub readonly styles: Map<Floss, LineStyle> = Map(),
+  pub readonly stitches: Map<Link, Floss> = Map(),     // Each backstitch, with its color.
+  pub readonly styles: Map<Floss, LineStyle> = Map(),  // Each color that has any, with its style.
 }
   // No two colors share a line style.
   claim are_distinct(@styles)
   // A color has a style just while it has some backstitch.
-  claim every _, floss in @colors { @styles.has(floss) }
-  claim every floss, _ in @styles { is_used(@colors, floss) }
+  claim every _, floss in @stitches { @styles.has(floss) }
+  claim every floss, _ in @styles { is_used(@stitches, floss) }
 
 spec fn are_distinct(styles: Map<Floss, LineStyle>) -> Bool {
   every one, style in styles {
@@ -27,13 +27,15 @@ spec fn are_distinct(styles: Map<Floss, LineStyle>) -> Bool {
   }
 }
 
-fn is_used(colors: Map<Link, Floss>, floss: Floss) -> Bool { colors.any((_, it) => it == floss) }
+fn is_used(stitches: Map<Link, Floss>, floss: Floss) -> Bool {
+  stitches.any((_, it) => it == floss)
+}
 
 pub fn Backstitching.new() -> Backstitching { Backstitching {} }
 
 // The backstitches that are inside a box, or on its edge.
 pub fn Backstitching.within(self, area: Area) -> List<Backstitch> {
-  @colors.filter_map((link, floss) => if link.is_within(area) {
+  @stitches.filter_map((link, floss) => if link.is_within(area) {
     Backstitch { link, floss }
   } else {
     none
@@ -41,18 +43,18 @@ pub fn Backstitching.within(self, area: Area) -> List<Backstitch> {
 }
 
 pub fn Backstitching.lies_across(self, square: Square) -> Bool {
-  diagonals_of(square).any(link => @colors.has(link))
+  diagonals_of(square).any(link => @stitches.has(link))
 }
 
 pub fn Backstitching.links_of(self, floss: Floss) -> List<Link> {
-  claim result.size == @colors.values().count(it => it == floss)
+  claim result.size == @stitches.values().count(it => it == floss)
   claim (result.size > 0) == @styles.has(floss)
-  claim every link in result { @colors.has(link) }
-  claim every link: Link { result.count_of(link) == Int(@colors.get(link) == floss) }
+  claim every link in result { @stitches.has(link) }
+  claim every link: Link { result.count_of(link) == Int(@stitches.get(link) == floss) }
 
   if not @styles.has(floss) { return [] }
   var found = List<Link>()
-  for link, color in @colors {
+  for link, color in @stitches {
     if color == floss { found.push(link) }
   }
 
@@ -84,7 +86,7 @@ pub spec fn are_laid(
 // Returns false if that would leave more colors than there are styles.
 pub fn Backstitching.lay(edit self, backstitches: [Backstitch]) -> Bool {
   claim if result {
-    are_laid(backstitches, old @colors, @colors)
+    are_laid(backstitches, old @stitches, @stitches)
   } else {
     identical(self, old self)
   }
@@ -92,32 +94,32 @@ pub fn Backstitching.lay(edit self, backstitches: [Backstitch]) -> Bool {
   claim keeps_styles(old self, self)
   claim result or any it in backstitches { not (old @styles).has(it.floss) }
 
-  var colors = @colors
-  for it in backstitches { colors[it.link] = it.floss }
+  var stitches = @stitches
+  for it in backstitches { stitches[it.link] = it.floss }
 
   // So the only colors that can lack a style are among those that the next loop goes through.
-  prove are_laid(backstitches, @colors, colors)
-  prove every link, floss in colors {
+  prove are_laid(backstitches, @stitches, stitches)
+  prove every link, floss in stitches {
     @styles.has(floss) or any it in backstitches { it.link == link and it.floss == floss }
   }
 
   // A color that has just been covered gives up its style first.
-  var styles = @styles.filter((floss, _) => is_used(colors, floss))
+  var styles = @styles.filter((floss, _) => is_used(stitches, floss))
   for done, it in backstitches {
-    invariant are_distinct(styles) and every floss, _ in styles { is_used(colors, floss) }
+    invariant are_distinct(styles) and every floss, _ in styles { is_used(stitches, floss) }
     invariant every floss, style in @styles {
-      not is_used(colors, floss) or styles.get(floss) == style
+      not is_used(stitches, floss) or styles.get(floss) == style
     }
 
     invariant every earlier in backstitches[..done] {
-      colors.get(earlier.link) != earlier.floss or styles.has(earlier.floss)
+      stitches.get(earlier.link) != earlier.floss or styles.has(earlier.floss)
     }
 
-    if styles.has(it.floss) or colors.get(it.link) != it.floss { continue }
+    if styles.has(it.floss) or stitches.get(it.link) != it.floss { continue }
     styles[it.floss] = free_style(styles) else return false
   }
 
-  self = Backstitching { colors, styles }
+  self = Backstitching { stitches, styles }
   true
 }
 
@@ -128,7 +130,7 @@ fn free_style(styles: Map<Floss, LineStyle>) -> LineStyle? {
 // Gives the colors the styles that they were saved with. Returns false unless each has its own, and
 // no other color has one.
 pub fn Backstitching.restyle(edit self, styles: Map<Floss, LineStyle>) -> Bool {
-  claim identical(@colors, old @colors) and (not result or @styles == styles)
+  claim identical(@stitches, old @stitches) and (not result or @styles == styles)
 
   is_shared = styles.any((one, style) => styles.any((other, it) => other != one and it == style))
   if is_shared
@@ -143,13 +145,13 @@ pub fn Backstitching.restyle(edit self, styles: Map<Floss, LineStyle>) -> Bool {
 
 pub fn Backstitching.unpick(edit self, links: [Link]) {
   claim every link: Link {
-    @colors.get(link) == if links.has(link) { none } else { (old @colors).get(link) }
+    @stitches.get(link) == if links.has(link) { none } else { (old @stitches).get(link) }
   }
 
   claim keeps_styles(old self, self)
 
-  for link in links { @colors.swap_remove(link) }
-  @styles = @styles.filter((floss, _) => is_used(@colors, floss))
+  for link in links { @stitches.swap_remove(link) }
+  @styles = @styles.filter((floss, _) => is_used(@stitches, floss))
 }
 
 // A color that has no style takes over that of the one that it replaces.
@@ -159,7 +161,7 @@ pub fn Backstitching.replace_color(edit self, from: Floss, to: Floss) {
   if from == to { return }
   style = @styles.swap_remove(from) else return
   if not @styles.has(to) { @styles[to] = style }
-  for _, edit floss in @colors {
+  for _, edit floss in @stitches {
     if floss == from { floss = to }
   }
 }
@@ -173,8 +175,8 @@ pub spec fn is_replaced(
   keeps_styles(before, after)
     and (before.styles.has(to) or after.styles.get(to) == before.styles.get(from))
     and every link: Link {
-      after.colors.get(link)
-        == if before.colors.get(link) == from { some(to) } else { before.colors.get(link) }
+      after.stitches.get(link)
+        == if before.stitches.get(link) == from { some(to) } else { before.stitches.get(link) }
     }
 }
 
@@ -189,26 +191,26 @@ pub fn Backstitching.moved(
   require -longest_side <= across <= longest_side and -longest_side <= down <= longest_side
   claim keeps_styles(self, result)
   claim every link: Link {
-    result.colors.get(link)
-      == if link.fits(width, height) { @colors.get(link.moved(-across, -down)) } else { none }
+    result.stitches.get(link)
+      == if link.fits(width, height) { @stitches.get(link.moved(-across, -down)) } else { none }
   }
 
-  var colors = Map<Link, Floss>()
-  for link, floss in @colors {
-    invariant every _, color in colors { @styles.has(color) }
+  var stitches = Map<Link, Floss>()
+  for link, floss in @stitches {
+    invariant every _, color in stitches { @styles.has(color) }
     invariant every other: Link {
       if other.fits(width, height) {
         source = other.moved(-across, -down)
-        colors.get(other) == if _rest.has(source) { none } else { @colors.get(source) }
+        stitches.get(other) == if _rest.has(source) { none } else { @stitches.get(source) }
       } else {
-        not colors.has(other)
+        not stitches.has(other)
       }
     }
 
     moved = link.moved(across, down)
-    if moved.fits(width, height) { colors[moved] = floss }
+    if moved.fits(width, height) { stitches[moved] = floss }
   }
 
-  styles = @styles.filter((floss, _) => is_used(colors, floss))
-  Backstitching { colors, styles }
+  styles = @styles.filter((floss, _) => is_used(stitches, floss))
+  Backstitching { stitches, styles }
 }

@@ -54,7 +54,7 @@ test "a replacement takes over the line style, unless it has its own" {
 test "removing a color unpicks its backstitch, and frees its style" {
   var chart = six_lines()
   chart.remove_color(red)
-  expect chart.backstitching.colors.size == 10 and style(chart, red) is none
+  expect chart.backstitching.stitches.size == 10 and style(chart, red) is none
 }
 
 test "resizing moves backstitch with the crosses, and keeps what's on the new edge" {
@@ -104,7 +104,7 @@ test "any edits agree with a plain row of colors, and no color's style changes" 
     }
 
     styles = chart.backstitching.styles
-    expect List.filled_by(8, x => copy chart.backstitching.colors.get(link_at(x))) == row
+    expect List.filled_by(8, x => copy chart.backstitching.stitches.get(link_at(x))) == row
     expect Set.of(styles.values()).size == Set.of(row.filter_map(floss => floss)).size
     expect styles.all((floss, it) => not before.has(floss) or before.get(floss) == it)
   }

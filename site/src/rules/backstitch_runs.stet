@@ -39,7 +39,7 @@ pub spec fn are_its_backstitch_runs(
   limit: HopLimit,
 ) -> Bool {
   (every run in runs { stays_within(run, limit) }) and every link: Link {
-    worked_in(runs).count_of(link) == Int(chart.backstitching.colors.get(link) == floss)
+    worked_in(runs).count_of(link) == Int(chart.backstitching.stitches.get(link) == floss)
   }
 }
 

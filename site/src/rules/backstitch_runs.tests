@@ -34,10 +34,10 @@ test "a hop goes as far as the limit, to the first of two equally near ends, and
   expect route([[(19, 0), (20, 0)], [(0, 1), (1, 1)]], 2) == "19,0>20,0 | 0,1>1,1"
 }
 
-// The ticket's rule and README.md's ties, done the slow way. `left` has each backstitch both ways.
+// README.md's route for backstitch, done the slow way. `left` has each backstitch both ways.
 fn modeled(chart: Chart, limit: HopLimit) -> List<List<Span>> {
   var left = List<Span>(), runs = List<List<Span>>()
-  for link, floss in chart.backstitching.colors {
+  for link, floss in chart.backstitching.stitches {
     if floss == red {
       left += [Span { from: link.start, to: link.end() }, Span { from: link.end(), to: link.start }]
     }

@@ -16,7 +16,8 @@ pub table Kind | title: Str {
   falling      | "Half cross \\"
 }
 
-// `is_kept` marks a lone stitch that the designer wants, such as an eye.
+// A full or half cross. One that `is_kept` is wanted even if it's alone, as an eye is, and so is
+// never listed as a lone stitch or blended.
 pub data Stitch { floss: Floss, kind: Kind = :full, is_kept: Bool = false }
 
 // The stitch as a mirror shows it.
@@ -54,7 +55,7 @@ pub type Chart {
     if cell is some(stitch) { is_listed(@key, stitch.floss) }
   }
   // Every backstitch is on the grid, and its color is one of the key's.
-  claim every link, floss in @backstitching.colors {
+  claim every link, floss in @backstitching.stitches {
     link.fits(@width, @height) and is_listed(@key, floss)
   }
 
@@ -182,7 +183,7 @@ pub fn Chart.lay(edit self, backstitches: [Backstitch]) -> Refusal? {
 
   spec on_grid = backstitches.filter(it => it.link.fits(old @width, old @height))
   claim if result is none {
-    are_laid(on_grid, old @backstitching.colors, @backstitching.colors)
+    are_laid(on_grid, old @backstitching.stitches, @backstitching.stitches)
   } else {
     identical(self, old self)
   }
@@ -212,8 +213,8 @@ pub fn Chart.unpick_backstitch(edit self, links: [Link]) {
   claim identical(self, Chart { ..old self, backstitching: @backstitching })
   claim keeps_styles(old @backstitching, @backstitching)
   claim every link: Link {
-    @backstitching.colors.get(link)
-      == if links.has(link) { none } else { (old @backstitching).colors.get(link) }
+    @backstitching.stitches.get(link)
+      == if links.has(link) { none } else { (old @backstitching).stitches.get(link) }
   }
 
   @backstitching.unpick(links)
@@ -226,8 +227,8 @@ pub fn Chart.remove_color(edit self, floss: Floss) {
   claim @cells == (old @cells).map(cell => if cell?.floss == floss { none } else { cell })
   claim keeps_styles(old @backstitching, @backstitching)
   claim every link: Link {
-    before = (old @backstitching).colors.get(link)
-    @backstitching.colors.get(link) == if before == floss { none } else { before }
+    before = (old @backstitching).stitches.get(link)
+    @backstitching.stitches.get(link) == if before == floss { none } else { before }
   }
 
   @backstitching.unpick(@backstitching.links_of(floss))
@@ -295,7 +296,8 @@ pub fn Chart.resized(self, width: Side, height: Side, is_centered: Bool) -> Char
   claim keeps_styles(@backstitching, result.backstitching)
   claim every link: Link {
     if link.fits(width, height) {
-      result.backstitching.colors.get(link) == @backstitching.colors.get(link.moved(-left, -top))
+      result.backstitching.stitches.get(link)
+        == @backstitching.stitches.get(link.moved(-left, -top))
     }
   }
 
@@ -322,4 +324,4 @@ pub fn Chart.resized(self, width: Side, height: Side, is_centered: Bool) -> Char
   resized
 }
 
-pub fn Chart.stitch_count(self) -> Int { @cells.count(cell => cell is not none) }
+pub fn Chart.cross_count(self) -> Int { @cells.count(cell => cell is not none) }

@@ -70,10 +70,10 @@ fn write_row(cells: [Stitch?], key: [KeyEntry]) -> Text {
 }
 
 fn write_backstitch(chart: Chart) -> List<Text> {
-  if chart.backstitching.colors.is_empty() { return [] }
+  if chart.backstitching.stitches.is_empty() { return [] }
   var rows =
     List.filled(chart.height + 1, List.filled((chart.width + 1) * Heading.all.size, no_backstitch))
-  for link, floss in chart.backstitching.colors {
+  for link, floss in chart.backstitching.stitches {
     rows[link.start.y][link.start.x * Heading.all.size + Int(link.heading)] =
       letter_for(floss, chart.key)
   }

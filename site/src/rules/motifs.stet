@@ -54,8 +54,8 @@ fn Motif.corner_for(self, middle: Square) -> (Int, Int) {
   (middle.x - @width / 2, middle.y - @height / 2)
 }
 
-// The stitches as they would lie with the motif's middle on this square.
-pub fn Motif.centered_on(self, middle: Square) -> List<Placed> {
+// The crosses as they would lie with the motif's middle on this square.
+pub fn Motif.crosses_centered_on(self, middle: Square) -> List<Placed> {
   (left, top) = @corner_for(middle)
   @stitches.map(placed => Placed { ..placed, square: placed.square.moved(left, top) })
 }
@@ -116,7 +116,7 @@ pub fn place(edit chart: Chart, stitches: [Placed], backstitches: [Backstitch]) 
   claim result is none or identical(chart, old chart)
   claim if result is none { is_stamped(old chart, chart, stitches) }
   claim if result is none {
-    are_laid(on_grid, old chart.backstitching.colors, chart.backstitching.colors)
+    are_laid(on_grid, old chart.backstitching.stitches, chart.backstitching.stitches)
   }
 
   claim keeps_styles(old chart.backstitching, chart.backstitching)

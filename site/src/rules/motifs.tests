@@ -11,7 +11,7 @@ fn hook() -> Motif {
 
 fn stamped(picture: Str, motif: Motif, x: Int, y: Int) -> Text {
   var chart = sketch(picture)
-  expect stamp(edit chart, motif.centered_on(Square { x, y }))
+  expect stamp(edit chart, motif.crosses_centered_on(Square { x, y }))
   drawn(chart)
 }
 
@@ -51,9 +51,12 @@ test "a copy has the backstitch inside the box and on its edges, which flips wit
   outline(edit expected, black, [(2, 0), (0, 0), (0, 1)])
   outline(edit expected, navy, [(2, 0), (1, 1), (2, 1)])
   middle = Square { x: 1, y: 0 }
-  expect place(edit placed, motif.centered_on(middle), motif.backstitches_centered_on(middle))
-    is none
-  expect drawn(placed) == ".R" and placed.backstitching.colors == expected.backstitching.colors
+  expect place(
+    edit placed,
+    motif.crosses_centered_on(middle),
+    motif.backstitches_centered_on(middle),
+  ) is none
+  expect drawn(placed) == ".R" and placed.backstitching.stitches == expected.backstitching.stitches
 }
 
 test "a motif whose backstitch is in a seventh color leaves no cross and no color behind" {

@@ -202,11 +202,11 @@ proof fn first_stitch_adds(pages: [ChartPage], stitches: [Placed]) {
 }
 
 // The pages' counts of a color's backstitches add up to the chart's, even on the area's edges.
-pub proof fn backstitch_counts_add_up(chart: Chart, layout: Layout, floss: Floss) {
+pub proof fn backcross_counts_add_up(chart: Chart, layout: Layout, floss: Floss) {
   spec pages = paginate(stitched_area(chart), layout)
   spec links = chart.backstitching.links_of(floss)
   claim pages.sum(page => page.count_backstitches(links))
-    == chart.backstitching.colors.values().count(it => it == floss)
+    == chart.backstitching.stitches.values().count(it => it == floss)
 
   links_counted_once(pages, stitched_area(chart), links)
 }

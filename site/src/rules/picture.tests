@@ -17,13 +17,13 @@ test "with fewer colors, similar shades merge and a rare distinct one stays" {
 test "clear pixels are bare, and so are white ones on request" {
   picture = strip([0xffffffff, 0xc72b3b00])
   expect picture.chart(2, true) == Chart(2, 1)
-  expect picture.chart(2, false).stitch_count() == 1
+  expect picture.chart(2, false).cross_count() == 1
 }
 
 test "every solid pixel is stitched, within the limit" (pixels: List<u32>, limit: ColorLimit) {
   solid = pixels.first_items(199).map(pixel => pixel | 0xff) + [0xff]
   chart = strip(solid).chart(limit, false)
-  expect chart.key.size <= limit and chart.stitch_count() == solid.size
+  expect chart.key.size <= limit and chart.cross_count() == solid.size
 }
 
 fn painted(width: Side, height: Side, rgb_at: fn(Int, Int) -> u32) -> Picture {
@@ -53,7 +53,7 @@ test "a nearly black square is bought in black, and a brown one in brown" {
 test "light grays aren't charted as blue or beige" {
   stripes: List<u32> = [0x787878, 0x9b9b9b, 0xb8b8b8, 0xbebebe, 0xc4c4c4, 0xe0e0e0, 0xf7f7f7]
   chart = painted(70, 10, (x, _) => stripes[x / 10]).chart(each(12, 2), false)
-  expect chart.stitch_count() == 700
+  expect chart.cross_count() == 700
   expect codes_in(chart).filter(code => not plain_codes.has(code)) == []
 }
 

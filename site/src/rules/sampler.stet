@@ -18,14 +18,14 @@ pub fn sampler() -> Design {
   add_pair(edit chart, half_heart, 37, 13)
   add_pair(edit chart, cloud, 15, 20)
   motto = lettering.set_text("Sweet Home", Stitch { floss: :dmc_930 })
-  add(edit chart, motto.centered_on(Square { x: width / 2, y: 54 }))
+  add(edit chart, motto.crosses_centered_on(Square { x: width / 2, y: 54 }))
   Design { title: "Sweet Home", chart }
 }
 
 // Stamps a picture with its middle at (x, y), and its mirror image on the other side.
 fn add_pair(edit chart: Chart, picture: Str, x: Int, y: Int) {
   motif = Motif.read(picture, stitch_for)
-  whole = Motif { width, height, stitches: motif.centered_on(Square { x, y }) }
+  whole = Motif { width, height, stitches: motif.crosses_centered_on(Square { x, y }) }
   add(edit chart, whole.stitches + whole.flipped().stitches)
 }
 

@@ -56,14 +56,18 @@ pub fn drawn(chart: Chart) -> Text {
 }
 
 pub type Coordinate = Int where 0 <= it < 9
-pub type Shade = Int where 0 <= it < 3
-pub data Dab { x: Coordinate, y: Coordinate, shade: Shade, kind: Kind }
+
+// Generated stitches take one of these, by its place.
+const few_colors = [red, dark_red, navy]
+pub type ColorPlace = Int where 0 <= it < 3
+
+pub data Dab { x: Coordinate, y: Coordinate, color: ColorPlace, kind: Kind }
 
 // The chart is small and has few colors, so that generated stitches often touch.
 pub fn dabbed(dabs: [Dab]) -> Chart {
   var chart = Chart(9, 9)
   for dab in dabs {
-    floss = [red, dark_red, navy][dab.shade]
+    floss = few_colors[dab.color]
     _ = chart.add_color(floss)
     chart.put(Square { x: dab.x, y: dab.y }, Stitch { floss, kind: dab.kind })
   }
@@ -100,13 +104,13 @@ pub fn six_lines() -> Chart {
   chart
 }
 
-pub data Dash { x: Coordinate, y: Coordinate, heading: Heading, shade: Shade }
+pub data Dash { x: Coordinate, y: Coordinate, heading: Heading, color: ColorPlace }
 
 // Adds generated backstitches to a chart.
 pub fn dashed(take chart: Chart, dashes: [Dash]) -> Chart {
   for dash in dashes {
     link = Link { start: Hole { x: dash.x, y: dash.y }, heading: dash.heading }
-    expect chart.lay([Backstitch { link, floss: [red, dark_red, navy][dash.shade] }]) is none
+    expect chart.lay([Backstitch { link, floss: few_colors[dash.color] }]) is none
   }
 
   chart

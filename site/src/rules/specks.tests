@@ -67,7 +67,9 @@ test "a stitch that's passed over gets no second turn, though a later one may jo
   expect blended("kGK") == "kGG"
 }
 
-test "blending makes no new specks, and leaves only those on bare cloth" (dabs: List<Dab>) {
+test "with nothing kept, blending makes no new specks, and leaves only those with no neighbor" (
+  dabs: List<Dab>,
+) {
   before = dabbed(dabs)
   var after = copy before
   _ = blend_all(edit after)

@@ -3,7 +3,7 @@ import ./chart { Chart, Side, longest_side }
 import ./grid { Area, Band, Hole, Square }
 
 spec fn is_bare(chart: Chart) -> Bool {
-  chart.backstitching.colors.is_empty() and every square: Square { chart.at(square) is none }
+  chart.backstitching.stitches.is_empty() and every square: Square { chart.at(square) is none }
 }
 
 spec fn is_in_or_on(box: Area, hole: Hole) -> Bool {
@@ -13,7 +13,7 @@ spec fn is_in_or_on(box: Area, hole: Hole) -> Bool {
 // Whether a box has every cross inside it, and every backstitch inside it or on its edge.
 spec fn holds_all(box: Area, chart: Chart) -> Bool {
   (every square: Square { chart.at(square) is none or box.has(square) })
-    and every link, _ in chart.backstitching.colors {
+    and every link, _ in chart.backstitching.stitches {
       is_in_or_on(box, link.start) and is_in_or_on(box, link.end())
     }
 }
@@ -69,7 +69,7 @@ pub fn stitched_area(chart: Chart) -> Area {
     (top, bottom) = (min(top, square.y), max(bottom, square.y + 1))
   }
 
-  for link, _ in chart.backstitching.colors {
+  for link, _ in chart.backstitching.stitches {
     invariant (left, right, top, bottom) == (chart.width, 0, chart.height, 0)
       or (left <= right
         and top <= bottom
@@ -79,7 +79,7 @@ pub fn stitched_area(chart: Chart) -> Area {
       chart.at(square) is none or (left <= square.x < right and top <= square.y < bottom)
     }
 
-    invariant every other, _ in chart.backstitching.colors {
+    invariant every other, _ in chart.backstitching.stitches {
       spec box = Area {
         columns: Band { start: left, end: right },
         rows: Band { start: top, end: bottom },
@@ -117,8 +117,8 @@ spec fn is_part_of(part: Chart, whole: Chart, across: Int, down: Int) -> Bool {
     part.at(square) is none
       or whole.at(Square { x: square.x + across, y: square.y + down }) is not none
   })
-    and every link, _ in part.backstitching.colors {
-      whole.backstitching.colors.has(link.moved(across, down))
+    and every link, _ in part.backstitching.stitches {
+      whole.backstitching.stitches.has(link.moved(across, down))
     }
 }
 
@@ -156,8 +156,8 @@ pub proof fn resizing_changes_no_size(chart: Chart, width: Side, height: Side, i
     }
   }
 
-  prove every link, _ in chart.backstitching.colors {
-    resized.backstitching.colors.has(link.moved(across, down))
+  prove every link, _ in chart.backstitching.stitches {
+    resized.backstitching.stitches.has(link.moved(across, down))
   } by {
     spec there = link.moved(across, down)
     prove there.fits(width, height)
@@ -186,13 +186,13 @@ proof fn part_is_no_larger(part: Chart, whole: Chart, across: Int, down: Int) {
     }
   }
 
-  prove every link, _ in part.backstitching.colors {
+  prove every link, _ in part.backstitching.stitches {
     not is_bare(whole)
       and is_in_or_on(moved(area, -across, -down), link.start)
       and is_in_or_on(moved(area, -across, -down), link.end())
   } by {
     spec there = link.moved(across, down)
-    prove whole.backstitching.colors.has(there)
+    prove whole.backstitching.stitches.has(there)
     prove is_in_or_on(area, there.start) and is_in_or_on(area, there.end())
   }
 

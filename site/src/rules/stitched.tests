@@ -43,7 +43,7 @@ test "bare cloth that's added round a design, or cut away, doesn't change its si
   is_centered: Bool,
 ) {
   chart = dashed(dabbed(dabs), dashes)
-  if chart.stitch_count() + chart.backstitching.colors.size == 0 { return }
+  if chart.cross_count() + chart.backstitching.stitches.size == 0 { return }
   area = stitched_area(chart)
   for resized in [
     chart.resized(9 + across, 9 + down, is_centered),

@@ -89,7 +89,7 @@ pub fn estimate_all(chart: Chart, fabric: Fabric) -> List<Estimate> {
     }
   }
 
-  claim every _, floss in chart.backstitching.colors {
+  claim every _, floss in chart.backstitching.stitches {
     any listed in result { listed.entry.floss == floss }
   }
 
@@ -146,7 +146,7 @@ spec fn has_its_backstitch(
   chart: Chart,
   fabric: Fabric,
 ) -> Bool {
-  listed.count == chart.backstitching.colors.values().count(it => it == floss)
+  listed.count == chart.backstitching.stitches.values().count(it => it == floss)
     and (listed.count > 0) == chart.backstitching.styles.has(floss)
     and (listed.count > 0) == (listed.runs.size > 0)
     and are_its_backstitch_runs(listed.runs, floss, chart, fabric.hop_limit)

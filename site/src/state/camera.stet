@@ -55,6 +55,8 @@ pub fn zoom_by(factor: F64) {
   follow(Motion { x: @frame.width / 2.0, y: @frame.height / 2.0, scale: factor })
 }
 
+pub fn show_all() { @zoomed = none }
+
 // The square that a point is in, and the hole that it's nearest.
 pub data Spot { square: Square, hole: Hole }
 

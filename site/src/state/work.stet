@@ -33,7 +33,7 @@ var open_step: Adjustment? = none
 pub live is_example = @design == sampler()
 pub live chart = @design.chart
 pub live stitched = stitched_area(@chart)
-pub live has_backstitch = not @chart.backstitching.colors.is_empty()
+pub live has_backstitch = not @chart.backstitching.stitches.is_empty()
 pub live fabric = @design.fabric
 pub live estimates = estimate_all(@chart, @fabric)
 pub live usage = usage_of_all(@estimates)

@@ -1,5 +1,5 @@
 // Backstitch as the chart prints it.
-import ../paint/lines { Setting, clearings, degrees, patterns }
+import ../paint/lines { Ground, clearings, degrees, patterns }
 import ../rules/chart { Chart }
 import ../rules/layers { Layer }
 import ../rules/line_styles { LineStyle }
@@ -8,7 +8,7 @@ import ../rules/pages { ChartPage }
 import ../rules/tints { paper, shading }
 
 // The backstitches that are drawn alike, and so can share a path.
-pub data Batch { style: LineStyle, heading: Heading, setting: Setting, is_repeated: Bool = false }
+pub data Batch { style: LineStyle, heading: Heading, ground: Ground, is_repeated: Bool = false }
 
 pub fn batches_of(page: ChartPage, layers: [Layer], chart: Chart) -> List<(Batch, List<Link>)> {
   var found = List<(Batch, List<Link>)>()
@@ -17,7 +17,7 @@ pub fn batches_of(page: ChartPage, layers: [Layer], chart: Chart) -> List<(Batch
     grouped = layer.links.group_by(link => Batch {
       style,
       heading: link.heading,
-      setting: setting_of(link, page, chart),
+      ground: ground_of(link, page, chart),
       is_repeated: not page.own.has(link.square_in(page.whole)),
     })
 
@@ -27,9 +27,9 @@ pub fn batches_of(page: ChartPage, layers: [Layer], chart: Chart) -> List<(Batch
   found
 }
 
-fn setting_of(link: Link, page: ChartPage, chart: Chart) -> Setting {
+fn ground_of(link: Link, page: ChartPage, chart: Chart) -> Ground {
   if not link.is_diagonal() { return :side }
-  if chart.at(link.square_in(page.whole)) is none { :bare } else { :crossed }
+  if chart.at(link.square_in(page.whole)) is none { :bare } else { :cross }
 }
 
 pub view Lines(batches: [(Batch, List<Link>)]) {
@@ -39,7 +39,7 @@ pub view Lines(batches: [(Batch, List<Link>)]) {
       class="clearing"
       stroke="{(if batch.is_repeated { shading } else { paper }).color()}"
       transform="rotate({degrees(batch.heading)})"
-      d={clearings(links, batch.setting)}
+      d={clearings(links, batch.ground)}
     />
   }
   for i, (batch, links) in batches key i {
@@ -48,7 +48,7 @@ pub view Lines(batches: [(Batch, List<Link>)]) {
       class.repeated={batch.is_repeated}
       stroke-width={batch.style.weight}
       transform="rotate({degrees(batch.heading)})"
-      d={patterns(links, batch.setting, batch.style)}
+      d={patterns(links, batch.ground, batch.style)}
     />
   }
 }

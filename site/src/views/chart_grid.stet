@@ -13,7 +13,7 @@ const chart_ems = 60.0
 
 pub view ChartGrid(page: ChartPage, layers: [Layer]) {
   live drawn = batches_of(page, layers, work.chart)
-  live sides = @drawn.filter(((batch, _)) => batch.setting == :side)
+  live sides = @drawn.filter(((batch, _)) => batch.ground == :side)
   live repeated_sides =
     @sides.filter(((batch, _)) => batch.is_repeated).flat_map(((_, links)) => links)
 
@@ -57,7 +57,7 @@ pub view ChartGrid(page: ChartPage, layers: [Layer]) {
     <Box class="border" area={page.own}/>
     <Lines batches={@sides}/>
     for layer in layers key layer.entry.floss { <Crosses layer={layer}/> }
-    <Lines batches={@drawn.filter(((batch, _)) => batch.setting != :side)}/>
+    <Lines batches={@drawn.filter(((batch, _)) => batch.ground != :side)}/>
     <Rulers shown={page.shown} whole={page.whole}/>
   </svg>
 }

@@ -94,7 +94,7 @@ view Sample(kind: Kind, fill: Ink? = none, crossed_by: LineStyle? = none) {
     />
     if crossed_by is some(style) {
       link = diagonals_of(placed.square)[0]
-      <Lines batches={[(Batch { style, heading: link.heading, setting: :crossed }, [link])]}/>
+      <Lines batches={[(Batch { style, heading: link.heading, ground: :cross }, [link])]}/>
     }
   </svg>
 }

@@ -85,6 +85,6 @@ fn switch_to(opened: Design) {
   }
 
   work.change(design => design = opened)
-  camera.zoom_by(0.0)
+  camera.show_all()
   navigation.go_to(:design)
 }

@@ -68,8 +68,8 @@ pub view ResizeDialog(on.close) {
 }
 
 view LossWarning(resized: Chart) {
-  crosses = work.chart.stitch_count() - resized.stitch_count()
-  backstitches = work.chart.backstitching.colors.size - resized.backstitching.colors.size
+  crosses = work.chart.cross_count() - resized.cross_count()
+  backstitches = work.chart.backstitching.stitches.size - resized.backstitching.stitches.size
 
   if crosses + backstitches > 0 {
     <p class="alert warning" role="status">

@@ -61,3 +61,11 @@ test "a new design keeps the settings, and has the usual size, colors and title"
   bench.tab.click("Save")
   expect bench.tab.downloads().map(file => file.name) == ["Untitled sampler.stitch.json"]
 }
+
+test "a design that takes another's place is shown whole" {
+  tab = open_tab("/")
+  tab.click("Zoom in")
+  expect tab.is_enabled("Zoom out")
+  for button in ["New", "Bare cloth…", "Start"] { tab.click(button) }
+  expect tab.is_disabled("Zoom out")
+}

@@ -104,7 +104,7 @@ fn hole_readout(hole: Hole) -> Text {
   if not hole.is_on_grid(work.chart.width, work.chart.height) { return hint() }
   var names = List<Text>()
   for link in links_at(hole) {
-    if work.chart.backstitching.colors.get(link) is some(floss) {
+    if work.chart.backstitching.stitches.get(link) is some(floss) {
       _ = names.push_unique(floss.label())
     }
   }
