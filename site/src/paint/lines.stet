@@ -6,8 +6,8 @@ import ../rules/line_styles { LineStyle, tile_length }
 import ../rules/links { Heading, Link }
 import ./paths { unit }
 
-// What a backstitch lies on, which is a square's side, a bare square or a cross. On a cross it leaves
-// out its middle, to show the symbol.
+// What a backstitch lies on, which is a square's side, a bare square or a cross. On a cross it
+// leaves out its middle, to show the symbol.
 pub type Ground = side | bare | cross
 
 // A stretch of a backstitch that's drawn, which starts this far from its first hole.
@@ -23,9 +23,9 @@ const end_gap = 0.6
 
 // A whole line has as many tiles as fit.
 table stretches(ground: Ground) -> List<Stretch> {
-  :side    => [centered(3, side_length)]
-  :bare    => [centered(4, diagonal_length)]
-  :cross   => [Stretch { start: end_gap, tiles: 1 }, Stretch { start: diagonal_length - end_gap - tile_length, tiles: 1 }]
+  :side  => [centered(3, side_length)]
+  :bare  => [centered(4, diagonal_length)]
+  :cross => [Stretch { start: end_gap, tiles: 1 }, Stretch { start: diagonal_length - end_gap - tile_length, tiles: 1 }]
 }
 
 fn centered(tiles: Int, length: F64) -> Stretch {

@@ -111,7 +111,8 @@ pub fn finish() {
 
 fn stamp_held(middle: Square) {
   motif = selection.held else return
-  (stitches, backstitches) = (motif.crosses_centered_on(middle), motif.backstitches_centered_on(middle))
+  (stitches, backstitches) =
+    (motif.crosses_centered_on(middle), motif.backstitches_centered_on(middle))
   change_or_refuse("motif", chart => place(edit chart, stitches, backstitches))
 }
 

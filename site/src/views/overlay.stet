@@ -68,7 +68,8 @@ view MirrorLines() {
 // Where a motif would be stamped.
 view Ghost(motif: Motif, middle: Square) {
   <g class="ghost-motif" transform="scale({1.0 / F64(unit)})">
-    for floss, stitches in motif.crosses_centered_on(middle).group_by(placed => placed.stitch.floss) {
+    for floss, stitches in motif.crosses_centered_on(middle)
+        .group_by(placed => placed.stitch.floss) {
       <path fill="{floss.color()}" d={paths.patches(stitches)}/>
     }
     for floss, backstitches in motif.backstitches_centered_on(middle).group_by(it => it.floss) {

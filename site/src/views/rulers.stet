@@ -1,4 +1,5 @@
-// The numbers at every tenth line of a printed chart, and the arrows that point to the design's middle.
+// The numbers at every tenth line of a printed chart, and the arrows that point to the design's
+// middle.
 import ../paint/paths { lines_in, middle_of, unit }
 import ../rules/grid { Area }
 

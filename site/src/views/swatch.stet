@@ -22,12 +22,13 @@ pub view PrintedSwatch(entry: KeyEntry) {
 
 // Two backstitches in a row, as the chart prints them.
 pub view LineSwatch(style: LineStyle) {
-  <svg class="line-swatch" viewBox="-1 -2.5 {2 * unit + 2} 5" role="img" aria-label="{style.title} line">
-    <path
-      class="line"
-      stroke-width={style.weight}
-      d={sample_of(style)}
-    />
+  <svg
+    class="line-swatch"
+    viewBox="-1 -2.5 {2 * unit + 2} 5"
+    role="img"
+    aria-label="{style.title} line"
+  >
+    <path class="line" stroke-width={style.weight} d={sample_of(style)}/>
   </svg>
 }
 
