@@ -7,6 +7,8 @@ import ./grid { Area, Band, Square }
 import ./links { Link }
 import ./stitched { stitched_area }
 
+part proofs/pages
+
 pub type Overlap = Int where 0 <= it <= 5
 
 // How many new columns and rows a page has at most. They're multiples of ten, so that pages break
@@ -58,18 +60,7 @@ pub fn paginate(whole: Area, layout: Layout) -> List<ChartPage> {
       and reaches_back(page.shown.rows, page.own.rows, whole.rows, layout.overlap)
   }
 
-  // A page with more squares than its scale allows would have some cut off.
-  claim every page in result {
-    page.own.columns.end - page.own.columns.start <= layout.scale.columns
-      and page.own.rows.end - page.own.rows.start <= layout.scale.rows
-  }
-
-  // No page is empty.
-  claim every page in result {
-    0 <= page.own.columns.start < page.own.columns.end
-      and 0 <= page.own.rows.start < page.own.rows.end
-  }
-
+  // No page is empty, or has more squares than its scale allows, which would have some cut off.
   claim every page in result {
     is_measured_off(page.own.columns, whole.columns, layout.scale.columns)
       and is_measured_off(page.own.rows, whole.rows, layout.scale.rows)
@@ -107,6 +98,9 @@ pub fn paginate(whole: Area, layout: Layout) -> List<ChartPage> {
 
 fn bands(whole: Band, step: Side) -> List<Band> {
   require 0 <= whole.start and whole.end <= longest_side and step % 10 == 0
+
+  // These repeat `paginate`'s claims for one direction, since the prover can't see through the
+  // loop.
   claim every line: Int { bands_with(result, line) == Int(whole.has(line)) }
   claim every band in result { is_measured_off(band, whole, step) }
   claim every band in result { band.end == whole.end or band.end % 10 == 0 }
@@ -155,79 +149,4 @@ pub fn ChartPage.count(self, stitches: [Placed]) -> Count {
 
 pub fn ChartPage.count_backstitches(self, links: [Link]) -> Int {
   links.count(link => @own.has(link.square_in(@whole)))
-}
-
-// A square is shaded just when the page shows it and doesn't count it.
-pub proof fn repeats_are_shaded(chart: Chart, layout: Layout, square: Square) {
-  claim every page in paginate(stitched_area(chart), layout) {
-    page.repeats().any(strip => strip.has(square))
-      == (page.shown.has(square) and not page.own.has(square))
-  }
-}
-
-// The counts on the pages add up to the color's count in the whole chart.
-pub proof fn page_counts_add_up(chart: Chart, layout: Layout, floss: Floss) {
-  spec pages = paginate(stitched_area(chart), layout)
-  spec stitches = chart.stitches_of(floss)
-  claim pages.sum(page => page.count(stitches).full) == count_of(chart, floss).full
-  claim pages.sum(page => page.count(stitches).half) == count_of(chart, floss).half
-
-  counted_once(pages, stitches)
-}
-
-proof fn counted_once(pages: [ChartPage], stitches: [Placed]) {
-  require every placed in stitches { owners(pages, placed.square) == 1 }
-  claim pages.sum(page => page.count(stitches).full)
-    == stitches.count(placed => placed.stitch.kind == :full)
-  claim pages.sum(page => page.count(stitches).half)
-    == stitches.count(placed => placed.stitch.kind != :full)
-
-  if not stitches.is_empty() {
-    counted_once(pages, stitches[1..])
-    first_stitch_adds(pages, stitches)
-  }
-}
-
-proof fn first_stitch_adds(pages: [ChartPage], stitches: [Placed]) {
-  require not stitches.is_empty()
-
-  spec added = owners(pages, stitches[0].square)
-  spec is_full = stitches[0].stitch.kind == :full
-  claim pages.sum(page => page.count(stitches).full)
-    == pages.sum(page => page.count(stitches[1..]).full) + if is_full { added } else { 0 }
-  claim pages.sum(page => page.count(stitches).half)
-    == pages.sum(page => page.count(stitches[1..]).half) + if is_full { 0 } else { added }
-
-  if not pages.is_empty() { first_stitch_adds(pages[1..], stitches) }
-}
-
-// The pages' counts of a color's backstitches add up to the chart's, even on the area's edges.
-pub proof fn backcross_counts_add_up(chart: Chart, layout: Layout, floss: Floss) {
-  spec pages = paginate(stitched_area(chart), layout)
-  spec links = chart.backstitching.links_of(floss)
-  claim pages.sum(page => page.count_backstitches(links))
-    == chart.backstitching.stitches.values().count(it => it == floss)
-
-  links_counted_once(pages, stitched_area(chart), links)
-}
-
-proof fn links_counted_once(pages: [ChartPage], whole: Area, links: [Link]) {
-  require every page in pages { page.whole == whole }
-  require every link in links { owners(pages, link.square_in(whole)) == 1 }
-  claim pages.sum(page => page.count_backstitches(links)) == links.size
-
-  if not links.is_empty() {
-    links_counted_once(pages, whole, links[1..])
-    first_link_adds(pages, whole, links)
-  }
-}
-
-proof fn first_link_adds(pages: [ChartPage], whole: Area, links: [Link]) {
-  require every page in pages { page.whole == whole }
-  require not links.is_empty()
-  claim pages.sum(page => page.count_backstitches(links))
-    == pages.sum(page => page.count_backstitches(links[1..]))
-      + owners(pages, links[0].square_in(whole))
-
-  if not pages.is_empty() { first_link_adds(pages[1..], whole, links) }
 }

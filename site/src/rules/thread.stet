@@ -175,6 +175,7 @@ spec fn has_enough_skeins(listed: Estimate, fabric: Fabric) -> Bool {
 }
 
 fn estimate(chart: Chart, entry: KeyEntry, fabric: Fabric) -> Estimate {
+  // These repeat `estimate_all`'s claims for one color, since the prover needs them here too.
   claim result.entry == entry and result.style == chart.backstitching.styles.get(entry.floss)
   claim has_its_crosses(result.crosses, entry.floss, chart, fabric)
   claim has_its_backstitch(result.backstitch, entry.floss, chart, fabric)
