@@ -1,11 +1,12 @@
 // The cloth's count and color, and how large the design comes out on it.
 import ../rules/fabric { Cloth, ThreadsPerInch }
 import ../state/work
+import ./number_field { NumberField }
 import ./sizing { ResizeDialog }
-import ./typing
 
 pub view FabricPanel() {
   var is_resizing = false
+  var typed_count: ThreadsPerInch = work.fabric.threads_per_inch
 
   fabric = work.fabric
   (width, height) = (work.chart.width, work.chart.height)
@@ -27,7 +28,14 @@ pub view FabricPanel() {
       </div>
     </header>
     <div class="fields">
-      <CountField/>
+      <NumberField
+        label="Threads per inch"
+        number={fabric.threads_per_inch}
+        typed={edit @typed_count}
+        on.adjust={work.adjust(:threads_per_inch, design => design.fabric.threads_per_inch = value)}
+      >
+        <input type="number" min="6" max="60" value={edit @typed_count}/>
+      </NumberField>
       <label>
         "Stitch over"
         <select
@@ -49,28 +57,4 @@ pub view FabricPanel() {
     </footer>
     if @is_resizing { <ResizeDialog on.close={@is_resizing = false}/> }
   </section>
-}
-
-// The count takes effect as it's typed, since printing or closing doesn't wait for Enter. The var
-// goes back to the earlier count while the text is invalid, so that typing 64 doesn't leave 6.
-view CountField() {
-  var typed: ThreadsPerInch = work.fabric.threads_per_inch
-
-  task follow_design {
-    restart on work.fabric.threads_per_inch
-
-    @typed = work.fabric.threads_per_inch
-  }
-
-  <label>
-    "Threads per inch"
-    <input
-      type="number"
-      min="6"
-      max="60"
-      value={edit @typed}
-      on.beforeinput={typing.end_edit_if_typed_over(event)}
-      on.input={work.adjust(:threads_per_inch, design => design.fabric.threads_per_inch = @typed)}
-    />
-  </label>
 }

@@ -2,7 +2,7 @@
 import ../rules/fabric { SparePercent }
 import ../rules/thread { length_text }
 import ../state/work
-import ./typing
+import ./number_field { NumberField }
 
 pub view ThreadPanel() {
   <section class="panel" aria-label="Thread">
@@ -55,6 +55,8 @@ view Breakdown() {
 }
 
 view Settings() {
+  var typed_spare: SparePercent = work.fabric.spare_percent
+
   fabric = work.fabric
 
   <label>
@@ -95,29 +97,13 @@ view Settings() {
         for strands in 1..=3 { <option value="{strands}">"{strands}"</option> }
       </select>
     </label>
-    <SpareField/>
+    <NumberField
+      label="Spare (%)"
+      number={fabric.spare_percent}
+      typed={edit @typed_spare}
+      on.adjust={work.adjust(:spare_percent, design => design.fabric.spare_percent = value)}
+    >
+      <input type="number" min="0" max="100" value={edit @typed_spare}/>
+    </NumberField>
   </div>
-}
-
-// This takes effect as it's typed, in the same way as the fabric's `CountField`.
-view SpareField() {
-  var typed: SparePercent = work.fabric.spare_percent
-
-  task follow_design {
-    restart on work.fabric.spare_percent
-
-    @typed = work.fabric.spare_percent
-  }
-
-  <label>
-    "Spare (%)"
-    <input
-      type="number"
-      min="0"
-      max="100"
-      value={edit @typed}
-      on.beforeinput={typing.end_edit_if_typed_over(event)}
-      on.input={work.adjust(:spare_percent, design => design.fabric.spare_percent = @typed)}
-    />
-  </label>
 }
