@@ -1,10 +1,10 @@
 import test_tabs { css, open_tab }
-import ./steps { Bench, cloth }
+import ./steps { cloth, open_example }
 
 with test_tabs
 
 test "the page opens on the sampler, with a red roof on ivory cloth" {
-  bench = Bench { tab: open_tab("/") }
+  bench = open_example()
   expect bench.color_at(12, 52) == (0xf7, 0xf0, 0xdf)
   (red, green, _) = bench.color_at(38, 24)
   expect red > 170 and green < 90

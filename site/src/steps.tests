@@ -8,32 +8,34 @@ import ./rules/floss { Floss }
 
 pub fn cloth() -> Text { css("#cloth") }
 
-// A tab that shows the whole of a cloth of this size.
-pub data Bench { tab: BrowserTab, columns: Int = 79, rows: Int = 67 }
+pub type Aim = squares | holes
 
-// Where the middle of a square is on the canvas.
-pub fn Bench.middle_of(self, x: Int, y: Int) -> (F64, F64) { @place_of(F64(x) + 0.5, F64(y) + 0.5) }
+// A tab that shows the whole of a cloth of this size. Its steps aim at the middles of squares.
+pub data Bench { tab: BrowserTab, columns: Int, rows: Int, aim: Aim = :squares }
 
-pub fn Bench.hole_at(self, x: Int, y: Int) -> (F64, F64) { @place_of(F64(x), F64(y)) }
+// The same bench with its steps aimed at holes, for the backstitch tools.
+pub fn Bench.holes(self) -> Bench { Bench { ..self, aim: :holes } }
 
-fn Bench.place_of(self, x: F64, y: F64) -> (F64, F64) {
+// Where a square's middle or a hole is on the canvas.
+pub fn Bench.place_of(self, x: Int, y: Int) -> (F64, F64) {
+  inset = if @aim == :squares { 0.5 } else { 0.0 }
   frame = @tab.bounding_box(cloth())
   fitting = min((frame.width - 48.0) / F64(@columns), (frame.height - 48.0) / F64(@rows))
   scale = if fitting < 6.0 { fitting } else { min(fitting.floor(), 40.0) }
   (
-    frame.width / 2.0 + (x - F64(@columns) / 2.0) * scale,
-    frame.height / 2.0 + (y - F64(@rows) / 2.0) * scale,
+    frame.width / 2.0 + (F64(x) + inset - F64(@columns) / 2.0) * scale,
+    frame.height / 2.0 + (F64(y) + inset - F64(@rows) / 2.0) * scale,
   )
 }
 
 pub fn Bench.color_at(self, x: Int, y: Int) -> (Int, Int, Int) {
-  (across, down) = @middle_of(x, y)
+  (across, down) = @place_of(x, y)
   color = @tab.color_at(cloth(), across, down)
   (color.r, color.g, color.b)
 }
 
 pub fn Bench.point(self, x: Int, y: Int) {
-  (across, down) = @middle_of(x, y)
+  (across, down) = @place_of(x, y)
   @tab.point_at(cloth(), across, down)
 }
 
@@ -46,35 +48,20 @@ pub fn Bench.drag(self, from: (Int, Int), to: (Int, Int)) {
   @tab.pointer_up()
 }
 
-// What the page says is in a square, when it's pointed at.
+// What the page says is in a square or at a hole, when it's pointed at.
 pub fn Bench.read(self, x: Int, y: Int) -> Text {
   @point(x, y)
   readout = @tab.texts(css(".readout"))[0]
-  readout.strip_prefix("Column {x + 1}, row {y + 1}: ") else readout
-}
-
-pub fn Bench.point_hole(self, x: Int, y: Int) {
-  (across, down) = @hole_at(x, y)
-  @tab.point_at(cloth(), across, down)
-}
-
-pub fn Bench.drag_holes(self, from: (Int, Int), to: (Int, Int)) {
-  @point_hole(from.0, from.1)
-  @tab.pointer_down()
-  @point_hole(to.0, to.1)
-  @tab.pointer_up()
-}
-
-// What the page says is at a hole, when a backstitch tool points at it.
-pub fn Bench.read_hole(self, x: Int, y: Int) -> Text {
-  @point_hole(x, y)
-  readout = @tab.texts(css(".readout"))[0]
-  readout.strip_prefix("Hole ({x}, {y}): ") else readout
+  place = if @aim == :squares { "Column {x + 1}, row {y + 1}" } else { "Hole ({x}, {y})" }
+  readout.strip_prefix("{place}: ") else readout
 }
 
 pub fn Bench.choose(self, code: Str) { @tab.click(css(".choice", showing: code)) }
 
 pub fn Bench.backcross_counts(self) -> Text { @text(".color-key .backstitches") }
+
+// Opens the page, which shows the example unless this browser has saved a design.
+pub fn open_example() -> Bench { Bench { tab: open_tab("/"), columns: 79, rows: 67 } }
 
 // Opens the page as if this chart had been saved in it.
 pub fn open_bench(chart: Chart) -> Bench {

@@ -1,38 +1,36 @@
 // Drawing and editing backstitch on the page.
-import test_tabs { css, open_tab }
-import ../rules/chart { Chart }
-import ../rules/grid { Square }
+import test_tabs { css }
 import ../rules/sketches { black, outline, red, six_lines, sketch }
-import ../steps { Bench, backstitch_bench, cloth, open_bench }
+import ../steps { backstitch_bench, cloth, open_bench }
 
 with test_tabs
 
 test "a drag is laid, recolored, undone and unpicked, and a crooked one is straightened" {
   bench = backstitch_bench()
-  bench.drag_holes((2, 2), (16, 2))
+  bench.holes().drag((2, 2), (16, 2))
   expect bench.backcross_counts() == "14 backstitches"
   bench.choose("321")
-  bench.drag_holes((16, 2), (9, 2))
+  bench.holes().drag((16, 2), (9, 2))
   expect bench.backcross_counts() == "7 backstitches | 7 backstitches"
   bench.tab.click("Undo")
   expect bench.text(".color-key .choice") == "310 Black 14 backstitches 0 | 321 Red 0"
   bench.tab.click("Unpick backstitch")
-  bench.drag_holes((2, 2), (5, 2))
+  bench.holes().drag((2, 2), (5, 2))
   expect bench.backcross_counts() == "11 backstitches"
 
   // Choosing a color takes up the backstitch needle again.
   bench.choose("310")
-  bench.drag_holes((2, 5), (12, 6))
+  bench.holes().drag((2, 5), (12, 6))
   expect bench.backcross_counts() == "21 backstitches"
-  expect bench.read_hole(12, 5) == "backstitch in 310 Black"
-    and bench.read_hole(12, 6) == "no backstitch"
+  expect bench.holes().read(12, 5) == "backstitch in 310 Black"
+    and bench.holes().read(12, 6) == "no backstitch"
 }
 
 test "a line shows while it's dragged, and Escape drops it" {
   bench = backstitch_bench(4, 4)
-  bench.point_hole(0, 0)
+  bench.holes().point(0, 0)
   bench.tab.pointer_down()
-  bench.point_hole(3, 3)
+  bench.holes().point(3, 3)
   expect bench.color_at(1, 1) == (0, 0, 0) and bench.tab.is_disabled("Undo")
   bench.tab.press("escape")
   bench.tab.pointer_up()
@@ -54,8 +52,8 @@ test "the keyboard reaches the last holes, and a line goes on as it began throug
   bench.tab.key_down("space")
   for key in ["right", "down"] { bench.tab.press(key) }
   bench.tab.key_up("space")
-  expect bench.read_hole(2, 2) == "no backstitch"
-    and bench.read_hole(4, 4) == "backstitch in 310 Black"
+  expect bench.holes().read(2, 2) == "no backstitch"
+    and bench.holes().read(4, 4) == "backstitch in 310 Black"
 }
 
 test "a finger lays and unpicks backstitch, under the mirror" {
@@ -66,7 +64,7 @@ test "a finger lays and unpicks backstitch, under the mirror" {
     ("Unpick backstitch", (10, 0), (9, 1), "4 backstitches"),
   ] {
     bench.tab.click(tool)
-    (start, end) = (bench.hole_at(from.0, from.1), bench.hole_at(to.0, to.1))
+    (start, end) = (bench.holes().place_of(from.0, from.1), bench.holes().place_of(to.0, to.1))
     bench.tab.finger_down(cloth(), start.0, start.1)
     bench.tab.finger_move(cloth(), end.0, end.1)
     bench.tab.finger_up()
@@ -84,7 +82,7 @@ test "each unpicking tool leaves the other kind of stitch, and Fill goes under b
   bench.tab.click("Fill")
   bench.click(0, 0)
   bench.tab.click("Unpick backstitch")
-  bench.drag_holes((1, 1), (2, 0))
+  bench.holes().drag((1, 1), (2, 0))
   expect bench.text(".color-key .choice") == "321 Red 3 | 310 Black 1 backstitch 0"
 
   // Someone who chooses a kind of cross wants the brush again.
@@ -100,7 +98,7 @@ test "a drag in a seventh color is refused with the reason, and leaves Undo and 
   for button in ["Sky cloth", "Undo", "Backstitch"] { bench.tab.click(button) }
   saved = bench.tab.stored(:unsent, "design")
   bench.choose("699")
-  bench.drag_holes((4, 8), (9, 8))
+  bench.holes().drag((4, 8), (9, 8))
   expect bench.tab.is_visible(
     "This line would leave more than 6 colors with backstitch, and each needs its own line style. Unpick one color's backstitch first."
   )
@@ -108,9 +106,9 @@ test "a drag in a seventh color is refused with the reason, and leaves Undo and 
   expect bench.tab.is_disabled("Undo") and bench.tab.is_enabled("Redo")
 
   bench.tab.click("Unpick backstitch")
-  bench.drag_holes((0, 1), (2, 1))
+  bench.holes().drag((0, 1), (2, 1))
   bench.choose("699")
-  bench.drag_holes((4, 8), (9, 8))
+  bench.holes().drag((4, 8), (9, 8))
   expect bench.backcross_counts() == "2 backstitches | ".repeat(5) + "5 backstitches"
 }
 
@@ -124,9 +122,9 @@ test "removing a color says how much backstitch went with it" {
 test "mirrored lines are copied from a box and its edge, and resizing counts those that it cuts off" {
   bench = backstitch_bench(10, 10)
   bench.tab.click("Mirror left and right")
-  bench.drag_holes((0, 0), (3, 3))
-  expect [bench.read_hole(10, 0), bench.read_hole(7, 3)] == ["backstitch in 310 Black"; 2]
-  bench.drag_holes((5, 0), (5, 4))
+  bench.holes().drag((0, 0), (3, 3))
+  expect [bench.holes().read(10, 0), bench.holes().read(7, 3)] == ["backstitch in 310 Black"; 2]
+  bench.holes().drag((5, 0), (5, 4))
   expect bench.backcross_counts() == "10 backstitches"
 
   bench.tab.click("Copy or move")

@@ -4,7 +4,7 @@ import ../rules/floss { Floss }
 import ../rules/grid { Square }
 import ../rules/sketches { black, block, dark_red, outline, six_lines, sketch }
 import ../rules/symbols { Symbol }
-import ../steps { Bench, open_bench }
+import ../steps { Bench, open_bench, open_example }
 
 with test_tabs
 
@@ -118,7 +118,7 @@ fn bounds(bench: Bench, selector: Str) -> Text {
 }
 
 test "a corner page is shaded on two sides, and the arrows point to the middle" {
-  bench = Bench { tab: open_tab("/") }
+  bench = open_example()
   bench.tab.click("Print")
   expect bounds(bench, "#page-6 .shaded:nth-of-type(1)") == "370 470 410 30"
   expect bounds(bench, "#page-6 .shaded:nth-of-type(2)") == "370 500 30 160"

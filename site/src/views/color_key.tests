@@ -3,14 +3,14 @@ import ../rules/backstitch { Backstitch }
 import ../rules/chart { Chart, Stitch }
 import ../rules/grid { Hole }
 import ../rules/links { Link }
-import ../steps { Bench, open_bench }
+import ../steps { open_bench, open_example }
 
 with test_tabs
 
 fn rows(tab: BrowserTab) -> List<Text> { tab.texts(css(".color-key .choice")) }
 
 test "a color is found by its number, and its count follows the stitches" {
-  bench = Bench { tab: open_tab("/") }
+  bench = open_example()
   bench.tab.click("Add color")
   bench.tab.type("Search by DMC number or name", "310")
   bench.tab.press("enter")
@@ -21,7 +21,7 @@ test "a color is found by its number, and its count follows the stitches" {
 }
 
 test "a color is replaced all through the chart" {
-  bench = Bench { tab: open_tab("/") }
+  bench = open_example()
   bench.tab.click("Change 433")
   bench.tab.click("Replace with another color…")
   bench.tab.click("336 Navy Blue")
@@ -31,7 +31,7 @@ test "a color is replaced all through the chart" {
 
 test "with every color removed there's nothing to stitch with, until Undo" {
   set_time_limit(120s)
-  bench = Bench { tab: open_tab("/") }
+  bench = open_example()
   for row in rows(bench.tab) {
     bench.tab.click("Change {row.cut(' ').0}")
     bench.tab.click("Remove, and unpick its stitches")

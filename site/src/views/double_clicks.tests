@@ -1,6 +1,6 @@
-import test_tabs { BrowserTab, css, open_tab, wait }
+import test_tabs { BrowserTab, css, wait }
 import ../rules/sketches { block }
-import ../steps { Bench, open_bench }
+import ../steps { Bench, open_bench, open_example }
 
 with test_tabs
 
@@ -44,7 +44,7 @@ test "a click in the same place a second later stitches" {
 }
 
 test "a click somewhere else stitches at once" {
-  bench = Bench { tab: open_tab("/") }
+  bench = open_example()
   bench.tab.click("Add color")
   bench.tab.click("666 Bright Red")
   bench.click(9, 9)
@@ -52,7 +52,7 @@ test "a click somewhere else stitches at once" {
 }
 
 test "a double click on Start leaves the cloth bare, and quick clicks on the cloth all stitch" {
-  bench = Bench { tab: open_tab("/"), columns: 60, rows: 50 }
+  bench = Bench { ..open_example(), columns: 60, rows: 50 }
   bench.tab.resize(1280, 900)
   bench.tab.click("New")
   bench.tab.click("Bare cloth…")
@@ -67,7 +67,7 @@ test "a double click on Start leaves the cloth bare, and quick clicks on the clo
 }
 
 test "a double click on a shade leaves the example's thread as it was" {
-  bench = Bench { tab: open_tab("/") }
+  bench = open_example()
   bench.tab.resize(1280, 900)
   bench.tab.click("Add color")
   click_twice(bench.tab, "699 Green")

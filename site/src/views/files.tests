@@ -1,6 +1,6 @@
 import test_tabs { css, open_tab }
 import ../rules/sketches { six_lines }
-import ../steps { Bench, bare_bench, open_bench }
+import ../steps { Bench, bare_bench, open_bench, open_example }
 
 with test_tabs
 
@@ -17,7 +17,7 @@ test "work and settings outlast a reload" {
 
 test "two tabs share a design, and neither can undo the other's work" {
   first = bare_bench()
-  second = Bench { tab: open_tab("/") }
+  second = Bench { ..first, tab: open_tab("/") }
   first.click(3, 4)
   second.click(5, 4)
   expect first.text(".color-key .choice") == "310 Black 2"
@@ -31,7 +31,7 @@ test "a saved file opens in another browser, and a wrong file changes nothing" {
   [saved] = bench.tab.downloads() else panic("expected one file")
   expect saved.name == "Trial.stitch.json"
 
-  other = Bench { tab: open_tab("/", browser: "other") }
+  other = Bench { ..bench, tab: open_tab("/", browser: "other") }
   other.tab.add_file("notes.json", "application/json", "[1, 2]".bytes)
   other.tab.type(css("header input[type=file]"), "notes.json")
   expect other.tab.is_visible("notes.json isn't a design that this page saved.")
@@ -101,7 +101,7 @@ test "a file with a backstitch off the grid, or one style for two colors, is ref
 }
 
 test "the example has no backstitch, and keeps its figures" {
-  bench = Bench { tab: open_tab("/") }
+  bench = open_example()
   expect bench.text(".thread-total") == "34.12 m from 9 skeins"
   bench.tab.click("Print")
   expect bench.tab.is_visible("Print 6 pages")

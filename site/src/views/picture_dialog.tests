@@ -1,6 +1,6 @@
 import codec
 import test_tabs { css, open_tab }
-import ../steps { Bench }
+import ../steps { Bench, open_example }
 
 with test_tabs
 
@@ -9,7 +9,7 @@ const flag = "iVBORw0KGgoAAAANSUhEUgAAAAIAAAABCAIAAAB7QOjdAAAA"
   + "D0lEQVR4nGM4rm2tal0MAAfMAgE/Uh2JAAAAAElFTkSuQmCC"
 
 test "a picture becomes a chart, after a file that isn't one is refused" {
-  bench = Bench { tab: open_tab("/"), columns: 20, rows: 10 }
+  bench = Bench { ..open_example(), columns: 20, rows: 10 }
   bench.tab.add_file("notes.png", "image/png", "not a picture".bytes)
   bench.tab.add_file("flag.png", "image/png", codec.from_base64(flag) else [])
   bench.tab.click("New")
@@ -49,7 +49,7 @@ const red_blue_gray = "iVBORw0KGgoAAAANSUhEUgAAAAoAAAABCAIAAABol6gpAAAAFklEQVR42
 
 test "a gray whose shade the limit drops takes the most similar color left, plain or not" {
   (most_colors, counts) = each(("3", "800 | 5 | 321 | 4 | 415 | 1"), ("2", "800 | 6 | 321 | 4"))
-  bench = Bench { tab: open_tab("/") }
+  bench = open_example()
   bench.tab.add_file("strip.png", "image/png", codec.from_base64(red_blue_gray) else [])
   bench.tab.click("New")
   bench.tab.click("From a picture…")

@@ -72,7 +72,7 @@ test "the list and the cover say to keep the leftovers, with four or five strand
 
 test "a color with only backstitch is listed with its style, bought and copied" {
   bench = backstitch_bench()
-  bench.drag_holes((2, 2), (16, 2))
+  bench.holes().drag((2, 2), (16, 2))
   bench.tab.click("Shopping list")
   expect bench.text("tbody tr")
     == "310 Black 0 0 0 0.00 m 0.00 m 1 | 310 Black Beads 14 1 0.00 m 0.18 m"

@@ -1,11 +1,11 @@
 import test_tabs { open_tab }
 import ../rules/sketches { sketch }
-import ../steps { Bench, open_bench }
+import ../steps { Bench, open_bench, open_example }
 
 with test_tabs
 
 test "a new design needs a size, starts bare, and can be undone" {
-  bench = Bench { tab: open_tab("/"), columns: 28, rows: 50 }
+  bench = Bench { ..open_example(), columns: 28, rows: 50 }
   bench.tab.click("New")
   bench.tab.click("Bare cloth…")
   bench.tab.type("Squares across", "201")
@@ -43,7 +43,7 @@ test "the example can be brought back, after a warning" {
 
 test "a new design keeps the settings, and has the usual size, colors and title" {
   set_time_limit(2m)
-  bench = Bench { tab: open_tab("/") }
+  bench = open_example()
   bench.tab.click("Navy cloth")
   bench.enter("Threads per inch", "18")
   bench.tab.type("Strands", "3")

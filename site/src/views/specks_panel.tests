@@ -1,9 +1,9 @@
-import test_tabs { css, open_tab }
+import test_tabs { css }
 import ../rules/chart { Chart, Stitch }
 import ../rules/floss { Floss }
 import ../rules/grid { Square }
 import ../rules/sketches { sketch }
-import ../steps { Bench, open_bench }
+import ../steps { Bench, open_bench, open_example }
 
 with test_tabs
 
@@ -137,7 +137,7 @@ test "a kept cross stays kept under its own color, and not under another" {
 // These are the steps and the figures of README.md's example.
 test "Blend all takes the example's 12 lone stitches, with 10 runs and 1.09 m of thread" {
   set_time_limit(2m)
-  bench = Bench { tab: open_tab("/") }
+  bench = open_example()
   figures = ".thread-total, .run-count, .badge"
   expect bench.text(figures)
     == "34.12 m from 9 skeins | That makes 147 runs to start and fasten off. | 12"

@@ -2,7 +2,7 @@ import test_tabs { css, open_tab }
 import ../rules/chart { Chart }
 import ../rules/sketches { black, outline, sketch }
 import ../state/tools { Tool }
-import ../steps { Bench, bare_bench, cloth, open_bench }
+import ../steps { Bench, bare_bench, cloth, open_bench, open_example }
 
 with test_tabs
 
@@ -10,7 +10,7 @@ const red_cross = "347 Very Dark Salmon, full cross"
 const bare = "bare cloth"
 
 test "a drag is stitched without gaps, and undone as one step" {
-  bench = Bench { tab: open_tab("/") }
+  bench = open_example()
   bench.drag((9, 9), (13, 9))
   expect [8, 9, 11, 13, 14].map(x => bench.read(x, 9))
     == [bare, red_cross, red_cross, red_cross, bare]
@@ -22,7 +22,7 @@ test "a drag is stitched without gaps, and undone as one step" {
 }
 
 test "a mirrored half cross slants the other way, and both can be unpicked" {
-  bench = Bench { tab: open_tab("/") }
+  bench = open_example()
   bench.tab.click("Half cross /")
   bench.tab.click("Mirror left and right")
   bench.click(9, 9)
@@ -34,7 +34,7 @@ test "a mirrored half cross slants the other way, and both can be unpicked" {
 }
 
 test "a color that's picked up is stitched with" {
-  bench = Bench { tab: open_tab("/") }
+  bench = open_example()
   bench.tab.click("Pick up color")
   bench.click(39, 42)
   bench.click(9, 9)
@@ -42,7 +42,7 @@ test "a color that's picked up is stitched with" {
 }
 
 test "Escape drops a stroke, and a stroke that changes nothing isn't a step" {
-  bench = Bench { tab: open_tab("/") }
+  bench = open_example()
   bench.point(9, 9)
   bench.tab.pointer_down()
   bench.point(12, 9)
@@ -68,7 +68,7 @@ test "a pinch zooms and an interrupted touch is dropped, without stitching" {
 }
 
 test "the keyboard can stitch, starting from the middle" {
-  bench = Bench { tab: open_tab("/") }
+  bench = open_example()
   bench.tab.press_in(cloth(), "down")
   bench.tab.key_down("space")
   bench.tab.press("right")
@@ -78,7 +78,7 @@ test "the keyboard can stitch, starting from the middle" {
 }
 
 test "a stroke that's interrupted by printing doesn't follow the pointer afterward" {
-  bench = Bench { tab: open_tab("/") }
+  bench = open_example()
   bench.point(9, 9)
   bench.tab.pointer_down()
   bench.tab.set_printing(true)
@@ -99,7 +99,7 @@ test "the page says when squares are too small for their symbols" {
 
 test "after zooming and panning, a click stitches the square under it" {
   bench = bare_bench()
-  (x, y) = bench.middle_of(39, 33)
+  (x, y) = bench.place_of(39, 33)
   bench.tab.click("Zoom in")
   bench.tab.click("Pan")
 
@@ -114,7 +114,7 @@ test "after zooming and panning, a click stitches the square under it" {
 
 // The amount of green at some pixels from the middle of a square, which is 40 pixels wide.
 fn green_near(bench: Bench, x: Int, across: F64, down: F64) -> Int {
-  (middle_x, middle_y) = bench.middle_of(x, 0)
+  (middle_x, middle_y) = bench.place_of(x, 0)
   bench.tab.color_at(cloth(), middle_x + across, middle_y + down).g
 }
 

@@ -1,9 +1,9 @@
 // The shopping list and the pattern go by what's stitched, and not by the grid.
-import test_tabs { css, open_tab }
+import test_tabs { css }
 import ../rules/chart { Chart, Stitch }
 import ../rules/grid { Square }
 import ../rules/sketches { black, block, outline }
-import ../steps { Bench, open_bench }
+import ../steps { Bench, open_bench, open_example }
 
 with test_tabs
 
@@ -89,10 +89,10 @@ test "a stem of backstitch adds to the size, until it's unpicked" {
   bench = open_bench(block((21, 30), (21, 30)))
   with_stem: List<Text> = ["24 × 24 squares", "1.7 × 1.7 in (4.4 × 4.4 cm)"]
   bench.tab.click("Backstitch")
-  bench.drag_holes((30, 30), (44, 44))
+  bench.holes().drag((30, 30), (44, 44))
   expect sizes(bench)[..2] == with_stem and chart_pages(bench).size == 1
   for button in ["Design", "Unpick backstitch"] { bench.tab.click(button) }
-  bench.drag_holes((30, 30), (44, 44))
+  bench.holes().drag((30, 30), (44, 44))
   expect sizes(bench)[..2] == ["10 × 10 squares", "0.7 × 0.7 in (1.8 × 1.8 cm)"]
   for button in ["Design", "Undo"] { bench.tab.click(button) }
   expect sizes(bench)[..2] == with_stem
@@ -106,7 +106,7 @@ test "bare cloth goes by its whole grid" {
 
 test "the example has the same figures on the largest grid" {
   set_time_limit(2m)
-  bench = Bench { tab: open_tab("/") }
+  bench = open_example()
   (is_resized, first_page) =
     each((false, "Columns 2–40, rows 2–50"), (true, "Columns 62–100, rows 68–110"))
   if is_resized {

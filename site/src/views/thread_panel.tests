@@ -30,9 +30,9 @@ test "the figures match a sum by hand, and follow the hop limit" {
 test "the hop over a gap is only drawn once the limit allows it" {
   bench = two_bars()
   bench.tab.click("Travel")
-  (x, y) = bench.middle_of(22, 5)
-  top_edge = (y + bench.middle_of(22, 4).1) / 2.0
-  bottom_edge = (y + bench.middle_of(22, 6).1) / 2.0
+  (x, y) = bench.place_of(22, 5)
+  top_edge = (y + bench.place_of(22, 4).1) / 2.0
+  bottom_edge = (y + bench.place_of(22, 6).1) / 2.0
   expect bench.tab.color_at(cloth(), x, bottom_edge).r > 200
   bench.tab.type("Longest hop", "5")
   expect bench.tab.color_at(cloth(), x, bottom_edge).r < 100
@@ -95,13 +95,13 @@ test "a refused count leaves the one that it was typed over, even with no Enter 
 
 test "the panel and Travel allow for backstitch, and for the hop between two lines of it" {
   bench = backstitch_bench()
-  bench.drag_holes((0, 5), (14, 5))
-  bench.drag_holes((18, 5), (32, 5))
+  bench.holes().drag((0, 5), (14, 5))
+  bench.holes().drag((18, 5), (32, 5))
   expect bench.text(".thread-total") == "0.28 m from 1 skein"
   expect bench.text(".breakdown div")
     == "Crosses 0.00 m | Backstitch 0.15 m | Hops 0.01 m | Tails 0.08 m | Spare 0.04 m"
   bench.tab.click("Travel")
-  (gap, line) = (bench.hole_at(16, 5), bench.hole_at(7, 5))
+  (gap, line) = (bench.holes().place_of(16, 5), bench.holes().place_of(7, 5))
   expect bench.text(".caption b") == "310 Black: 1 run, longest hop 4.0 squares"
   expect bench.tab.color_at(cloth(), gap.0, gap.1).r < 100
 
