@@ -4,6 +4,7 @@ import ../rules/chart { Chart, Stitch }
 import ../rules/grid { Square }
 import ../rules/sketches { black, gray, outline }
 import ../steps { Bench, open_bench }
+import ./sheets { is_inside }
 
 with test_tabs
 
@@ -47,4 +48,19 @@ test "each table is sorted by its own headings, and the printed key by none" {
   bench.tab.click("Print")
   expect orders(bench) == ["B5200 310 995 3799", "310 3799"]
   expect bench.tab.count(css("th button")) == 0
+}
+
+test "the key fits its sheet with the most rows that each size of type is used for" {
+  set_time_limit(2m)
+  (colors, styles) = each((11, 6), (16, 1), (31, 6), (36, 1), (40, 6))
+  var chart = Chart(40, 6)
+  for x, floss in Floss.all[..colors] {
+    _ = chart.add_color(floss)
+    chart.put(Square { x, y: 0 }, Stitch { floss })
+    if x < styles { outline(edit chart, floss, [(0, x), (1, x)]) }
+  }
+
+  tab = open_bench(chart).tab
+  tab.set_printing(true)
+  expect is_inside(tab.bounding_box(css(".backstitch-table")), tab.bounding_box(css("#page-2")))
 }
