@@ -25,7 +25,8 @@ example sampler" brings it back.
    Each end of a length of thread is woven in as a *tail*, and some *spare* is added for mistakes.
 2. **Look at Lone stitches,** which lists 12. A stitch is *alone* if it touches no other of its color,
    at a side or a corner. You can *blend* it into a neighbor's color, unpick it, or *keep* it, as you
-   would an eye. A *lone stitch* is one that's alone and isn't kept.
+   would an eye. A *lone stitch* is one that's alone and isn't kept, and stitches of one color that do
+   touch make a *patch*.
 3. **Choose Blend all.** The page says "Blended 12 stitches, which saves 1.09 m of thread." Now there
    are no lone stitches, and the design takes 33.03 m from 9 skeins, in 137 runs.
 4. **Open Shopping list.** It has each color's stitches, thread and skeins, and says to cut the fabric
@@ -38,8 +39,9 @@ example sampler" brings it back.
 For a design of your own, choose New, and start from bare cloth or from a picture. Enter your
 fabric's threads per inch, and paint full and half crosses. There are tools for lines, outlines,
 fills, lettering and mirrors. A *motif* is a piece that you've copied, cut or typed, and can place
-with a click. *Backstitch* is for outlines and stems, and is dragged from hole to hole. Travel shows
-the chosen color's thread behind the cloth.
+with a click. *Backstitch* is for outlines and stems, and is dragged from hole to hole. The chart
+prints each color's crosses as a symbol, and its backstitch in a *line style*. Travel shows the chosen
+color's thread behind the cloth.
 
 To zoom, pinch or hold Ctrl and scroll. Each tool's tooltip gives its key. On the cloth, the arrow
 keys move and Space stitches, or draws a line while it's held.

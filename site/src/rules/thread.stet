@@ -186,6 +186,11 @@ fn estimate(chart: Chart, entry: KeyEntry, fabric: Fabric) -> Estimate {
 
   crosses = estimate_crosses(chart, entry.floss, fabric)
   backstitch = estimate_backstitch(chart, entry.floss, fabric)
+
+  // Any stitch is in some run, whose tails take some thread.
+  prove if crosses.count.full + crosses.count.half > 0 { crosses.runs.size > 0 }
+  prove crosses.usage.total() >= 80_000 * crosses.runs.size
+  prove backstitch.usage.total() >= 80_000 * backstitch.runs.size
   skeins = skeins_for(in_single_strands(crosses.usage, backstitch.usage, fabric))
   Estimate {
     entry,
