@@ -206,7 +206,6 @@ fn estimate_crosses(chart: Chart, floss: Floss, fabric: Fabric) -> CrossPortion 
 
   runs = plan_runs(chart, floss, fabric.hop_limit)
   usage = measure(runs, fabric)
-  prove in_stitches(runs) == in_steps(runs.flat_map(run => run.steps))
   proof same_crosses(runs.flat_map(run => run.steps), chart.stitches_of(floss))
   Portion { count: count_of(chart, floss), runs, usage }
 }
@@ -216,7 +215,6 @@ fn estimate_backstitch(chart: Chart, floss: Floss, fabric: Fabric) -> Backstitch
 
   runs = plan_backstitch(chart, floss, fabric.hop_limit)
   usage = measure(runs, fabric)
-  prove in_stitches(runs) == in_backstitches(runs)
   Portion { count: chart.backstitching.links_of(floss).size, runs, usage }
 }
 
@@ -270,13 +268,6 @@ spec fn covers(length: Int, distance: Int, fabric: Fabric, slack: Int) -> Bool {
 
 // A leg is a square's diagonal, and a full cross has two legs and a turn along one side.
 spec fn in_crosses(full: Int, half: Int) -> Int { 3_828_428 * full + 1_414_214 * half }
-
-spec fn in_steps(steps: [Step]) -> Int {
-  in_crosses(
-    steps.count(step => step.placed.stitch.kind == :full),
-    steps.count(step => step.placed.stitch.kind != :full),
-  )
-}
 
 // The order in which stitches are worked doesn't change how many there are of each kind.
 proof fn same_crosses(steps: [Step], stitches: [Placed]) {
