@@ -58,7 +58,7 @@ pub fn Bench.read(self, x: Int, y: Int) -> Text {
 
 pub fn Bench.choose(self, code: Str) { @tab.click(css(".choice", showing: code)) }
 
-pub fn Bench.backcross_counts(self) -> Text { @text(".color-key .backstitches") }
+pub fn Bench.backstitch_counts(self) -> Text { @text(".color-key .backstitches") }
 
 // Opens the page, which shows the example unless this browser has saved a design.
 pub fn open_example() -> Bench { Bench { tab: open_tab("/"), columns: 79, rows: 67 } }

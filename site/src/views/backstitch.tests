@@ -8,20 +8,20 @@ with test_tabs
 test "a drag is laid, recolored, undone and unpicked, and a crooked one is straightened" {
   bench = backstitch_bench()
   bench.holes().drag((2, 2), (16, 2))
-  expect bench.backcross_counts() == "14 backstitches"
+  expect bench.backstitch_counts() == "14 backstitches"
   bench.choose("321")
   bench.holes().drag((16, 2), (9, 2))
-  expect bench.backcross_counts() == "7 backstitches | 7 backstitches"
+  expect bench.backstitch_counts() == "7 backstitches | 7 backstitches"
   bench.tab.click("Undo")
   expect bench.text(".color-key .choice") == "310 Black 14 backstitches 0 | 321 Red 0"
   bench.tab.click("Unpick backstitch")
   bench.holes().drag((2, 2), (5, 2))
-  expect bench.backcross_counts() == "11 backstitches"
+  expect bench.backstitch_counts() == "11 backstitches"
 
   // Choosing a color takes up the backstitch needle again.
   bench.choose("310")
   bench.holes().drag((2, 5), (12, 6))
-  expect bench.backcross_counts() == "21 backstitches"
+  expect bench.backstitch_counts() == "21 backstitches"
   expect bench.holes().read(12, 5) == "backstitch in 310 Black"
     and bench.holes().read(12, 6) == "no backstitch"
 }
@@ -68,7 +68,7 @@ test "a finger lays and unpicks backstitch, under the mirror" {
     bench.tab.finger_down(cloth(), start.0, start.1)
     bench.tab.finger_move(cloth(), end.0, end.1)
     bench.tab.finger_up()
-    expect bench.backcross_counts() == counts
+    expect bench.backstitch_counts() == counts
   }
 }
 
@@ -109,7 +109,7 @@ test "a drag in a seventh color is refused with the reason, and leaves Undo and 
   bench.holes().drag((0, 1), (2, 1))
   bench.choose("699")
   bench.holes().drag((4, 8), (9, 8))
-  expect bench.backcross_counts() == "2 backstitches | ".repeat(5) + "5 backstitches"
+  expect bench.backstitch_counts() == "2 backstitches | ".repeat(5) + "5 backstitches"
 }
 
 test "removing a color says how much backstitch went with it" {
@@ -125,13 +125,13 @@ test "mirrored lines are copied from a box and its edge, and resizing counts tho
   bench.holes().drag((0, 0), (3, 3))
   expect [bench.holes().read(10, 0), bench.holes().read(7, 3)] == ["backstitch in 310 Black"; 2]
   bench.holes().drag((5, 0), (5, 4))
-  expect bench.backcross_counts() == "10 backstitches"
+  expect bench.backstitch_counts() == "10 backstitches"
 
   bench.tab.click("Copy or move")
   bench.drag((0, 0), (4, 3))
   bench.tab.click("Copy")
   bench.click(4, 7)
-  expect bench.backcross_counts() == "17 backstitches"
+  expect bench.backstitch_counts() == "17 backstitches"
   expect bench.tab.attribute(css(".ghost-motif .backstitch"), "d")?.starts_with("M20 50l10 10")
     == true
   bench.tab.click("Undo")
@@ -141,7 +141,7 @@ test "mirrored lines are copied from a box and its edge, and resizing counts tho
   bench.tab.click("Keep the design centered")
   expect bench.tab.is_visible("This cuts off 2 backstitches.")
   bench.tab.click("Apply")
-  expect bench.backcross_counts() == "8 backstitches"
+  expect bench.backstitch_counts() == "8 backstitches"
 }
 
 test "Cut and Clear unpick a box's backstitch in one step, and resizing warns of both kinds" {

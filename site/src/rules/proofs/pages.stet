@@ -21,7 +21,7 @@ pub proof fn page_counts_add_up(chart: Chart, layout: Layout, floss: Floss) {
 }
 
 // The pages' counts of a color's backstitches add up to the chart's, even on the area's edges.
-pub proof fn backcross_counts_add_up(chart: Chart, layout: Layout, floss: Floss) {
+pub proof fn backstitch_counts_add_up(chart: Chart, layout: Layout, floss: Floss) {
   spec pages = paginate(stitched_area(chart), layout)
   spec links = chart.backstitching.links_of(floss)
   claim pages.sum(page => page.count_backstitches(links))
