@@ -7,18 +7,9 @@ import ../rules/symbols { Symbol }
 
 pub const unit = 10
 
-// A symbol is shrunk by drawing it on a grid of wider squares, and scaling that down.
-pub table SymbolSize | spacing: Int {
-  full               | unit
-  half               | 14
-}
-
-pub fn SymbolSize.scale(self) -> F64 { F64(unit) / F64(@spacing) }
-
-// Under a backstitch, a full cross's symbol is as small as a half cross's.
-fn size_of(kind: Kind, is_crossed: Bool) -> SymbolSize {
-  if kind == :full and not is_crossed { :full } else { :half }
-}
+// Half crosses are drawn on a wider grid and then scaled down, which shrinks their symbols.
+const wide_unit = 14
+pub const half_symbol_scale = F64(unit) / F64(wide_unit)
 
 // A half cross is marked in the two corners where its thread ends. Under a backstitch the marks are
 // larger, so that they show on both sides of it.
@@ -42,13 +33,13 @@ fn marks(stitches: [Placed], spacing: Int, mark_for: fn(Kind) -> Text) -> Text {
   path
 }
 
-// The symbols of those stitches that take this size.
-pub fn symbols(stitches: [Placed], symbol: Symbol, size: SymbolSize, is_crossed: Bool) -> Text {
-  marks(stitches, size.spacing, kind => if size_of(kind, is_crossed) == size {
-    symbol.outline
-  } else {
-    ""
-  })
+pub fn full_symbols(stitches: [Placed], symbol: Symbol) -> Text {
+  marks(stitches, unit, kind => if kind == :full { symbol.outline } else { "" })
+}
+
+// Under a backstitch, a full cross's symbol is as small as a half cross's.
+pub fn half_symbols(stitches: [Placed], symbol: Symbol, is_crossed: Bool) -> Text {
+  marks(stitches, wide_unit, kind => if kind != :full or is_crossed { symbol.outline } else { "" })
 }
 
 pub fn corner_marks(stitches: [Placed], is_crossed: Bool) -> Text {

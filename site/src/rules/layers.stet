@@ -1,4 +1,5 @@
 // A chart taken apart by color, which is how the pattern draws it.
+import ./backstitch { Backstitching }
 import ./chart { Chart, KeyEntry, Placed }
 import ./line_styles { LineStyle }
 import ./links { Link }
@@ -26,4 +27,14 @@ pub fn Layer.shown_on(self, page: ChartPage) -> Layer {
     style: @style,
     links: @links.filter(link => page.shown.has(link.square_in(page.whole))),
   }
+}
+
+// The crosses that have no backstitch across them, and then those that have.
+pub fn Layer.split_by(self, backstitching: Backstitching) -> (List<Placed>, List<Placed>) {
+  var clear = List<Placed>(), crossed = List<Placed>()
+  for placed in @stitches {
+    if backstitching.lies_across(placed.square) { crossed.push(placed) } else { clear.push(placed) }
+  }
+
+  (clear, crossed)
 }

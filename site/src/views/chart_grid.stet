@@ -63,13 +63,12 @@ pub view ChartGrid(page: ChartPage, layers: [Layer]) {
 }
 
 view Crosses(layer: Layer) {
-  backstitching = work.chart.backstitching
+  (clear, crossed) = layer.split_by(work.chart.backstitching)
 
-  for is_crossed in [false, true] {
-    stitches =
-      layer.stitches.filter(placed => backstitching.lies_across(placed.square) == is_crossed)
-    if not stitches.is_empty() {
-      <Marks symbol={layer.entry.symbol} stitches={stitches} is_crossed={is_crossed}/>
-    }
+  if not clear.is_empty() {
+    <Marks symbol={layer.entry.symbol} stitches={clear} is_crossed={false}/>
+  }
+  if not crossed.is_empty() {
+    <Marks symbol={layer.entry.symbol} stitches={crossed} is_crossed={true}/>
   }
 }

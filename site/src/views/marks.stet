@@ -1,19 +1,24 @@
 // The pieces of a printed chart that the cover draws too.
-import ../paint/paths { SymbolSize, unit }
+import ../paint/paths { half_symbol_scale, unit }
 import ../rules/chart { Placed }
 import ../rules/grid { Area }
 import ../rules/symbols { Symbol }
 
 // Some crosses of one color. Either all of them have a backstitch across them, or none has.
 pub view Marks(symbol: Symbol, stitches: [Placed], is_crossed: Bool) {
-  for size in SymbolSize.all {
+  if not is_crossed {
     <path
-      class="symbol {size.name}"
+      class="symbol full"
       class.solid={symbol.is_solid}
-      transform="scale({size.scale()})"
-      d={paths.symbols(stitches, symbol, size, is_crossed)}
+      d={paths.full_symbols(stitches, symbol)}
     />
   }
+  <path
+    class="symbol half"
+    class.solid={symbol.is_solid}
+    transform="scale({half_symbol_scale})"
+    d={paths.half_symbols(stitches, symbol, is_crossed)}
+  />
   <path class="symbol solid corners" d={paths.corner_marks(stitches, is_crossed)}/>
 }
 
